@@ -1,0 +1,15 @@
+# Notes
+
+## Open questions about the spec
+- **May a later job use the paper that an earlier one couldn't?** Here it may not. Once a paper runs out for one job, every less urgent job on that paper waits too, even a small one that would fit. The exception is a job that the whole stock couldn't print: it waits without holding up the others.
+- **Do deadlines limit which jobs share a sheet?** The spec gives no press speed or calendar, so here they only say which jobs are most urgent. A run is due when its most urgent job is.
+- **Does a finish cost anything?** The spec gives no prices. Here a run costs one setup plus its sheets, and a finish only decides who may share.
+
+## Rules that must always hold
+1. Every accepted job gets at least its ordered quantity plus its spoilage allowance, from positions that fit on the sheet.
+2. Jobs share a sheet only when their paper and finish match.
+3. A run's charges add up to its cost, to the cent.
+4. No title pays more than it would alone.
+5. A plan never uses more of a paper than is in stock.
+6. No job is lost or printed twice: each is in one run, or is postponed.
+7. A job waits only when its paper has run out, and never while a less urgent job gets that paper, unless the whole stock couldn't print it.
