@@ -1,0 +1,84 @@
+// What a production department asks for: its jobs, the papers that it has, and the press's setup.
+import json { Json }
+import time
+
+pub type Money = Decimal(2)
+pub type Price = Money where it >= 0
+pub type Count = Int where it >= 0
+pub type Positive = Int where it >= 1
+pub type Name = Text where not it.is_blank(), "can't be blank"
+
+// What every run takes before its first good sheet, however many titles share it.
+pub data Setup {
+  cost: Price,
+  sheets: Count = 0,  // These are spoiled while the press is made ready, and come out of the stock.
+}
+
+pub data Paper {
+  name: Name,
+  positions: Positive,    // covers on one sheet
+  stock: Count,           // in sheets
+  price_per_1000: Price,  // for a thousand sheets, printed
+}
+
+pub data Job {
+  title: Name,
+  paper: Name,
+  finish: Name,
+  quantity: Positive,
+  spoilage: Count = 0,  // extra copies, to cover those lost in finishing and binding
+  deadline: time.Date,
+}
+
+pub data Order { setup: Setup, papers: List<Paper>, jobs: List<Job> }
+
+pub Order is Json
+
+// The fewest copies that the job can be given.
+pub fn Job.need(self) -> Positive { @quantity + @spoilage }
+
+// Why an order can't be planned.
+pub type Problem =
+  | repeated_paper(Text)
+  | repeated_title(Text)
+  | unknown_paper(title: Text, paper: Text)
+  | too_large
+
+pub Problem is Shown {
+  fn text(self) -> Text {
+    match self {
+      :repeated_paper(name) => "the paper \"{name}\" is listed twice"
+      :repeated_title(title) => "the title \"{title}\" is listed twice"
+      :unknown_paper(title, paper) => "\"{title}\" is on the paper \"{paper}\", which isn't listed"
+      :too_large => "the quantities and prices are too large to add up"
+    }
+  }
+}
+
+// Fails if the order can't be planned. Once it has passed, no sum in its plan can overflow.
+pub fn Order.check(self) {
+  var papers = Map<Text, Paper>()
+  for paper in @papers {
+    if papers.has(paper.name) { fail Problem.repeated_paper(paper.name) }
+    papers[paper.name] = paper
+  }
+
+  var titles = Set<Text>(), total = 0
+  for job in @jobs {
+    // A job that was entered twice would be printed and charged twice.
+    if not titles.add(job.title) { fail Problem.repeated_title(job.title) }
+    paper = papers.get(job.paper) else fail Problem.unknown_paper(job.title, job.paper)
+    bound = arithmetic_bound(job, paper, @setup) else fail Problem.too_large
+    total = total.checked_add(bound) else fail Problem.too_large
+  }
+}
+
+// The most that a job can add to any figure that the planner works out, or none if that doesn't fit
+// an Int. At worst the job has a run of its own with one position. The bound is that run's cost in
+// thousandths of a cent, plus twice its sheets, which covers copies and free paper.
+fn arithmetic_bound(job: Job, paper: Paper, setup: Setup) -> Int? {
+  need = try job.quantity.checked_add(job.spoilage)
+  sheets = try need.checked_add(setup.sheets)
+  for_paper = try sheets.checked_mul(try paper.price_per_1000.units.checked_add(2))
+  for_paper.checked_add(try setup.cost.units.checked_mul(1000))
+}
