@@ -1,0 +1,59 @@
+// How covers fit on one sheet. All of them get the same number of impressions, so a cover that
+// needs more copies takes more positions.
+import ./orders { Positive }
+
+// The fewest positions that give a cover its copies in a run of this length.
+pub fn positions_for(need: Positive, impressions: Positive) -> Positive {
+  claim result * impressions >= need
+  claim (result - 1) * impressions < need
+
+  need.ceil_div(impressions)
+}
+
+spec fn positions_taken(needs: [Positive], impressions: Positive) -> Int {
+  needs.sum(need => positions_for(need, impressions))
+}
+
+fn fits(needs: [Positive], impressions: Positive, positions: Positive) -> Bool {
+  claim result == (positions_taken(needs, impressions) <= positions)
+
+  needs.sum(need => positions_for(need, impressions)) <= positions
+}
+
+// The fewest impressions that give each cover the copies that it needs.
+pub fn shortest_run(needs: [Positive], positions: Positive) -> Positive {
+  require needs.size <= positions
+  claim positions_taken(needs, result) <= positions
+  claim every shorter: Positive {
+    if shorter < result and needs.size > 0 { positions_taken(needs, shorter) > positions }
+  }
+
+  // A run as long as the largest need always fits, with one position for each cover.
+  var too_short = 0, long_enough: Positive = needs.max() else 1
+  while long_enough - too_short > 1 {
+    invariant 0 <= too_short < long_enough
+    invariant positions_taken(needs, long_enough) <= positions
+    invariant too_short == 0 or positions_taken(needs, too_short) > positions
+
+    middle: Positive = too_short + (long_enough - too_short) / 2
+    if fits(needs, middle, positions) { long_enough = middle } else { too_short = middle }
+  }
+
+  prove every shorter: Positive {
+    if shorter <= too_short { positions_taken(needs, shorter) > positions }
+  } by {
+    shorter_takes_more(needs, shorter, too_short)
+  }
+
+  long_enough
+}
+
+proof fn shorter_takes_more(needs: [Positive], shorter: Positive, longer: Int) {
+  claim if 1 <= shorter <= longer {
+    positions_taken(needs, shorter) >= positions_taken(needs, longer)
+  }
+
+  if 1 <= shorter <= longer {
+    sum_le(needs, need => positions_for(need, longer), need => positions_for(need, shorter))
+  }
+}
