@@ -1,0 +1,27 @@
+import ./samples { board, cover, usual_setup }
+
+// 258 sheets and 50 for the setup, at 20 cents each.
+expect sheets_alone(cover("A", 1000, spoilage: 30), board(), usual_setup) == 308
+expect cost_alone(cover("A", 1000, spoilage: 30), board(), usual_setup) == 161.60
+expect own_paper_cost(cover("A", 1000, spoilage: 30), board()) == 51.50
+
+test "a part of a cent is rounded up for a run, and down for a title's own paper" {
+  paper = Paper { ..board(), price_per_1000: 85.00 }
+  expect run_cost(3, paper, usual_setup) == 100.26
+  expect own_paper_cost(cover("A", 12), paper) == 0.25
+}
+
+fn between(own_paper: Money, alone: Money) -> Bounds { Bounds { own_paper, alone } }
+
+expect split(300, [between(150, 250), between(50, 150)]) == [200, 100]
+expect split(40, [between(0, 90), between(0, 30)]) == [30, 10]
+expect split(1, [between(0, 1), between(0, 1), between(0, 1)]) == [0.34, 0.33, 0.33]
+expect split(7, [between(3, 3), between(4, 4)]) == [3, 4]
+
+// The odd cent can't go to a title that's already at its cost alone.
+expect split(0.01, [between(0, 0), between(0, 0.01), between(0, 0.01)]) == [0, 0.01, 0]
+
+test "a split doesn't overflow when its amounts are huge" {
+  huge = between(0, 40_000_000_000_000)
+  expect split(60_000_000_000_000, [huge, huge]) == [30_000_000_000_000, 30_000_000_000_000]
+}
