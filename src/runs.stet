@@ -1,0 +1,106 @@
+// One run of the press: a sheet's layout, its length and what each title pays.
+import time
+import ./costs { Bounds, cost_alone, own_paper_cost, run_cost }
+import ./layout
+import ./orders { Job, Money, Paper, Positive, Setup }
+
+// A job's part in a run.
+pub data Title {
+  job: Job,
+  positions: Positive,
+  copies: Int,
+  own_paper: Money,  // the part of the charge that pays for the paper under the copies it needs
+  charge: Money,
+  cost_alone: Money,
+}
+
+// The copies beyond the ordered quantity and the spoilage allowance.
+pub fn Title.surplus(self) -> Int { @copies - @job.need() }
+
+pub fn Title.setup_and_waste(self) -> Money { @charge - @own_paper }
+
+// Only `Run.of` can make one, so the claims below hold for every run in every plan.
+pub type Run {
+  pub readonly paper: Paper,
+  pub readonly finish: Text,
+  pub readonly setup: Setup,
+  pub readonly impressions: Positive,
+  pub readonly sheets: Int,  // the impressions, and the sheets that the setup spoils
+  pub readonly cost: Money,
+  pub readonly titles: List<Title>,
+}
+  claim @titles.size > 0
+  claim @sheets == @impressions + @setup.sheets
+  claim @cost == run_cost(@sheets, @paper, @setup)
+
+  // Every job gets its quantity and its spoilage allowance, from positions that fit on the sheet.
+  claim every title in @titles { title.copies >= title.job.quantity + title.job.spoilage }
+  claim every title in @titles { title.copies == title.positions * @impressions }
+  claim @titles.sum(title => title.positions) <= @paper.positions
+
+  // Jobs share a sheet only when their paper and finish match.
+  claim every title in @titles {
+    title.job.paper == @paper.name and title.job.finish == @finish
+  }
+
+  // The charges equal the run's cost, and no title pays more than it would alone.
+  claim @titles.sum(title => title.charge) == @cost
+  claim every title in @titles { title.charge <= title.cost_alone }
+  claim every title in @titles { title.cost_alone == cost_alone(title.job, @paper, @setup) }
+
+  // No title is paid to take part, or has the others pay for its paper.
+  claim every title in @titles { 0 <= title.own_paper <= title.charge }
+  claim every title in @titles { title.own_paper == own_paper_cost(title.job, @paper) }
+
+// Why some jobs can't share a sheet.
+pub type Refusal = no_jobs | too_many_jobs | other_paper | mixed_finishes | dearer_than_alone
+
+// Puts the jobs on one sheet, with the shortest run that serves them all. A position that nobody
+// needs is left blank. It doesn't look at the paper's stock.
+pub fn Run.of(jobs: [Job], paper: Paper, setup: Setup) -> Run fails Refusal {
+  claim if succeeds { result.paper == paper and result.setup == setup }
+  claim if succeeds { result.titles.map(title => title.job) == jobs }
+
+  first = jobs.first() else fail :no_jobs
+  if jobs.size > paper.positions { fail :too_many_jobs }
+  if jobs.any(job => job.paper != paper.name) { fail :other_paper }
+  if jobs.any(job => job.finish != first.finish) { fail :mixed_finishes }
+
+  needs: List<Positive> = jobs.map(job => job.need())
+  impressions = layout.shortest_run(needs, paper.positions)
+  sheets = impressions + setup.sheets
+  cost = run_cost(sheets, paper, setup)
+  bounds = jobs.map(job => Bounds {
+    own_paper: own_paper_cost(job, paper),
+    alone: cost_alone(job, paper, setup),
+  })
+
+  if cost > bounds.sum(title => title.alone) { fail :dearer_than_alone }
+
+  charges = costs.split(cost, bounds)
+  var titles = List<Title>()
+  for i, job in jobs {
+    invariant titles.sum(title => title.positions)
+      == needs[..i].sum(need => layout.positions_for(need, impressions))
+    invariant titles.sum(title => title.charge) == charges[..i].sum()
+
+    positions = layout.positions_for(needs[i], impressions)
+    titles.push(Title {
+      job,
+      positions,
+      copies: positions * impressions,
+      own_paper: bounds[i].own_paper,
+      charge: charges[i],
+      cost_alone: bounds[i].alone,
+    })
+  }
+
+  Run { paper, finish: first.finish, setup, impressions, sheets, cost, titles }
+}
+
+pub fn Run.blank_positions(self) -> Int { @paper.positions - @titles.sum(title => title.positions) }
+
+// The earliest deadline among its jobs.
+pub fn Run.due(self) -> time.Date {
+  @titles.map(title => title.job.deadline).min() else panic("a run has a title")
+}

@@ -1,0 +1,46 @@
+import ./samples { board, cover, usual_setup }
+
+test "two covers share a sheet" {
+  jobs = [cover("A", 2900, day: 9, spoilage: 100), cover("B", 800, day: 5)]
+  run = Run.of(jobs, board(), usual_setup)
+  expect (run.impressions, run.sheets, run.cost) == (1000, 1050, 310)
+  expect run.due() == jobs[1].deadline
+  expect run.titles.map(title => (title.positions, title.copies, title.surplus()))
+    == [(3, 3000, 0), (1, 1000, 200)]
+
+  // The setup and the waste come to 120.00, and each would have had 110.00 of them alone.
+  expect run.titles.map(title => (title.own_paper, title.setup_and_waste(), title.cost_alone))
+    == [(150, 60, 260), (40, 60, 150)]
+}
+
+test "a position that nobody needs is left blank" {
+  run = Run.of([cover("A", 500), cover("B", 500), cover("C", 500)], board(), usual_setup)
+  expect run.blank_positions() == 1
+  expect run.titles.all(title => title.surplus() == 0)
+}
+
+test "jobs that can't share are refused" {
+  a = cover("A", 100)
+  expect Run.of([], board(), usual_setup) fails :no_jobs
+  expect Run.of([a, cover("B", 100)], board(1), usual_setup) fails :too_many_jobs
+  expect Run.of([a, cover("B", 100, paper: "laid")], board(), usual_setup) fails :other_paper
+  expect Run.of([a, cover("B", 100, finish: "matte")], board(), usual_setup) fails :mixed_finishes
+}
+
+test "sharing is refused as soon as it costs more than printing apart" {
+  // Together, A has one position and not two. At 1,102 copies that wastes just what a setup costs.
+  expect Run.of([cover("A", 1102), cover("B", 2)], board(2), usual_setup).titles
+    .all(title => title.charge == title.cost_alone)
+  expect Run.of([cover("A", 1104), cover("B", 2)], board(2), usual_setup) fails :dearer_than_alone
+}
+
+test "a job in a run of its own pays its cost alone" (
+  quantity: u32,
+  spoilage: u16,
+  extra: u8,
+  price: u16,
+) {
+  paper = Paper { ..board(1 + Int(extra)), price_per_1000: Money.units(price) }
+  run = Run.of([cover("A", 1 + Int(quantity), spoilage: spoilage)], paper, usual_setup)
+  expect run.titles[0].charge == run.titles[0].cost_alone
+}
