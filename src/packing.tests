@@ -1,0 +1,44 @@
+import ./samples { board, cover, usual_setup }
+
+// Each run's titles, as in "A+B C", or "none".
+fn chosen(jobs: [Job], paper: Paper, setup: Setup = usual_setup) -> Text {
+  found = cheapest(jobs, paper, setup)
+  expect fits_stock(jobs, paper, setup) == (found is not none)
+
+  groups = found else return "none"
+  groups.map(group => group.map(job => job.title).sorted().join("+")).sorted().join(" ")
+}
+
+test "jobs share a sheet when that's cheaper, and only with the same finish" {
+  expect chosen([cover("A", 3000), cover("B", 1000)], board()) == "A+B"
+  expect chosen([cover("A", 90_000), cover("B", 100)], board()) == "A B"
+  expect chosen([cover("A", 3000), cover("B", 1000, finish: "matte")], board()) == "A B"
+  expect chosen([cover("A", 10), cover("B", 10)], board(1)) == "A B"
+  expect chosen([], board(4, 0)) == ""
+}
+
+test "when paper is short, a setup is added only where it's needed" {
+  // Splitting the gloss saves 400 sheets, and splitting the matte saves 200.
+  jobs = [
+    cover("A", 1000),
+    cover("B", 100),
+    cover("C", 600, finish: "matte"),
+    cover("D", 100, finish: "matte"),
+  ]
+
+  expect chosen(jobs, board(2, 1700)) == "A+B C+D"
+  expect chosen(jobs, board(2, 1699)) == "A B C+D"
+  expect chosen(jobs, board(2, 1299)) == "A B C D"
+  expect chosen(jobs, board(2, 1100)) == "A B C D"
+  expect chosen(jobs, board(2, 1099)) == "none"
+}
+
+test "when everything is free, it saves paper" {
+  free = Paper { ..board(), price_per_1000: 0 }
+  expect chosen([cover("A", 4000), cover("B", 4)], free, Setup { cost: 0 }) == "A B"
+}
+
+test "a list that's longer than a batch still fills its sheets" {
+  jobs = List.filled_by(most_in_batch + 44, i => cover("{i}", 1000))
+  expect cheapest(jobs, board(), usual_setup)?.size == 75
+}
