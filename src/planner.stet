@@ -1,0 +1,90 @@
+// The library's entry point: it turns an order into a plan. It uses no files, clock or randomness.
+import ./costs { cost_alone, sheets_alone }
+import ./orders { Job, Order, Paper, Problem, Setup }
+import ./packing
+import ./plans { Plan, Postponed, Reason }
+import ./runs { Run }
+
+pub fn plan(order: Order) -> Plan fails Problem {
+  order.check()
+
+  var whole = Plan { runs: [], postponed: [] }
+  by_paper = order.jobs.group_by(job => job.paper)
+  for paper in order.papers {
+    jobs = by_paper.get(paper.name) else continue
+    part = plan_paper(jobs, paper, order.setup)
+    whole.runs.extend(part.runs)
+    whole.postponed.extend(part.postponed)
+  }
+
+  whole.runs.sort_by(run => run.due())
+  whole.postponed.sort_by(waiting => waiting.job.deadline)
+  whole
+}
+
+// Papers have nothing in common, so each is planned by itself.
+fn plan_paper(jobs: [Job], paper: Paper, setup: Setup) -> Plan {
+  // Sharing never shortens a run, so a job that's too large alone can't be printed at all. It's
+  // kept out of the queue, where it would hold up the others for nothing.
+  var queue = List<Job>(), postponed = List<Postponed>()
+  for job in by_urgency(jobs) {
+    if sheets_alone(job, paper, setup) > paper.stock {
+      postponed.push(postpone(job, :exceeds_stock, paper, setup))
+    } else {
+      queue.push(job)
+    }
+  }
+
+  var accepted = most_that_fit(queue, paper, setup)
+  groups = packing.cheapest(queue[..accepted], paper, setup) else panic("these jobs fit the stock")
+  var planned = groups.map(group => run_of(group, paper, setup))
+
+  // Among many jobs the search isn't exact, so it may leave enough for the next job to run alone.
+  var left = paper.stock - planned.sum(run => run.sheets)
+  while queue.get(accepted) is some(next) and sheets_alone(next, paper, setup) <= left {
+    run = run_of([next], paper, setup)
+    left -= run.sheets
+    planned.push(run)
+    accepted += 1
+  }
+
+  for job in queue[accepted..] { postponed.push(postpone(job, :paper_ran_out, paper, setup)) }
+  Plan { runs: planned, postponed }
+}
+
+// Of two jobs that are due on the same day, the smaller goes first, so that more are printed.
+fn by_urgency(jobs: [Job]) -> List<Job> { jobs.sorted_by(job => (job.deadline, job.need())) }
+
+// How many jobs from the front of the queue the stock is enough for.
+fn most_that_fit(queue: [Job], paper: Paper, setup: Setup) -> Int {
+  if packing.fits_stock(queue, paper, setup) { return queue.size }
+
+  var fitting = 0, too_many = queue.size
+  while too_many - fitting > 1 {
+    middle = (fitting + too_many) / 2
+    if packing.fits_stock(queue[..middle], paper, setup) {
+      fitting = middle
+    } else {
+      too_many = middle
+    }
+  }
+
+  fitting
+}
+
+// A run that costs more than its jobs would alone also takes more paper than they would. So the
+// search, which could have split it up, never proposes one.
+fn run_of(group: [Job], paper: Paper, setup: Setup) -> Run {
+  Run.of(by_urgency(group), paper, setup) catch refusal {
+    panic("the search proposed a run that was refused: {refusal.name}")
+  }
+}
+
+fn postpone(job: Job, reason: Reason, paper: Paper, setup: Setup) -> Postponed {
+  Postponed {
+    job,
+    reason,
+    sheets_alone: sheets_alone(job, paper, setup),
+    cost_alone: cost_alone(job, paper, setup),
+  }
+}

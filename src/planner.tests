@@ -1,0 +1,68 @@
+import ./samples { board, cover, usual_setup }
+
+// The runs and then the postponed jobs, as in "A+B C | D:paper_ran_out".
+fn outline(jobs: List<Job>, papers: List<Paper>) -> Text {
+  found = plan(Order { setup: usual_setup, papers, jobs })
+  printed = found.runs.map(run => run.titles.map(title => title.job.title).join("+"))
+  waiting = found.postponed.map(one => "{one.job.title}:{one.reason.name}")
+  (printed + ["|"] + waiting).join(" ")
+}
+
+expect outline([], []) == "|"
+expect outline([cover("A", 1)], []) fails :unknown_paper("A", "board")
+
+test "papers and finishes are kept apart, and runs are in order of deadline" {
+  laid = Paper { ..board(), name: "laid" }
+  jobs = [
+    cover("A", 1000, day: 9),
+    cover("B", 1000, day: 2, paper: "laid"),
+    cover("C", 1000, day: 3, finish: "matte"),
+    cover("D", 1000, day: 4),
+  ]
+
+  expect outline(jobs, [board(), laid]) == "B C D+A |"
+}
+
+test "the least urgent job is postponed, as soon as one sheet is missing" {
+  jobs = [cover("late", 1000, day: 20), cover("soon", 3000, day: 2)]
+  expect outline(jobs, [board(4, 1050)]) == "soon+late |"
+  expect outline(jobs, [board(4, 1049)]) == "soon | late:paper_ran_out"
+}
+
+test "a small job doesn't overtake a more urgent one that's waiting" {
+  jobs = [cover("A", 550, day: 1), cover("B", 550, day: 2), cover("C", 10, day: 3)]
+  expect outline(jobs, [board(1, 1000)]) == "A | B:paper_ran_out C:paper_ran_out"
+}
+
+test "a job that the whole stock couldn't print holds up nobody" {
+  jobs = [cover("huge", 50_000, day: 1), cover("B", 1000, day: 2)]
+  expect outline(jobs, [board(4, 1000)]) == "B | huge:exceeds_stock"
+  expect outline(jobs, [board(4, 0)]) == "| huge:exceeds_stock B:exceeds_stock"
+}
+
+test "on the same day the smaller job goes first, and then the one that's listed first" {
+  jobs = [cover("A", 600), cover("B", 500), cover("C", 500)]
+  expect outline(jobs, [board(1, 700)]) == "B | C:paper_ran_out A:paper_ran_out"
+}
+
+test "one paper's shortage doesn't hold up another's jobs" {
+  laid = Paper { ..board(), name: "laid" }
+  jobs = [cover("A", 600, day: 1), cover("B", 600, day: 2), cover("C", 9, day: 3, paper: "laid")]
+  expect outline(jobs, [board(1, 700), laid]) == "A C | B:paper_ran_out"
+}
+
+test "the largest quantities that are accepted don't overflow" {
+  paper = Paper {
+    ..board(each(1, 3, Int.max_value()), Int.max_value()),
+    price_per_1000: each(0, 200),
+  }
+
+  share = (Int.max_value() - 1_000_000_000) / (paper.price_per_1000.units + 2) / 2
+  found = plan(Order {
+    setup: usual_setup,
+    papers: [paper],
+    jobs: [cover("A", share), cover("B", share)],
+  })
+
+  expect found.postponed.is_empty() and found.cost() <= found.cost_alone()
+}
