@@ -1,4 +1,5 @@
 // The library's entry point: it turns an order into a plan. It uses no files, clock or randomness.
+import ./audit
 import ./costs { cost_alone, sheets_alone }
 import ./orders { Job, Order, Paper, Problem, Setup }
 import ./packing
@@ -6,6 +7,8 @@ import ./plans { Plan, Postponed, Reason }
 import ./runs { Run }
 
 pub fn plan(order: Order) -> Plan fails Problem {
+  claim if succeeds { audit.breach(order, result) is none }
+
   order.check()
 
   var whole = Plan { runs: [], postponed: [] }
@@ -19,6 +22,9 @@ pub fn plan(order: Order) -> Plan fails Problem {
 
   whole.runs.sort_by(run => run.due())
   whole.postponed.sort_by(waiting => waiting.job.deadline)
+
+  // The search isn't proved, so a mistake in it has to stop here, before anything is printed.
+  if audit.breach(order, whole) is some(breach) { panic("the plan breaks a rule: {breach.name}") }
   whole
 }
 
