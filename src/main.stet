@@ -1,10 +1,11 @@
-// press-sheet [ORDER]
+// press-sheet [--json] [ORDER]
 //
 // A small command that drives the library: it reads an order, and prints its plan.
 import cli
 import io
 import json
 import system
+import ./json_report
 import ./orders { Order }
 import ./planner
 import ./report
@@ -12,14 +13,16 @@ import ./report
 // Plans shared press sheets for the book covers in a JSON order.
 data Options {
   order: cli.FileOrDash?,  // the order, which is read from standard input if it's left out
+  json: Bool,              // print the plan as JSON
 }
 
 Options is cli.Cli { order as "ORDER" }
 
-fn plan_report(input: [u8]) -> Text {
+fn plan_report(input: [u8], as_json: Bool) -> Text {
   // Reading strictly keeps a misspelled "spoilage" from being taken as none.
   order = json.decode_strict<Order>(input)
-  report.text(planner.plan(order), order.papers)
+  plan = planner.plan(order)
+  if as_json { json_report.text(plan, order.papers) } else { report.text(plan, order.papers) }
 }
 
 // Prints the message on standard error, with any control characters escaped, and returns the code.
@@ -33,7 +36,7 @@ fn main() -> u8 {
     return report_error(2, "{e}")
   }
 
-  output = plan_report(input) catch e { return report_error(1, "{e}") }
+  output = plan_report(input, options.json) catch e { return report_error(1, "{e}") }
   io.with_stdout(add => add(output)) catch e {
     return report_error(3, "the output is incomplete: {e}")
   }

@@ -20,6 +20,7 @@ test "the example is planned from a file or from standard input" with scenarios 
     expect run_command("spring.json") == expected
     expect run_command("", input: example()) == expected
     expect run_command("-", input: example()) == expected
+    expect run_command("--json spring.json").stdout.contains(`"cost": 1387.90`)
   })
 }
 
@@ -55,7 +56,7 @@ test "a damaged order is planned or refused, with no panic" (position: u16, new_
   var input = copy spring
   index = Int(position) % input.size
   if new_byte is some(byte) { input[index] = byte } else { input.truncate(index) }
-  _ = plan_report(input) catch _ { return }
+  _ = plan_report(input, each(false, true)) catch _ { return }
 }
 
 test "a reader that goes away ends the tool with 141" with scenarios {
