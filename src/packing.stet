@@ -1,5 +1,6 @@
 // Chooses the runs for one paper's jobs. Each finish is grouped separately, but they all draw on
 // the same stock, so the choice among their groupings is made together.
+import ./exchanges
 import ./grouping { Grouping }
 import ./orders { Job, Paper, Positive, Setup }
 import ./tradeoffs { Route, Step, Tradeoffs }
@@ -9,7 +10,7 @@ import ./tradeoffs { Route, Step, Tradeoffs }
 const most_in_batch = 256
 
 // Jobs of one finish, smallest first, and the ways to group them.
-data Batch { jobs: List<Job>, candidates: List<Grouping> }
+data Batch { jobs: List<Job>, needs: List<Positive>, candidates: List<Grouping> }
 
 fn batches(jobs: [Job], paper: Paper, setup: Setup) -> List<Batch> {
   var all = List<Batch>()
@@ -18,7 +19,7 @@ fn batches(jobs: [Job], paper: Paper, setup: Setup) -> List<Batch> {
     for part in by_size.chunks(most_in_batch) {
       needs: List<Positive> = part.map(job => job.need())
       candidates = grouping.candidates(needs, paper.positions, setup.sheets)
-      all.push(Batch { jobs: part, candidates })
+      all.push(Batch { jobs: part, needs, candidates })
     }
   }
 
@@ -54,7 +55,12 @@ pub fn cheapest(jobs: [Job], paper: Paper, setup: Setup) -> List<List<Job>>? {
     batch = all[step.from]
     chosen = batch.candidates.first_where(candidate => candidate.groups.size == step.runs)
       else panic("each step was made from a candidate")
-    for group in chosen.groups { groups.push(group.map(i => batch.jobs[i])) }
+    var indexes = copy chosen.groups
+    if batch.jobs.size > grouping.most_for_exact_search {
+      exchanges.improve(edit indexes, batch.needs, paper.positions)
+    }
+
+    for group in indexes { groups.push(group.map(i => batch.jobs[i])) }
   }
 
   groups

@@ -43,12 +43,12 @@ fn plan_paper(jobs: [Job], paper: Paper, setup: Setup) -> Plan {
 
   var accepted = most_that_fit(queue, paper, setup)
   groups = packing.cheapest(queue[..accepted], paper, setup) else panic("these jobs fit the stock")
-  var planned = groups.map(group => run_of(group, paper, setup))
+  var planned = groups.flat_map(group => runs_for(group, paper, setup))
 
   // Among many jobs the search isn't exact, so it may leave enough for the next job to run alone.
   var left = paper.stock - planned.sum(run => run.sheets)
   while queue.get(accepted) is some(next) and sheets_alone(next, paper, setup) <= left {
-    run = run_of([next], paper, setup)
+    run = run_alone(next, paper, setup)
     left -= run.sheets
     planned.push(run)
     accepted += 1
@@ -78,12 +78,20 @@ fn most_that_fit(queue: [Job], paper: Paper, setup: Setup) -> Int {
   fitting
 }
 
-// A run that costs more than its jobs would alone also takes more paper than they would. So the
-// search, which could have split it up, never proposes one.
-fn run_of(group: [Job], paper: Paper, setup: Setup) -> Run {
-  Run.of(by_urgency(group), paper, setup) catch refusal {
-    panic("the search proposed a run that was refused: {refusal.name}")
+// One shared run, or a run for each job if sharing would cost more. That only happens when the
+// shared run takes more paper too, so splitting it can't overdraw the stock.
+fn runs_for(group: [Job], paper: Paper, setup: Setup) -> List<Run> {
+  jobs = by_urgency(group)
+  run = Run.of(jobs, paper, setup) catch refusal {
+    if refusal is not :dearer_than_alone { panic("the search proposed a bad run: {refusal.name}") }
+    return jobs.map(job => run_alone(job, paper, setup))
   }
+
+  [run]
+}
+
+fn run_alone(job: Job, paper: Paper, setup: Setup) -> Run {
+  Run.of([job], paper, setup) catch refusal { panic("a job can't run alone: {refusal.name}") }
 }
 
 fn postpone(job: Job, reason: Reason, paper: Paper, setup: Setup) -> Postponed {

@@ -1,3 +1,4 @@
+import random
 import ./samples { board, cover, usual_setup }
 
 // The runs and then the postponed jobs, as in "A+B C | D:paper_ran_out".
@@ -65,4 +66,25 @@ test "the largest quantities that are accepted don't overflow" {
   })
 
   expect found.postponed.is_empty() and found.cost() <= found.cost_alone()
+}
+
+test "a group that's dearer together is printed apart" {
+  apart = runs_for([cover("A", 90_000), cover("B", 100)], board(), usual_setup)
+  expect apart.map(run => run.sheets) == [75, 22_550]
+}
+
+// `plan` audits its own answer, so this also shows that the quick search keeps every rule.
+test "an order that's too long for the exact search is planned" (seed: u32) {
+  var rng = random.new(seed)
+  setup = Setup { cost: orders.Money.units(rng.below(20_000)), sheets: rng.below(100) }
+  jobs = List.filled_by(
+    13 + rng.below(12),
+    i => cover("{i}", 1 + rng.below(50 << rng.below(8)), 1 + rng.below(9)),
+  )
+  roomy = board(1 + rng.below(8))
+  in_full = plan(Order { setup, papers: [roomy], jobs })
+  expect in_full.postponed.is_empty()
+
+  short = Paper { ..roomy, stock: in_full.sheets_used(roomy) * (60 + rng.below(45)) / 100 }
+  expect plan(Order { setup, papers: [short], jobs }).sheets_used(short) <= short.stock
 }
