@@ -88,3 +88,13 @@ test "an order that's too long for the exact search is planned" (seed: u32) {
   short = Paper { ..roomy, stock: in_full.sheets_used(roomy) * (60 + rng.below(45)) / 100 }
   expect plan(Order { setup, papers: [short], jobs }).sheets_used(short) <= short.stock
 }
+
+test "paper that the exchanges save goes to the next job" {
+  hundreds = [6, 8, 9, 11, 16, 20, 22, 23, 25, 27, 27, 29, 30]
+  var jobs = List.filled_by(hundreds.size, i => cover("{i}", hundreds[i] * 100))
+  jobs.push(cover("late", 4, day: 2, finish: "matte"))
+  paper = board(4, 6875)
+
+  expect most_that_fit(jobs, paper, usual_setup) == 13
+  expect plan(Order { setup: usual_setup, papers: [paper], jobs }).postponed.is_empty()
+}
