@@ -13,3 +13,13 @@
 5. A plan never uses more of a paper than is in stock.
 6. No job is lost or printed twice: each is in one run, or is postponed.
 7. A job waits only when its paper has run out, and never while a less urgent job gets that paper, unless the whole stock couldn't print it.
+
+## Other rules
+- Of two jobs that are due on the same day, the one that needs fewer copies is more urgent, and then the one that's listed first.
+- A job is printed whole in one run. It's never split between runs, or printed in part.
+- Surplus is the copies beyond the quantity and the spoilage allowance. A position that no job needs is left blank, so a job gets the fewest positions that serve it.
+- Of two groupings that cost the same, the one that takes less paper is chosen.
+- A title's cost alone ignores the stock. A postponed job shows its cost alone, but is charged nothing and is left out of the totals.
+- Runs, the titles in a run, and postponed jobs are listed by deadline.
+- Names are compared exactly, so "Gloss" and "gloss" don't share a sheet.
+- An order is refused whole if it has a repeated title or paper, a job on an unlisted paper, a blank name, an unknown field, a quantity or positions below 1, a negative number, a price with a part of a cent, or sums too large for 64 bits.
