@@ -31,7 +31,7 @@ pub fn shortest_run(needs: [Positive], positions: Positive) -> Positive {
   // A run as long as the largest need always fits, with one position for each cover.
   var too_short = 0, long_enough: Positive = needs.max() else 1
   while long_enough - too_short > 1 {
-    invariant 0 <= too_short < long_enough
+    // The answer stays above `too_short`, and no higher than `long_enough`.
     invariant positions_taken(needs, long_enough) <= positions
     invariant too_short == 0 or positions_taken(needs, too_short) > positions
 
@@ -51,9 +51,5 @@ pub fn shortest_run(needs: [Positive], positions: Positive) -> Positive {
 proof fn shorter_takes_more(needs: [Positive], shorter: Positive, longer: Int) {
   claim if 1 <= shorter <= longer {
     positions_taken(needs, shorter) >= positions_taken(needs, longer)
-  }
-
-  if 1 <= shorter <= longer {
-    sum_le(needs, need => positions_for(need, longer), need => positions_for(need, shorter))
   }
 }

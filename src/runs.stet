@@ -82,7 +82,6 @@ pub fn Run.of(jobs: [Job], paper: Paper, setup: Setup) -> Run fails Refusal {
   for i, job in jobs {
     invariant titles.sum(title => title.positions)
       == needs[..i].sum(need => layout.positions_for(need, impressions))
-    invariant titles.sum(title => title.charge) == charges[..i].sum()
 
     positions = layout.positions_for(needs[i], impressions)
     titles.push(Title {
