@@ -1,5 +1,6 @@
 // Plans a list with plenty of stock, and again with about as much as that plan used.
-import ./orders { Count, Job, Order, Paper, Positive, Setup }
+import random
+import ./orders { Count, Job, Money, Order, Paper, Positive, Setup }
 import ./planner
 import ./plans { Plan }
 import ./samples { cover }
@@ -69,4 +70,58 @@ test "with a sheet less than any grouping takes, the least urgent cover waits" {
   expect waiting(plan) == "M:paper_ran_out"
   expect plan.sheets_used(silk(7999)) == 7500
   expect plan.cost() == 1972.50
+}
+
+// Up to three finishes on one paper. The first is too long for the exact search, and the others
+// may be. Round quantities are the likeliest to fill a sheet exactly.
+fn drawn_jobs(edit rng: random.Rng, paper: Str) -> List<Job> {
+  step = [1, 500][rng.below(2)]
+  var jobs = List<Job>()
+  for finish in 0..=rng.below(3) {
+    count = if finish == 0 or rng.below(2) == 0 { 13 + rng.below(12) } else { 1 + rng.below(6) }
+    for _ in 0..count {
+      jobs.push(
+        cover(
+          "{paper} {jobs.size}",
+          quantity: step * (1 + rng.below(10_000 / step)),
+          day: 1 + rng.below(28),
+          spoilage: 50 * rng.below(2),
+          paper: paper,
+          finish: "{finish}",
+        )
+      )
+    }
+  }
+
+  jobs
+}
+
+test "a stock that covers the plan with ample stock prints every job, for no more" (seed: u32) {
+  set_time_limit(120s)
+  var rng = random.new(seed)
+  setup = Setup { cost: Money.units(rng.below(30_000)), sheets: rng.below(300) }
+  jobs = drawn_jobs(edit rng, "board")
+  ample = Paper {
+    name: "board",
+    positions: 1 + rng.below(10),
+    stock: jobs.sum(job => job.quantity + job.spoilage + setup.sheets),
+    price_per_1000: Money.units(rng.below(40_000)),
+  }
+
+  first = planner.plan(Order { setup, papers: [ample], jobs })
+  expect waiting(first) == ""
+
+  // The second order also has a paper that may run out.
+  other = silk(rng.below(3000))
+  with_others = jobs + lettered(thirteen[..4])
+  for spare in [0, rng.below(1000)] {
+    bought = Paper { ..ample, stock: first.sheets_used(ample) + spare }
+    second = planner.plan(Order { setup, papers: [other, bought], jobs: with_others })
+    expect second.postponed.all(one => one.job.paper == other.name)
+    expect second.runs.filter(run => run.paper == bought).sum(run => run.cost) <= first.cost()
+    expect second.sheets_used(bought) <= bought.stock
+  }
+
+  short = Paper { ..ample, stock: first.sheets_used(ample) - 1 }
+  expect planner.plan(Order { setup, papers: [short], jobs }).sheets_used(short) <= short.stock
 }
