@@ -1,6 +1,7 @@
 # Notes
 
 ## Open questions about the spec
+- **Should rule 8 also protect the urgent part of a list that doesn't fit whole?** Here it doesn't, since the owner asked that postponing stay as it is below that stock. So if the stock just covers the plan for 13 covers, adding a less urgent 14th may postpone the 13th too.
 - **May a later job use the paper that an earlier one couldn't?** Here it may not. Once a paper runs out for one job, every less urgent job on that paper waits too, even a small one that would fit. The exception is a job that the whole stock couldn't print: it waits without holding up the others.
 - **Do deadlines limit which jobs share a sheet?** The spec gives no press speed or calendar, so here they only say which jobs are most urgent. A run is due when its most urgent job is.
 - **Does a finish cost anything?** The spec gives no prices. Here a run costs one setup plus its sheets, and a finish only decides who may share.
@@ -13,8 +14,10 @@
 5. A plan never uses more of a paper than is in stock.
 6. No job is lost or printed twice: each is in one run, or is postponed.
 7. A job waits only when its paper has run out, and never while a less urgent job gets that paper, unless the whole stock couldn't print it.
+8. A stock that covers the sheets of a paper's plan with ample stock postpones nothing on that paper, and costs no more than that plan. README.md says what's ample.
 
 ## Other rules
+- Rule 8 also holds for the jobs that remain once those that the whole stock couldn't print are set aside.
 - Of two jobs that are due on the same day, the one that needs fewer copies is more urgent, and then the one that's listed first.
 - A job is printed whole in one run. It's never split between runs, or printed in part.
 - Surplus is the copies beyond the quantity and the spoilage allowance. A position that no job needs is left blank, so a job gets the fewest positions that serve it.

@@ -26,6 +26,13 @@ fn batches(jobs: [Job], paper: Paper, setup: Setup) -> List<Batch> {
   all
 }
 
+// No grouping takes fewer sheets than this, which counts every sheet as full and every copy as
+// needed. It takes no search.
+pub fn sheets_at_least(jobs: [Job], paper: Paper, setup: Setup) -> Int {
+  runs = jobs.size.ceil_div(paper.positions)
+  jobs.sum(job => job.need()).ceil_div(paper.positions) + runs * setup.sheets
+}
+
 // Whether `cheapest` would find a grouping.
 pub fn fits_stock(jobs: [Job], paper: Paper, setup: Setup) -> Bool {
   fewest_sheets = batches(jobs, paper, setup)
@@ -34,9 +41,17 @@ pub fn fits_stock(jobs: [Job], paper: Paper, setup: Setup) -> Bool {
   fewest_sheets <= paper.stock
 }
 
-// The jobs of each run, in the cheapest grouping that was found within the paper's stock. Of two
-// that cost the same, it's the one that takes less paper.
-pub fn cheapest(jobs: [Job], paper: Paper, setup: Setup) -> List<List<Job>>? {
+pub data Choice {
+  groups: List<List<Job>>,  // the jobs of each run
+
+  // The least stock with which the search makes this choice. It's counted before the exchanges, so
+  // the groups may take fewer sheets.
+  stock_asked: Int,
+}
+
+// The cheapest grouping that was found within the paper's stock. Of two that cost the same, it's
+// the one that takes less paper.
+pub fn cheapest(jobs: [Job], paper: Paper, setup: Setup) -> Choice? {
   all = batches(jobs, paper, setup)
 
   // A state is the number of batches whose grouping has been chosen.
@@ -63,7 +78,7 @@ pub fn cheapest(jobs: [Job], paper: Paper, setup: Setup) -> List<List<Job>>? {
     for group in indexes { groups.push(group.map(i => batch.jobs[i])) }
   }
 
-  groups
+  Choice { groups, stock_asked: best.sheets }
 }
 
 // In thousandths of a cent, before each run's cost is rounded.

@@ -1,3 +1,4 @@
+import ./orders { Count }
 import ./samples { board, cover, usual_setup }
 
 // Each run's titles, as in "A+B C", or "none".
@@ -5,7 +6,7 @@ fn chosen(jobs: [Job], paper: Paper, setup: Setup = usual_setup) -> Text {
   found = cheapest(jobs, paper, setup)
   expect fits_stock(jobs, paper, setup) == (found is not none)
 
-  groups = found else return "none"
+  groups = found?.groups else return "none"
   groups.map(group => group.map(job => job.title).sorted().join("+")).sorted().join(" ")
 }
 
@@ -33,6 +34,21 @@ test "when paper is short, a setup is added only where it's needed" {
   expect chosen(jobs, board(2, 1099)) == "none"
 }
 
+test "the bound on sheets is met by full sheets, and no grouping goes below it" (
+  quantities: List<u16>,
+  positions: u8,
+) {
+  full = [cover("A", 1000), cover("B", 1000), cover("C", 300), cover("D", 300)]
+  expect sheets_at_least(full, board(2), usual_setup) == 1400
+  expect chosen(full, board(2, 1400)) == "A+B C+D"
+
+  jobs = quantities.first_items(6).map(quantity => cover("any", 1 + Int(quantity)))
+  paper = board(1 + Int(positions))
+  if Count.of(sheets_at_least(jobs, paper, usual_setup) - 1) is some(stock) {
+    expect not fits_stock(jobs, Paper { ..paper, stock }, usual_setup)
+  }
+}
+
 test "when everything is free, it saves paper" {
   free = Paper { ..board(), price_per_1000: 0 }
   expect chosen([cover("A", 4000), cover("B", 4)], free, Setup { cost: 0 }) == "A B"
@@ -40,5 +56,5 @@ test "when everything is free, it saves paper" {
 
 test "a list that's longer than a batch still fills its sheets" {
   jobs = List.filled_by(most_in_batch + 44, i => cover("{i}", 1000))
-  expect cheapest(jobs, board(), usual_setup)?.size == 75
+  expect cheapest(jobs, board(), usual_setup)?.groups.size == 75
 }

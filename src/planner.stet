@@ -1,7 +1,7 @@
 // The library's entry point: it turns an order into a plan. It uses no files, clock or randomness.
 import ./audit
 import ./costs { cost_alone, sheets_alone }
-import ./orders { Job, Order, Paper, Problem, Setup }
+import ./orders { Job, Money, Order, Paper, Problem, Setup }
 import ./packing
 import ./plans { Plan, Postponed, Reason }
 import ./runs { Run }
@@ -41,12 +41,47 @@ fn plan_paper(jobs: [Job], paper: Paper, setup: Setup) -> Plan {
     }
   }
 
+  planned = best_runs(queue, paper, setup)
+  for job in queue[job_count(planned)..] {
+    postponed.push(postpone(job, :paper_ran_out, paper, setup))
+  }
+
+  Plan { runs: planned, postponed }
+}
+
+// Runs for the front of the queue. If the stock covers the runs that ample stock would get, these
+// print the whole queue too, and cost no more.
+fn best_runs(queue: [Job], paper: Paper, setup: Setup) -> List<Run> {
+  // This only saves a search that couldn't succeed.
+  if packing.sheets_at_least(queue, paper, setup) > paper.stock {
+    return rationed_runs(queue, paper, setup)
+  }
+
+  choice = packing.cheapest(queue, Paper { ..paper, stock: Int.max_value() }, setup)
+    else panic("any jobs fit an ample stock")
+  ample = choice.groups.flat_map(group => runs_for(group, paper, setup))
+  if choice.stock_asked <= paper.stock { return ample }
+
+  // A search within this stock passes over that choice, though its finished runs may fit. What it
+  // finds instead may be better or worse.
+  rationed = rationed_runs(queue, paper, setup)
+  if sheets(ample) > paper.stock { return rationed }
+  if job_count(rationed) < queue.size { return ample }
+  if (cost(rationed), sheets(rationed)) <= (cost(ample), sheets(ample)) { rationed } else { ample }
+}
+
+fn job_count(planned: [Run]) -> Int { planned.sum(run => run.titles.size) }
+fn sheets(planned: [Run]) -> Int { planned.sum(run => run.sheets) }
+fn cost(planned: [Run]) -> Money { planned.sum(run => run.cost) }
+
+// Runs for as many jobs from the front of the queue as a search within the stock finds room for.
+fn rationed_runs(queue: [Job], paper: Paper, setup: Setup) -> List<Run> {
   var accepted = most_that_fit(queue, paper, setup)
-  groups = packing.cheapest(queue[..accepted], paper, setup) else panic("these jobs fit the stock")
-  var planned = groups.flat_map(group => runs_for(group, paper, setup))
+  choice = packing.cheapest(queue[..accepted], paper, setup) else panic("these jobs fit the stock")
+  var planned = choice.groups.flat_map(group => runs_for(group, paper, setup))
 
   // Among many jobs the search isn't exact, so it may leave enough for the next job to run alone.
-  var left = paper.stock - planned.sum(run => run.sheets)
+  var left = paper.stock - sheets(planned)
   while queue.get(accepted) is some(next) and sheets_alone(next, paper, setup) <= left {
     run = run_alone(next, paper, setup)
     left -= run.sheets
@@ -54,8 +89,7 @@ fn plan_paper(jobs: [Job], paper: Paper, setup: Setup) -> Plan {
     accepted += 1
   }
 
-  for job in queue[accepted..] { postponed.push(postpone(job, :paper_ran_out, paper, setup)) }
-  Plan { runs: planned, postponed }
+  planned
 }
 
 // Of two jobs that are due on the same day, the smaller goes first, so that more are printed.

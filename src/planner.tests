@@ -96,5 +96,6 @@ test "paper that the exchanges save goes to the next job" {
   paper = board(4, 6875)
 
   expect most_that_fit(jobs, paper, usual_setup) == 13
+  expect job_count(rationed_runs(jobs, paper, usual_setup)) == 14
   expect plan(Order { setup: usual_setup, papers: [paper], jobs }).postponed.is_empty()
 }

@@ -72,6 +72,22 @@ test "with a sheet less than any grouping takes, the least urgent cover waits" {
   expect plan.cost() == 1972.50
 }
 
+test "a job that's too large for the stock doesn't cost the others their plan" {
+  plan = plan_on_silk(lettered(thirteen) + [cover("huge", 100_000, paper: "Silk")], 8125)
+  expect waiting(plan) == "huge:exceeds_stock"
+  expect plan.cost() <= 2286.88
+}
+
+test "a tight stock keeps a grouping that's cheaper than the one for ample stock" {
+  // With ample stock, these take 11,250 sheets and cost 2,778.75.
+  jobs = lettered([1000, 2000, 2000, 2500, 3500, 4000, 5000, 5500, 6000, 6500, 8500, 8500, 10_000])
+  expect plan_on_silk(jobs, 100_000).cost() <= 2778.75
+
+  plan = plan_on_silk(jobs, 11_250)
+  expect waiting(plan) == ""
+  expect plan.cost() <= 2672.16
+}
+
 // Up to three finishes on one paper. The first is too long for the exact search, and the others
 // may be. Round quantities are the likeliest to fill a sheet exactly.
 fn drawn_jobs(edit rng: random.Rng, paper: Str) -> List<Job> {
