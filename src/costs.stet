@@ -1,24 +1,33 @@
 // What printing costs, and how a run's cost is split among its titles.
 import ./orders { Job, Money, Paper, Setup }
+import ./tariff
 
 // One setup, and the sheets rounded up to a cent. Rounding up means that fewer sheets in one run
 // never cost more than they would in several.
 pub fn run_cost(sheets: Int, paper: Paper, setup: Setup) -> Money {
+  claim result.units == tariff.run_cents(sheets, paper, setup)
+
   setup.cost + Money.units((sheets * paper.price_per_1000.units).ceil_div(1000))
 }
 
 // The sheets that a job takes in a run of its own, with every position to itself.
 pub fn sheets_alone(job: Job, paper: Paper, setup: Setup) -> Int {
+  claim result == tariff.lone_sheets(job, paper, setup)
+
   job.need().ceil_div(paper.positions) + setup.sheets
 }
 
 pub fn cost_alone(job: Job, paper: Paper, setup: Setup) -> Money {
+  claim result.units == tariff.lone_cents(job, paper, setup)
+
   run_cost(sheets_alone(job, paper, setup), paper, setup)
 }
 
 // The price of the paper under the copies that a job needs, rounded down to a cent. The rest of a
 // run's cost is setup and waste.
 pub fn own_paper_cost(job: Job, paper: Paper) -> Money {
+  claim result.units == tariff.own_paper_cents(job, paper)
+
   Money.units(job.need() * paper.price_per_1000.units / paper.positions / 1000)
 }
 

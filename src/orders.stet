@@ -35,7 +35,14 @@ pub data Order { setup: Setup, papers: List<Paper>, jobs: List<Job> }
 pub Order is Json
 
 // The fewest copies that the job can be given.
-pub fn Job.need(self) -> Positive { @quantity + @spoilage }
+pub fn Job.need(self) -> Positive {
+  claim result == @exact_need()
+
+  @quantity + @spoilage
+}
+
+// The same for claims, where it can't overflow.
+pub spec fn Job.exact_need(self) -> Int { @quantity + @spoilage }
 
 // Why an order can't be planned.
 pub type Problem =

@@ -3,6 +3,7 @@ import time
 import ./costs { Bounds, cost_alone, own_paper_cost, run_cost }
 import ./layout
 import ./orders { Job, Money, Paper, Positive, Setup }
+import ./tariff
 
 // A job's part in a run.
 pub data Title {
@@ -31,7 +32,7 @@ pub type Run {
 }
   claim @titles.size > 0
   claim @sheets == @impressions + @setup.sheets
-  claim @cost == run_cost(@sheets, @paper, @setup)
+  claim @cost.units == tariff.run_cents(@sheets, @paper, @setup)
 
   // Every job gets its quantity and its spoilage allowance, from positions that fit on the sheet.
   claim every title in @titles { title.copies >= title.job.quantity + title.job.spoilage }
@@ -46,11 +47,15 @@ pub type Run {
   // The charges equal the run's cost, and no title pays more than it would alone.
   claim @titles.sum(title => title.charge) == @cost
   claim every title in @titles { title.charge <= title.cost_alone }
-  claim every title in @titles { title.cost_alone == cost_alone(title.job, @paper, @setup) }
+  claim every title in @titles {
+    title.cost_alone.units == tariff.lone_cents(title.job, @paper, @setup)
+  }
 
   // No title is paid to take part, or has the others pay for its paper.
   claim every title in @titles { 0 <= title.own_paper <= title.charge }
-  claim every title in @titles { title.own_paper == own_paper_cost(title.job, @paper) }
+  claim every title in @titles {
+    title.own_paper.units == tariff.own_paper_cents(title.job, @paper)
+  }
 
 // Why some jobs can't share a sheet.
 pub type Refusal = no_jobs | too_many_jobs | other_paper | mixed_finishes | dearer_than_alone

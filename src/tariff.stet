@@ -1,0 +1,37 @@
+// What the prices mean, for claims to use. None of this runs, and its arithmetic is exact. The
+// figures are defined apart from costs.stet, so that a slip there can't change them too.
+import ./orders { Job, Paper, Setup }
+
+// What some setups and sheets come to before any rounding, in thousandths of a cent.
+pub spec fn exact_price(runs: Int, sheets: Int, paper: Paper, setup: Setup) -> Int {
+  runs * setup.cost.units * 1000 + sheets * paper.price_per_1000.units
+}
+
+// A run costs the fewest whole cents that cover one setup and its sheets.
+pub spec fn run_cents(sheets: Int, paper: Paper, setup: Setup) -> Int {
+  claim (result - 1) * 1000 < exact_price(1, sheets, paper, setup) <= result * 1000
+
+  exact_price(1, sheets, paper, setup).ceil_div(1000)
+}
+
+// Alone, a job takes the fewest sheets that hold its copies, and those that a setup spoils.
+pub spec fn lone_sheets(job: Job, paper: Paper, setup: Setup) -> Int {
+  claim (result - setup.sheets) * paper.positions >= job.quantity + job.spoilage
+  claim (result - setup.sheets - 1) * paper.positions < job.quantity + job.spoilage
+
+  setup.sheets + job.exact_need().ceil_div(paper.positions)
+}
+
+pub spec fn lone_cents(job: Job, paper: Paper, setup: Setup) -> Int {
+  run_cents(lone_sheets(job, paper, setup), paper, setup)
+}
+
+// A title's own paper is the whole cents in the price of the positions under its copies.
+pub spec fn own_paper_cents(job: Job, paper: Paper) -> Int {
+  spec per_cent = 1000 * paper.positions
+  spec price = (job.quantity + job.spoilage) * paper.price_per_1000.units
+
+  claim result * per_cent <= price < (result + 1) * per_cent
+
+  job.exact_need() * paper.price_per_1000.units / (1000 * paper.positions)
+}
