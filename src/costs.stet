@@ -41,6 +41,14 @@ pub fn split(cost: Money, titles: [Bounds]) -> List<Money> {
   claim result.size == titles.size
   claim result.sum() == cost
   claim every i in 0..titles.size { titles[i].own_paper <= result[i] <= titles[i].alone }
+  claim every i in 0..titles.size {
+    tariff.is_in_proportion(
+      share: result[i].units - titles[i].own_paper.units,
+      amount: cost.units - titles.sum(title => title.own_paper.units),
+      weight: titles[i].alone.units - titles[i].own_paper.units,
+      whole: titles.sum(title => title.alone.units - title.own_paper.units),
+    )
+  }
 
   shared = cost - titles.sum(title => title.own_paper)
   if shared == 0 { return titles.map(title => title.own_paper) }

@@ -57,6 +57,16 @@ pub type Run {
     title.own_paper.units == tariff.own_paper_cents(title.job, @paper)
   }
 
+  // The setup and waste are split in proportion to what each title would have had alone.
+  claim every title in @titles {
+    tariff.is_in_proportion(
+      share: title.charge.units - title.own_paper.units,
+      amount: @cost.units - @titles.sum(other => other.own_paper.units),
+      weight: title.cost_alone.units - title.own_paper.units,
+      whole: @titles.sum(other => other.cost_alone.units - other.own_paper.units),
+    )
+  }
+
 // Why some jobs can't share a sheet.
 pub type Refusal = no_jobs | too_many_jobs | other_paper | mixed_finishes | dearer_than_alone
 
@@ -97,6 +107,16 @@ pub fn Run.of(jobs: [Job], paper: Paper, setup: Setup) -> Run fails Refusal {
       charge: charges[i],
       cost_alone: bounds[i].alone,
     })
+  }
+
+  prove titles.sum(title => title.own_paper.units) == bounds.sum(title => title.own_paper.units)
+  prove titles.sum(title => title.cost_alone.units - title.own_paper.units)
+    == bounds.sum(title => title.alone.units - title.own_paper.units)
+
+  prove every i in 0..titles.size {
+    titles[i].charge == charges[i]
+      and titles[i].own_paper == bounds[i].own_paper
+      and titles[i].cost_alone == bounds[i].alone
   }
 
   Run { paper, finish: first.finish, setup, impressions, sheets, cost, titles }

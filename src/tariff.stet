@@ -35,3 +35,10 @@ pub spec fn own_paper_cents(job: Job, paper: Paper) -> Int {
 
   job.exact_need() * paper.price_per_1000.units / (1000 * paper.positions)
 }
+
+// A share is less than a cent away from the amount's exact part `weight / whole`.
+pub spec fn is_in_proportion(share: Int, amount: Int, weight: Int, whole: Int) -> Bool {
+  opaque
+
+  if whole == 0 { share == 0 } else { (share - 1) * whole < amount * weight < (share + 1) * whole }
+}
