@@ -7,6 +7,7 @@ pub type Breach =
   | job_lost_or_repeated
   | wrong_terms  // A run's paper or setup isn't the order's.
   | stock_exceeded
+  | wrong_reason          // The reason that's given for a wait isn't the true one.
   | overtaken             // A job waits while a less urgent one gets its paper.
   | postponed_needlessly  // What's left of the paper would print the next job.
 
@@ -19,28 +20,27 @@ pub fn breach(order: Order, plan: Plan) -> Breach? {
     return :wrong_terms
   }
 
+  reasons = Map.of(plan.postponed, postponed => (postponed.job.title, postponed.reason))
   for paper in order.papers {
     left = paper.stock - plan.sheets_used(paper)
     if left < 0 { return :stock_exceeded }
 
-    next = next_in_line(waiting, paper, order.setup) else continue
-    if printed.any(job => job.paper == paper.name and job.deadline > next.deadline) {
-      return :overtaken
+    var queue = List<Job>()
+    for job in order.jobs {
+      if job.paper != paper.name { continue }
+      is_too_large = sheets_alone(job, paper, order.setup) > paper.stock
+      if is_too_large != (reasons.get(job.title) is some(:exceeds_stock)) { return :wrong_reason }
+      if not is_too_large { queue.push(job) }
     }
 
-    if sheets_alone(next, paper, order.setup) <= left { return :postponed_needlessly }
+    // The sort is stable, so jobs that tie stay as they were listed.
+    queue.sort_by(job => (job.deadline, job.need()))
+    next = queue.find_where(job => reasons.has(job.title)) else continue
+    if queue[next..].any(job => not reasons.has(job.title)) { return :overtaken }
+    if sheets_alone(queue[next], paper, order.setup) <= left { return :postponed_needlessly }
   }
 
   none
 }
 
 fn by_title(jobs: [Job]) -> List<Job> { jobs.sorted_by(job => job.title[..]) }
-
-// The most urgent of the waiting jobs that the paper's whole stock could print.
-fn next_in_line(waiting: [Job], paper: Paper, setup: Setup) -> Job? {
-  possible = waiting.filter(
-    job => job.paper == paper.name and sheets_alone(job, paper, setup) <= paper.stock
-  )
-
-  possible.min_by(job => (job.deadline, job.need()))
-}

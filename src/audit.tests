@@ -1,4 +1,4 @@
-import ./plans { Postponed }
+import ./plans { Postponed, Reason }
 import ./runs { Run }
 import ./samples { board, cover, usual_setup }
 
@@ -7,24 +7,25 @@ const early: Job = cover("early", 400, day: 1)
 const late: Job = cover("late", 400, day: 2)
 
 // Audits a plan that gives each printed job its own run.
-fn verdict(stock: Int, printed: [Job], waiting: [Job]) -> Breach? {
+fn verdict(
+  stock: Int,
+  printed: [Job],
+  waiting: [Job],
+  reason: Reason = :paper_ran_out,
+  ordered: [Job] = [early, late],
+) -> Breach? {
   paper = board(4, stock)
   plan = Plan {
     runs: printed.map(job => Run.of([job], paper, usual_setup)),
-    postponed: waiting.map(job => Postponed {
-      job,
-      reason: :paper_ran_out,
-      sheets_alone: 150,
-      cost_alone: 130,
-    }),
+    postponed: waiting.map(job => Postponed { job, reason, sheets_alone: 150, cost_alone: 130 }),
   }
 
-  breach(Order { setup: usual_setup, papers: [paper], jobs: [early, late] }, plan)
+  breach(Order { setup: usual_setup, papers: [paper], jobs: ordered }, plan)
 }
 
 expect verdict(300, [early, late], []) is none
 expect verdict(299, [early], [late]) is none
-expect verdict(149, [], [early, late]) is none
+expect verdict(149, [], [early, late], :exceeds_stock) is none
 
 expect verdict(300, [early], []) == :job_lost_or_repeated
 expect verdict(300, [early, early], []) == :job_lost_or_repeated
@@ -34,6 +35,24 @@ expect verdict(299, [early, late], []) == :stock_exceeded
 expect verdict(299, [late], [early]) == :overtaken
 expect verdict(300, [early], [late]) == :postponed_needlessly
 expect verdict(150, [], [early, late]) == :postponed_needlessly
+
+test "the reason for a wait has to be the true one" {
+  expect verdict(149, [], [early, late], :paper_ran_out) == :wrong_reason
+  expect verdict(299, [early], [late], :exceeds_stock) == :wrong_reason
+  expect verdict(150, [], [early, late], :exceeds_stock) == :wrong_reason
+}
+
+test "on the same day, a larger job can't go before a smaller one" {
+  larger = cover("larger", 390, day: 1, spoilage: 11)
+  expect verdict(151, [early], [larger], ordered: [larger, early]) is none
+  expect verdict(151, [larger], [early], ordered: [larger, early]) == :overtaken
+}
+
+test "of two jobs that tie, the one that's listed first has to go first" {
+  twin = Job { ..early, title: "twin" }
+  expect verdict(150, [twin], [early], ordered: [twin, early]) is none
+  expect verdict(150, [early], [twin], ordered: [twin, early]) == :overtaken
+}
 
 test "a run has to use the order's own paper and setup" {
   order = Order { setup: usual_setup, papers: [board()], jobs: [early] }
