@@ -13,12 +13,13 @@
 4. No title pays more than it would alone.
 5. A plan never uses more of a paper than is in stock.
 6. No job is lost or printed twice: each is in one run, or is postponed.
-7. A job waits only when its paper has run out, and never while a less urgent job gets that paper, unless the whole stock couldn't print it.
+7. A job waits only when its paper has run out, and never while a less urgent job gets that paper, unless the whole stock couldn't print it. The paper has run out when what's left couldn't print the next job, either alone or by adding it to one of the runs.
 8. A stock that covers the sheets of a paper's plan with ample stock postpones nothing on that paper, and costs no more than that plan. README.md says what's ample.
 
 ## Other rules
 - Rule 8 also holds for the jobs that remain once those that the whole stock couldn't print are set aside.
 - Of two jobs that are due on the same day, the one that needs fewer copies is more urgent, and then the one that's listed first.
+- If the quicker search leaves paper over, the next job gets a run of its own if that fits, and otherwise joins the run that it lengthens least.
 - A job is printed whole in one run. It's never split between runs, or printed in part.
 - Surplus is the copies beyond the quantity and the spoilage allowance. A position that no job needs is left blank, so a job gets the fewest positions that serve it.
 - Of two groupings that cost the same, the one that takes less paper is chosen.

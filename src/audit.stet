@@ -2,6 +2,7 @@
 import ./costs { sheets_alone }
 import ./orders { Job, Order, Paper, Setup }
 import ./plans { Plan }
+import ./runs { Run }
 
 pub type Breach =
   | job_lost_or_repeated
@@ -9,7 +10,7 @@ pub type Breach =
   | stock_exceeded
   | wrong_reason          // The reason that's given for a wait isn't the true one.
   | overtaken             // A job waits while a less urgent one gets its paper.
-  | postponed_needlessly  // What's left of the paper would print the next job.
+  | postponed_needlessly  // What's left of the paper would print the next job, alone or not.
 
 // The first rule that the plan breaks. The order has to have passed its own check.
 pub fn breach(order: Order, plan: Plan) -> Breach? {
@@ -38,9 +39,19 @@ pub fn breach(order: Order, plan: Plan) -> Breach? {
     next = queue.find_where(job => reasons.has(job.title)) else continue
     if queue[next..].any(job => not reasons.has(job.title)) { return :overtaken }
     if sheets_alone(queue[next], paper, order.setup) <= left { return :postponed_needlessly }
+    if plan.runs.any(run => could_share(run, queue[next], left)) { return :postponed_needlessly }
   }
 
   none
 }
 
 fn by_title(jobs: [Job]) -> List<Job> { jobs.sorted_by(job => job.title[..]) }
+
+// Whether the job would fit on the run's sheet, if the run took all the sheets that are left.
+fn could_share(run: Run, job: Job, left: Int) -> Bool {
+  if job.paper != run.paper.name or job.finish != run.finish { return false }
+
+  longest = run.impressions + left
+  taken = run.titles.sum(title => title.job.need().ceil_div(longest))
+  job.need().ceil_div(longest) <= run.paper.positions - taken
+}

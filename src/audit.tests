@@ -24,7 +24,7 @@ fn verdict(
 }
 
 expect verdict(300, [early, late], []) is none
-expect verdict(299, [early], [late]) is none
+expect verdict(249, [early], [late]) is none
 expect verdict(149, [], [early, late], :exceeds_stock) is none
 
 expect verdict(300, [early], []) == :job_lost_or_repeated
@@ -35,6 +35,14 @@ expect verdict(299, [early, late], []) == :stock_exceeded
 expect verdict(299, [late], [early]) == :overtaken
 expect verdict(300, [early], [late]) == :postponed_needlessly
 expect verdict(150, [], [early, late]) == :postponed_needlessly
+
+test "a job can't wait if it could have shared a run" {
+  // Together, these two take 250 sheets.
+  expect verdict(each(250, 299), [early], [late]) == :postponed_needlessly
+
+  matte = Job { ..late, finish: "matte" }
+  expect verdict(299, [early], [matte], ordered: [early, matte]) is none
+}
 
 test "the reason for a wait has to be the true one" {
   expect verdict(149, [], [early, late], :paper_ran_out) == :wrong_reason

@@ -10,11 +10,11 @@ pub fn positions_for(need: Positive, impressions: Positive) -> Positive {
   need.ceil_div(impressions)
 }
 
-spec fn positions_taken(needs: [Positive], impressions: Positive) -> Int {
+pub spec fn positions_taken(needs: [Positive], impressions: Positive) -> Int {
   needs.sum(need => positions_for(need, impressions))
 }
 
-fn fits(needs: [Positive], impressions: Positive, positions: Positive) -> Bool {
+pub fn fits(needs: [Positive], impressions: Positive, positions: Positive) -> Bool {
   claim result == (positions_taken(needs, impressions) <= positions)
 
   needs.sum(need => positions_for(need, impressions)) <= positions

@@ -1,7 +1,7 @@
 // The library's entry point: it turns an order into a plan. It uses no files, clock or randomness.
 import ./audit
 import ./costs { cost_alone, sheets_alone }
-import ./orders { Job, Money, Order, Paper, Problem, Setup }
+import ./orders { Count, Job, Money, Order, Paper, Problem, Setup }
 import ./packing
 import ./plans { Plan, Postponed, Reason }
 import ./runs { Run }
@@ -80,16 +80,37 @@ fn rationed_runs(queue: [Job], paper: Paper, setup: Setup) -> List<Run> {
   choice = packing.cheapest(queue[..accepted], paper, setup) else panic("these jobs fit the stock")
   var planned = choice.groups.flat_map(group => runs_for(group, paper, setup))
 
-  // Among many jobs the search isn't exact, so it may leave enough for the next job to run alone.
-  var left = paper.stock - sheets(planned)
-  while queue.get(accepted) is some(next) and sheets_alone(next, paper, setup) <= left {
-    run = run_alone(next, paper, setup)
-    left -= run.sheets
-    planned.push(run)
+  // Among many jobs the search isn't exact, so it may leave room for more.
+  while queue.get(accepted) is some(next) and add_if_room(edit planned, next, paper, setup) {
     accepted += 1
   }
 
   planned
+}
+
+// Prints the job from the paper that's left, alone if that fits, or else in one of the runs.
+fn add_if_room(edit planned: List<Run>, job: Job, paper: Paper, setup: Setup) -> Bool {
+  left: Count = paper.stock - sheets(planned)
+  if sheets_alone(job, paper, setup) <= left {
+    planned.push(run_alone(job, paper, setup))
+    return true
+  }
+
+  at = run_to_join(planned, job, left) else return false
+  joined = planned.remove(at).jobs() + [job]
+  planned.extend(runs_for(joined, paper, setup))
+  true
+}
+
+// Which run could print the job too, for the fewest more sheets.
+fn run_to_join(planned: [Run], job: Job, left: Count) -> Size? {
+  var best: Size? = none, fewest = 0
+  for at, run in planned {
+    added = run.sheets_to_add(job, left) else continue
+    if best is none or added < fewest { (best, fewest) = (at, added) }
+  }
+
+  best
 }
 
 // Of two jobs that are due on the same day, the smaller goes first, so that more are printed.

@@ -99,3 +99,12 @@ test "paper that the exchanges save goes to the next job" {
   expect job_count(rationed_runs(jobs, paper, usual_setup)) == 14
   expect plan(Order { setup: usual_setup, papers: [paper], jobs }).postponed.is_empty()
 }
+
+test "a job that can't run alone joins the run that it lengthens least" {
+  planned = [cover("A", 1200), cover("B", 900), cover("C", 1500)].map(
+    job => run_alone(job, board(), usual_setup)
+  )
+
+  expect run_to_join(planned, cover("D", 300), 1000) == 1
+  expect run_to_join(planned, cover("D", 300), 74) is none
+}

@@ -72,6 +72,22 @@ test "with a sheet less than any grouping takes, the least urgent cover waits" {
   expect plan.cost() == 1972.50
 }
 
+test "a cover doesn't wait while a run has a blank position for it" {
+  jobs = lettered([4000, 5500, 500, 7000, 7500, 500, 2000, 10_000, 9500, 500, 9000, 4500, 500])
+  plan = plan_on_silk(jobs, 9100)
+  expect waiting(plan) == ""
+  expect plan.sheets_used(silk(9100)) == 9000
+}
+
+test "a cover doesn't wait if the paper that's left would lengthen a run enough for it" {
+  jobs = lettered([2500, 6500, 5500, 7500, 9000, 4500, 1500, 8500, 7500, 4500, 500, 2500, 1000])
+  plan = plan_on_silk(jobs, 9175)
+  expect waiting(plan) == ""
+
+  // M joins C, G and K, whose run goes from 1,100 impressions to 1,375.
+  expect plan.sheets_used(silk(9175)) == 9125
+}
+
 test "a job that's too large for the stock doesn't cost the others their plan" {
   plan = plan_on_silk(lettered(thirteen) + [cover("huge", 100_000, paper: "Silk")], 8125)
   expect waiting(plan) == "huge:exceeds_stock"

@@ -2,7 +2,7 @@
 import time
 import ./costs { Bounds, cost_alone, own_paper_cost, run_cost }
 import ./layout
-import ./orders { Job, Money, Paper, Positive, Setup }
+import ./orders { Count, Job, Money, Paper, Positive, Setup }
 import ./tariff
 
 // A job's part in a run.
@@ -127,4 +127,19 @@ pub fn Run.blank_positions(self) -> Int { @paper.positions - @titles.sum(title =
 // The earliest deadline among its jobs.
 pub fn Run.due(self) -> time.Date {
   @titles.map(title => title.job.deadline).min() else panic("a run has a title")
+}
+
+pub fn Run.jobs(self) -> List<Job> { @titles.map(title => title.job) }
+
+// The fewest impressions that the run would have to add to print this job too, or none if it can't
+// do that with these spare sheets.
+pub fn Run.sheets_to_add(self, job: Job, spare: Count) -> Int? {
+  if job.paper != @paper.name or job.finish != @finish or @titles.size >= @paper.positions {
+    return none
+  }
+
+  var needs: List<Positive> = @titles.map(title => title.job.need())
+  needs.push(job.need())
+  if not layout.fits(needs, @impressions + spare, @paper.positions) { return none }
+  layout.shortest_run(needs, @paper.positions) - @impressions
 }

@@ -44,3 +44,13 @@ test "a job in a run of its own pays its cost alone" (
   run = Run.of([cover("A", 1 + Int(quantity), spoilage: spoilage)], paper, usual_setup)
   expect run.titles[0].charge == run.titles[0].cost_alone
 }
+
+test "a run has room for another job if it has a position to spare at its longest" {
+  run = Run.of([cover("A", 900)], board(), usual_setup)
+  expect run.sheets_to_add(cover("B", 300), 75) == 75
+  expect run.sheets_to_add(cover("B", 300), 1000) == 75
+  expect run.sheets_to_add(cover("B", 300), 74) is none
+  expect run.sheets_to_add(cover("B", 300, finish: "matte"), 1000) is none
+  expect run.sheets_to_add(cover("B", 300, paper: "laid"), 1000) is none
+  expect Run.of([cover("A", 9)], board(1), usual_setup).sheets_to_add(cover("B", 1), 1000) is none
+}
