@@ -1,11 +1,12 @@
 // Compares the planner with a slow model that tries every way to group the jobs and to deal out the
-// positions. The model calls nothing of the planner's.
+// positions, and on larger orders with a quicker one. The models call nothing of the planner's.
+import random
 import ./orders { Job, Money, Order, Paper, Setup }
 import ./planner
 import ./samples { cover }
 
 // What some runs take, not counting their price.
-data Usage { runs: Int, sheets: Int }
+pub data Usage { runs: Int, sheets: Int }
 
 // The fewest impressions for these jobs, if they can share a sheet.
 fn impressions(jobs: [Job], positions: Int) -> Int? {
@@ -49,16 +50,86 @@ fn ways(jobs: [Job], paper: Paper, setup: Setup) -> List<Usage> {
   all.filter(way => way.sheets <= paper.stock)
 }
 
+// Twelve jobs have four million groupings, which is too many to list. This works out the same
+// answers for each set of the jobs from those for smaller sets. A set has a bit for each job.
+//
+// It returns the fewest impressions in all, for each number of runs that could print these jobs.
+fn fewest_impressions(alike: [Job], positions: Int) -> Map<Int, Int> {
+  // `lengths[set][n]` is the shortest run for that set on n positions.
+  var lengths: List<List<Int?>> = [List.filled(positions + 1, some(0))]
+  for job in alike {
+    lengths.extend(lengths.map(others => List.filled_by(positions + 1, n => {
+      List
+        .filled_by(n, i => i + 1)
+        .filter_map(
+          given => max(try others[n - given], (job.quantity + job.spoilage + given - 1) / given)
+        )
+        .min()
+    })))
+  }
+
+  // `totals[set][n]` is the fewest impressions for that set in n runs.
+  var totals: List<List<Int?>> = [[0]]
+  for _ in alike {
+    // The sets so far are those without this job. Its run takes any part of each.
+    bit = totals.size
+    for others in 0..bit {
+      var best: List<Int?> = List.filled(totals[others].size + 1, none), part = others
+      loop {
+        if lengths[bit + part][positions] is some(length) {
+          for runs, found in totals[others - part] {
+            total = length + (found else continue)
+            best[runs + 1] = min(total, best[runs + 1] else total)
+          }
+        }
+
+        if part == 0 { break }
+        part = (part - 1) & others
+      }
+
+      totals.push(best)
+    }
+  }
+
+  var by_runs = Map<Int, Int>()
+  for runs, found in totals[totals.size - 1] { by_runs[runs] = found else continue }
+  by_runs
+}
+
+// Of the ways to print all these jobs from the stock, the one with the fewest sheets for each
+// number of runs.
+pub fn best_ways(jobs: [Job], paper: Paper, setup: Setup) -> List<Usage> {
+  var all: List<Usage> = [Usage { runs: 0, sheets: 0 }]
+  for _, alike in jobs.group_by(job => job.finish) {
+    options = fewest_impressions(alike, paper.positions)
+    all = all.flat_map(way => options.map((runs, length) => Usage {
+      runs: way.runs + runs,
+      sheets: way.sheets + length + runs * setup.sheets,
+    }))
+  }
+
+  best_of(all.filter(way => way.sheets <= paper.stock))
+}
+
+fn best_of(all: [Usage]) -> List<Usage> {
+  var best = all.sorted_by(way => (way.runs, way.sheets))
+  best.dedup_by(way => way.runs)
+  best
+}
+
 // Drops the least urgent job until the rest fit.
-fn accepted_jobs(jobs: [Job], paper: Paper, setup: Setup) -> List<Job> {
+fn accepted_jobs(jobs: [Job], paper: Paper, setup: Setup) -> (List<Job>, List<Usage>) {
   var kept = jobs.filter(job => not ways([job], paper, setup).is_empty())
   kept.sort_by(job => (job.deadline, job.quantity + job.spoilage))
-  while ways(kept, paper, setup).is_empty() { _ = kept.pop() }
-  kept
+  loop {
+    found = best_ways(kept, paper, setup)
+    if not found.is_empty() { return (kept, found) }
+    _ = kept.pop()
+  }
 }
 
 // In thousandths of a cent.
-fn price(way: Usage, paper: Paper, setup: Setup) -> Int {
+pub fn price(way: Usage, paper: Paper, setup: Setup) -> Int {
   1000 * way.runs * setup.cost.units + way.sheets * paper.price_per_1000.units
 }
 
@@ -84,14 +155,54 @@ test "a small order gets the model's jobs, at the model's lowest cost" (
     jobs.push(cover("{i}", draft.quantity, draft.day, draft.spoilage, finish: finish))
   }
 
+  // This tries the two models against each other too.
+  (accepted, best) = accepted_jobs(jobs, paper, setup)
+  expect best == best_of(ways(accepted, paper, setup))
+  expect best_ways(jobs, paper, setup) == best_of(ways(jobs, paper, setup))
+  expect_models_plan(jobs, paper, setup)
+}
+
+test "so does an order with up to twelve jobs to each finish" (seed: u32) {
+  set_time_limit(120s)
+  var rng = random.new(seed)
+  setup = Setup { cost: Money.units(rng.below(30_000)), sheets: rng.below(300) }
+  positions = 2 + rng.below(12)
+
+  // Round quantities are the likeliest to tie, and to fill a sheet exactly.
+  step = [1, 500][rng.below(2)]
+  var jobs = List<Job>()
+  for finish, count in [12, rng.below(13), rng.below(7)] {
+    for _ in 0..count {
+      quantity = step * (1 + rng.below(10_000 / step))
+      spoilage = 50 * rng.below(2)
+      jobs.push(cover("{jobs.size}", quantity, 1 + rng.below(4), spoilage, finish: "{finish}"))
+    }
+  }
+
+  rng.shuffle(edit jobs)
+  ample = Paper {
+    name: "board",
+    positions,
+    stock: 1_000_000,
+    price_per_1000: Money.units(rng.below(40_000)),
+  }
+
+  // With a sheet less than the cheapest plan takes, it has to add a setup or postpone a job.
+  used = expect_models_plan(jobs, ample, setup)
+  expect_models_plan(jobs, Paper { ..ample, stock: used - 1 }, setup)
+  expect_models_plan(jobs, Paper { ..ample, stock: rng.below(used) }, setup)
+}
+
+// Returns the sheets that the plan uses.
+fn expect_models_plan(jobs: List<Job>, paper: Paper, setup: Setup) -> ignorable Int {
   plan = planner.plan(Order { setup, papers: [paper], jobs })
-  accepted = accepted_jobs(jobs, paper, setup)
+  (accepted, best) = accepted_jobs(jobs, paper, setup)
   expect plan.runs.flat_map(run => run.titles.map(title => title.job.title)).sorted()
     == accepted.map(job => job.title).sorted()
 
   used = Usage { runs: plan.runs.size, sheets: plan.sheets_used(paper) }
   expect (price(used, paper, setup), used.sheets)
-    == ways(accepted, paper, setup).map(way => (price(way, paper, setup), way.sheets)).min()
+    == best.map(way => (price(way, paper, setup), way.sheets)).min()
 
   for run in plan.runs {
     expect run.cost.units
@@ -105,4 +216,6 @@ test "a small order gets the model's jobs, at the model's lowest cost" (
   for waiting in plan.postponed {
     expect (waiting.reason is :exceeds_stock) == ways([waiting.job], paper, setup).is_empty()
   }
+
+  used.sheets
 }
