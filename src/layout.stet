@@ -10,8 +10,30 @@ pub fn positions_for(need: Positive, impressions: Positive) -> Positive {
   need.ceil_div(impressions)
 }
 
-pub spec fn positions_taken(needs: [Positive], impressions: Positive) -> Int {
-  needs.sum(need => positions_for(need, impressions))
+pub spec fn positions_taken(needs: [Int], impressions: Int) -> Int {
+  require impressions >= 1
+
+  needs.sum(need => need.ceil_div(impressions))
+}
+
+// The length of the shortest run, found by trying each in turn.
+pub spec fn least_length(needs: [Int], positions: Int) -> Int {
+  opaque
+
+  claim 1 <= result <= max(needs.sum(need => need.abs()), 1)
+  claim if needs.size <= positions { positions_taken(needs, result) <= positions }
+  claim every shorter in 1..result { positions_taken(needs, shorter) > positions }
+
+  longest = max(needs.sum(need => need.abs()), 1)
+  for length in 1..longest {
+    invariant every shorter in 1..length { positions_taken(needs, shorter) > positions }
+
+    if positions_taken(needs, length) <= positions { return length }
+  }
+
+  prove every need in needs { need <= longest }
+  proof one_position_each(needs, longest)
+  longest
 }
 
 pub fn fits(needs: [Positive], impressions: Positive, positions: Positive) -> Bool {
@@ -24,6 +46,7 @@ pub fn fits(needs: [Positive], impressions: Positive, positions: Positive) -> Bo
 pub fn shortest_run(needs: [Positive], positions: Positive) -> Positive {
   require needs.size <= positions
   claim positions_taken(needs, result) <= positions
+  claim result == least_length(needs, positions)
   claim every shorter: Positive {
     if shorter < result and needs.size > 0 { positions_taken(needs, shorter) > positions }
   }
@@ -48,8 +71,23 @@ pub fn shortest_run(needs: [Positive], positions: Positive) -> Positive {
   long_enough
 }
 
-proof fn shorter_takes_more(needs: [Positive], shorter: Positive, longer: Int) {
+pub proof fn shorter_takes_more(needs: [Int], shorter: Int, longer: Int) {
+  require every need in needs { need >= 1 }
   claim if 1 <= shorter <= longer {
     positions_taken(needs, shorter) >= positions_taken(needs, longer)
   }
+}
+
+proof fn one_position_each(needs: [Int], length: Int) {
+  require length >= 1, every need in needs { need <= length }
+  claim positions_taken(needs, length) <= needs.size
+}
+
+pub proof fn order_is_ignored(a: [Int], b: [Int], positions: Int) {
+  require is_permutation(a, b)
+  claim least_length(a, positions) == least_length(b, positions)
+
+  permutation_sum(a, b, need => need.abs())
+  permutation_sum(a, b, need => need.ceil_div(least_length(a, positions)))
+  permutation_sum(a, b, need => need.ceil_div(least_length(b, positions)))
 }

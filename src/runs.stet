@@ -32,6 +32,7 @@ pub type Run {
 }
   claim @titles.size > 0
   claim @sheets == @impressions + @setup.sheets
+  claim @sheets == tariff.shared_sheets(@titles.map(title => title.job), @paper, @setup)
   claim @cost.units == tariff.run_cents(@sheets, @paper, @setup)
 
   // Every job gets its quantity and its spoilage allowance, from positions that fit on the sheet.
@@ -70,11 +71,18 @@ pub type Run {
 // Why some jobs can't share a sheet.
 pub type Refusal = no_jobs | too_many_jobs | other_paper | mixed_finishes | dearer_than_alone
 
+pub spec fn can_share(jobs: [Job], paper: Paper) -> Bool {
+  1 <= jobs.size <= paper.positions
+    and every job in jobs { job.paper == paper.name and job.finish == jobs[0].finish }
+}
+
 // Puts the jobs on one sheet, with the shortest run that serves them all. A position that nobody
 // needs is left blank. It doesn't look at the paper's stock.
 pub fn Run.of(jobs: [Job], paper: Paper, setup: Setup) -> Run fails Refusal {
   claim if succeeds { result.paper == paper and result.setup == setup }
   claim if succeeds { result.titles.map(title => title.job) == jobs }
+  claim succeeds == (can_share(jobs, paper) and not tariff.is_dearer_shared(jobs, paper, setup))
+  claim if fails and can_share(jobs, paper) { fails :dearer_than_alone }
 
   first = jobs.first() else fail :no_jobs
   if jobs.size > paper.positions { fail :too_many_jobs }
@@ -82,6 +90,7 @@ pub fn Run.of(jobs: [Job], paper: Paper, setup: Setup) -> Run fails Refusal {
   if jobs.any(job => job.finish != first.finish) { fail :mixed_finishes }
 
   needs: List<Positive> = jobs.map(job => job.need())
+  prove needs == tariff.needs_of(jobs)
   impressions = layout.shortest_run(needs, paper.positions)
   sheets = impressions + setup.sheets
   cost = run_cost(sheets, paper, setup)
@@ -96,7 +105,7 @@ pub fn Run.of(jobs: [Job], paper: Paper, setup: Setup) -> Run fails Refusal {
   var titles = List<Title>()
   for i, job in jobs {
     invariant titles.sum(title => title.positions)
-      == needs[..i].sum(need => layout.positions_for(need, impressions))
+      == layout.positions_taken(needs[..i], impressions)
 
     positions = layout.positions_for(needs[i], impressions)
     titles.push(Title {
@@ -119,6 +128,7 @@ pub fn Run.of(jobs: [Job], paper: Paper, setup: Setup) -> Run fails Refusal {
       and titles[i].cost_alone == bounds[i].alone
   }
 
+  prove titles.map(title => title.job) == jobs
   Run { paper, finish: first.finish, setup, impressions, sheets, cost, titles }
 }
 
@@ -131,15 +141,31 @@ pub fn Run.due(self) -> time.Date {
 
 pub fn Run.jobs(self) -> List<Job> { @titles.map(title => title.job) }
 
+// Whether the run could print this job too, with these spare sheets.
+pub spec fn Run.has_room_for(self, job: Job, spare: Int) -> Bool {
+  joined = @titles.map(title => title.job) + [job]
+  can_share(joined, @paper) and tariff.shared_sheets(joined, @paper, @setup) <= @sheets + spare
+}
+
 // The fewest impressions that the run would have to add to print this job too, or none if it can't
 // do that with these spare sheets.
 pub fn Run.sheets_to_add(self, job: Job, spare: Count) -> Int? {
+  claim (result is not none) == @has_room_for(job, spare)
+
+  spec joined = @titles.map(title => title.job) + [job]
+  prove joined[0].finish == @finish and joined[@titles.size] == job
   if job.paper != @paper.name or job.finish != @finish or @titles.size >= @paper.positions {
     return none
   }
 
   var needs: List<Positive> = @titles.map(title => title.job.need())
   needs.push(job.need())
+  prove needs == tariff.needs_of(joined)
+  proof layout.shorter_takes_more(
+    needs,
+    layout.least_length(needs, @paper.positions),
+    @impressions + spare,
+  )
   if not layout.fits(needs, @impressions + spare, @paper.positions) { return none }
   layout.shortest_run(needs, @paper.positions) - @impressions
 }

@@ -1,5 +1,6 @@
 // What the prices mean, for claims to use. None of this runs, and its arithmetic is exact. The
 // figures are defined apart from costs.stet, so that a slip there can't change them too.
+import ./layout
 import ./orders { Job, Paper, Setup }
 
 // What some setups and sheets come to before any rounding, in thousandths of a cent.
@@ -24,6 +25,18 @@ pub spec fn lone_sheets(job: Job, paper: Paper, setup: Setup) -> Int {
 
 pub spec fn lone_cents(job: Job, paper: Paper, setup: Setup) -> Int {
   run_cents(lone_sheets(job, paper, setup), paper, setup)
+}
+
+pub spec fn needs_of(jobs: [Job]) -> List<Int> { jobs.map(job => job.exact_need()) }
+
+// The fewest sheets that these jobs could take in one run.
+pub spec fn shared_sheets(jobs: [Job], paper: Paper, setup: Setup) -> Int {
+  setup.sheets + layout.least_length(needs_of(jobs), paper.positions)
+}
+
+pub spec fn is_dearer_shared(jobs: [Job], paper: Paper, setup: Setup) -> Bool {
+  run_cents(shared_sheets(jobs, paper, setup), paper, setup)
+    > jobs.sum(job => lone_cents(job, paper, setup))
 }
 
 // A title's own paper is the whole cents in the price of the positions under its copies.
