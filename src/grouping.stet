@@ -32,14 +32,19 @@ fn among_all(needs: [Positive], positions: Positive, setup_sheets: Count) -> Lis
   })
 
   var search = Tradeoffs.new(everyone)
-  for placed in 1..=everyone {
+  for placed in 1..everyone + 1 {
+    invariant every step in search.offered { step.from < placed }
+
     // The order of runs doesn't matter, so let the last be the one that has the lowest cover. The
     // loop goes through each subset of the others that could have been placed before it.
     others = placed & (placed - 1)
     var earlier = others
     loop {
+      invariant 0 <= earlier <= others
+      invariant every step in search.offered { step.from < placed }
+
       if sheets_for[placed - earlier] is some(sheets) {
-        search.offer(Step { from: earlier, to: placed, runs: 1 }, sheets)
+        search.offer(Step { from: earlier, to: placed, runs: 1, sheets })
       }
 
       if earlier == 0 { break }
@@ -66,10 +71,14 @@ fn members(set: Int) -> List<Size> {
 // state is the number of covers, from the smallest up, that have a run.
 fn among_neighbors(needs: [Positive], positions: Positive, setup_sheets: Count) -> List<Grouping> {
   var search = Tradeoffs.new(needs.size)
-  for to in 1..=needs.size {
+  for to in 1..needs.size + 1 {
+    invariant every step in search.offered { step.from < to }
+
     for from in max(to - positions, 0)..to {
+      invariant every step in search.offered { step.from < to }
+
       sheets = layout.shortest_run(needs[from..to], positions) + setup_sheets
-      search.offer(Step { from, to, runs: 1 }, sheets)
+      search.offer(Step { from, to, runs: 1, sheets })
     }
   }
 

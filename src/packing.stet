@@ -57,8 +57,17 @@ pub fn cheapest(jobs: [Job], paper: Paper, setup: Setup) -> Choice? {
   // A state is the number of batches whose grouping has been chosen.
   var search = Tradeoffs.new(all.size)
   for i, batch in all {
+    invariant every step in search.offered { step.from < i }
+
     for candidate in batch.candidates {
-      search.offer(Step { from: i, to: i + 1, runs: candidate.groups.size }, candidate.sheets)
+      invariant every step in search.offered { step.from <= i }
+
+      search.offer(Step {
+        from: i,
+        to: i + 1,
+        runs: candidate.groups.size,
+        sheets: candidate.sheets,
+      })
     }
   }
 

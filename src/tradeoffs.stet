@@ -2,39 +2,114 @@
 // builds up its answer: for each state of the search and each number of runs, it holds the way
 // there that takes the fewest sheets. What a state means is up to the search, which starts at 0.
 
-// `from` and `runs` describe the last step, and `sheets` is for the whole way.
-data Way { sheets: Int, from: Size, runs: Size }
-
-pub data Step { from: Size, to: Size, runs: Size }
+pub data Step { from: Size, to: Size, runs: Size, sheets: Int }
 pub data Route { runs: Size, sheets: Int, steps: List<Step> }
 
-// `best[state][runs]` is none if that many runs can't reach the state.
-pub type Tradeoffs { best: List<List<Way?>> }
+// `from` and `runs` describe the last step, and `sheets` is for the whole way.
+data Way { sheets: Int, from: Size, runs: Size, step: ProofOnly<Step> }
 
-pub fn Tradeoffs.new(last_state: Size) -> Tradeoffs {
-  var best = List.filled(last_state + 1, List<Way?>())
-  best[0].push(Way { sheets: 0, from: 0, runs: 0 })
-  Tradeoffs { best }
+// `best[state][runs]` is none if that many runs can't reach the state.
+pub type Tradeoffs { best: List<List<Way?>>, pub readonly offered: ProofOnly<List<Step>> }
+  claim @best.size > 0 and @best[0].size == 1 and @best[0][0] is some(start) and start.sheets == 0
+
+  // Each way extends another by a step that was offered.
+  claim every state in 1..@best.size {
+    every runs in 0..@best[state].size {
+      if @best[state][runs] is some(way) {
+        @offered.has(way.step) and way.step.to == state and is_backed(@best, way, runs)
+      }
+    }
+  }
+
+spec fn way_to(best: [List<Way?>], state: Int, runs: Int) -> Way? {
+  if 0 <= state < best.size and 0 <= runs < best[state].size { best[state][runs] } else { none }
 }
 
-// Offers a step that takes these sheets. Every step into `step.from` has to be offered first.
-pub fn Tradeoffs.offer(edit self, step: Step, sheets: Int) {
-  require step.from < step.to
+spec fn is_backed(best: [List<Way?>], way: Way, runs: Int) -> Bool {
+  way.from == way.step.from
+    and way.runs == way.step.runs
+    and way.from < way.step.to
+    and way_to(best, way.from, runs - way.runs) is some(before)
+    and before.sheets + way.step.sheets == way.sheets
+}
 
-  @best.edit_two(step.from, step.to, (before, after) => {
-    after.grow_to(before.size + step.runs, none)
-    for runs, found in before {
-      way = found else continue
-      total = way.sheets + sheets
-      if after[runs + step.runs] is some(known) and known.sheets <= total { continue }
-      after[runs + step.runs] = Way { sheets: total, from: step.from, runs: step.runs }
+pub spec fn Tradeoffs.last_state(self) -> Int { @best.size - 1 }
+
+// Each step starts where the one before it ended.
+pub spec fn leads(steps: [Step], from: Int, to: Int) -> Bool {
+  if steps.is_empty() { return from == to }
+
+  steps[0].from == from
+    and steps[steps.size - 1].to == to
+    and every i in 1..steps.size { steps[i].from == steps[i - 1].to }
+}
+
+// These steps were offered, and lead all the way.
+pub spec fn Tradeoffs.allows(self, steps: [Step]) -> Bool {
+  leads(steps, 0, @last_state()) and every step in steps { @offered.has(step) }
+}
+
+pub fn Tradeoffs.new(last_state: Size) -> Tradeoffs {
+  claim result.last_state() == last_state and result.offered.is_empty()
+
+  var best = List.filled(last_state + 1, List<Way?>())
+  stay = Step { from: 0, to: 0, runs: 0, sheets: 0 }
+  best[0].push(Way { sheets: 0, from: 0, runs: 0, step: proof_only(stay) })
+  Tradeoffs { best, offered: proof_only([]) }
+}
+
+// Every step into a state has to be offered before any step out of it.
+pub fn Tradeoffs.offer(edit self, step: Step) {
+  require step.from < step.to
+  proved require every earlier in @offered { earlier.from != step.to }
+  claim @offered == old @offered + [step] and @last_state() == (old self).last_state()
+
+  @best.edit_two(step.from, step.to, (before, after) => extend(before, edit after, step))
+  @offered = proof_only(@offered + [step])
+}
+
+// Takes the step from each way in `before`, and keeps it wherever it saves sheets.
+fn extend(before: [Way?], edit after: List<Way?>, step: Step) {
+  claim after.size >= old after.size
+  claim every runs in 0..after.size {
+    if after[runs] is some(way) {
+      (runs < old after.size and identical((old after)[runs], after[runs]))
+        or is_extension(before, way, runs, step)
     }
-  })
+  }
+
+  after.grow_to(before.size + step.runs, none)
+  for runs, found in before {
+    way = found else continue
+    total = way.sheets + step.sheets
+    if after[runs + step.runs] is some(known) and known.sheets <= total { continue }
+    after[runs + step.runs] = Way {
+      sheets: total,
+      from: step.from,
+      runs: step.runs,
+      step: proof_only(step),
+    }
+  }
+}
+
+spec fn is_extension(before: [Way?], way: Way, runs: Int, step: Step) -> Bool {
+  way.step == step
+    and way.from == step.from
+    and way.runs == step.runs
+    and 0 <= runs - step.runs < before.size
+    and before[runs - step.runs] is some(earlier)
+    and earlier.sheets + step.sheets == way.sheets
 }
 
 // The routes to the last state that are worth having. Each takes more runs than the one before it,
 // and fewer sheets.
 pub fn Tradeoffs.routes(self) -> List<Route> {
+  claim every route in result {
+    @allows(route.steps)
+      and route.sheets == route.steps.sum(step => step.sheets)
+      and route.runs == route.steps.sum(step => step.runs)
+  }
+
   var routes = List<Route>()
   for runs, found in @best[@best.size - 1] {
     way = found else continue
@@ -46,10 +121,31 @@ pub fn Tradeoffs.routes(self) -> List<Route> {
 }
 
 fn Tradeoffs.steps(self, runs: Size) -> List<Step> {
+  spec last = way_to(@best, @last_state(), runs)
+
+  proved require last is not none
+  claim @allows(result)
+  claim last is some(whole) and result.sum(step => step.sheets) == whole.sheets
+  claim result.sum(step => step.runs) == runs
+
   var steps = List<Step>(), state: Size = @best.size - 1, runs_left = runs
   while state > 0 {
-    way = @best[state][runs_left] else panic("a step starts from a state that was reached")
-    steps.push(Step { from: way.from, to: state, runs: way.runs })
+    invariant leads(steps.reversed(), state, @last_state())
+    invariant every step in steps { @offered.has(step) }
+    invariant runs_left + steps.sum(step => step.runs) == runs
+    invariant way_to(@best, state, runs_left) is some(here)
+      and way_to(@best, @last_state(), runs) is some(whole)
+      and here.sheets + steps.sum(step => step.sheets) == whole.sheets
+
+    way = @way(state, runs_left)
+    before = @way(way.from, runs_left - way.runs)
+    steps.push(Step {
+      from: way.from,
+      to: state,
+      runs: way.runs,
+      sheets: way.sheets - before.sheets,
+    })
+
     state = way.from
     runs_left -= way.runs
   }
@@ -57,16 +153,22 @@ fn Tradeoffs.steps(self, runs: Size) -> List<Step> {
   steps.reversed()
 }
 
+fn Tradeoffs.way(self, state: Int, runs: Int) -> Way {
+  proved require way_to(@best, state, runs) is not none
+
+  @best[state][runs] else panic("a step starts from a state that was reached")
+}
+
 test "it keeps the best route for each number of runs, if the extra runs save paper" {
   var tradeoffs = Tradeoffs.new(2)
-  first = Step { from: 0, to: 1, runs: 1 }
-  second = Step { from: 1, to: 2, runs: 1 }
-  direct = Step { from: 0, to: 2, runs: 1 }
-  tradeoffs.offer(first, 30)
-  tradeoffs.offer(direct, 100)
-  tradeoffs.offer(Step { ..direct, runs: 2 }, 80)
-  tradeoffs.offer(second, 40)
-  tradeoffs.offer(Step { ..second, runs: 2 }, 40)
+  first = Step { from: 0, to: 1, runs: 1, sheets: 30 }
+  second = Step { from: 1, to: 2, runs: 1, sheets: 40 }
+  direct = Step { from: 0, to: 2, runs: 1, sheets: 100 }
+  tradeoffs.offer(first)
+  tradeoffs.offer(direct)
+  tradeoffs.offer(Step { ..direct, runs: 2, sheets: 80 })
+  tradeoffs.offer(second)
+  tradeoffs.offer(Step { ..second, runs: 2 })
 
   expect tradeoffs.routes() == [
     Route { runs: 1, sheets: 100, steps: [direct] },
