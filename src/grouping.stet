@@ -1,4 +1,6 @@
 // Finds ways to divide compatible covers into runs. It counts sheets, and knows nothing of prices.
+part proofs/grouping
+
 import ./layout
 import ./orders { Count, Positive }
 import ./tradeoffs { Step, Tradeoffs }
@@ -10,10 +12,35 @@ pub const most_for_exact_search = 12
 // Each group is one run, and holds indexes into the list of needs.
 pub data Grouping { groups: List<List<Size>>, sheets: Int }
 
+// Each of this many covers is in exactly one group, and no group is empty or too large for a sheet.
+pub spec fn divides(groups: [List<Size>], count: Int, positions: Int) -> Bool {
+  (every group in groups { is_group(group, count, positions) })
+    and every i in 0..count { groups.sum(group => times_in(group, i)) == 1 }
+}
+
+pub spec fn times_in(group: [Int], cover: Int) -> Int { group.count_of(cover) }
+
+pub spec fn is_group(group: [Int], count: Int, positions: Int) -> Bool {
+  1 <= group.size <= positions and every i in group { 0 <= i < count }
+}
+
+pub spec fn length_of(group: [Int], needs: [Int], positions: Int) -> Int {
+  layout.least_length(group.map(i => needs.get(i) else 0), positions)
+}
+
+// It places every cover, and counts its sheets correctly.
+pub spec fn Grouping.is_sound(self, needs: [Int], positions: Int, setup_sheets: Int) -> Bool {
+  opaque
+
+  divides(@groups, needs.size, positions)
+    and @sheets == @groups.sum(group => length_of(group, needs, positions) + setup_sheets)
+}
+
 // The groupings that are worth having. Each takes more runs than the one before it, and fewer
 // sheets. The needs have to be in rising order.
 pub fn candidates(needs: [Positive], positions: Positive, setup_sheets: Count) -> List<Grouping> {
   require needs.is_sorted()
+  claim every found in result { found.is_sound(needs, positions, setup_sheets) }
 
   if needs.size <= most_for_exact_search {
     among_all(needs, positions, setup_sheets)
@@ -24,27 +51,36 @@ pub fn candidates(needs: [Positive], positions: Positive, setup_sheets: Count) -
 
 // Considers every grouping. A state is the set of covers that have a run, with a bit for each.
 fn among_all(needs: [Positive], positions: Positive, setup_sheets: Count) -> List<Grouping> {
+  require needs.size <= most_for_exact_search
+  claim every found in result { found.is_sound(needs, positions, setup_sheets) }
+
   everyone = (1 << needs.size) - 1
-  sheets_for: List<Int?> = List.filled_by(everyone + 1, set => {
-    group: List<Positive> = members(set).map(i => needs[i])
-    if group.size > positions { return none }
-    layout.shortest_run(group, positions) + setup_sheets
-  })
+  sheets_for: List<Int?> =
+    List.filled_by(everyone + 1, set => sheets_for_set(set, needs, positions, setup_sheets))
 
   var search = Tradeoffs.new(everyone)
   for placed in 1..everyone + 1 {
-    invariant every step in search.offered { step.from < placed }
+    invariant search.last_state() == everyone
+    invariant every step in search.offered {
+      step.from < placed and adds_set(step, needs, positions, setup_sheets)
+    }
 
     // The order of runs doesn't matter, so let the last be the one that has the lowest cover. The
     // loop goes through each subset of the others that could have been placed before it.
     others = placed & (placed - 1)
     var earlier = others
     loop {
-      invariant 0 <= earlier <= others
-      invariant every step in search.offered { step.from < placed }
+      invariant 0 <= earlier <= others and earlier & others == earlier
+      invariant search.last_state() == everyone
+      invariant every step in search.offered {
+        step.from < placed and adds_set(step, needs, positions, setup_sheets)
+      }
 
       if sheets_for[placed - earlier] is some(sheets) {
-        search.offer(Step { from: earlier, to: placed, runs: 1, sheets })
+        step = Step { from: earlier, to: placed, runs: 1, sheets }
+        prove earlier & placed == earlier
+        prove adds_set(step, needs, positions, setup_sheets)
+        search.offer(step)
       }
 
       if earlier == 0 { break }
@@ -52,38 +88,81 @@ fn among_all(needs: [Positive], positions: Positive, setup_sheets: Count) -> Lis
     }
   }
 
-  search.routes().map(route => Grouping {
-    groups: route.steps.map(step => members(step.to - step.from)),
-    sheets: route.sheets,
-  })
+  var found = List<Grouping>()
+  for route in search.routes() {
+    groups = route.steps.map(step => members(step.to - step.from))
+    grouping = Grouping { groups, sheets: route.sheets }
+    proof sets_divide(grouping, route.steps, needs, positions, setup_sheets)
+    found.push(grouping)
+  }
+
+  found
+}
+
+// None if the set has too many covers for a sheet.
+fn sheets_for_set(set: Int, needs: [Positive], positions: Positive, setup_sheets: Count) -> Int? {
+  claim if result is some(sheets) {
+    set_members(set).size <= positions
+      and sheets == length_of(set_members(set), needs, positions) + setup_sheets
+  }
+
+  group = members(set)
+  if group.size > positions { return none }
+  length(group, needs, positions) + setup_sheets
 }
 
 fn members(set: Int) -> List<Size> {
+  claim result == set_members(set)
+
   var indexes = List<Size>()
   for i in 0..most_for_exact_search {
+    invariant indexes == range_list(0, i).filter(cover => bit(set, cover) == 1)
+
     if ((set >> i) & 1) == 1 { indexes.push(i) }
   }
 
   indexes
 }
 
+// The impressions of a run of these covers.
+pub fn length(group: [Size], needs: [Positive], positions: Positive) -> Int {
+  claim result == length_of(group, needs, positions)
+
+  chosen: List<Positive> = group.map(i => needs[i])
+  prove chosen == group.map(i => needs.get(i) else 0)
+  layout.shortest_run(chosen, positions)
+}
+
 // Considers only runs of covers that are next to each other in size, which tend to waste little. A
 // state is the number of covers, from the smallest up, that have a run.
 fn among_neighbors(needs: [Positive], positions: Positive, setup_sheets: Count) -> List<Grouping> {
+  claim every found in result { found.is_sound(needs, positions, setup_sheets) }
+
   var search = Tradeoffs.new(needs.size)
   for to in 1..needs.size + 1 {
-    invariant every step in search.offered { step.from < to }
+    invariant search.last_state() == needs.size
+    invariant every step in search.offered {
+      step.from < to and adds_neighbors(step, needs, positions, setup_sheets)
+    }
 
     for from in max(to - positions, 0)..to {
-      invariant every step in search.offered { step.from < to }
+      invariant search.last_state() == needs.size
+      invariant every step in search.offered {
+        step.from < to and adds_neighbors(step, needs, positions, setup_sheets)
+      }
 
       sheets = layout.shortest_run(needs[from..to], positions) + setup_sheets
       search.offer(Step { from, to, runs: 1, sheets })
     }
   }
 
-  search.routes().map(route => Grouping {
-    groups: route.steps.map(step => List.filled_by(step.to - step.from, i => Size(step.from + i))),
-    sheets: route.sheets,
-  })
+  var found = List<Grouping>()
+  for route in search.routes() {
+    groups = route.steps.map(step => List.filled_by(step.to - step.from, i => Size(step.from + i)))
+    grouping = Grouping { groups, sheets: route.sheets }
+    proof neighbors_divide(grouping, route.steps, needs, positions, setup_sheets)
+    found.push(grouping)
+  }
+
+  found
 }

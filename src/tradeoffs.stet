@@ -159,6 +159,27 @@ fn Tradeoffs.way(self, state: Int, runs: Int) -> Way {
   @best[state][runs] else panic("a step starts from a state that was reached")
 }
 
+// If each step changes some measure of the state by its part's amount, the amounts add up to the
+// whole change.
+pub proof fn changes_add_up<T: Exact>(
+  steps: [Step],
+  to: Int,
+  measure: fn(Int) -> Int,
+  parts: [T],
+  amount: fn(T) -> Int,
+) {
+  require leads(steps, 0, to), parts.size == steps.size
+  require every k in 0..steps.size {
+    amount(parts[k]) == measure(steps[k].to) - measure(steps[k].from)
+  }
+
+  claim parts.sum(amount) == measure(to) - measure(0)
+
+  if steps.last() is some(last) {
+    changes_add_up(steps[..steps.size - 1], last.from, measure, parts[..parts.size - 1], amount)
+  }
+}
+
 test "it keeps the best route for each number of runs, if the extra runs save paper" {
   var tradeoffs = Tradeoffs.new(2)
   first = Step { from: 0, to: 1, runs: 1, sheets: 30 }

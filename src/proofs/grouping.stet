@@ -1,0 +1,131 @@
+// Why each search's routes are groupings.
+part of grouping
+
+spec fn bit(set: Int, i: Int) -> Int {
+  if 0 <= i < most_for_exact_search { (set >> i) & 1 } else { 0 }
+}
+
+spec fn set_members(set: Int) -> List<Int> {
+  range_list(0, most_for_exact_search).filter(cover => bit(set, cover) == 1)
+}
+
+// The step is one run, of covers that had none.
+spec fn adds_set(step: Step, needs: [Int], positions: Int, setup_sheets: Int) -> Bool {
+  group = set_members(step.to - step.from)
+  needs.size <= most_for_exact_search
+    and step.from < step.to < 1 << needs.size
+    and step.from & step.to == step.from
+    and group.size <= positions
+    and step.sheets == length_of(group, needs, positions) + setup_sheets
+}
+
+proof fn member_count(set: Int, below: Int, i: Int) {
+  require 0 <= below <= most_for_exact_search
+  decreases below
+  claim range_list(0, below).filter(cover => bit(set, cover) == 1).count_of(i)
+    == if i < below { bit(set, i) } else { 0 }
+
+  if below > 0 {
+    member_count(set, below - 1, i)
+    prove range_list(0, below) == range_list(0, below - 1) + [below - 1]
+    filter_join(range_list(0, below - 1), [below - 1], cover => bit(set, cover) == 1)
+  }
+}
+
+proof fn added_set(step: Step, needs: [Int], positions: Int, setup_sheets: Int) {
+  spec group = set_members(step.to - step.from)
+
+  require adds_set(step, needs, positions, setup_sheets)
+
+  claim is_group(group, needs.size, positions)
+  claim every i in 0..needs.size { times_in(group, i) == bit(step.to, i) - bit(step.from, i) }
+
+  set = step.to - step.from
+  prove 0 < set < 1 << needs.size and set < 4096 and step.to < 4096
+  prove any i in 0..12 { bit(set, i) == 1 }
+  prove every i in 0..12 { bit(set, i) == bit(step.to, i) - bit(step.from, i) }
+  prove every i in 0..12 { bit(set, i) == 0 or i < needs.size }
+  prove every i in 0..12 { set_members(set).count_of(i) == bit(set, i) } by {
+    member_count(set, 12, i)
+  }
+}
+
+proof fn sets_divide(
+  found: Grouping,
+  steps: [Step],
+  needs: [Int],
+  positions: Int,
+  setup_sheets: Int,
+) {
+  require needs.size <= most_for_exact_search
+  require tradeoffs.leads(steps, 0, (1 << needs.size) - 1)
+  require every step in steps { adds_set(step, needs, positions, setup_sheets) }
+  require found.groups == steps.map(step => set_members(step.to - step.from))
+  require found.sheets == steps.sum(step => step.sheets)
+  claim found.is_sound(needs, positions, setup_sheets)
+
+  prove every step in steps {
+    is_group(set_members(step.to - step.from), needs.size, positions) and every i in 0..needs.size {
+      set_members(step.to - step.from).count_of(i) == bit(step.to, i) - bit(step.from, i)
+    }
+  } by {
+    added_set(step, needs, positions, setup_sheets)
+  }
+
+  prove every i in 0..needs.size { found.groups.sum(group => times_in(group, i)) == 1 } by {
+    tradeoffs.changes_add_up(
+      steps,
+      (1 << needs.size) - 1,
+      set => bit(set, i),
+      found.groups,
+      group => times_in(group, i),
+    )
+    prove bit(0, i) == 0 and bit((1 << needs.size) - 1, i) == 1
+  }
+}
+
+// The step is one run, of the next covers in size.
+spec fn adds_neighbors(step: Step, needs: [Int], positions: Int, setup_sheets: Int) -> Bool {
+  step.from < step.to <= needs.size
+    and step.to - step.from <= positions
+    and step.sheets == layout.least_length(needs[step.from..step.to], positions) + setup_sheets
+}
+
+proof fn range_count(from: Int, to: Int, i: Int) {
+  require from <= to
+  claim range_list(from, to).count_of(i) == Int(i < to) - Int(i < from)
+}
+
+proof fn neighbors_divide(
+  found: Grouping,
+  steps: [Step],
+  needs: [Int],
+  positions: Int,
+  setup_sheets: Int,
+) {
+  require tradeoffs.leads(steps, 0, needs.size)
+  require every step in steps { adds_neighbors(step, needs, positions, setup_sheets) }
+  require found.groups == steps.map(step => range_list(step.from, step.to))
+  require found.sheets == steps.sum(step => step.sheets)
+  claim found.is_sound(needs, positions, setup_sheets)
+
+  prove every step in steps {
+    range_list(step.from, step.to).map(i => needs.get(i) else 0) == needs[step.from..step.to]
+  }
+
+  prove every i in 0..needs.size { found.groups.sum(group => times_in(group, i)) == 1 } by {
+    prove every step in steps {
+      range_list(step.from, step.to).count_of(i) == Int(i < step.to) - Int(i < step.from)
+    } by {
+      range_count(step.from, step.to, i)
+    }
+
+    tradeoffs.changes_add_up(
+      steps,
+      needs.size,
+      placed => Int(i < placed),
+      found.groups,
+      group => times_in(group, i),
+    )
+  }
+}
