@@ -3,6 +3,7 @@ part proofs/grouping
 
 import ./layout
 import ./orders { Count, Positive }
+import ./proofs/counting
 import ./tradeoffs { Step, Tradeoffs }
 
 // Trying every grouping takes three times as long for each cover that's added. For this many, it

@@ -1,8 +1,12 @@
 // Chooses the runs for one paper's jobs. Each finish is grouped separately, but they all draw on
 // the same stock, so the choice among their groupings is made together.
+part proofs/packing
+
 import ./exchanges
 import ./grouping { Grouping }
 import ./orders { Job, Paper, Positive, Setup }
+import ./proofs/counting { shares_out }
+import ./tariff
 import ./tradeoffs { Route, Step, Tradeoffs }
 
 // A search takes time and memory by the square of its size, so a longer list is cut into batches.
@@ -13,17 +17,91 @@ const most_in_batch = 256
 data Batch { jobs: List<Job>, needs: List<Positive>, candidates: List<Grouping> }
 
 fn batches(jobs: [Job], paper: Paper, setup: Setup) -> List<Batch> {
+  claim every batch in result { batch.is_sound(paper, setup) }
+  claim shares_out(result.map(batch => batch.jobs), jobs)
+
+  by_finish = jobs.group_by(job => job.finish)
   var all = List<Batch>()
-  for _, alike in jobs.group_by(job => job.finish) {
-    by_size = alike.sorted_by(job => job.need())
-    for part in by_size.chunks(most_in_batch) {
-      needs: List<Positive> = part.map(job => job.need())
-      candidates = grouping.candidates(needs, paper.positions, setup.sheets)
-      all.push(Batch { jobs: part, needs, candidates })
+  for finish, alike in by_finish {
+    invariant every batch in all { batch.is_sound(paper, setup) }
+    invariant every job: Job {
+      all.sum(batch => batch.jobs.count_of(job))
+        == if _rest.has(job.finish) { 0 } else { jobs.count_of(job) }
     }
+
+    prove every job in alike { job.finish == finish }
+    prove every job: Job {
+      alike.count_of(job) == if job.finish == finish { jobs.count_of(job) } else { 0 }
+    }
+
+    all.append(batches_of_one_finish(alike, paper, setup))
   }
 
   all
+}
+
+fn batches_of_one_finish(jobs: [Job], paper: Paper, setup: Setup) -> List<Batch> {
+  proved require has_one_finish(jobs)
+  claim every batch in result { batch.is_sound(paper, setup) }
+  claim every job: Job {
+    result.sum(batch => batch.jobs.count_of(job)) == jobs.count_of(job)
+  }
+
+  by_size = jobs.sorted_by(job => job.need())
+  prove every job in by_size { job.finish == jobs[0].finish }
+  prove every job: Job {
+    by_size.chunks(most_in_batch).remaining().sum(later => later.count_of(job))
+      == by_size.count_of(job)
+  } by {
+    counting.flat_count(by_size.chunks(most_in_batch).remaining(), job)
+  }
+
+  var all = List<Batch>()
+  for part in by_size.chunks(most_in_batch) {
+    invariant every batch in all { batch.is_sound(paper, setup) }
+    invariant every job: Job {
+      all.sum(batch => batch.jobs.count_of(job))
+          + _rest.remaining().sum(later => later.count_of(job))
+        == jobs.count_of(job)
+    }
+
+    all.push(Batch.new(part, paper, setup))
+  }
+
+  all
+}
+
+fn Batch.new(jobs: [Job], paper: Paper, setup: Setup) -> Batch {
+  proved require has_one_finish(jobs) and jobs.size <= most_in_batch
+  claim result.jobs == jobs and result.is_sound(paper, setup)
+
+  needs: List<Positive> = jobs.map(job => job.need())
+  Batch { jobs, needs, candidates: grouping.candidates(needs, paper.positions, setup.sheets) }
+}
+
+// The jobs of each run, in the grouping that the step was made from.
+fn Batch.groups(self, step: Step, paper: Paper, setup: Setup) -> List<List<Job>> {
+  proved require @is_sound(paper, setup) and @has_candidate(step)
+  claim shares_out(result, @jobs)
+  claim every group in result { fits_a_sheet(group, paper) }
+  claim result.sum(group => tariff.shared_sheets(group, paper, setup)) <= step.sheets
+  claim result.size == step.runs
+
+  chosen = @candidates.first_where(
+    found => found.groups.size == step.runs and found.sheets == step.sheets
+  ) else panic("each step was made from a candidate")
+  prove chosen.is_sound(@needs, paper.positions, setup.sheets)
+  var indexes = copy chosen.groups
+  if @jobs.size > grouping.most_for_exact_search {
+    exchanges.improve(edit indexes, @needs, paper.positions)
+  }
+
+  prove exchanges.is_no_worse(indexes, chosen.groups, @needs, paper.positions)
+  groups: List<List<Job>> = indexes.map(group => group.map(i => @jobs[i]))
+  proof looked_up(groups, indexes, @jobs, paper, setup)
+  prove indexes.sum(group => grouping.length_of(group, @needs, paper.positions) + setup.sheets)
+    <= chosen.sheets
+  groups
 }
 
 // No grouping takes fewer sheets than this, which counts every sheet as full and every copy as
@@ -49,18 +127,59 @@ pub data Choice {
   stock_asked: Int,
 }
 
+pub spec fn has_one_finish(jobs: [Job]) -> Bool {
+  every job in jobs { job.finish == jobs[0].finish }
+}
+
+pub spec fn fits_a_sheet(group: [Job], paper: Paper) -> Bool {
+  1 <= group.size <= paper.positions and has_one_finish(group)
+}
+
 // The cheapest grouping that was found within the paper's stock. Of two that cost the same, it's
 // the one that takes less paper.
 pub fn cheapest(jobs: [Job], paper: Paper, setup: Setup) -> Choice? {
+  claim if result is some(choice) {
+    shares_out(choice.groups, jobs)
+      and (every group in choice.groups { fits_a_sheet(group, paper) })
+      and choice.groups.sum(group => tariff.shared_sheets(group, paper, setup))
+        <= choice.stock_asked
+      and choice.stock_asked <= paper.stock
+  }
+
   all = batches(jobs, paper, setup)
+  in_stock = routes_through(all).filter(route => route.sheets <= paper.stock)
+  best = try in_stock.min_by(route => (exact_cost(route, paper, setup), route.sheets))
+  prove picks_from_each(best, all)
+
+  var groups = List<List<Job>>()
+  for i, step in best.steps {
+    invariant every group in groups { fits_a_sheet(group, paper) }
+    invariant every job: Job {
+      groups.sum(group => group.count_of(job)) == all[..i].sum(batch => batch.jobs.count_of(job))
+    }
+
+    invariant groups.sum(group => tariff.shared_sheets(group, paper, setup))
+      <= best.steps[..i].sum(done => done.sheets)
+
+    groups.append(all[i].groups(step, paper, setup))
+  }
+
+  Choice { groups, stock_asked: best.sheets }
+}
+
+// The ways worth having to choose a grouping for every batch.
+fn routes_through(all: [Batch]) -> List<Route> {
+  claim every route in result { picks_from_each(route, all) }
 
   // A state is the number of batches whose grouping has been chosen.
   var search = Tradeoffs.new(all.size)
   for i, batch in all {
-    invariant every step in search.offered { step.from < i }
+    invariant search.last_state() == all.size
+    invariant every step in search.offered { step.from < i and picks_one(step, all) }
 
     for candidate in batch.candidates {
-      invariant every step in search.offered { step.from <= i }
+      invariant search.last_state() == all.size
+      invariant every step in search.offered { step.from <= i and picks_one(step, all) }
 
       search.offer(Step {
         from: i,
@@ -71,23 +190,12 @@ pub fn cheapest(jobs: [Job], paper: Paper, setup: Setup) -> Choice? {
     }
   }
 
-  in_stock = search.routes().filter(route => route.sheets <= paper.stock)
-  best = try in_stock.min_by(route => (exact_cost(route, paper, setup), route.sheets))
-
-  var groups = List<List<Job>>()
-  for step in best.steps {
-    batch = all[step.from]
-    chosen = batch.candidates.first_where(candidate => candidate.groups.size == step.runs)
-      else panic("each step was made from a candidate")
-    var indexes = copy chosen.groups
-    if batch.jobs.size > grouping.most_for_exact_search {
-      exchanges.improve(edit indexes, batch.needs, paper.positions)
-    }
-
-    for group in indexes { groups.push(group.map(i => batch.jobs[i])) }
+  routes = search.routes()
+  prove every route in routes { picks_from_each(route, all) } by {
+    one_batch_at_a_time(route.steps, all.size)
   }
 
-  Choice { groups, stock_asked: best.sheets }
+  routes
 }
 
 // In thousandths of a cent, before each run's cost is rounded.

@@ -129,3 +129,23 @@ proof fn neighbors_divide(
     )
   }
 }
+
+// Adding up something about each cover, group by group, counts each cover once.
+pub proof fn sum_by_group(groups: [List<Size>], count: Size, positions: Int, f: fn(Size) -> Int) {
+  require divides(groups, count, positions)
+  claim groups.sum(group => group.sum(f)) == List.filled_by(count, i => Size(i)).sum(f)
+
+  everyone: List<Size> = List.filled_by(count, i => Size(i))
+  prove everyone == range_list(0, count)
+  prove every cover: Size {
+    groups.sum(group => group.count_of(cover)) == everyone.count_of(cover)
+  } by {
+    range_count(0, count, cover)
+    prove groups.sum(group => group.count_of(cover)) == groups.sum(group => times_in(group, cover))
+    prove if cover >= count {
+      every group in groups { times_in(group, cover) == 0 }
+    }
+  }
+
+  counting.sum_by_parts(groups, everyone, f)
+}

@@ -1,0 +1,70 @@
+// Why the chosen groups hold every job, and fit the stock.
+part of packing
+
+spec fn Batch.is_sound(self, paper: Paper, setup: Setup) -> Bool {
+  has_one_finish(@jobs)
+    and @jobs.size <= most_in_batch
+    and @needs == tariff.needs_of(@jobs)
+    and every found in @candidates { found.is_sound(@needs, paper.positions, setup.sheets) }
+}
+
+spec fn Batch.has_candidate(self, step: Step) -> Bool {
+  any found in @candidates {
+    found.groups.size == step.runs and found.sheets == step.sheets
+  }
+}
+
+spec fn picks_one(step: Step, all: [Batch]) -> Bool {
+  step.to == step.from + 1 and step.from < all.size and all[step.from].has_candidate(step)
+}
+
+spec fn picks_from_each(route: Route, all: [Batch]) -> Bool {
+  route.steps.size == all.size
+    and route.sheets == route.steps.sum(step => step.sheets)
+    and every i in 0..all.size { all[i].has_candidate(route.steps[i]) }
+}
+
+proof fn one_batch_at_a_time(steps: [Step], count: Int) {
+  require tradeoffs.leads(steps, 0, count), every step in steps { step.to == step.from + 1 }
+  claim steps.size == count and every i in 0..count { steps[i].from == i }
+
+  prove every i in 0..steps.size { steps[i].from == i }
+}
+
+// What's true of groups of indexes is true of the jobs that they stand for.
+proof fn looked_up(
+  groups: [List<Job>],
+  indexes: [List<Size>],
+  jobs: [Job],
+  paper: Paper,
+  setup: Setup,
+) {
+  spec needs = tariff.needs_of(jobs)
+
+  require has_one_finish(jobs), grouping.divides(indexes, jobs.size, paper.positions)
+  require groups.size == indexes.size, jobs.size <= most_in_batch
+  require every k in 0..groups.size { groups[k] == indexes[k].map(i => jobs[i]) }
+
+  claim shares_out(groups, jobs)
+  claim every group in groups { fits_a_sheet(group, paper) }
+  claim groups.sum(group => tariff.shared_sheets(group, paper, setup))
+    == indexes.sum(group => grouping.length_of(group, needs, paper.positions) + setup.sheets)
+
+  prove every k in 0..groups.size {
+    tariff.needs_of(groups[k]) == indexes[k].map(i => tariff.needs_of(jobs).get(i) else 0)
+  }
+
+  prove every k in 0..groups.size {
+    tariff.shared_sheets(groups[k], paper, setup)
+      == grouping.length_of(indexes[k], tariff.needs_of(jobs), paper.positions) + setup.sheets
+  }
+
+  prove every job: Job {
+    groups.sum(group => group.count_of(job)) == jobs.count_of(job)
+  } by {
+    grouping.sum_by_group(indexes, jobs.size, paper.positions, i => Int(jobs.get(i) == job))
+    prove every k in 0..groups.size {
+      groups[k].count_of(job) == indexes[k].sum(i => Int(jobs.get(i) == job))
+    }
+  }
+}
