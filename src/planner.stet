@@ -1,10 +1,19 @@
 // The library's entry point: it turns an order into a plan. It uses no files, clock or randomness.
+part proofs/planner
+
 import ./audit
 import ./costs { cost_alone, sheets_alone }
+import ./layout
 import ./orders { Count, Job, Money, Order, Paper, Problem, Setup }
 import ./packing
 import ./plans { Plan, Postponed, Reason }
-import ./runs { Run }
+import ./promises {
+  goes_before, has_run_out_for, jobs_in, printable, prints, serves, times_postponed, times_printed,
+  total_sheets,
+}
+import ./proofs/counting
+import ./runs { Run, can_share }
+import ./tariff
 
 pub fn plan(order: Order) -> Plan fails Problem {
   claim if succeeds { audit.breach(order, result) is none }
@@ -15,6 +24,7 @@ pub fn plan(order: Order) -> Plan fails Problem {
   by_paper = order.jobs.group_by(job => job.paper)
   for paper in order.papers {
     jobs = by_paper.get(paper.name) else continue
+    prove every job in jobs { job.paper == paper.name }
     part = plan_paper(jobs, paper, order.setup)
     whole.runs.extend(part.runs)
     whole.postponed.extend(part.postponed)
@@ -30,28 +40,43 @@ pub fn plan(order: Order) -> Plan fails Problem {
 
 // Papers have nothing in common, so each is planned by itself.
 fn plan_paper(jobs: [Job], paper: Paper, setup: Setup) -> Plan {
+  proved require every job in jobs { job.paper == paper.name }
+  claim serves(jobs, result.runs, result.postponed, paper, setup)
+
   // Sharing never shortens a run, so a job that's too large alone can't be printed at all. It's
   // kept out of the queue, where it would hold up the others for nothing.
-  var queue = List<Job>(), postponed = List<Postponed>()
-  for job in by_urgency(jobs) {
-    if sheets_alone(job, paper, setup) > paper.stock {
-      postponed.push(postpone(job, :exceeds_stock, paper, setup))
-    } else {
-      queue.push(job)
-    }
-  }
+  too_large = by_urgency(jobs.filter(job => sheets_alone(job, paper, setup) > paper.stock))
+  listed = jobs.filter(job => sheets_alone(job, paper, setup) <= paper.stock)
+  prove listed == printable(jobs, paper, setup)
+  queue = by_urgency(listed)
 
   planned = best_runs(queue, paper, setup)
-  for job in queue[job_count(planned)..] {
-    postponed.push(postpone(job, :paper_ran_out, paper, setup))
+  set_aside = postpone(too_large, :exceeds_stock, paper, setup)
+  ran_out = postpone(queue[job_count(planned)..], :paper_ran_out, paper, setup)
+  proof front_is_fair(planned, set_aside, ran_out, queue, listed, paper, setup)
+  prove every job: Job {
+    too_large.count_of(job) + queue.count_of(job) == jobs.count_of(job)
   }
 
-  Plan { runs: planned, postponed }
+  proof none_is_lost(planned, set_aside, ran_out, queue, too_large, jobs, paper, setup)
+  prove every job in too_large {
+    job.paper == paper.name and tariff.lone_sheets(job, paper, setup) > paper.stock
+  }
+
+  prove every job in queue {
+    job.paper == paper.name and tariff.lone_sheets(job, paper, setup) <= paper.stock
+  }
+
+  prove every waiting in set_aside + ran_out { promises.is_explained(waiting, paper, setup) }
+  Plan { runs: planned, postponed: set_aside + ran_out }
 }
 
 // Runs for the front of the queue. If the stock covers the runs that ample stock would get, these
 // print the whole queue too, and cost no more.
 fn best_runs(queue: [Job], paper: Paper, setup: Setup) -> List<Run> {
+  proved require every job in queue { job.paper == paper.name }
+  claim serves_front(result, queue, paper, setup)
+
   // This only saves a search that couldn't succeed.
   if packing.sheets_at_least(queue, paper, setup) > paper.stock {
     return rationed_runs(queue, paper, setup)
@@ -59,7 +84,8 @@ fn best_runs(queue: [Job], paper: Paper, setup: Setup) -> List<Run> {
 
   choice = packing.cheapest(queue, Paper { ..paper, stock: Int.max_value() }, setup)
     else panic("any jobs fit an ample stock")
-  ample = choice.groups.flat_map(group => runs_for(group, paper, setup))
+  ample = runs_for_each(choice.groups, proof_only(queue), paper, setup)
+  prove queue[..queue.size] == queue
   if choice.stock_asked <= paper.stock { return ample }
 
   // A search within this stock passes over that choice, though its finished runs may fit. What it
@@ -76,12 +102,21 @@ fn cost(planned: [Run]) -> Money { planned.sum(run => run.cost) }
 
 // Runs for as many jobs from the front of the queue as a search within the stock finds room for.
 fn rationed_runs(queue: [Job], paper: Paper, setup: Setup) -> List<Run> {
+  proved require every job in queue { job.paper == paper.name }
+  claim serves_front(result, queue, paper, setup)
+
   var accepted = most_that_fit(queue, paper, setup)
   choice = packing.cheapest(queue[..accepted], paper, setup) else panic("these jobs fit the stock")
-  var planned = choice.groups.flat_map(group => runs_for(group, paper, setup))
+  var planned = runs_for_each(choice.groups, proof_only(queue[..accepted]), paper, setup)
 
   // Among many jobs the search isn't exact, so it may leave room for more.
-  while queue.get(accepted) is some(next) and add_if_room(edit planned, next, paper, setup) {
+  while accepted < queue.size {
+    invariant 0 <= accepted <= queue.size and accepted == title_count(planned)
+    invariant prints(planned, queue[..accepted], paper, setup)
+      and total_sheets(planned) <= paper.stock
+
+    if not add_if_room(edit planned, queue[accepted], paper, setup) { break }
+    prove queue[..accepted + 1] == queue[..accepted] + [queue[accepted]]
     accepted += 1
   }
 
@@ -90,6 +125,18 @@ fn rationed_runs(queue: [Job], paper: Paper, setup: Setup) -> List<Run> {
 
 // Prints the job from the paper that's left, alone if that fits, or else in one of the runs.
 fn add_if_room(edit planned: List<Run>, job: Job, paper: Paper, setup: Setup) -> Bool {
+  proved require job.paper == paper.name and total_sheets(planned) <= paper.stock
+  proved require every run in planned { run.paper == paper and run.setup == setup }
+  claim total_sheets(planned) <= paper.stock
+  claim every run in planned { run.paper == paper and run.setup == setup }
+  claim title_count(planned) == title_count(old planned) + Int(result)
+  claim every other: Job {
+    times_printed(planned, other)
+      == times_printed(old planned, other) + Int(result and other == job)
+  }
+
+  claim if not result { has_run_out_for(job, planned, paper, setup) }
+
   left: Count = paper.stock - sheets(planned)
   if sheets_alone(job, paper, setup) <= left {
     planned.push(run_alone(job, paper, setup))
@@ -98,14 +145,25 @@ fn add_if_room(edit planned: List<Run>, job: Job, paper: Paper, setup: Setup) ->
 
   at = run_to_join(planned, job, left) else return false
   joined = planned.remove(at).jobs() + [job]
-  planned.extend(runs_for(joined, paper, setup))
+  prove joined == jobs_in((old planned)[at]) + [job]
+  planned.append(runs_for(joined, paper, setup))
   true
 }
 
 // Which run could print the job too, for the fewest more sheets.
 fn run_to_join(planned: [Run], job: Job, left: Count) -> Size? {
+  claim if result is some(at) { at < planned.size and planned[at].has_room_for(job, left) }
+  claim if result is none {
+    every run in planned { not run.has_room_for(job, left) }
+  }
+
   var best: Size? = none, fewest = 0
   for at, run in planned {
+    invariant if best is some(found) { found < at and planned[found].has_room_for(job, left) }
+    invariant if best is none {
+      every i in 0..at { not planned[i].has_room_for(job, left) }
+    }
+
     added = run.sheets_to_add(job, left) else continue
     if best is none or added < fewest { (best, fewest) = (at, added) }
   }
@@ -114,7 +172,24 @@ fn run_to_join(planned: [Run], job: Job, left: Count) -> Size? {
 }
 
 // Of two jobs that are due on the same day, the smaller goes first, so that more are printed.
-fn by_urgency(jobs: [Job]) -> List<Job> { jobs.sorted_by(job => (job.deadline, job.need())) }
+fn by_urgency(jobs: [Job]) -> List<Job> {
+  claim is_permutation(result, jobs) and is_in_line(result, jobs)
+
+  queue = jobs.sorted_by(job => (job.deadline, job.need()))
+  prove every j in 0..queue.size {
+    every i in 0..j { goes_before(queue[i], queue[j], jobs) }
+  } by {
+    tied_items_kept_order(
+      queue,
+      jobs,
+      i,
+      j,
+      (a, b) => (a.deadline, a.need()) < (b.deadline, b.need()),
+    )
+  }
+
+  queue
+}
 
 // How many jobs from the front of the queue the stock is enough for.
 fn most_that_fit(queue: [Job], paper: Paper, setup: Setup) -> Int {
@@ -133,27 +208,93 @@ fn most_that_fit(queue: [Job], paper: Paper, setup: Setup) -> Int {
   fitting
 }
 
+// The runs for some groups, which hold these jobs between them.
+fn runs_for_each(
+  groups: [List<Job>],
+  jobs: ProofOnly<List<Job>>,
+  paper: Paper,
+  setup: Setup,
+) -> List<Run> {
+  proved require counting.shares_out(groups, jobs)
+  proved require every group in groups { packing.fits_a_sheet(group, paper) }
+  proved require every job in jobs { job.paper == paper.name }
+  claim prints(result, jobs, paper, setup) and title_count(result) == jobs.size
+  claim total_sheets(result) <= groups.sum(group => tariff.shared_sheets(group, paper, setup))
+
+  proof counting.parts_have_no_others(groups, jobs)
+  proof counting.sum_by_parts(groups, jobs, _ => 1)
+  var planned = List<Run>()
+  for i, group in groups {
+    invariant every run in planned { run.paper == paper and run.setup == setup }
+    invariant every job: Job {
+      times_printed(planned, job) == groups[..i].sum(done => done.count_of(job))
+    }
+
+    invariant title_count(planned) == groups[..i].sum(done => done.sum(_ => 1))
+    invariant total_sheets(planned)
+      <= groups[..i].sum(done => tariff.shared_sheets(done, paper, setup))
+
+    planned.append(runs_for(group, paper, setup))
+  }
+
+  planned
+}
+
 // One shared run, or a run for each job if sharing would cost more. That only happens when the
 // shared run takes more paper too, so splitting it can't overdraw the stock.
 fn runs_for(group: [Job], paper: Paper, setup: Setup) -> List<Run> {
+  proved require can_share(group, paper)
+  claim prints(result, group, paper, setup) and title_count(result) == group.size
+  claim total_sheets(result) <= tariff.shared_sheets(group, paper, setup)
+
   jobs = by_urgency(group)
+  proof reordering_changes_nothing(jobs, group, paper, setup)
   run = Run.of(jobs, paper, setup) catch refusal {
     if refusal is not :dearer_than_alone { panic("the search proposed a bad run: {refusal.name}") }
-    return jobs.map(job => run_alone(job, paper, setup))
+    proof dearer_takes_more_paper(jobs, paper, setup)
+    return runs_apart(jobs, paper, setup)
   }
 
   [run]
 }
 
+fn runs_apart(jobs: [Job], paper: Paper, setup: Setup) -> List<Run> {
+  proved require every job in jobs { job.paper == paper.name }
+  claim prints(result, jobs, paper, setup) and title_count(result) == jobs.size
+  claim total_sheets(result) == jobs.sum(job => tariff.lone_sheets(job, paper, setup))
+
+  var planned = List<Run>()
+  for i, job in jobs {
+    invariant prints(planned, jobs[..i], paper, setup) and title_count(planned) == i
+    invariant total_sheets(planned) == jobs[..i].sum(done => tariff.lone_sheets(done, paper, setup))
+
+    planned.push(run_alone(job, paper, setup))
+  }
+
+  planned
+}
+
 fn run_alone(job: Job, paper: Paper, setup: Setup) -> Run {
+  proved require job.paper == paper.name
+  claim result.paper == paper and result.setup == setup and jobs_in(result) == [job]
+  claim result.titles.size == 1 and result.sheets == tariff.lone_sheets(job, paper, setup)
+
+  proof alone_is_shortest(job, paper, setup)
   Run.of([job], paper, setup) catch refusal { panic("a job can't run alone: {refusal.name}") }
 }
 
-fn postpone(job: Job, reason: Reason, paper: Paper, setup: Setup) -> Postponed {
-  Postponed {
+fn postpone(jobs: [Job], reason: Reason, paper: Paper, setup: Setup) -> List<Postponed> {
+  claim result.map(waiting => waiting.job) == jobs
+  claim every waiting in result {
+    waiting.reason == reason
+      and waiting.sheets_alone == tariff.lone_sheets(waiting.job, paper, setup)
+      and waiting.cost_alone.units == tariff.lone_cents(waiting.job, paper, setup)
+  }
+
+  jobs.map(job => Postponed {
     job,
     reason,
     sheets_alone: sheets_alone(job, paper, setup),
     cost_alone: cost_alone(job, paper, setup),
-  }
+  })
 }

@@ -1,0 +1,105 @@
+// The rules about a whole plan, in the words that the planner's claims use. None of this runs.
+import ./orders { Job, Paper, Setup }
+import ./plans { Postponed }
+import ./runs { Run }
+import ./tariff { lone_cents, lone_sheets }
+
+// All that a plan promises about one paper. The jobs, runs and postponed jobs are that paper's.
+pub spec fn serves(
+  jobs: [Job],
+  runs: [Run],
+  postponed: [Postponed],
+  paper: Paper,
+  setup: Setup,
+) -> Bool {
+  opaque
+
+  listed = printable(jobs, paper, setup)
+  (every run in runs { run.paper == paper and run.setup == setup })
+    and total_sheets(runs) <= paper.stock
+    and accounts_for(jobs, runs, postponed)
+    and (every waiting in postponed { is_explained(waiting, paper, setup) })
+    and prints_urgent_first(listed, runs, postponed)
+    and waits_only_for_paper(listed, runs, postponed, paper, setup)
+}
+
+// Each job is printed or postponed as often as it was ordered, and no other job is.
+pub spec fn accounts_for(jobs: [Job], runs: [Run], postponed: [Postponed]) -> Bool {
+  every job: Job {
+    times_printed(runs, job) + times_postponed(postponed, job) == jobs.count_of(job)
+  }
+}
+
+// The reason and the figures that are given for a wait are true.
+pub spec fn is_explained(waiting: Postponed, paper: Paper, setup: Setup) -> Bool {
+  waiting.job.paper == paper.name
+    and (waiting.reason is :exceeds_stock) == (lone_sheets(waiting.job, paper, setup) > paper.stock)
+    and waiting.sheets_alone == lone_sheets(waiting.job, paper, setup)
+    and waiting.cost_alone.units == lone_cents(waiting.job, paper, setup)
+}
+
+// Every job that's printed is more urgent than every job that the paper ran out for.
+pub spec fn prints_urgent_first(listed: [Job], runs: [Run], postponed: [Postponed]) -> Bool {
+  every waiting in postponed {
+    every run in runs {
+      every title in run.titles {
+        waiting.reason is :exceeds_stock or goes_before(title.job, waiting.job, listed)
+      }
+    }
+  }
+}
+
+// If the paper is said to have run out, it did, at that job or at a more urgent one that waits too.
+pub spec fn waits_only_for_paper(
+  listed: [Job],
+  runs: [Run],
+  postponed: [Postponed],
+  paper: Paper,
+  setup: Setup,
+) -> Bool {
+  every waiting in postponed {
+    waiting.reason is :exceeds_stock or any next in postponed {
+      next.reason is :paper_ran_out
+        and (next.job == waiting.job or goes_before(next.job, waiting.job, listed))
+        and has_run_out_for(next.job, runs, paper, setup)
+    }
+  }
+}
+
+// The earlier deadline goes first, then the fewer copies, and then the job that's listed first.
+pub spec fn goes_before(a: Job, b: Job, listed: [Job]) -> Bool {
+  opaque
+
+  if a.deadline != b.deadline { return a.deadline < b.deadline }
+  if a.exact_need() != b.exact_need() { return a.exact_need() < b.exact_need() }
+  appears_before(listed, a, b)
+}
+
+// The jobs that the whole stock could print, one at a time.
+pub spec fn printable(jobs: [Job], paper: Paper, setup: Setup) -> List<Job> {
+  jobs.filter(job => lone_sheets(job, paper, setup) <= paper.stock)
+}
+
+pub spec fn times_postponed(postponed: [Postponed], job: Job) -> Int {
+  postponed.count(waiting => waiting.job == job)
+}
+
+pub spec fn jobs_in(run: Run) -> List<Job> { run.titles.map(title => title.job) }
+
+pub spec fn times_printed(runs: [Run], job: Job) -> Int {
+  runs.sum(run => jobs_in(run).count_of(job))
+}
+
+pub spec fn total_sheets(runs: [Run]) -> Int { runs.sum(run => run.sheets) }
+
+// The runs print these jobs and no others, once each, on this paper and with this setup.
+pub spec fn prints(runs: [Run], jobs: [Job], paper: Paper, setup: Setup) -> Bool {
+  (every run in runs { run.paper == paper and run.setup == setup })
+    and every job: Job { times_printed(runs, job) == jobs.count_of(job) }
+}
+
+// What the runs leave of the stock couldn't print the job, either alone or in one of them.
+pub spec fn has_run_out_for(job: Job, runs: [Run], paper: Paper, setup: Setup) -> Bool {
+  left = paper.stock - total_sheets(runs)
+  lone_sheets(job, paper, setup) > left and every run in runs { not run.has_room_for(job, left) }
+}

@@ -1,0 +1,135 @@
+// Why a plan keeps its promises.
+part of planner
+
+spec fn title_count(planned: [Run]) -> Int { planned.sum(run => run.titles.size) }
+
+// The runs print the front of the queue from the stock, which has run out for the job after that.
+spec fn serves_front(planned: [Run], queue: [Job], paper: Paper, setup: Setup) -> Bool {
+  count = title_count(planned)
+  0 <= count <= queue.size
+    and prints(planned, queue[..count], paper, setup)
+    and total_sheets(planned) <= paper.stock
+    and (count == queue.size or has_run_out_for(queue[count], planned, paper, setup))
+}
+
+proof fn alone_is_shortest(job: Job, paper: Paper, setup: Setup) {
+  claim tariff.shared_sheets([job], paper, setup) == tariff.lone_sheets(job, paper, setup)
+
+  need = job.exact_need()
+  length = need.ceil_div(paper.positions)
+  least = layout.least_length([need], paper.positions)
+  prove tariff.needs_of([job]) == [need]
+  prove layout.positions_taken([need], length) <= paper.positions
+  prove need.ceil_div(least) <= paper.positions
+  prove least * paper.positions >= need
+}
+
+proof fn reordering_changes_nothing(a: [Job], b: [Job], paper: Paper, setup: Setup) {
+  require is_permutation(a, b), can_share(b, paper)
+  claim can_share(a, paper)
+  claim tariff.shared_sheets(a, paper, setup) == tariff.shared_sheets(b, paper, setup)
+
+  permutation_all(a, b, job => job.paper == paper.name and job.finish == b[0].finish)
+  permutation_map(a, b, job => job.exact_need())
+  layout.order_is_ignored(tariff.needs_of(a), tariff.needs_of(b), paper.positions)
+}
+
+// One run has one setup, and is rounded up once, so it's only dearer if it takes more sheets.
+proof fn dearer_takes_more_paper(jobs: [Job], paper: Paper, setup: Setup) {
+  require jobs.size > 0, tariff.is_dearer_shared(jobs, paper, setup)
+  claim jobs.sum(job => tariff.lone_sheets(job, paper, setup))
+    < tariff.shared_sheets(jobs, paper, setup)
+
+  apart_costs_at_least(jobs, paper, setup)
+}
+
+proof fn apart_costs_at_least(jobs: [Job], paper: Paper, setup: Setup) {
+  claim 1000 * jobs.sum(job => tariff.lone_cents(job, paper, setup)) >= tariff.exact_price(
+    jobs.size,
+    jobs.sum(job => tariff.lone_sheets(job, paper, setup)),
+    paper,
+    setup,
+  )
+
+  if jobs.size > 0 { apart_costs_at_least(jobs[..jobs.size - 1], paper, setup) }
+}
+
+spec fn is_in_line(queue: [Job], listed: [Job]) -> Bool {
+  every j in 0..queue.size {
+    every i in 0..j { goes_before(queue[i], queue[j], listed) }
+  }
+}
+
+proof fn printed_is_counted(planned: [Run], run: Run, job: Job) {
+  require planned.has(run), jobs_in(run).has(job)
+  claim times_printed(planned, job) > 0
+
+  prove jobs_in(run).count_of(job) > 0
+}
+
+// Printing the front of a queue that's in order keeps the rules about who waits.
+proof fn front_is_fair(
+  planned: [Run],
+  set_aside: [Postponed],
+  ran_out: [Postponed],
+  queue: [Job],
+  listed: [Job],
+  paper: Paper,
+  setup: Setup,
+) {
+  require serves_front(planned, queue, paper, setup), is_in_line(queue, listed)
+  require ran_out.map(waiting => waiting.job) == queue[title_count(planned)..]
+  require every waiting in set_aside { waiting.reason is :exceeds_stock }
+  require every waiting in ran_out { waiting.reason is :paper_ran_out }
+  claim promises.prints_urgent_first(listed, planned, set_aside + ran_out)
+  claim promises.waits_only_for_paper(listed, planned, set_aside + ran_out, paper, setup)
+
+  count = title_count(planned)
+  prove every run in planned {
+    every title in run.titles { queue[..count].has(title.job) }
+  } by {
+    printed_is_counted(planned, run, title.job)
+    prove queue[..count].count_of(title.job) > 0
+  }
+
+  prove every i in 0..ran_out.size { ran_out[i].job == queue[count + i] }
+  prove every waiting in ran_out {
+    every job in queue[..count] { goes_before(job, waiting.job, listed) }
+  }
+
+  if ran_out.size > 0 {
+    prove (set_aside + ran_out)[set_aside.size] == ran_out[0]
+    prove every waiting in ran_out {
+      ran_out[0].job == waiting.job or goes_before(ran_out[0].job, waiting.job, listed)
+    }
+  }
+}
+
+proof fn none_is_lost(
+  planned: [Run],
+  set_aside: [Postponed],
+  ran_out: [Postponed],
+  queue: [Job],
+  too_large: [Job],
+  jobs: [Job],
+  paper: Paper,
+  setup: Setup,
+) {
+  require serves_front(planned, queue, paper, setup)
+  require ran_out.map(waiting => waiting.job) == queue[title_count(planned)..]
+  require set_aside.map(waiting => waiting.job) == too_large
+  require every job: Job {
+    too_large.count_of(job) + queue.count_of(job) == jobs.count_of(job)
+  }
+
+  claim promises.accounts_for(jobs, planned, set_aside + ran_out)
+
+  count = title_count(planned)
+  prove every job: Job {
+    times_printed(planned, job) + times_postponed(set_aside + ran_out, job) == jobs.count_of(job)
+  } by {
+    prove times_postponed(set_aside, job) == too_large.count_of(job)
+    prove times_postponed(ran_out, job) == queue[count..].count_of(job)
+    prove queue[..count].count_of(job) + queue[count..].count_of(job) == queue.count_of(job)
+  }
+}
