@@ -62,16 +62,40 @@ pub Problem is Shown {
   }
 }
 
+// No paper or title is listed twice, and every job's paper is listed.
+pub spec fn Order.is_consistent(self) -> Bool {
+  @papers.all_distinct(paper => paper.name)
+    and @jobs.all_distinct(job => job.title)
+    and every job in @jobs {
+      any paper in @papers { paper.name == job.paper }
+    }
+}
+
 // Fails if the order can't be planned. Once it has passed, no sum in its plan can overflow.
 pub fn Order.check(self) {
+  claim if succeeds { @is_consistent() }
+  claim if @is_consistent() { succeeds or fails :too_large }
+
   var papers = Map<Text, Paper>()
-  for paper in @papers {
+  for i, paper in @papers {
+    invariant @papers[..i].all_distinct(earlier => earlier.name)
+    invariant every k in 0..i { papers.has(@papers[k].name) }
+    invariant every name, _ in papers {
+      any k in 0..i { @papers[k].name == name }
+    }
+
     if papers.has(paper.name) { fail Problem.repeated_paper(paper.name) }
     papers[paper.name] = paper
   }
 
   var titles = Set<Text>(), total = 0
-  for job in @jobs {
+  for i, job in @jobs {
+    invariant @jobs[..i].all_distinct(earlier => earlier.title)
+    invariant every k in 0..i { titles.has(@jobs[k].title) and papers.has(@jobs[k].paper) }
+    invariant every title in titles {
+      any k in 0..i { @jobs[k].title == title }
+    }
+
     // A job that was entered twice would be printed and charged twice.
     if not titles.add(job.title) { fail Problem.repeated_title(job.title) }
     paper = papers.get(job.paper) else fail Problem.unknown_paper(job.title, job.paper)

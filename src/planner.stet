@@ -8,33 +8,47 @@ import ./orders { Count, Job, Money, Order, Paper, Problem, Setup }
 import ./packing
 import ./plans { Plan, Postponed, Reason }
 import ./promises {
-  goes_before, has_run_out_for, jobs_in, printable, prints, serves, times_postponed, times_printed,
-  total_sheets,
+  goes_before, has_run_out_for, jobs_in, jobs_on, postponed_on, runs_on, printable, prints, serves,
+  times_postponed, times_printed, total_sheets,
 }
 import ./proofs/counting
 import ./runs { Run, can_share }
 import ./tariff
 
 pub fn plan(order: Order) -> Plan fails Problem {
+  claim if succeeds { order.is_consistent() and promises.are_kept(order, result) }
   claim if succeeds { audit.breach(order, result) is none }
+  claim if order.is_consistent() { succeeds or fails :too_large }
 
   order.check()
+  whole = draw_up(order)
+
+  // The proofs don't rest on this. It's a second opinion, in case a promise is worded wrongly.
+  if audit.breach(order, whole) is some(breach) { panic("the plan breaks a rule: {breach.name}") }
+  whole
+}
+
+fn draw_up(order: Order) -> Plan {
+  proved require order.is_consistent()
+  claim promises.are_kept(order, result)
 
   var whole = Plan { runs: [], postponed: [] }
   by_paper = order.jobs.group_by(job => job.paper)
-  for paper in order.papers {
-    jobs = by_paper.get(paper.name) else continue
-    prove every job in jobs { job.paper == paper.name }
+  for i, paper in order.papers {
+    invariant has_planned(order, i, whole.runs, whole.postponed)
+
+    jobs: [Job] = by_paper.get(paper.name) else []
+    prove jobs == jobs_on(order.jobs, paper)
     part = plan_paper(jobs, paper, order.setup)
+    proof one_more_paper(order, i, whole.runs, whole.postponed, part.runs, part.postponed)
     whole.runs.extend(part.runs)
     whole.postponed.extend(part.postponed)
   }
 
+  spec unsorted = whole
   whole.runs.sort_by(run => run.due())
   whole.postponed.sort_by(waiting => waiting.job.deadline)
-
-  // The search isn't proved, so a mistake in it has to stop here, before anything is printed.
-  if audit.breach(order, whole) is some(breach) { panic("the plan breaks a rule: {breach.name}") }
+  proof sorting_keeps_promises(order, unsorted, whole)
   whole
 }
 

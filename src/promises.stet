@@ -1,8 +1,35 @@
 // The rules about a whole plan, in the words that the planner's claims use. None of this runs.
-import ./orders { Job, Paper, Setup }
-import ./plans { Postponed }
+import ./orders { Job, Order, Paper, Setup }
+import ./plans { Plan, Postponed }
 import ./runs { Run }
 import ./tariff { lone_cents, lone_sheets }
+
+// All that a plan promises, beside what each Run does.
+pub spec fn are_kept(order: Order, plan: Plan) -> Bool {
+  accounts_for(order.jobs, plan.runs, plan.postponed)
+    and (every run in plan.runs { order.papers.has(run.paper) })
+    and every paper in order.papers {
+      serves(
+        jobs_on(order.jobs, paper),
+        runs_on(plan.runs, paper),
+        postponed_on(plan.postponed, paper),
+        paper,
+        order.setup,
+      )
+    }
+}
+
+pub spec fn jobs_on(jobs: [Job], paper: Paper) -> List<Job> {
+  jobs.filter(job => job.paper == paper.name)
+}
+
+pub spec fn runs_on(runs: [Run], paper: Paper) -> List<Run> {
+  runs.filter(run => run.paper.name == paper.name)
+}
+
+pub spec fn postponed_on(postponed: [Postponed], paper: Paper) -> List<Postponed> {
+  postponed.filter(waiting => waiting.job.paper == paper.name)
+}
 
 // All that a plan promises about one paper. The jobs, runs and postponed jobs are that paper's.
 pub spec fn serves(

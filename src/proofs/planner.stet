@@ -133,3 +133,155 @@ proof fn none_is_lost(
     prove queue[..count].count_of(job) + queue[count..].count_of(job) == queue.count_of(job)
   }
 }
+
+spec fn is_served(order: Order, paper: Paper, planned: [Run], postponed: [Postponed]) -> Bool {
+  serves(
+    jobs_on(order.jobs, paper),
+    runs_on(planned, paper),
+    postponed_on(postponed, paper),
+    paper,
+    order.setup,
+  )
+}
+
+spec fn is_among_first(order: Order, count: Int, name: Str) -> Bool {
+  any k in 0..min(count, order.papers.size) { order.papers[k].name == name }
+}
+
+// These are the runs and the postponed jobs of the first so many papers.
+spec fn has_planned(order: Order, count: Int, planned: [Run], postponed: [Postponed]) -> Bool {
+  0 <= count <= order.papers.size
+    and (every run in planned {
+      any k in 0..count { order.papers[k] == run.paper }
+    })
+    and (every waiting in postponed { is_among_first(order, count, waiting.job.paper) })
+    and (every k in 0..count { is_served(order, order.papers[k], planned, postponed) })
+    and every job: Job {
+      times_printed(planned, job) + times_postponed(postponed, job)
+        == if is_among_first(order, count, job.paper) { order.jobs.count_of(job) } else { 0 }
+    }
+}
+
+proof fn one_more_paper(
+  order: Order,
+  count: Int,
+  planned: [Run],
+  postponed: [Postponed],
+  new_runs: [Run],
+  new_postponed: [Postponed],
+) {
+  require order.is_consistent(),
+    has_planned(order, count, planned, postponed),
+    count < order.papers.size
+  require serves(
+    jobs_on(order.jobs, order.papers[count]),
+    new_runs,
+    new_postponed,
+    order.papers[count],
+    order.setup,
+  )
+  claim has_planned(order, count + 1, planned + new_runs, postponed + new_postponed)
+
+  paper = order.papers[count]
+  prove not is_among_first(order, count, paper.name)
+  prove every run in new_runs { run.paper == paper }
+  prove every waiting in new_postponed { waiting.job.paper == paper.name }
+  prove runs_on(planned + new_runs, paper) == new_runs
+  prove postponed_on(postponed + new_postponed, paper) == new_postponed
+  prove every k in 0..count {
+    runs_on(planned + new_runs, order.papers[k]) == runs_on(planned, order.papers[k])
+      and postponed_on(postponed + new_postponed, order.papers[k])
+        == postponed_on(postponed, order.papers[k])
+  } by {
+    prove order.papers[k].name != paper.name
+    prove runs_on(new_runs, order.papers[k]).is_empty()
+    prove postponed_on(new_postponed, order.papers[k]).is_empty()
+  }
+
+  prove every job: Job {
+    times_printed(new_runs, job) + times_postponed(new_postponed, job)
+      == if job.paper == paper.name { order.jobs.count_of(job) } else { 0 }
+  }
+}
+
+proof fn sorting_keeps_promises(order: Order, before: Plan, after: Plan) {
+  require order.is_consistent(),
+    has_planned(order, order.papers.size, before.runs, before.postponed)
+  require is_permutation(after.runs, before.runs), is_permutation(after.postponed, before.postponed)
+  claim promises.are_kept(order, after)
+
+  prove promises.accounts_for(order.jobs, before.runs, before.postponed)
+
+  reordering_loses_nothing(order.jobs, before.runs, before.postponed, after.runs, after.postponed)
+  permutation_has_same_items(after.runs, before.runs)
+  prove every paper in order.papers { is_served(order, paper, after.runs, after.postponed) } by {
+    permutation_filter(after.runs, before.runs, run => run.paper.name == paper.name)
+    permutation_filter(
+      after.postponed,
+      before.postponed,
+      waiting => waiting.job.paper == paper.name,
+    )
+    reordering_still_serves(
+      jobs_on(order.jobs, paper),
+      runs_on(before.runs, paper),
+      postponed_on(before.postponed, paper),
+      runs_on(after.runs, paper),
+      postponed_on(after.postponed, paper),
+      paper,
+      order.setup,
+    )
+  }
+}
+
+proof fn reordering_loses_nothing(
+  jobs: [Job],
+  planned: [Run],
+  postponed: [Postponed],
+  new_runs: [Run],
+  new_postponed: [Postponed],
+) {
+  require is_permutation(new_runs, planned), is_permutation(new_postponed, postponed)
+  require promises.accounts_for(jobs, planned, postponed)
+  claim promises.accounts_for(jobs, new_runs, new_postponed)
+
+  prove every job: Job {
+    times_printed(new_runs, job) == times_printed(planned, job)
+      and times_postponed(new_postponed, job) == times_postponed(postponed, job)
+  } by {
+    permutation_sum(new_runs, planned, run => jobs_in(run).count_of(job))
+    permutation_sum(new_postponed, postponed, waiting => Int(waiting.job == job))
+  }
+}
+
+proof fn reordering_still_serves(
+  jobs: [Job],
+  planned: [Run],
+  postponed: [Postponed],
+  new_runs: [Run],
+  new_postponed: [Postponed],
+  paper: Paper,
+  setup: Setup,
+) {
+  require is_permutation(new_runs, planned), is_permutation(new_postponed, postponed)
+  require serves(jobs, planned, postponed, paper, setup)
+  claim serves(jobs, new_runs, new_postponed, paper, setup)
+
+  reordering_loses_nothing(jobs, planned, postponed, new_runs, new_postponed)
+  permutation_has_same_items(new_runs, planned)
+  permutation_has_same_items(new_postponed, postponed)
+  prove total_sheets(new_runs) == total_sheets(planned)
+  prove every waiting in postponed {
+    if has_run_out_for(waiting.job, planned, paper, setup) {
+      has_run_out_for(waiting.job, new_runs, paper, setup)
+    }
+  }
+
+  prove promises.prints_urgent_first(printable(jobs, paper, setup), new_runs, new_postponed)
+  prove promises.waits_only_for_paper(
+    printable(jobs, paper, setup),
+    new_runs,
+    new_postponed,
+    paper,
+    setup,
+  )
+}
