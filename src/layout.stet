@@ -91,3 +91,10 @@ pub proof fn order_is_ignored(a: [Int], b: [Int], positions: Int) {
   permutation_sum(a, b, need => need.ceil_div(least_length(a, positions)))
   permutation_sum(a, b, need => need.ceil_div(least_length(b, positions)))
 }
+
+pub proof fn positions_hold_the_copies(needs: [Int], length: Int) {
+  require length >= 1
+  claim needs.sum() <= positions_taken(needs, length) * length
+
+  if needs.size > 0 { positions_hold_the_copies(needs[..needs.size - 1], length) }
+}

@@ -107,6 +107,8 @@ fn Batch.groups(self, step: Step, paper: Paper, setup: Setup) -> List<List<Job>>
 // No grouping takes fewer sheets than this, which counts every sheet as full and every copy as
 // needed. It takes no search.
 pub fn sheets_at_least(jobs: [Job], paper: Paper, setup: Setup) -> Int {
+  claim result == tariff.floor_sheets(jobs, paper, setup)
+
   runs = jobs.size.ceil_div(paper.positions)
   jobs.sum(job => job.need()).ceil_div(paper.positions) + runs * setup.sheets
 }
@@ -144,12 +146,14 @@ pub fn cheapest(jobs: [Job], paper: Paper, setup: Setup) -> Choice? {
       and choice.groups.sum(group => tariff.shared_sheets(group, paper, setup))
         <= choice.stock_asked
       and choice.stock_asked <= paper.stock
+      and choice.stock_asked <= tariff.ample_stock(jobs, setup)
   }
 
   all = batches(jobs, paper, setup)
   in_stock = routes_through(all).filter(route => route.sheets <= paper.stock)
   best = try in_stock.min_by(route => (exact_cost(route, paper, setup), route.sheets))
   prove picks_from_each(best, all)
+  proof route_fits_ample_stock(best, all, jobs, paper, setup)
 
   var groups = List<List<Job>>()
   for i, step in best.steps {

@@ -1,5 +1,5 @@
 // The library's entry point: it turns an order into a plan. It uses no files, clock or randomness.
-part proofs/planner
+part proofs/planner, proofs/restock
 
 import ./audit
 import ./costs { cost_alone, sheets_alone }
@@ -9,7 +9,7 @@ import ./packing
 import ./plans { Plan, Postponed, Reason }
 import ./promises {
   goes_before, has_run_out_for, jobs_in, jobs_on, postponed_on, runs_on, printable, prints, serves,
-  times_postponed, times_printed, total_sheets,
+  times_postponed, times_printed, total_cents, total_sheets,
 }
 import ./proofs/counting
 import ./runs { Run, can_share }
@@ -17,6 +17,10 @@ import ./tariff
 
 pub fn plan(order: Order) -> Plan fails Problem {
   claim if succeeds { order.is_consistent() and promises.are_kept(order, result) }
+  claim if succeeds {
+    every paper in order.papers { is_served(order, paper, result.runs, result.postponed) }
+  }
+
   claim if succeeds { audit.breach(order, result) is none }
   claim if order.is_consistent() { succeeds or fails :too_large }
 
@@ -28,9 +32,50 @@ pub fn plan(order: Order) -> Plan fails Problem {
   whole
 }
 
+// If a paper's plan with ample stock uses N sheets, any stock of N or more prints all of that
+// paper's jobs, for no more money. The two orders may differ in their other papers and jobs.
+pub proof fn covering_stock_is_enough(first: Order, ample: Paper, second: Order, bought: Paper) {
+  require promises.is_restocked(first, ample, second, bought)
+  require jobs_on(second.jobs, bought) == jobs_on(first.jobs, ample)
+  claim if plan(first) returns before and plan(second) returns after {
+    if bought.stock >= total_sheets(runs_on(before.runs, ample)) {
+      postponed_on(after.postponed, bought).is_empty()
+        and total_cents(runs_on(after.runs, bought)) <= total_cents(runs_on(before.runs, ample))
+    }
+  }
+
+  if plan(first) returns before and plan(second) returns after {
+    covered_list_is_printed(first, ample, before, second, bought, after)
+  }
+}
+
+// That also holds for the jobs that remain, once those that the whole stock couldn't print are set
+// aside.
+pub proof fn covering_stock_is_enough_for_the_rest(
+  first: Order,
+  ample: Paper,
+  second: Order,
+  bought: Paper,
+) {
+  require promises.is_restocked(first, ample, second, bought)
+  require printable(jobs_on(second.jobs, bought), bought, second.setup)
+    == jobs_on(first.jobs, ample)
+  claim if plan(first) returns before and plan(second) returns after {
+    if bought.stock >= total_sheets(runs_on(before.runs, ample)) {
+      (every waiting in postponed_on(after.postponed, bought) { waiting.reason is :exceeds_stock })
+        and total_cents(runs_on(after.runs, bought)) <= total_cents(runs_on(before.runs, ample))
+    }
+  }
+
+  if plan(first) returns before and plan(second) returns after {
+    covered_queue_is_printed(first, ample, before, second, bought, after)
+  }
+}
+
 fn draw_up(order: Order) -> Plan {
   proved require order.is_consistent()
   claim promises.are_kept(order, result)
+  claim every paper in order.papers { is_served(order, paper, result.runs, result.postponed) }
 
   var whole = Plan { runs: [], postponed: [] }
   by_paper = order.jobs.group_by(job => job.paper)
@@ -56,6 +101,7 @@ fn draw_up(order: Order) -> Plan {
 fn plan_paper(jobs: [Job], paper: Paper, setup: Setup) -> Plan {
   proved require every job in jobs { job.paper == paper.name }
   claim serves(jobs, result.runs, result.postponed, paper, setup)
+  claim follows_ample_plan(jobs, result.runs, result.postponed, paper, setup)
 
   // Sharing never shortens a run, so a job that's too large alone can't be printed at all. It's
   // kept out of the queue, where it would hold up the others for nothing.
@@ -82,6 +128,8 @@ fn plan_paper(jobs: [Job], paper: Paper, setup: Setup) -> Plan {
   }
 
   prove every waiting in set_aside + ran_out { promises.is_explained(waiting, paper, setup) }
+  prove every waiting in set_aside { waiting.reason is :exceeds_stock }
+  prove if title_count(planned) == queue.size { none_ran_out(set_aside + ran_out) }
   Plan { runs: planned, postponed: set_aside + ran_out }
 }
 
@@ -90,14 +138,23 @@ fn plan_paper(jobs: [Job], paper: Paper, setup: Setup) -> Plan {
 fn best_runs(queue: [Job], paper: Paper, setup: Setup) -> List<Run> {
   proved require every job in queue { job.paper == paper.name }
   claim serves_front(result, queue, paper, setup)
+  claim follows_ample_choice(
+    queue,
+    title_count(result) == queue.size,
+    total_sheets(result),
+    total_cents(result),
+    paper,
+    setup,
+  )
 
   // This only saves a search that couldn't succeed.
   if packing.sheets_at_least(queue, paper, setup) > paper.stock {
+    proof floor_is_below_ample_choice(queue, paper, setup)
     return rationed_runs(queue, paper, setup)
   }
 
-  choice = packing.cheapest(queue, Paper { ..paper, stock: Int.max_value() }, setup)
-    else panic("any jobs fit an ample stock")
+  choice =
+    packing.cheapest(queue, unlimited(paper), setup) else panic("any jobs fit an ample stock")
   ample = runs_for_each(choice.groups, proof_only(queue), paper, setup)
   prove queue[..queue.size] == queue
   if choice.stock_asked <= paper.stock { return ample }
@@ -109,6 +166,8 @@ fn best_runs(queue: [Job], paper: Paper, setup: Setup) -> List<Run> {
   if job_count(rationed) < queue.size { return ample }
   if (cost(rationed), sheets(rationed)) <= (cost(ample), sheets(ample)) { rationed } else { ample }
 }
+
+fn unlimited(paper: Paper) -> Paper { Paper { ..paper, stock: Int.max_value() } }
 
 fn job_count(planned: [Run]) -> Int { planned.sum(run => run.titles.size) }
 fn sheets(planned: [Run]) -> Int { planned.sum(run => run.sheets) }
@@ -234,6 +293,8 @@ fn runs_for_each(
   proved require every job in jobs { job.paper == paper.name }
   claim prints(result, jobs, paper, setup) and title_count(result) == jobs.size
   claim total_sheets(result) <= groups.sum(group => tariff.shared_sheets(group, paper, setup))
+  claim total_sheets(result) == groups.sum(group => sheets_for(group, unlimited(paper), setup))
+  claim total_cents(result) == groups.sum(group => cents_for(group, unlimited(paper), setup))
 
   proof counting.parts_have_no_others(groups, jobs)
   proof counting.sum_by_parts(groups, jobs, _ => 1)
@@ -247,7 +308,12 @@ fn runs_for_each(
     invariant title_count(planned) == groups[..i].sum(done => done.sum(_ => 1))
     invariant total_sheets(planned)
       <= groups[..i].sum(done => tariff.shared_sheets(done, paper, setup))
+    invariant total_sheets(planned)
+      == groups[..i].sum(done => sheets_for(done, unlimited(paper), setup))
+    invariant total_cents(planned)
+      == groups[..i].sum(done => cents_for(done, unlimited(paper), setup))
 
+    proof stock_is_ignored(group, paper, setup)
     planned.append(runs_for(group, paper, setup))
   }
 
@@ -260,6 +326,8 @@ fn runs_for(group: [Job], paper: Paper, setup: Setup) -> List<Run> {
   proved require can_share(group, paper)
   claim prints(result, group, paper, setup) and title_count(result) == group.size
   claim total_sheets(result) <= tariff.shared_sheets(group, paper, setup)
+  claim total_sheets(result) == sheets_for(group, paper, setup)
+  claim total_cents(result) == cents_for(group, paper, setup)
 
   jobs = by_urgency(group)
   proof reordering_changes_nothing(jobs, group, paper, setup)
@@ -276,11 +344,13 @@ fn runs_apart(jobs: [Job], paper: Paper, setup: Setup) -> List<Run> {
   proved require every job in jobs { job.paper == paper.name }
   claim prints(result, jobs, paper, setup) and title_count(result) == jobs.size
   claim total_sheets(result) == jobs.sum(job => tariff.lone_sheets(job, paper, setup))
+  claim total_cents(result) == jobs.sum(job => tariff.lone_cents(job, paper, setup))
 
   var planned = List<Run>()
   for i, job in jobs {
     invariant prints(planned, jobs[..i], paper, setup) and title_count(planned) == i
     invariant total_sheets(planned) == jobs[..i].sum(done => tariff.lone_sheets(done, paper, setup))
+    invariant total_cents(planned) == jobs[..i].sum(done => tariff.lone_cents(done, paper, setup))
 
     planned.push(run_alone(job, paper, setup))
   }

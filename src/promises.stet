@@ -102,6 +102,15 @@ pub spec fn goes_before(a: Job, b: Job, listed: [Job]) -> Bool {
   appears_before(listed, a, b)
 }
 
+// The first order has ample stock of a paper, and the second has the same paper with any stock.
+pub spec fn is_restocked(first: Order, ample: Paper, second: Order, bought: Paper) -> Bool {
+  first.papers.has(ample)
+    and ample.stock >= tariff.ample_stock(jobs_on(first.jobs, ample), first.setup)
+    and second.papers.has(bought)
+    and bought == Paper { ..ample, stock: bought.stock }
+    and second.setup == first.setup
+}
+
 // The jobs that the whole stock could print, one at a time.
 pub spec fn printable(jobs: [Job], paper: Paper, setup: Setup) -> List<Job> {
   jobs.filter(job => lone_sheets(job, paper, setup) <= paper.stock)
@@ -118,6 +127,8 @@ pub spec fn times_printed(runs: [Run], job: Job) -> Int {
 }
 
 pub spec fn total_sheets(runs: [Run]) -> Int { runs.sum(run => run.sheets) }
+
+pub spec fn total_cents(runs: [Run]) -> Int { runs.sum(run => run.cost.units) }
 
 // The runs print these jobs and no others, once each, on this paper and with this setup.
 pub spec fn prints(runs: [Run], jobs: [Job], paper: Paper, setup: Setup) -> Bool {

@@ -39,6 +39,17 @@ pub spec fn is_dearer_shared(jobs: [Job], paper: Paper, setup: Setup) -> Bool {
     > jobs.sum(job => lone_cents(job, paper, setup))
 }
 
+// This stock would print every job in a run of its own, even at one position each.
+pub spec fn ample_stock(jobs: [Job], setup: Setup) -> Int {
+  jobs.sum(job => job.exact_need() + setup.sheets)
+}
+
+// What the jobs would take in the fewest runs, with no surplus and no blank position.
+pub spec fn floor_sheets(jobs: [Job], paper: Paper, setup: Setup) -> Int {
+  jobs.sum(job => job.exact_need()).ceil_div(paper.positions)
+    + jobs.size.ceil_div(paper.positions) * setup.sheets
+}
+
 // A title's own paper is the whole cents in the price of the positions under its copies.
 pub spec fn own_paper_cents(job: Job, paper: Paper) -> Int {
   spec per_cent = 1000 * paper.positions

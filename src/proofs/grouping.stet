@@ -149,3 +149,25 @@ pub proof fn sum_by_group(groups: [List<Size>], count: Size, positions: Int, f: 
 
   counting.sum_by_parts(groups, everyone, f)
 }
+
+// No grouping takes more sheets than a run for each cover, at one position each.
+pub proof fn no_longer_than_apart(
+  found: Grouping,
+  needs: [Positive],
+  positions: Int,
+  setup_sheets: Count,
+) {
+  require found.is_sound(needs, positions, setup_sheets), needs.size <= 1 << 48
+  claim found.sheets <= needs.sum(need => need + setup_sheets)
+
+  prove every group in found.groups {
+    length_of(group, needs, positions) + setup_sheets
+      <= group.sum(i => (needs.get(i) else 0) + setup_sheets)
+  } by {
+    prove group.map(i => needs.get(i) else 0).sum(need => need.abs())
+      == group.sum(i => needs.get(i) else 0)
+    prove group.sum(i => needs.get(i) else 0) >= 1
+  }
+
+  sum_by_group(found.groups, needs.size, positions, i => (needs.get(i) else 0) + setup_sheets)
+}

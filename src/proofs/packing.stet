@@ -68,3 +68,37 @@ proof fn looked_up(
     }
   }
 }
+
+proof fn route_fits_ample_stock(
+  route: Route,
+  all: [Batch],
+  jobs: [Job],
+  paper: Paper,
+  setup: Setup,
+) {
+  require picks_from_each(route, all), shares_out(all.map(batch => batch.jobs), jobs)
+  require every batch in all { batch.is_sound(paper, setup) }
+  claim route.sheets <= tariff.ample_stock(jobs, setup)
+
+  prove every i in 0..all.size {
+    route.steps[i].sheets <= tariff.ample_stock(all[i].jobs, setup)
+  } by {
+    step_fits_ample_stock(route.steps[i], all[i], paper, setup)
+  }
+
+  counting.sum_by_parts(all.map(batch => batch.jobs), jobs, job => job.exact_need() + setup.sheets)
+  prove route.steps.sum(step => step.sheets)
+    <= all.sum(batch => tariff.ample_stock(batch.jobs, setup))
+}
+
+proof fn step_fits_ample_stock(step: Step, batch: Batch, paper: Paper, setup: Setup) {
+  require batch.is_sound(paper, setup), batch.has_candidate(step)
+  claim step.sheets <= tariff.ample_stock(batch.jobs, setup)
+
+  prove batch.needs.sum(need => need + setup.sheets) == tariff.ample_stock(batch.jobs, setup)
+  prove every found in batch.candidates {
+    found.sheets <= batch.needs.sum(need => need + setup.sheets)
+  } by {
+    grouping.no_longer_than_apart(found, batch.needs, paper.positions, setup.sheets)
+  }
+}

@@ -28,6 +28,10 @@ proof fn reordering_changes_nothing(a: [Job], b: [Job], paper: Paper, setup: Set
   require is_permutation(a, b), can_share(b, paper)
   claim can_share(a, paper)
   claim tariff.shared_sheets(a, paper, setup) == tariff.shared_sheets(b, paper, setup)
+  claim a.sum(job => tariff.lone_sheets(job, paper, setup))
+    == b.sum(job => tariff.lone_sheets(job, paper, setup))
+  claim a.sum(job => tariff.lone_cents(job, paper, setup))
+    == b.sum(job => tariff.lone_cents(job, paper, setup))
 
   permutation_all(a, b, job => job.paper == paper.name and job.finish == b[0].finish)
   permutation_map(a, b, job => job.exact_need())
@@ -135,13 +139,10 @@ proof fn none_is_lost(
 }
 
 spec fn is_served(order: Order, paper: Paper, planned: [Run], postponed: [Postponed]) -> Bool {
-  serves(
-    jobs_on(order.jobs, paper),
-    runs_on(planned, paper),
-    postponed_on(postponed, paper),
-    paper,
-    order.setup,
-  )
+  (jobs, its_runs, waiting) =
+    (jobs_on(order.jobs, paper), runs_on(planned, paper), postponed_on(postponed, paper))
+  serves(jobs, its_runs, waiting, paper, order.setup)
+    and follows_ample_plan(jobs, its_runs, waiting, paper, order.setup)
 }
 
 spec fn is_among_first(order: Order, count: Int, name: Str) -> Bool {
@@ -180,6 +181,13 @@ proof fn one_more_paper(
     order.papers[count],
     order.setup,
   )
+  require follows_ample_plan(
+    jobs_on(order.jobs, order.papers[count]),
+    new_runs,
+    new_postponed,
+    order.papers[count],
+    order.setup,
+  )
   claim has_planned(order, count + 1, planned + new_runs, postponed + new_postponed)
 
   paper = order.papers[count]
@@ -209,6 +217,7 @@ proof fn sorting_keeps_promises(order: Order, before: Plan, after: Plan) {
     has_planned(order, order.papers.size, before.runs, before.postponed)
   require is_permutation(after.runs, before.runs), is_permutation(after.postponed, before.postponed)
   claim promises.are_kept(order, after)
+  claim every paper in order.papers { is_served(order, paper, after.runs, after.postponed) }
 
   prove promises.accounts_for(order.jobs, before.runs, before.postponed)
 
@@ -264,12 +273,16 @@ proof fn reordering_still_serves(
 ) {
   require is_permutation(new_runs, planned), is_permutation(new_postponed, postponed)
   require serves(jobs, planned, postponed, paper, setup)
+  require follows_ample_plan(jobs, planned, postponed, paper, setup)
   claim serves(jobs, new_runs, new_postponed, paper, setup)
+  claim follows_ample_plan(jobs, new_runs, new_postponed, paper, setup)
 
   reordering_loses_nothing(jobs, planned, postponed, new_runs, new_postponed)
   permutation_has_same_items(new_runs, planned)
   permutation_has_same_items(new_postponed, postponed)
   prove total_sheets(new_runs) == total_sheets(planned)
+  prove total_cents(new_runs) == total_cents(planned)
+  prove none_ran_out(new_postponed) == none_ran_out(postponed)
   prove every waiting in postponed {
     if has_run_out_for(waiting.job, planned, paper, setup) {
       has_run_out_for(waiting.job, new_runs, paper, setup)

@@ -1,0 +1,271 @@
+// Why a stock that covers the plan with ample stock prints everything, for no more. Each plan is
+// compared with the groups that the search chooses when there's no limit on paper.
+part of planner
+
+// What `runs_for` makes of a group.
+spec fn sheets_for(group: [Job], paper: Paper, setup: Setup) -> Int {
+  opaque
+
+  if tariff.is_dearer_shared(group, paper, setup) {
+    return group.sum(job => tariff.lone_sheets(job, paper, setup))
+  }
+
+  tariff.shared_sheets(group, paper, setup)
+}
+
+spec fn cents_for(group: [Job], paper: Paper, setup: Setup) -> Int {
+  opaque
+
+  min(
+    tariff.run_cents(tariff.shared_sheets(group, paper, setup), paper, setup),
+    group.sum(job => tariff.lone_cents(job, paper, setup)),
+  )
+}
+
+spec fn none_ran_out(postponed: [Postponed]) -> Bool {
+  every waiting in postponed { waiting.reason is :exceeds_stock }
+}
+
+spec fn follows_ample_plan(
+  jobs: [Job],
+  planned: [Run],
+  postponed: [Postponed],
+  paper: Paper,
+  setup: Setup,
+) -> Bool {
+  opaque
+
+  by_urgency(printable(jobs, paper, setup)) returns _
+    and follows_ample_choice(
+      by_urgency(printable(jobs, paper, setup)),
+      none_ran_out(postponed),
+      total_sheets(planned),
+      total_cents(planned),
+      paper,
+      setup,
+    )
+}
+
+// With ample stock, a plan takes just what those groups do. With a stock that covers them, it's
+// complete and no dearer.
+spec fn follows_ample_choice(
+  queue: [Job],
+  is_complete: Bool,
+  used: Int,
+  cents: Int,
+  paper: Paper,
+  setup: Setup,
+) -> Bool {
+  is_ample = paper.stock >= tariff.ample_stock(queue, setup)
+  choice = packing.cheapest(queue, unlimited(paper), setup) else return not is_ample
+  ample_sheets = choice.groups.sum(group => sheets_for(group, unlimited(paper), setup))
+  ample_cents = choice.groups.sum(group => cents_for(group, unlimited(paper), setup))
+  (not is_ample or (is_complete and used == ample_sheets and cents == ample_cents))
+    and (paper.stock < ample_sheets or (is_complete and cents <= ample_cents))
+}
+
+proof fn stock_is_ignored(group: [Job], paper: Paper, setup: Setup) {
+  claim sheets_for(group, paper, setup) == sheets_for(group, unlimited(paper), setup)
+  claim cents_for(group, paper, setup) == cents_for(group, unlimited(paper), setup)
+}
+
+// The shortcut in `best_runs` is never taken by a stock that's ample, or that covers those groups.
+proof fn floor_is_below_ample_choice(queue: [Job], paper: Paper, setup: Setup) {
+  claim tariff.floor_sheets(queue, paper, setup) <= tariff.ample_stock(queue, setup)
+  claim if packing.cheapest(queue, unlimited(paper), setup) is some(choice) {
+    tariff.floor_sheets(queue, paper, setup)
+      <= choice.groups.sum(group => sheets_for(group, unlimited(paper), setup))
+  }
+
+  prove tariff.ample_stock(queue, setup)
+    == queue.sum(job => job.exact_need()) + queue.size * setup.sheets
+
+  if packing.cheapest(queue, unlimited(paper), setup) is some(choice) {
+    floor_is_below_groups(choice.groups, queue, unlimited(paper), setup)
+  }
+}
+
+proof fn floor_is_below_groups(groups: [List<Job>], jobs: [Job], paper: Paper, setup: Setup) {
+  require counting.shares_out(groups, jobs),
+    every group in groups { packing.fits_a_sheet(group, paper) }
+  claim tariff.floor_sheets(jobs, paper, setup)
+    <= groups.sum(group => sheets_for(group, paper, setup))
+
+  counting.sum_by_parts(groups, jobs, job => job.exact_need())
+  counting.sum_by_parts(groups, jobs, _ => 1)
+  groups_hold_their_copies(groups, paper, setup)
+  impressions = groups.sum(group => sheets_for(group, paper, setup)) - groups.size * setup.sheets
+  prove jobs.sum(job => job.exact_need()).ceil_div(paper.positions) <= impressions
+  prove jobs.size.ceil_div(paper.positions) <= groups.size
+}
+
+proof fn groups_hold_their_copies(groups: [List<Job>], paper: Paper, setup: Setup) {
+  require every group in groups { packing.fits_a_sheet(group, paper) }
+  claim groups.sum(group => group.sum(_ => 1)) <= groups.size * paper.positions
+  claim groups.sum(group => group.sum(job => job.exact_need()))
+    <= (groups.sum(group => sheets_for(group, paper, setup)) - groups.size * setup.sheets)
+      * paper.positions
+
+  if groups.last() is some(last) {
+    groups_hold_their_copies(groups[..groups.size - 1], paper, setup)
+    group_holds_its_copies(last, paper, setup)
+  }
+}
+
+proof fn group_holds_its_copies(group: [Job], paper: Paper, setup: Setup) {
+  require packing.fits_a_sheet(group, paper)
+  claim group.sum(job => job.exact_need())
+    <= (sheets_for(group, paper, setup) - setup.sheets) * paper.positions
+
+  needs = tariff.needs_of(group)
+  length = layout.least_length(needs, paper.positions)
+  layout.positions_hold_the_copies(needs, length)
+  prove needs.sum() == group.sum(job => job.exact_need())
+  prove needs.sum() <= length * paper.positions
+  apart_holds_the_copies(group, paper, setup)
+}
+
+proof fn apart_holds_the_copies(jobs: [Job], paper: Paper, setup: Setup) {
+  claim jobs.sum(job => job.exact_need())
+    <= (jobs.sum(job => tariff.lone_sheets(job, paper, setup)) - jobs.size * setup.sheets)
+      * paper.positions
+
+  if jobs.size > 0 { apart_holds_the_copies(jobs[..jobs.size - 1], paper, setup) }
+}
+
+proof fn ample_stock_prints_any_job(jobs: [Job], paper: Paper, setup: Setup) {
+  require paper.stock >= tariff.ample_stock(jobs, setup)
+  claim printable(jobs, paper, setup) == jobs
+
+  prove every job in jobs {
+    job.exact_need() + setup.sheets <= tariff.ample_stock(jobs, setup)
+  }
+
+  filter_all(jobs, job => tariff.lone_sheets(job, paper, setup) <= paper.stock)
+}
+
+proof fn covered_queue_is_printed(
+  first: Order,
+  ample: Paper,
+  before: Plan,
+  second: Order,
+  bought: Paper,
+  after: Plan,
+) {
+  require promises.is_restocked(first, ample, second, bought)
+  require is_served(first, ample, before.runs, before.postponed),
+    is_served(second, bought, after.runs, after.postponed)
+  require printable(jobs_on(second.jobs, bought), bought, second.setup)
+    == jobs_on(first.jobs, ample)
+  claim if bought.stock >= total_sheets(runs_on(before.runs, ample)) {
+    none_ran_out(postponed_on(after.postponed, bought))
+      and total_cents(runs_on(after.runs, bought)) <= total_cents(runs_on(before.runs, ample))
+  }
+
+  jobs = jobs_on(first.jobs, ample)
+  ample_stock_prints_any_job(jobs, ample, first.setup)
+  prove unlimited(bought) == unlimited(ample)
+  prove by_urgency(jobs) returns _
+  prove tariff.ample_stock(by_urgency(jobs), first.setup) == tariff.ample_stock(jobs, first.setup)
+}
+
+proof fn covered_list_is_printed(
+  first: Order,
+  ample: Paper,
+  before: Plan,
+  second: Order,
+  bought: Paper,
+  after: Plan,
+) {
+  require promises.is_restocked(first, ample, second, bought)
+  require is_served(first, ample, before.runs, before.postponed),
+    is_served(second, bought, after.runs, after.postponed)
+  require jobs_on(second.jobs, bought) == jobs_on(first.jobs, ample)
+  claim if bought.stock >= total_sheets(runs_on(before.runs, ample)) {
+    postponed_on(after.postponed, bought).is_empty()
+      and total_cents(runs_on(after.runs, bought)) <= total_cents(runs_on(before.runs, ample))
+  }
+
+  jobs = jobs_on(first.jobs, ample)
+  if bought.stock >= total_sheets(runs_on(before.runs, ample)) {
+    ample_plan_covers_each_job(
+      jobs,
+      runs_on(before.runs, ample),
+      postponed_on(before.postponed, ample),
+      ample,
+      first.setup,
+    )
+    prove every job in jobs {
+      tariff.lone_sheets(job, bought, second.setup) <= bought.stock
+    }
+
+    filter_all(jobs, job => tariff.lone_sheets(job, bought, second.setup) <= bought.stock)
+    covered_queue_is_printed(first, ample, before, second, bought, after)
+    none_is_set_aside(
+      jobs,
+      runs_on(after.runs, bought),
+      postponed_on(after.postponed, bought),
+      bought,
+      second.setup,
+    )
+  }
+}
+
+proof fn none_is_set_aside(
+  jobs: [Job],
+  planned: [Run],
+  postponed: [Postponed],
+  paper: Paper,
+  setup: Setup,
+) {
+  require serves(jobs, planned, postponed, paper, setup), none_ran_out(postponed)
+  require every job in jobs { tariff.lone_sheets(job, paper, setup) <= paper.stock }
+  claim postponed.is_empty()
+
+  if postponed.first() is some(waiting) {
+    prove times_postponed(postponed, waiting.job) > 0 and times_printed(planned, waiting.job) >= 0
+    prove jobs.count_of(waiting.job) > 0
+  }
+}
+
+// Every job is in some run, which takes no fewer sheets than that job would alone.
+proof fn ample_plan_covers_each_job(
+  jobs: [Job],
+  planned: [Run],
+  postponed: [Postponed],
+  paper: Paper,
+  setup: Setup,
+) {
+  require serves(jobs, planned, postponed, paper, setup),
+    follows_ample_plan(jobs, planned, postponed, paper, setup)
+  require paper.stock >= tariff.ample_stock(jobs, setup)
+  claim every job in jobs {
+    tariff.lone_sheets(job, paper, setup) <= total_sheets(planned)
+  }
+
+  ample_stock_prints_any_job(jobs, paper, setup)
+  prove by_urgency(jobs) returns _
+  prove tariff.ample_stock(by_urgency(jobs), setup) == tariff.ample_stock(jobs, setup)
+  none_is_set_aside(jobs, planned, postponed, paper, setup)
+  prove every job in jobs {
+    tariff.lone_sheets(job, paper, setup) <= total_sheets(planned)
+  } by {
+    prove jobs.count_of(job) > 0
+    printed_job_is_covered(job, planned, paper, setup)
+  }
+}
+
+proof fn printed_job_is_covered(job: Job, planned: [Run], paper: Paper, setup: Setup) {
+  require times_printed(planned, job) > 0,
+    every run in planned { run.paper == paper and run.setup == setup }
+  claim tariff.lone_sheets(job, paper, setup) <= total_sheets(planned)
+
+  prove any run in planned { jobs_in(run).count_of(job) > 0 }
+  prove every run in planned { run.sheets <= total_sheets(planned) }
+  prove every run in planned {
+    every title in run.titles { tariff.lone_sheets(title.job, paper, setup) <= run.sheets }
+  } by {
+    prove title.positions <= run.titles.sum(other => other.positions)
+    prove title.job.exact_need() <= paper.positions * run.impressions
+  }
+}
