@@ -1,4 +1,5 @@
 // What printing costs, and how a run's cost is split among its titles.
+import ./impossible { impossible }
 import ./orders { Job, Money, Paper, Setup }
 import ./tariff
 
@@ -54,7 +55,8 @@ pub fn split(cost: Money, titles: [Bounds]) -> List<Money> {
   if shared == 0 { return titles.map(title => title.own_paper) }
 
   weights = titles.map(title => (title.alone - title.own_paper).units)
-  shares = shared.split_by_weights(weights) else panic("the weights add up to at least `shared`")
+  shares =
+    shared.split_by_weights(weights) else impossible("the weights add up to at least `shared`")
 
   var charges = List<Money>()
   for i, title in titles { charges.push(title.own_paper + shares[i]) }

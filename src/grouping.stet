@@ -42,6 +42,7 @@ pub spec fn Grouping.is_sound(self, needs: [Int], positions: Int, setup_sheets: 
 pub fn candidates(needs: [Positive], positions: Positive, setup_sheets: Count) -> List<Grouping> {
   require needs.is_sorted()
   claim every found in result { found.is_sound(needs, positions, setup_sheets) }
+  claim result.size > 0
 
   if needs.size <= most_for_exact_search {
     among_all(needs, positions, setup_sheets)
@@ -54,6 +55,7 @@ pub fn candidates(needs: [Positive], positions: Positive, setup_sheets: Count) -
 fn among_all(needs: [Positive], positions: Positive, setup_sheets: Count) -> List<Grouping> {
   require needs.size <= most_for_exact_search
   claim every found in result { found.is_sound(needs, positions, setup_sheets) }
+  claim result.size > 0
 
   everyone = (1 << needs.size) - 1
   sheets_for: List<Int?> =
@@ -66,6 +68,8 @@ fn among_all(needs: [Positive], positions: Positive, setup_sheets: Count) -> Lis
       step.from < placed and adds_set(step, needs, positions, setup_sheets)
     }
 
+    invariant enters_each_before(search.offered, placed)
+
     // The order of runs doesn't matter, so let the last be the one that has the lowest cover. The
     // loop goes through each subset of the others that could have been placed before it.
     others = placed & (placed - 1)
@@ -77,6 +81,12 @@ fn among_all(needs: [Positive], positions: Positive, setup_sheets: Count) -> Lis
         step.from < placed and adds_set(step, needs, positions, setup_sheets)
       }
 
+      invariant enters_each_before(
+        search.offered,
+        if earlier == others { placed } else { placed + 1 },
+      )
+
+      proof lowest_cover_is_alone(placed)
       if sheets_for[placed - earlier] is some(sheets) {
         step = Step { from: earlier, to: placed, runs: 1, sheets }
         prove earlier & placed == earlier
@@ -89,8 +99,11 @@ fn among_all(needs: [Positive], positions: Positive, setup_sheets: Count) -> Lis
     }
   }
 
+  proof some_route_exists(search, search.last_state())
   var found = List<Grouping>()
-  for route in search.routes() {
+  for k, route in search.routes() {
+    invariant found.size == k
+
     groups = route.steps.map(step => members(step.to - step.from))
     grouping = Grouping { groups, sheets: route.sheets }
     proof sets_divide(grouping, route.steps, needs, positions, setup_sheets)
@@ -102,9 +115,9 @@ fn among_all(needs: [Positive], positions: Positive, setup_sheets: Count) -> Lis
 
 // None if the set has too many covers for a sheet.
 fn sheets_for_set(set: Int, needs: [Positive], positions: Positive, setup_sheets: Count) -> Int? {
+  claim (result is not none) == (set_members(set).size <= positions)
   claim if result is some(sheets) {
-    set_members(set).size <= positions
-      and sheets == length_of(set_members(set), needs, positions) + setup_sheets
+    sheets == length_of(set_members(set), needs, positions) + setup_sheets
   }
 
   group = members(set)
@@ -138,6 +151,7 @@ pub fn length(group: [Size], needs: [Positive], positions: Positive) -> Int {
 // state is the number of covers, from the smallest up, that have a run.
 fn among_neighbors(needs: [Positive], positions: Positive, setup_sheets: Count) -> List<Grouping> {
   claim every found in result { found.is_sound(needs, positions, setup_sheets) }
+  claim result.size > 0
 
   var search = Tradeoffs.new(needs.size)
   for to in 1..needs.size + 1 {
@@ -146,7 +160,13 @@ fn among_neighbors(needs: [Positive], positions: Positive, setup_sheets: Count) 
       step.from < to and adds_neighbors(step, needs, positions, setup_sheets)
     }
 
+    invariant enters_each_before(search.offered, to)
+
     for from in max(to - positions, 0)..to {
+      invariant enters_each_before(
+        search.offered,
+        if from == max(to - positions, 0) { to } else { to + 1 },
+      )
       invariant search.last_state() == needs.size
       invariant every step in search.offered {
         step.from < to and adds_neighbors(step, needs, positions, setup_sheets)
@@ -157,8 +177,11 @@ fn among_neighbors(needs: [Positive], positions: Positive, setup_sheets: Count) 
     }
   }
 
+  proof some_route_exists(search, search.last_state())
   var found = List<Grouping>()
-  for route in search.routes() {
+  for k, route in search.routes() {
+    invariant found.size == k
+
     groups = route.steps.map(step => List.filled_by(step.to - step.from, i => Size(step.from + i)))
     grouping = Grouping { groups, sheets: route.sheets }
     proof neighbors_divide(grouping, route.steps, needs, positions, setup_sheets)

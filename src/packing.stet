@@ -4,6 +4,7 @@ part proofs/packing
 
 import ./exchanges
 import ./grouping { Grouping }
+import ./impossible { impossible }
 import ./orders { Job, Paper, Positive, Setup }
 import ./proofs/counting { shares_out }
 import ./tariff
@@ -72,7 +73,7 @@ fn batches_of_one_finish(jobs: [Job], paper: Paper, setup: Setup) -> List<Batch>
 }
 
 fn Batch.new(jobs: [Job], paper: Paper, setup: Setup) -> Batch {
-  proved require has_one_finish(jobs) and jobs.size <= most_in_batch
+  proved require has_one_finish(jobs) and 0 < jobs.size <= most_in_batch
   claim result.jobs == jobs and result.is_sound(paper, setup)
 
   needs: List<Positive> = jobs.map(job => job.need())
@@ -89,7 +90,7 @@ fn Batch.groups(self, step: Step, paper: Paper, setup: Setup) -> List<List<Job>>
 
   chosen = @candidates.first_where(
     found => found.groups.size == step.runs and found.sheets == step.sheets
-  ) else panic("each step was made from a candidate")
+  ) else impossible("each step was made from a candidate")
   prove chosen.is_sound(@needs, paper.positions, setup.sheets)
   var indexes = copy chosen.groups
   if @jobs.size > grouping.most_for_exact_search {
@@ -115,10 +116,16 @@ pub fn sheets_at_least(jobs: [Job], paper: Paper, setup: Setup) -> Int {
 
 // Whether `cheapest` would find a grouping.
 pub fn fits_stock(jobs: [Job], paper: Paper, setup: Setup) -> Bool {
-  fewest_sheets = batches(jobs, paper, setup)
-    .sum(batch => batch.candidates.last()?.sheets else panic("covers can always be printed apart"))
+  claim result == (least_sheets(batches(jobs, paper, setup)) <= paper.stock)
 
-  fewest_sheets <= paper.stock
+  batches(jobs, paper, setup).sum(batch => batch.fewest_sheets()) <= paper.stock
+}
+
+fn Batch.fewest_sheets(self) -> Int {
+  proved require @candidates.size > 0
+  claim result == @least_sheets()
+
+  @candidates.last()?.sheets else impossible("covers can always be printed apart")
 }
 
 pub data Choice {
@@ -149,8 +156,20 @@ pub fn cheapest(jobs: [Job], paper: Paper, setup: Setup) -> Choice? {
       and choice.stock_asked <= tariff.ample_stock(jobs, setup)
   }
 
+  claim if jobs.is_empty() or paper.stock == Int.max_value() { result is not none }
+  claim if fits_stock(jobs, paper, setup) { result is not none }
+
   all = batches(jobs, paper, setup)
-  in_stock = routes_through(all).filter(route => route.sheets <= paper.stock)
+  routes = routes_through(all)
+  in_stock = routes.filter(route => route.sheets <= paper.stock)
+  prove if routes[routes.size - 1].sheets <= paper.stock { in_stock.size > 0 }
+  prove if jobs.is_empty() { all.is_empty() } by {
+    if all.first() is some(batch) {
+      counting.parts_have_no_others(all.map(each => each.jobs), jobs)
+      prove jobs.has(batch.jobs[0])
+    }
+  }
+
   best = try in_stock.min_by(route => (exact_cost(route, paper, setup), route.sheets))
   prove picks_from_each(best, all)
   proof route_fits_ample_stock(best, all, jobs, paper, setup)
@@ -173,15 +192,23 @@ pub fn cheapest(jobs: [Job], paper: Paper, setup: Setup) -> Choice? {
 
 // The ways worth having to choose a grouping for every batch.
 fn routes_through(all: [Batch]) -> List<Route> {
+  proved require every batch in all { batch.candidates.size > 0 }
   claim every route in result { picks_from_each(route, all) }
+  claim result.last() is some(route) and route.sheets <= least_sheets(all)
 
   // A state is the number of batches whose grouping has been chosen.
   var search = Tradeoffs.new(all.size)
   for i, batch in all {
     invariant search.last_state() == all.size
     invariant every step in search.offered { step.from < i and picks_one(step, all) }
+    invariant offers_last_of_each(search.offered, all, i)
 
-    for candidate in batch.candidates {
+    for k, candidate in batch.candidates {
+      invariant offers_last_of_each(
+        search.offered,
+        all,
+        if k == batch.candidates.size { i + 1 } else { i },
+      )
       invariant search.last_state() == all.size
       invariant every step in search.offered { step.from <= i and picks_one(step, all) }
 
@@ -194,6 +221,7 @@ fn routes_through(all: [Batch]) -> List<Route> {
     }
   }
 
+  proof last_candidates_are_a_route(search, all, all.size)
   routes = search.routes()
   prove every route in routes { picks_from_each(route, all) } by {
     one_batch_at_a_time(route.steps, all.size)

@@ -3,6 +3,7 @@ part proofs/planner, proofs/restock
 
 import ./audit
 import ./costs { cost_alone, sheets_alone }
+import ./impossible { impossible }
 import ./layout
 import ./orders { Count, Job, Money, Order, Paper, Problem, Setup }
 import ./packing
@@ -154,7 +155,7 @@ fn best_runs(queue: [Job], paper: Paper, setup: Setup) -> List<Run> {
   }
 
   choice =
-    packing.cheapest(queue, unlimited(paper), setup) else panic("any jobs fit an ample stock")
+    packing.cheapest(queue, unlimited(paper), setup) else impossible("any jobs fit an ample stock")
   ample = runs_for_each(choice.groups, proof_only(queue), paper, setup)
   prove queue[..queue.size] == queue
   if choice.stock_asked <= paper.stock { return ample }
@@ -179,7 +180,8 @@ fn rationed_runs(queue: [Job], paper: Paper, setup: Setup) -> List<Run> {
   claim serves_front(result, queue, paper, setup)
 
   var accepted = most_that_fit(queue, paper, setup)
-  choice = packing.cheapest(queue[..accepted], paper, setup) else panic("these jobs fit the stock")
+  choice =
+    packing.cheapest(queue[..accepted], paper, setup) else impossible("these jobs fit the stock")
   var planned = runs_for_each(choice.groups, proof_only(queue[..accepted]), paper, setup)
 
   // Among many jobs the search isn't exact, so it may leave room for more.
@@ -266,10 +268,17 @@ fn by_urgency(jobs: [Job]) -> List<Job> {
 
 // How many jobs from the front of the queue the stock is enough for.
 fn most_that_fit(queue: [Job], paper: Paper, setup: Setup) -> Int {
+  claim 0 <= result <= queue.size
+  claim result == 0 or packing.fits_stock(queue[..result], paper, setup)
+
+  prove queue[..queue.size] == queue
   if packing.fits_stock(queue, paper, setup) { return queue.size }
 
   var fitting = 0, too_many = queue.size
   while too_many - fitting > 1 {
+    invariant 0 <= fitting <= too_many <= queue.size
+    invariant fitting == 0 or packing.fits_stock(queue[..fitting], paper, setup)
+
     middle = (fitting + too_many) / 2
     if packing.fits_stock(queue[..middle], paper, setup) {
       fitting = middle
@@ -332,7 +341,7 @@ fn runs_for(group: [Job], paper: Paper, setup: Setup) -> List<Run> {
   jobs = by_urgency(group)
   proof reordering_changes_nothing(jobs, group, paper, setup)
   run = Run.of(jobs, paper, setup) catch refusal {
-    if refusal is not :dearer_than_alone { panic("the search proposed a bad run: {refusal.name}") }
+    if refusal is not :dearer_than_alone { impossible("the group can share a sheet") }
     proof dearer_takes_more_paper(jobs, paper, setup)
     return runs_apart(jobs, paper, setup)
   }
@@ -364,7 +373,7 @@ fn run_alone(job: Job, paper: Paper, setup: Setup) -> Run {
   claim result.titles.size == 1 and result.sheets == tariff.lone_sheets(job, paper, setup)
 
   proof alone_is_shortest(job, paper, setup)
-  Run.of([job], paper, setup) catch refusal { panic("a job can't run alone: {refusal.name}") }
+  Run.of([job], paper, setup) catch _ { impossible("any job can run alone") }
 }
 
 fn postpone(jobs: [Job], reason: Reason, paper: Paper, setup: Setup) -> List<Postponed> {

@@ -1,6 +1,7 @@
 // One run of the press: a sheet's layout, its length and what each title pays.
 import time
 import ./costs { Bounds, cost_alone, own_paper_cost, run_cost }
+import ./impossible { impossible }
 import ./layout
 import ./orders { Count, Job, Money, Paper, Positive, Setup }
 import ./tariff
@@ -136,7 +137,7 @@ pub fn Run.blank_positions(self) -> Int { @paper.positions - @titles.sum(title =
 
 // The earliest deadline among its jobs.
 pub fn Run.due(self) -> time.Date {
-  @titles.map(title => title.job.deadline).min() else panic("a run has a title")
+  @titles.map(title => title.job.deadline).min() else impossible("a run has a title")
 }
 
 pub fn Run.jobs(self) -> List<Job> { @titles.map(title => title.job) }

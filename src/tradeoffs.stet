@@ -1,6 +1,7 @@
 // More runs take more setups, but may take less paper. This table keeps both in view while a search
 // builds up its answer: for each state of the search and each number of runs, it holds the way
 // there that takes the fewest sheets. What a state means is up to the search, which starts at 0.
+import ./impossible { impossible }
 
 pub data Step { from: Size, to: Size, runs: Size, sheets: Int }
 pub data Route { runs: Size, sheets: Int, steps: List<Step> }
@@ -21,6 +22,21 @@ pub type Tradeoffs { best: List<List<Way?>>, pub readonly offered: ProofOnly<Lis
     }
   }
 
+  // No step that was offered leads to a better way than the one that's kept.
+  claim every step in @offered {
+    step.from < step.to < @best.size and is_extended(@best[step.from], @best[step.to], step)
+  }
+
+spec fn is_extended(before: [Way?], after: [Way?], step: Step) -> Bool {
+  every runs in 0..before.size {
+    if before[runs] is some(way) { is_within(after, runs + step.runs, way.sheets + step.sheets) }
+  }
+}
+
+spec fn is_within(ways: [Way?], runs: Int, sheets: Int) -> Bool {
+  0 <= runs < ways.size and ways[runs] is some(way) and way.sheets <= sheets
+}
+
 spec fn way_to(best: [List<Way?>], state: Int, runs: Int) -> Way? {
   if 0 <= state < best.size and 0 <= runs < best[state].size { best[state][runs] } else { none }
 }
@@ -34,6 +50,19 @@ spec fn is_backed(best: [List<Way?>], way: Way, runs: Int) -> Bool {
 }
 
 pub spec fn Tradeoffs.last_state(self) -> Int { @best.size - 1 }
+
+// Some way to the state takes no more than these sheets.
+pub spec fn Tradeoffs.reaches(self, state: Int, sheets: Int) -> Bool {
+  0 <= state < @best.size
+    and any runs in 0..@best[state].size { is_within(@best[state], runs, sheets) }
+}
+
+// The last of these routes takes the fewest sheets of any way to the last state.
+pub spec fn Tradeoffs.ends_with_fewest(self, routes: [Route]) -> Bool {
+  every found in @best[@best.size - 1] {
+    if found is some(way) { routes.last() is some(route) and route.sheets <= way.sheets }
+  }
+}
 
 // Each step starts where the one before it ended.
 pub spec fn leads(steps: [Step], from: Int, to: Int) -> Bool {
@@ -70,7 +99,11 @@ pub fn Tradeoffs.offer(edit self, step: Step) {
 
 // Takes the step from each way in `before`, and keeps it wherever it saves sheets.
 fn extend(before: [Way?], edit after: List<Way?>, step: Step) {
-  claim after.size >= old after.size
+  claim after.size >= old after.size and is_extended(before, after, step)
+  claim every runs in 0..old after.size {
+    if (old after)[runs] is some(way) { is_within(after, runs, way.sheets) }
+  }
+
   claim every runs in 0..after.size {
     if after[runs] is some(way) {
       (runs < old after.size and identical((old after)[runs], after[runs]))
@@ -109,6 +142,8 @@ pub fn Tradeoffs.routes(self) -> List<Route> {
       and route.sheets == route.steps.sum(step => step.sheets)
       and route.runs == route.steps.sum(step => step.runs)
   }
+
+  claim @ends_with_fewest(result)
 
   var routes = List<Route>()
   for runs, found in @best[@best.size - 1] {
@@ -156,7 +191,18 @@ fn Tradeoffs.steps(self, runs: Size) -> List<Step> {
 fn Tradeoffs.way(self, state: Int, runs: Int) -> Way {
   proved require way_to(@best, state, runs) is not none
 
-  @best[state][runs] else panic("a step starts from a state that was reached")
+  @best[state][runs] else impossible("a step starts from a state that was reached")
+}
+
+pub proof fn Tradeoffs.starts_at_zero(self) {
+  claim @reaches(0, 0)
+
+  prove is_within(@best[0], 0, 0)
+}
+
+pub proof fn Tradeoffs.follow(self, step: Step, sheets: Int) {
+  require @offered.has(step), @reaches(step.from, sheets)
+  claim @reaches(step.to, sheets + step.sheets)
 }
 
 // If each step changes some measure of the state by its part's amount, the amounts add up to the

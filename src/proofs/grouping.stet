@@ -171,3 +171,40 @@ pub proof fn no_longer_than_apart(
 
   sum_by_group(found.groups, needs.size, positions, i => (needs.get(i) else 0) + setup_sheets)
 }
+
+// Some step leads into each state below this one.
+spec fn enters_each_before(steps: [Step], end: Int) -> Bool {
+  every state in 1..end {
+    any step in steps { step.from < state and step.to == state }
+  }
+}
+
+spec fn sheets_to(steps: [Step], state: Int) -> Int {
+  decreases max(state, 0)
+
+  last = steps.first_where(step => step.from < state and step.to == state) else return 0
+  sheets_to(steps, last.from) + last.sheets
+}
+
+proof fn some_route_exists(search: Tradeoffs, state: Int) {
+  require 0 <= state, enters_each_before(search.offered, state + 1)
+  decreases state
+  claim search.reaches(state, sheets_to(search.offered, state))
+
+  search.starts_at_zero()
+  if search.offered.first_where(step => step.from < state and step.to == state) is some(last) {
+    some_route_exists(search, last.from)
+    search.follow(last, sheets_to(search.offered, last.from))
+  }
+}
+
+// So the first subset that the exact search tries always fits on a sheet.
+proof fn lowest_cover_is_alone(placed: Int) {
+  require 0 < placed < 4096
+  claim set_members(placed - (placed & (placed - 1))).size <= 1
+
+  lowest = placed - (placed & (placed - 1))
+  prove every j in 0..12 {
+    every i in 0..j { bit(lowest, i) == 0 or bit(lowest, j) == 0 }
+  }
+}

@@ -3,7 +3,8 @@ part of packing
 
 spec fn Batch.is_sound(self, paper: Paper, setup: Setup) -> Bool {
   has_one_finish(@jobs)
-    and @jobs.size <= most_in_batch
+    and 0 < @jobs.size <= most_in_batch
+    and @candidates.size > 0
     and @needs == tariff.needs_of(@jobs)
     and every found in @candidates { found.is_sound(@needs, paper.positions, setup.sheets) }
 }
@@ -100,5 +101,31 @@ proof fn step_fits_ample_stock(step: Step, batch: Batch, paper: Paper, setup: Se
     found.sheets <= batch.needs.sum(need => need + setup.sheets)
   } by {
     grouping.no_longer_than_apart(found, batch.needs, paper.positions, setup.sheets)
+  }
+}
+
+spec fn Batch.least_sheets(self) -> Int { @candidates.last()?.sheets else 0 }
+
+spec fn least_sheets(all: [Batch]) -> Int { all.sum(batch => batch.least_sheets()) }
+
+spec fn offers_last_of_each(steps: [Step], all: [Batch], count: Int) -> Bool {
+  every i in 0..min(count, all.size) {
+    any step in steps { is_last_of(step, all, i) }
+  }
+}
+
+spec fn is_last_of(step: Step, all: [Batch], i: Int) -> Bool {
+  0 <= i < all.size and step.from == i and step.to == i + 1 and step.sheets == all[i].least_sheets()
+}
+
+proof fn last_candidates_are_a_route(search: Tradeoffs, all: [Batch], count: Int) {
+  require 0 <= count <= all.size, offers_last_of_each(search.offered, all, all.size)
+  decreases count
+  claim search.reaches(count, least_sheets(all[..count]))
+
+  search.starts_at_zero()
+  if search.offered.first_where(step => is_last_of(step, all, count - 1)) is some(last) {
+    last_candidates_are_a_route(search, all, count - 1)
+    search.follow(last, least_sheets(all[..count - 1]))
   }
 }
