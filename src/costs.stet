@@ -39,6 +39,7 @@ pub data Bounds { own_paper: Money, alone: Money } where own_paper <= alone
 // to the setup and waste that each would have had alone.
 pub fn split(cost: Money, titles: [Bounds]) -> List<Money> {
   require titles.sum(title => title.own_paper) <= cost <= titles.sum(title => title.alone)
+  proved require titles.sum(title => title.own_paper) <= cost <= titles.sum(title => title.alone)
   claim result.size == titles.size
   claim result.sum() == cost
   claim every i in 0..titles.size { titles[i].own_paper <= result[i] <= titles[i].alone }

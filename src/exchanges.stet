@@ -15,13 +15,17 @@ pub fn improve(edit groups: [List<Size>], needs: [Positive], positions: Positive
   var is_improving = true
   while is_improving {
     invariant is_no_worse(groups, old groups, needs, positions)
+    decreases total_length(groups, needs, positions) + Int(is_improving)
 
+    spec at_start = total_length(groups, needs, positions)
     is_improving = false
     for second in 1..groups.size {
       invariant is_no_worse(groups, old groups, needs, positions)
+      invariant total_length(groups, needs, positions) + Int(is_improving) <= at_start
 
       for first in max(second - reach, 0)..second {
         invariant is_no_worse(groups, old groups, needs, positions)
+        invariant total_length(groups, needs, positions) + Int(is_improving) <= at_start
 
         (a, b) = better_pair(groups[first], groups[second], needs, positions) else continue
         groups[first] = a
@@ -41,8 +45,13 @@ pub spec fn is_no_worse(
 ) -> Bool {
   divides(now, needs.size, positions)
     and now.size == before.size
-    and now.sum(group => length_of(group, needs, positions))
-      <= before.sum(group => length_of(group, needs, positions))
+    and total_length(now, needs, positions) <= total_length(before, needs, positions)
+}
+
+spec fn total_length(groups: [List<Size>], needs: [Int], positions: Int) -> Int {
+  claim result >= 0
+
+  groups.sum(group => length_of(group, needs, positions))
 }
 
 // The two runs after the first swap or move that shortens them, taken together.

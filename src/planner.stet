@@ -17,6 +17,7 @@ import ./runs { Run, can_share }
 import ./tariff
 
 pub fn plan(order: Order) -> Plan fails Problem {
+  claim terminates
   claim if succeeds { order.is_consistent() and promises.are_kept(order, result) }
   claim if succeeds {
     every paper in order.papers { is_served(order, paper, result.runs, result.postponed) }

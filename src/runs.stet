@@ -41,6 +41,9 @@ pub type Run {
   claim every title in @titles { title.copies == title.positions * @impressions }
   claim @titles.sum(title => title.positions) <= @paper.positions
 
+  // No job has a position that it could do without.
+  claim every title in @titles { title.copies - @impressions < title.job.exact_need() }
+
   // Jobs share a sheet only when their paper and finish match.
   claim every title in @titles {
     title.job.paper == @paper.name and title.job.finish == @finish
@@ -102,6 +105,9 @@ pub fn Run.of(jobs: [Job], paper: Paper, setup: Setup) -> Run fails Refusal {
 
   if cost > bounds.sum(title => title.alone) { fail :dearer_than_alone }
 
+  proof own_paper_is_covered(jobs, impressions, paper, setup)
+  prove bounds.sum(title => title.own_paper.units)
+    == jobs.sum(job => tariff.own_paper_cents(job, paper))
   charges = costs.split(cost, bounds)
   var titles = List<Title>()
   for i, job in jobs {
@@ -137,6 +143,9 @@ pub fn Run.blank_positions(self) -> Int { @paper.positions - @titles.sum(title =
 
 // The earliest deadline among its jobs.
 pub fn Run.due(self) -> time.Date {
+  claim any title in @titles { title.job.deadline == result }
+  claim every title in @titles { result <= title.job.deadline }
+
   @titles.map(title => title.job.deadline).min() else impossible("a run has a title")
 }
 
@@ -169,4 +178,25 @@ pub fn Run.sheets_to_add(self, job: Job, spare: Count) -> Int? {
   )
   if not layout.fits(needs, @impressions + spare, @paper.positions) { return none }
   layout.shortest_run(needs, @paper.positions) - @impressions
+}
+
+// The paper under the titles' copies never costs more than the run, so there's a rest to split.
+proof fn own_paper_is_covered(jobs: [Job], impressions: Int, paper: Paper, setup: Setup) {
+  require impressions >= 1,
+    layout.positions_taken(tariff.needs_of(jobs), impressions) <= paper.positions
+  claim jobs.sum(job => tariff.own_paper_cents(job, paper))
+    <= tariff.run_cents(impressions + setup.sheets, paper, setup)
+
+  layout.positions_hold_the_copies(tariff.needs_of(jobs), impressions)
+  own_paper_adds_up(jobs, paper)
+  prove jobs.sum(job => job.exact_need()) <= paper.positions * impressions
+  prove jobs.sum(job => tariff.own_paper_cents(job, paper)) * 1000
+    <= impressions * paper.price_per_1000.units
+}
+
+proof fn own_paper_adds_up(jobs: [Job], paper: Paper) {
+  claim jobs.sum(job => tariff.own_paper_cents(job, paper)) * 1000 * paper.positions
+    <= jobs.sum(job => job.exact_need()) * paper.price_per_1000.units
+
+  if jobs.size > 0 { own_paper_adds_up(jobs[..jobs.size - 1], paper) }
 }

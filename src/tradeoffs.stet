@@ -165,6 +165,7 @@ fn Tradeoffs.steps(self, runs: Size) -> List<Step> {
 
   var steps = List<Step>(), state: Size = @best.size - 1, runs_left = runs
   while state > 0 {
+    decreases state
     invariant leads(steps.reversed(), state, @last_state())
     invariant every step in steps { @offered.has(step) }
     invariant runs_left + steps.sum(step => step.runs) == runs
