@@ -108,3 +108,59 @@ test "a job that can't run alone joins the run that it lengthens least" {
   expect run_to_join(planned, cover("D", 300), 1000) == 1
   expect run_to_join(planned, cover("D", 300), 74) is none
 }
+
+test "postponed jobs and the titles in a run are listed by deadline, whatever their paper or reason" {
+  laid = Paper { ..board(4, 0), name: "laid" }
+  jobs = [
+    cover("A", 100, day: 2),
+    cover("B", 900, day: 1),
+    cover("huge", 50_000, day: 9),
+    cover("C", 1600, day: 3),
+    cover("D", 1, day: 5, paper: "laid"),
+  ]
+
+  expect outline(jobs, [laid, board(4, 450)])
+    == "B+A | C:paper_ran_out D:exceeds_stock huge:exceeds_stock"
+}
+
+// A number of any length up to this many bits.
+fn any_size(edit rng: random.Rng, bits: Int) -> Int { rng.below(1 << rng.below(bits + 1)) }
+
+// The proofs are about calls that return, so they can't show that `Order.check` refuses enough.
+test "an order that's only just small enough to be accepted gets a plan" (seed: u32) {
+  set_time_limit(120s)
+  var rng = random.new(seed)
+  var order = Order {
+    setup: Setup { cost: Money.units(any_size(edit rng, 48)), sheets: any_size(edit rng, 24) },
+    papers: [
+      Paper {
+        name: "board",
+        positions: [1 + rng.below(8), 1 + any_size(edit rng, 62), Int.max_value()][rng.below(3)],
+        stock: Int.max_value(),
+        price_per_1000: Money.units(any_size(edit rng, 30)),
+      },
+    ],
+    jobs: List.filled_by(
+      [1 + rng.below(5), 14][rng.below(2)],
+      i => cover("{i}", 1 + any_size(edit rng, 20), 1 + rng.below(3)),
+    ),
+  }
+
+  // Grow one job after another, for as long as the order is still accepted.
+  for bit in reverse 0..62 {
+    var larger = copy order
+    edit job = larger.jobs[rng.below(order.jobs.size)]
+    job.quantity += 1 << bit
+    larger.check() catch _ { continue }
+    order = larger
+  }
+
+  in_full = plan(order)
+  expect in_full.postponed.is_empty() and in_full.cost() <= in_full.cost_alone()
+
+  used = in_full.sheets_used(order.papers[0])
+  for stock in [used - 1, rng.below(used)] {
+    order.papers[0].stock = stock
+    expect plan(order).sheets_used(order.papers[0]) <= stock
+  }
+}

@@ -1,5 +1,6 @@
 // What the planner returns.
 import ./orders { Job, Money, Paper }
+import ./promises
 import ./runs { Run }
 
 pub type Reason =
@@ -11,13 +12,22 @@ pub data Postponed { job: Job, reason: Reason, sheets_alone: Int, cost_alone: Mo
 // Both lists have the earliest deadline first.
 pub data Plan { runs: List<Run>, postponed: List<Postponed> }
 
-pub fn Plan.cost(self) -> Money { @runs.sum(run => run.cost) }
+pub fn Plan.cost(self) -> Money {
+  claim result.units == promises.total_cents(@runs)
+
+  @runs.sum(run => run.cost)
+}
 
 // What the accepted jobs would have cost with a run each.
 pub fn Plan.cost_alone(self) -> Money {
+  claim result >= @cost()
+
+  prove every run in @runs { run.cost <= run.titles.sum(title => title.cost_alone) }
   @runs.sum(run => run.titles.sum(title => title.cost_alone))
 }
 
 pub fn Plan.sheets_used(self, paper: Paper) -> Int {
+  claim result == promises.total_sheets(promises.runs_on(@runs, paper))
+
   @runs.sum(run => if run.paper.name == paper.name { run.sheets } else { 0 })
 }
