@@ -1,4 +1,5 @@
-// Checks the rules that are about a whole plan. The rules about one run are claims on Run.
+// Checks the rules about a whole plan as the program runs. They're proved too, in the words of
+// promises.stet, and this is written apart from that so that one slip can't change both.
 import ./costs { sheets_alone }
 import ./orders { Job, Order, Paper, Setup }
 import ./plans { Plan }

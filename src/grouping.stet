@@ -68,19 +68,12 @@ fn among_all(needs: [Positive], positions: Positive, setup_sheets: Count) -> Lis
       step.from < placed and adds_set(step, needs, positions, setup_sheets)
     }
 
-    invariant enters_each_before(search.offered, placed)
-
     // The order of runs doesn't matter, so let the last be the one that has the lowest cover. The
     // loop goes through each subset of the others that could have been placed before it.
     others = placed & (placed - 1)
     var earlier = others
     loop {
       invariant 0 <= earlier <= others and earlier & others == earlier
-      invariant search.last_state() == everyone
-      invariant every step in search.offered {
-        step.from < placed and adds_set(step, needs, positions, setup_sheets)
-      }
-
       invariant enters_each_before(
         search.offered,
         if earlier == others { placed } else { placed + 1 },
@@ -90,7 +83,6 @@ fn among_all(needs: [Positive], positions: Positive, setup_sheets: Count) -> Lis
       if sheets_for[placed - earlier] is some(sheets) {
         step = Step { from: earlier, to: placed, runs: 1, sheets }
         prove earlier & placed == earlier
-        prove adds_set(step, needs, positions, setup_sheets)
         search.offer(step)
       }
 
@@ -101,9 +93,7 @@ fn among_all(needs: [Positive], positions: Positive, setup_sheets: Count) -> Lis
 
   proof some_route_exists(search, search.last_state())
   var found = List<Grouping>()
-  for k, route in search.routes() {
-    invariant found.size == k
-
+  for route in search.routes() {
     groups = route.steps.map(step => members(step.to - step.from))
     grouping = Grouping { groups, sheets: route.sheets }
     proof sets_divide(grouping, route.steps, needs, positions, setup_sheets)
@@ -130,8 +120,6 @@ fn members(set: Int) -> List<Size> {
 
   var indexes = List<Size>()
   for i in 0..most_for_exact_search {
-    invariant indexes == range_list(0, i).filter(cover => bit(set, cover) == 1)
-
     if ((set >> i) & 1) == 1 { indexes.push(i) }
   }
 
@@ -143,7 +131,6 @@ pub fn length(group: [Size], needs: [Positive], positions: Positive) -> Int {
   claim result == length_of(group, needs, positions)
 
   chosen: List<Positive> = group.map(i => needs[i])
-  prove chosen == group.map(i => needs.get(i) else 0)
   layout.shortest_run(chosen, positions)
 }
 

@@ -86,10 +86,6 @@ proof fn one_position_each(needs: [Int], length: Int) {
 pub proof fn order_is_ignored(a: [Int], b: [Int], positions: Int) {
   require is_permutation(a, b)
   claim least_length(a, positions) == least_length(b, positions)
-
-  permutation_sum(a, b, need => need.abs())
-  permutation_sum(a, b, need => need.ceil_div(least_length(a, positions)))
-  permutation_sum(a, b, need => need.ceil_div(least_length(b, positions)))
 }
 
 pub proof fn positions_hold_the_copies(needs: [Int], length: Int) {

@@ -49,7 +49,6 @@ fn batches_of_one_finish(jobs: [Job], paper: Paper, setup: Setup) -> List<Batch>
   }
 
   by_size = jobs.sorted_by(job => job.need())
-  prove every job in by_size { job.finish == jobs[0].finish }
   prove every job: Job {
     by_size.chunks(most_in_batch).remaining().sum(later => later.count_of(job))
       == by_size.count_of(job)
@@ -59,7 +58,6 @@ fn batches_of_one_finish(jobs: [Job], paper: Paper, setup: Setup) -> List<Batch>
 
   var all = List<Batch>()
   for part in by_size.chunks(most_in_batch) {
-    invariant every batch in all { batch.is_sound(paper, setup) }
     invariant every job: Job {
       all.sum(batch => batch.jobs.count_of(job))
           + _rest.remaining().sum(later => later.count_of(job))
@@ -97,7 +95,6 @@ fn Batch.groups(self, step: Step, paper: Paper, setup: Setup) -> List<List<Job>>
     exchanges.improve(edit indexes, @needs, paper.positions)
   }
 
-  prove exchanges.is_no_worse(indexes, chosen.groups, @needs, paper.positions)
   groups: List<List<Job>> = indexes.map(group => group.map(i => @jobs[i]))
   proof looked_up(groups, indexes, @jobs, paper, setup)
   prove indexes.sum(group => grouping.length_of(group, @needs, paper.positions) + setup.sheets)
@@ -162,21 +159,15 @@ pub fn cheapest(jobs: [Job], paper: Paper, setup: Setup) -> Choice? {
   all = batches(jobs, paper, setup)
   routes = routes_through(all)
   in_stock = routes.filter(route => route.sheets <= paper.stock)
-  prove if routes[routes.size - 1].sheets <= paper.stock { in_stock.size > 0 }
   prove if jobs.is_empty() { all.is_empty() } by {
-    if all.first() is some(batch) {
-      counting.parts_have_no_others(all.map(each => each.jobs), jobs)
-      prove jobs.has(batch.jobs[0])
-    }
+    if all.first() is some(batch) { prove jobs.has(batch.jobs[0]) }
   }
 
   best = try in_stock.min_by(route => (exact_cost(route, paper, setup), route.sheets))
-  prove picks_from_each(best, all)
   proof route_fits_ample_stock(best, all, jobs, paper, setup)
 
   var groups = List<List<Job>>()
   for i, step in best.steps {
-    invariant every group in groups { fits_a_sheet(group, paper) }
     invariant every job: Job {
       groups.sum(group => group.count_of(job)) == all[..i].sum(batch => batch.jobs.count_of(job))
     }
@@ -199,9 +190,7 @@ fn routes_through(all: [Batch]) -> List<Route> {
   // A state is the number of batches whose grouping has been chosen.
   var search = Tradeoffs.new(all.size)
   for i, batch in all {
-    invariant search.last_state() == all.size
     invariant every step in search.offered { step.from < i and picks_one(step, all) }
-    invariant offers_last_of_each(search.offered, all, i)
 
     for k, candidate in batch.candidates {
       invariant offers_last_of_each(
@@ -209,7 +198,6 @@ fn routes_through(all: [Batch]) -> List<Route> {
         all,
         if k == batch.candidates.size { i + 1 } else { i },
       )
-      invariant search.last_state() == all.size
       invariant every step in search.offered { step.from <= i and picks_one(step, all) }
 
       search.offer(Step {

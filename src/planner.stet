@@ -19,12 +19,13 @@ import ./tariff
 pub fn plan(order: Order) -> Plan fails Problem {
   claim terminates
   claim if succeeds { order.is_consistent() and promises.are_kept(order, result) }
+  claim if succeeds { audit.breach(order, result) is none }
+  claim if order.is_consistent() { succeeds or fails :too_large }
+
+  // This also ties the plan to the one for ample stock, for the two lemmas below.
   claim if succeeds {
     every paper in order.papers { is_served(order, paper, result.runs, result.postponed) }
   }
-
-  claim if succeeds { audit.breach(order, result) is none }
-  claim if order.is_consistent() { succeeds or fails :too_large }
 
   order.check()
   whole = draw_up(order)
@@ -82,6 +83,7 @@ fn draw_up(order: Order) -> Plan {
   var whole = Plan { runs: [], postponed: [] }
   by_paper = order.jobs.group_by(job => job.paper)
   for i, paper in order.papers {
+    // The papers so far are served, and no other paper has a run or a postponed job yet.
     invariant has_planned(order, i, whole.runs, whole.postponed)
 
     jobs: [Job] = by_paper.get(paper.name) else []
@@ -116,10 +118,6 @@ fn plan_paper(jobs: [Job], paper: Paper, setup: Setup) -> Plan {
   set_aside = postpone(too_large, :exceeds_stock, paper, setup)
   ran_out = postpone(queue[job_count(planned)..], :paper_ran_out, paper, setup)
   proof front_is_fair(planned, set_aside, ran_out, queue, listed, paper, setup)
-  prove every job: Job {
-    too_large.count_of(job) + queue.count_of(job) == jobs.count_of(job)
-  }
-
   proof none_is_lost(planned, set_aside, ran_out, queue, too_large, jobs, paper, setup)
   prove every job in too_large {
     job.paper == paper.name and tariff.lone_sheets(job, paper, setup) > paper.stock
@@ -130,8 +128,6 @@ fn plan_paper(jobs: [Job], paper: Paper, setup: Setup) -> Plan {
   }
 
   prove every waiting in set_aside + ran_out { promises.is_explained(waiting, paper, setup) }
-  prove every waiting in set_aside { waiting.reason is :exceeds_stock }
-  prove if title_count(planned) == queue.size { none_ran_out(set_aside + ran_out) }
   Plan { runs: planned, postponed: set_aside + ran_out }
 }
 
@@ -158,7 +154,6 @@ fn best_runs(queue: [Job], paper: Paper, setup: Setup) -> List<Run> {
   choice =
     packing.cheapest(queue, unlimited(paper), setup) else impossible("any jobs fit an ample stock")
   ample = runs_for_each(choice.groups, proof_only(queue), paper, setup)
-  prove queue[..queue.size] == queue
   if choice.stock_asked <= paper.stock { return ample }
 
   // A search within this stock passes over that choice, though its finished runs may fit. What it
@@ -188,11 +183,12 @@ fn rationed_runs(queue: [Job], paper: Paper, setup: Setup) -> List<Run> {
   // Among many jobs the search isn't exact, so it may leave room for more.
   while accepted < queue.size {
     invariant 0 <= accepted <= queue.size and accepted == title_count(planned)
+
+    // The runs always print the front of the queue, from the stock.
     invariant prints(planned, queue[..accepted], paper, setup)
       and total_sheets(planned) <= paper.stock
 
     if not add_if_room(edit planned, queue[accepted], paper, setup) { break }
-    prove queue[..accepted + 1] == queue[..accepted] + [queue[accepted]]
     accepted += 1
   }
 
@@ -235,11 +231,6 @@ fn run_to_join(planned: [Run], job: Job, left: Count) -> Size? {
 
   var best: Size? = none, fewest = 0
   for at, run in planned {
-    invariant if best is some(found) { found < at and planned[found].has_room_for(job, left) }
-    invariant if best is none {
-      every i in 0..at { not planned[i].has_room_for(job, left) }
-    }
-
     added = run.sheets_to_add(job, left) else continue
     if best is none or added < fewest { (best, fewest) = (at, added) }
   }
@@ -251,20 +242,7 @@ fn run_to_join(planned: [Run], job: Job, left: Count) -> Size? {
 fn by_urgency(jobs: [Job]) -> List<Job> {
   claim is_permutation(result, jobs) and is_in_line(result, jobs)
 
-  queue = jobs.sorted_by(job => (job.deadline, job.need()))
-  prove every j in 0..queue.size {
-    every i in 0..j { goes_before(queue[i], queue[j], jobs) }
-  } by {
-    tied_items_kept_order(
-      queue,
-      jobs,
-      i,
-      j,
-      (a, b) => (a.deadline, a.need()) < (b.deadline, b.need()),
-    )
-  }
-
-  queue
+  jobs.sorted_by(job => (job.deadline, job.need()))
 }
 
 // How many jobs from the front of the queue the stock is enough for.
@@ -272,14 +250,10 @@ fn most_that_fit(queue: [Job], paper: Paper, setup: Setup) -> Int {
   claim 0 <= result <= queue.size
   claim result == 0 or packing.fits_stock(queue[..result], paper, setup)
 
-  prove queue[..queue.size] == queue
   if packing.fits_stock(queue, paper, setup) { return queue.size }
 
   var fitting = 0, too_many = queue.size
   while too_many - fitting > 1 {
-    invariant 0 <= fitting <= too_many <= queue.size
-    invariant fitting == 0 or packing.fits_stock(queue[..fitting], paper, setup)
-
     middle = (fitting + too_many) / 2
     if packing.fits_stock(queue[..middle], paper, setup) {
       fitting = middle
@@ -310,7 +284,6 @@ fn runs_for_each(
   proof counting.sum_by_parts(groups, jobs, _ => 1)
   var planned = List<Run>()
   for i, group in groups {
-    invariant every run in planned { run.paper == paper and run.setup == setup }
     invariant every job: Job {
       times_printed(planned, job) == groups[..i].sum(done => done.count_of(job))
     }

@@ -22,7 +22,6 @@ pub fn Plan.cost(self) -> Money {
 pub fn Plan.cost_alone(self) -> Money {
   claim result >= @cost()
 
-  prove every run in @runs { run.cost <= run.titles.sum(title => title.cost_alone) }
   @runs.sum(run => run.titles.sum(title => title.cost_alone))
 }
 

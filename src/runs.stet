@@ -163,7 +163,6 @@ pub fn Run.sheets_to_add(self, job: Job, spare: Count) -> Int? {
   claim (result is not none) == @has_room_for(job, spare)
 
   spec joined = @titles.map(title => title.job) + [job]
-  prove joined[0].finish == @finish and joined[@titles.size] == job
   if job.paper != @paper.name or job.finish != @finish or @titles.size >= @paper.positions {
     return none
   }

@@ -195,17 +195,6 @@ fn Tradeoffs.way(self, state: Int, runs: Int) -> Way {
   @best[state][runs] else impossible("a step starts from a state that was reached")
 }
 
-pub proof fn Tradeoffs.starts_at_zero(self) {
-  claim @reaches(0, 0)
-
-  prove is_within(@best[0], 0, 0)
-}
-
-pub proof fn Tradeoffs.follow(self, step: Step, sheets: Int) {
-  require @offered.has(step), @reaches(step.from, sheets)
-  claim @reaches(step.to, sheets + step.sheets)
-}
-
 // If each step changes some measure of the state by its part's amount, the amounts add up to the
 // whole change.
 pub proof fn changes_add_up<T: Exact>(

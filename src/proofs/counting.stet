@@ -29,11 +29,4 @@ pub proof fn parts_have_no_others<T: Equal + Copy>(parts: [List<T>], whole: [T])
   claim every part in parts {
     every item in part { whole.has(item) }
   }
-
-  prove every part in parts {
-    every item in part { whole.has(item) }
-  } by {
-    prove part.count_of(item) > 0
-    prove parts.sum(other => other.count_of(item)) > 0
-  }
 }

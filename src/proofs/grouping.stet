@@ -25,11 +25,7 @@ proof fn member_count(set: Int, below: Int, i: Int) {
   claim range_list(0, below).filter(cover => bit(set, cover) == 1).count_of(i)
     == if i < below { bit(set, i) } else { 0 }
 
-  if below > 0 {
-    member_count(set, below - 1, i)
-    prove range_list(0, below) == range_list(0, below - 1) + [below - 1]
-    filter_join(range_list(0, below - 1), [below - 1], cover => bit(set, cover) == 1)
-  }
+  if below > 0 { member_count(set, below - 1, i) }
 }
 
 proof fn added_set(step: Step, needs: [Int], positions: Int, setup_sheets: Int) {
@@ -41,12 +37,13 @@ proof fn added_set(step: Step, needs: [Int], positions: Int, setup_sheets: Int) 
   claim every i in 0..needs.size { times_in(group, i) == bit(step.to, i) - bit(step.from, i) }
 
   set = step.to - step.from
-  prove 0 < set < 1 << needs.size and set < 4096 and step.to < 4096
-  prove any i in 0..12 { bit(set, i) == 1 }
-  prove every i in 0..12 { bit(set, i) == bit(step.to, i) - bit(step.from, i) }
-  prove every i in 0..12 { bit(set, i) == 0 or i < needs.size }
-  prove every i in 0..12 { set_members(set).count_of(i) == bit(set, i) } by {
-    member_count(set, 12, i)
+  prove 0 < set < 1 << needs.size
+    and set < 1 << most_for_exact_search
+    and step.to < 1 << most_for_exact_search
+  prove every i in 0..most_for_exact_search { bit(set, i) == bit(step.to, i) - bit(step.from, i) }
+  prove every i in 0..most_for_exact_search { bit(set, i) == 0 or i < needs.size }
+  prove every i in 0..most_for_exact_search { set_members(set).count_of(i) == bit(set, i) } by {
+    member_count(set, most_for_exact_search, i)
   }
 }
 
@@ -163,10 +160,6 @@ pub proof fn no_longer_than_apart(
   prove every group in found.groups {
     length_of(group, needs, positions) + setup_sheets
       <= group.sum(i => (needs.get(i) else 0) + setup_sheets)
-  } by {
-    prove group.map(i => needs.get(i) else 0).sum(need => need.abs())
-      == group.sum(i => needs.get(i) else 0)
-    prove group.sum(i => needs.get(i) else 0) >= 1
   }
 
   sum_by_group(found.groups, needs.size, positions, i => (needs.get(i) else 0) + setup_sheets)
@@ -191,20 +184,18 @@ proof fn some_route_exists(search: Tradeoffs, state: Int) {
   decreases state
   claim search.reaches(state, sheets_to(search.offered, state))
 
-  search.starts_at_zero()
   if search.offered.first_where(step => step.from < state and step.to == state) is some(last) {
     some_route_exists(search, last.from)
-    search.follow(last, sheets_to(search.offered, last.from))
   }
 }
 
 // So the first subset that the exact search tries always fits on a sheet.
 proof fn lowest_cover_is_alone(placed: Int) {
-  require 0 < placed < 4096
+  require 0 < placed < 1 << most_for_exact_search
   claim set_members(placed - (placed & (placed - 1))).size <= 1
 
   lowest = placed - (placed & (placed - 1))
-  prove every j in 0..12 {
+  prove every j in 0..most_for_exact_search {
     every i in 0..j { bit(lowest, i) == 0 or bit(lowest, j) == 0 }
   }
 }

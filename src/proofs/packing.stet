@@ -55,11 +55,6 @@ proof fn looked_up(
     tariff.needs_of(groups[k]) == indexes[k].map(i => tariff.needs_of(jobs).get(i) else 0)
   }
 
-  prove every k in 0..groups.size {
-    tariff.shared_sheets(groups[k], paper, setup)
-      == grouping.length_of(indexes[k], tariff.needs_of(jobs), paper.positions) + setup.sheets
-  }
-
   prove every job: Job {
     groups.sum(group => group.count_of(job)) == jobs.count_of(job)
   } by {
@@ -88,15 +83,12 @@ proof fn route_fits_ample_stock(
   }
 
   counting.sum_by_parts(all.map(batch => batch.jobs), jobs, job => job.exact_need() + setup.sheets)
-  prove route.steps.sum(step => step.sheets)
-    <= all.sum(batch => tariff.ample_stock(batch.jobs, setup))
 }
 
 proof fn step_fits_ample_stock(step: Step, batch: Batch, paper: Paper, setup: Setup) {
   require batch.is_sound(paper, setup), batch.has_candidate(step)
   claim step.sheets <= tariff.ample_stock(batch.jobs, setup)
 
-  prove batch.needs.sum(need => need + setup.sheets) == tariff.ample_stock(batch.jobs, setup)
   prove every found in batch.candidates {
     found.sheets <= batch.needs.sum(need => need + setup.sheets)
   } by {
@@ -123,9 +115,7 @@ proof fn last_candidates_are_a_route(search: Tradeoffs, all: [Batch], count: Int
   decreases count
   claim search.reaches(count, least_sheets(all[..count]))
 
-  search.starts_at_zero()
   if search.offered.first_where(step => is_last_of(step, all, count - 1)) is some(last) {
     last_candidates_are_a_route(search, all, count - 1)
-    search.follow(last, least_sheets(all[..count - 1]))
   }
 }

@@ -18,9 +18,7 @@ proof fn alone_is_shortest(job: Job, paper: Paper, setup: Setup) {
   need = job.exact_need()
   length = need.ceil_div(paper.positions)
   least = layout.least_length([need], paper.positions)
-  prove tariff.needs_of([job]) == [need]
   prove layout.positions_taken([need], length) <= paper.positions
-  prove need.ceil_div(least) <= paper.positions
   prove least * paper.positions >= need
 }
 
@@ -33,8 +31,6 @@ proof fn reordering_changes_nothing(a: [Job], b: [Job], paper: Paper, setup: Set
   claim a.sum(job => tariff.lone_cents(job, paper, setup))
     == b.sum(job => tariff.lone_cents(job, paper, setup))
 
-  permutation_all(a, b, job => job.paper == paper.name and job.finish == b[0].finish)
-  permutation_map(a, b, job => job.exact_need())
   layout.order_is_ignored(tariff.needs_of(a), tariff.needs_of(b), paper.positions)
 }
 
@@ -67,8 +63,6 @@ spec fn is_in_line(queue: [Job], listed: [Job]) -> Bool {
 proof fn printed_is_counted(planned: [Run], run: Run, job: Job) {
   require planned.has(run), jobs_in(run).has(job)
   claim times_printed(planned, job) > 0
-
-  prove jobs_in(run).count_of(job) > 0
 }
 
 // Printing the front of a queue that's in order keeps the rules about who waits.
@@ -93,19 +87,6 @@ proof fn front_is_fair(
     every title in run.titles { queue[..count].has(title.job) }
   } by {
     printed_is_counted(planned, run, title.job)
-    prove queue[..count].count_of(title.job) > 0
-  }
-
-  prove every i in 0..ran_out.size { ran_out[i].job == queue[count + i] }
-  prove every waiting in ran_out {
-    every job in queue[..count] { goes_before(job, waiting.job, listed) }
-  }
-
-  if ran_out.size > 0 {
-    prove (set_aside + ran_out)[set_aside.size] == ran_out[0]
-    prove every waiting in ran_out {
-      ran_out[0].job == waiting.job or goes_before(ran_out[0].job, waiting.job, listed)
-    }
   }
 }
 
@@ -134,7 +115,6 @@ proof fn none_is_lost(
   } by {
     prove times_postponed(set_aside, job) == too_large.count_of(job)
     prove times_postponed(ran_out, job) == queue[count..].count_of(job)
-    prove queue[..count].count_of(job) + queue[count..].count_of(job) == queue.count_of(job)
   }
 }
 
@@ -192,7 +172,6 @@ proof fn one_more_paper(
 
   paper = order.papers[count]
   prove not is_among_first(order, count, paper.name)
-  prove every run in new_runs { run.paper == paper }
   prove every waiting in new_postponed { waiting.job.paper == paper.name }
   prove runs_on(planned + new_runs, paper) == new_runs
   prove postponed_on(postponed + new_postponed, paper) == new_postponed
@@ -205,11 +184,6 @@ proof fn one_more_paper(
     prove runs_on(new_runs, order.papers[k]).is_empty()
     prove postponed_on(new_postponed, order.papers[k]).is_empty()
   }
-
-  prove every job: Job {
-    times_printed(new_runs, job) + times_postponed(new_postponed, job)
-      == if job.paper == paper.name { order.jobs.count_of(job) } else { 0 }
-  }
 }
 
 proof fn sorting_keeps_promises(order: Order, before: Plan, after: Plan) {
@@ -219,17 +193,7 @@ proof fn sorting_keeps_promises(order: Order, before: Plan, after: Plan) {
   claim promises.are_kept(order, after)
   claim every paper in order.papers { is_served(order, paper, after.runs, after.postponed) }
 
-  prove promises.accounts_for(order.jobs, before.runs, before.postponed)
-
-  reordering_loses_nothing(order.jobs, before.runs, before.postponed, after.runs, after.postponed)
-  permutation_has_same_items(after.runs, before.runs)
   prove every paper in order.papers { is_served(order, paper, after.runs, after.postponed) } by {
-    permutation_filter(after.runs, before.runs, run => run.paper.name == paper.name)
-    permutation_filter(
-      after.postponed,
-      before.postponed,
-      waiting => waiting.job.paper == paper.name,
-    )
     reordering_still_serves(
       jobs_on(order.jobs, paper),
       runs_on(before.runs, paper),
@@ -252,14 +216,6 @@ proof fn reordering_loses_nothing(
   require is_permutation(new_runs, planned), is_permutation(new_postponed, postponed)
   require promises.accounts_for(jobs, planned, postponed)
   claim promises.accounts_for(jobs, new_runs, new_postponed)
-
-  prove every job: Job {
-    times_printed(new_runs, job) == times_printed(planned, job)
-      and times_postponed(new_postponed, job) == times_postponed(postponed, job)
-  } by {
-    permutation_sum(new_runs, planned, run => jobs_in(run).count_of(job))
-    permutation_sum(new_postponed, postponed, waiting => Int(waiting.job == job))
-  }
 }
 
 proof fn reordering_still_serves(
@@ -279,17 +235,12 @@ proof fn reordering_still_serves(
 
   reordering_loses_nothing(jobs, planned, postponed, new_runs, new_postponed)
   permutation_has_same_items(new_runs, planned)
-  permutation_has_same_items(new_postponed, postponed)
-  prove total_sheets(new_runs) == total_sheets(planned)
-  prove total_cents(new_runs) == total_cents(planned)
-  prove none_ran_out(new_postponed) == none_ran_out(postponed)
   prove every waiting in postponed {
     if has_run_out_for(waiting.job, planned, paper, setup) {
       has_run_out_for(waiting.job, new_runs, paper, setup)
     }
   }
 
-  prove promises.prints_urgent_first(printable(jobs, paper, setup), new_runs, new_postponed)
   prove promises.waits_only_for_paper(
     printable(jobs, paper, setup),
     new_runs,

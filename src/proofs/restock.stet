@@ -96,7 +96,6 @@ proof fn floor_is_below_groups(groups: [List<Job>], jobs: [Job], paper: Paper, s
   groups_hold_their_copies(groups, paper, setup)
   impressions = groups.sum(group => sheets_for(group, paper, setup)) - groups.size * setup.sheets
   prove jobs.sum(job => job.exact_need()).ceil_div(paper.positions) <= impressions
-  prove jobs.size.ceil_div(paper.positions) <= groups.size
 }
 
 proof fn groups_hold_their_copies(groups: [List<Job>], paper: Paper, setup: Setup) {
@@ -121,7 +120,6 @@ proof fn group_holds_its_copies(group: [Job], paper: Paper, setup: Setup) {
   length = layout.least_length(needs, paper.positions)
   layout.positions_hold_the_copies(needs, length)
   prove needs.sum() == group.sum(job => job.exact_need())
-  prove needs.sum() <= length * paper.positions
   apart_holds_the_copies(group, paper, setup)
 }
 
@@ -136,12 +134,6 @@ proof fn apart_holds_the_copies(jobs: [Job], paper: Paper, setup: Setup) {
 proof fn ample_stock_prints_any_job(jobs: [Job], paper: Paper, setup: Setup) {
   require paper.stock >= tariff.ample_stock(jobs, setup)
   claim printable(jobs, paper, setup) == jobs
-
-  prove every job in jobs {
-    job.exact_need() + setup.sheets <= tariff.ample_stock(jobs, setup)
-  }
-
-  filter_all(jobs, job => tariff.lone_sheets(job, paper, setup) <= paper.stock)
 }
 
 proof fn covered_queue_is_printed(
@@ -164,8 +156,6 @@ proof fn covered_queue_is_printed(
 
   jobs = jobs_on(first.jobs, ample)
   ample_stock_prints_any_job(jobs, ample, first.setup)
-  prove unlimited(bought) == unlimited(ample)
-  prove by_urgency(jobs) returns _
   prove tariff.ample_stock(by_urgency(jobs), first.setup) == tariff.ample_stock(jobs, first.setup)
 }
 
@@ -195,11 +185,7 @@ proof fn covered_list_is_printed(
       ample,
       first.setup,
     )
-    prove every job in jobs {
-      tariff.lone_sheets(job, bought, second.setup) <= bought.stock
-    }
 
-    filter_all(jobs, job => tariff.lone_sheets(job, bought, second.setup) <= bought.stock)
     covered_queue_is_printed(first, ample, before, second, bought, after)
     none_is_set_aside(
       jobs,
@@ -224,7 +210,6 @@ proof fn none_is_set_aside(
 
   if postponed.first() is some(waiting) {
     prove times_postponed(postponed, waiting.job) > 0 and times_printed(planned, waiting.job) >= 0
-    prove jobs.count_of(waiting.job) > 0
   }
 }
 
@@ -243,9 +228,8 @@ proof fn ample_plan_covers_each_job(
     tariff.lone_sheets(job, paper, setup) <= total_sheets(planned)
   }
 
-  ample_stock_prints_any_job(jobs, paper, setup)
-  prove by_urgency(jobs) returns _
   prove tariff.ample_stock(by_urgency(jobs), setup) == tariff.ample_stock(jobs, setup)
+
   none_is_set_aside(jobs, planned, postponed, paper, setup)
   prove every job in jobs {
     tariff.lone_sheets(job, paper, setup) <= total_sheets(planned)
@@ -261,11 +245,9 @@ proof fn printed_job_is_covered(job: Job, planned: [Run], paper: Paper, setup: S
   claim tariff.lone_sheets(job, paper, setup) <= total_sheets(planned)
 
   prove any run in planned { jobs_in(run).count_of(job) > 0 }
-  prove every run in planned { run.sheets <= total_sheets(planned) }
   prove every run in planned {
     every title in run.titles { tariff.lone_sheets(title.job, paper, setup) <= run.sheets }
   } by {
     prove title.positions <= run.titles.sum(other => other.positions)
-    prove title.job.exact_need() <= paper.positions * run.impressions
   }
 }
