@@ -1,6 +1,7 @@
 # Notes
 
 ## Open questions about the spec
+- **Does adding a job to an existing run count as changing how jobs are postponed?** The owner once asked that the rules for postponing stay as they are, and later named a job that waits although it could have shared a run as a gap. Here such a job is printed, since by rule 7 its paper hasn't run out.
 - **Should rule 8 also protect the urgent part of a list that doesn't fit whole?** Here it doesn't, since the owner asked that postponing stay as it is below that stock. So if the stock just covers the plan for 13 covers, adding a less urgent 14th may postpone the 13th too.
 - **May a later job use the paper that an earlier one couldn't?** Here it may not. Once a paper runs out for one job, every less urgent job on that paper waits too, even a small one that would fit. The exception is a job that the whole stock couldn't print: it waits without holding up the others.
 - **Do deadlines limit which jobs share a sheet?** The spec gives no press speed or calendar, so here they only say which jobs are most urgent. A run is due when its most urgent job is.
