@@ -35,9 +35,12 @@ spec fn follows_ample_plan(
 ) -> Bool {
   opaque
 
-  by_urgency(printable(jobs, paper, setup)) returns _
+  // No real list is longer than this, and a claim can't pass a longer one to `by_urgency`.
+  listed = printable(jobs, paper, setup)
+  listed.size <= 1 << 48
+    and by_urgency(listed) returns _
     and follows_ample_choice(
-      by_urgency(printable(jobs, paper, setup)),
+      by_urgency(listed),
       none_ran_out(postponed),
       total_sheets(planned),
       total_cents(planned),
