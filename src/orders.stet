@@ -72,7 +72,7 @@ pub spec fn Order.is_consistent(self) -> Bool {
 }
 
 // Fails if the order can't be planned. Once it has passed, no sum in its plan can overflow.
-pub fn Order.check(self) {
+pub fn Order.check(self) fails Problem {
   claim if succeeds { @is_consistent() }
   claim if @is_consistent() { succeeds or fails :too_large }
 

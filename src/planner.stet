@@ -1,4 +1,4 @@
-// The library's entry point: it turns an order into a plan. It uses no files, clock or randomness.
+// Turns an order into a plan. It uses no files, clock or randomness.
 part proofs/planner, proofs/restock
 
 import ./audit

@@ -152,14 +152,14 @@ pub fn Run.due(self) -> time.Date {
 pub fn Run.jobs(self) -> List<Job> { @titles.map(title => title.job) }
 
 // Whether the run could print this job too, with these spare sheets.
-pub spec fn Run.has_room_for(self, job: Job, spare: Int) -> Bool {
+internal spec fn Run.has_room_for(self, job: Job, spare: Int) -> Bool {
   joined = @titles.map(title => title.job) + [job]
   can_share(joined, @paper) and tariff.shared_sheets(joined, @paper, @setup) <= @sheets + spare
 }
 
 // The fewest impressions that the run would have to add to print this job too, or none if it can't
 // do that with these spare sheets.
-pub fn Run.sheets_to_add(self, job: Job, spare: Count) -> Int? {
+internal fn Run.sheets_to_add(self, job: Job, spare: Count) -> Int? {
   claim (result is not none) == @has_room_for(job, spare)
 
   spec joined = @titles.map(title => title.job) + [job]
