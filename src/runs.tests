@@ -54,3 +54,12 @@ test "a run has room for another job if it has a position to spare at its longes
   expect run.sheets_to_add(cover("B", 300, paper: "laid"), 1000) is none
   expect Run.of([cover("A", 9)], board(1), usual_setup).sheets_to_add(cover("B", 1), 1000) is none
 }
+
+test "amounts that are too large to add up are refused" {
+  _ = Run.of([cover("A", 1_000_000_000_000_000)], board(), usual_setup) catch refusal {
+    expect refusal.name == "too_large"
+    return
+  }
+
+  panic("it was accepted")
+}
