@@ -1,3 +1,5 @@
+import random
+import ./orders { Order }
 import ./samples { board, cover, usual_setup }
 
 test "two covers share a sheet" {
@@ -62,4 +64,37 @@ test "amounts that are too large to add up are refused" {
   }
 
   panic("it was accepted")
+}
+
+// A number of any length, and sometimes the largest.
+fn any_amount(edit rng: random.Rng) -> Positive {
+  if rng.below(16) == 0 { Int.max_value() } else { 1 + rng.below(1 << rng.below(63)) }
+}
+
+test "a sheet is refused as too large just when an order of its jobs would be" (seed: u32) {
+  var rng = random.new(seed)
+  setup = Setup { cost: Money.units(any_amount(edit rng)), sheets: any_amount(edit rng) }
+  paper = Paper {
+    ..board(max(any_amount(edit rng), 3)),
+    price_per_1000: Money.units(any_amount(edit rng) * rng.below(2)),
+  }
+
+  jobs = List.filled_by(
+    1 + rng.below(3),
+    i => cover("{i}", any_amount(edit rng), spoilage: any_amount(edit rng)),
+  )
+
+  is_accepted = {
+    Order { setup, papers: [paper], jobs }.check()
+    true
+  } catch _ {
+    false
+  }
+
+  _ = Run.of(jobs, paper, setup) catch refusal {
+    expect refusal.name == if is_accepted { "dearer_than_alone" } else { "too_large" }
+    return
+  }
+
+  expect is_accepted
 }
