@@ -104,6 +104,17 @@ pub fn Order.check(self) fails Problem {
   }
 }
 
+// Whether an order of just these jobs would be refused as too large.
+pub fn are_too_large(jobs: [Job], paper: Paper, setup: Setup) -> Bool {
+  var total = 0
+  for job in jobs {
+    bound = arithmetic_bound(job, paper, setup) else return true
+    total = total.checked_add(bound) else return true
+  }
+
+  false
+}
+
 // The most that a job can add to any figure that the planner works out, or none if that doesn't fit
 // an Int. At worst the job has a run of its own with one position. The bound is that run's cost in
 // thousandths of a cent, plus twice its sheets, which covers copies and free paper.

@@ -314,7 +314,7 @@ fn runs_for(group: [Job], paper: Paper, setup: Setup) -> List<Run> {
 
   jobs = by_urgency(group)
   proof reordering_changes_nothing(jobs, group, paper, setup)
-  run = Run.of(jobs, paper, setup) catch refusal {
+  run = runs.lay_out(jobs, paper, setup) catch refusal {
     if refusal is not :dearer_than_alone { impossible("the group can share a sheet") }
     proof dearer_takes_more_paper(jobs, paper, setup)
     return runs_apart(jobs, paper, setup)
@@ -347,7 +347,7 @@ fn run_alone(job: Job, paper: Paper, setup: Setup) -> Run {
   claim result.titles.size == 1 and result.sheets == tariff.lone_sheets(job, paper, setup)
 
   proof alone_is_shortest(job, paper, setup)
-  Run.of([job], paper, setup) catch _ { impossible("any job can run alone") }
+  runs.lay_out([job], paper, setup) catch _ { impossible("any job can run alone") }
 }
 
 fn postpone(jobs: [Job], reason: Reason, paper: Paper, setup: Setup) -> List<Postponed> {

@@ -21,7 +21,7 @@ pub fn Title.surplus(self) -> Int { @copies - @job.need() }
 
 pub fn Title.setup_and_waste(self) -> Money { @charge - @own_paper }
 
-// Only `Run.of` can make one, so the claims below hold for every run in every plan.
+// Only `lay_out` can make one, so the claims below hold for every run in every plan.
 pub type Run {
   pub readonly paper: Paper,
   pub readonly finish: Text,
@@ -73,7 +73,13 @@ pub type Run {
   }
 
 // Why some jobs can't share a sheet.
-pub type Refusal = no_jobs | too_many_jobs | other_paper | mixed_finishes | dearer_than_alone
+pub type Refusal =
+  | no_jobs
+  | too_many_jobs
+  | other_paper
+  | mixed_finishes
+  | dearer_than_alone
+  | too_large
 
 pub spec fn can_share(jobs: [Job], paper: Paper) -> Bool {
   1 <= jobs.size <= paper.positions
@@ -83,6 +89,20 @@ pub spec fn can_share(jobs: [Job], paper: Paper) -> Bool {
 // Puts the jobs on one sheet, with the shortest run that serves them all. A position that nobody
 // needs is left blank. It doesn't look at the paper's stock.
 pub fn Run.of(jobs: [Job], paper: Paper, setup: Setup) -> Run fails Refusal {
+  claim if succeeds {
+    result.paper == paper and result.setup == setup and result.jobs() == jobs
+  }
+
+  claim if not orders.are_too_large(jobs, paper, setup) {
+    succeeds == (can_share(jobs, paper) and not tariff.is_dearer_shared(jobs, paper, setup))
+  }
+
+  if orders.are_too_large(jobs, paper, setup) { fail :too_large }
+  lay_out(jobs, paper, setup)
+}
+
+// The same, for jobs whose amounts have been checked already.
+pub fn lay_out(jobs: [Job], paper: Paper, setup: Setup) -> Run fails Refusal {
   claim if succeeds { result.paper == paper and result.setup == setup }
   claim if succeeds { result.titles.map(title => title.job) == jobs }
   claim succeeds == (can_share(jobs, paper) and not tariff.is_dearer_shared(jobs, paper, setup))

@@ -58,12 +58,12 @@ test "a run has room for another job if it has a position to spare at its longes
 }
 
 test "amounts that are too large to add up are refused" {
-  _ = Run.of([cover("A", 1_000_000_000_000_000)], board(), usual_setup) catch refusal {
-    expect refusal.name == "too_large"
-    return
-  }
+  expect Run.of([cover("A", 1_000_000_000_000_000)], board(), usual_setup) fails :too_large
 
-  panic("it was accepted")
+  // Either of these fits, but not both.
+  jobs = ["A", "B"].map(title => cover(title, Int.max_value() / 30_000))
+  expect Run.of(jobs[..1], board(), usual_setup).blank_positions() == 0
+  expect Run.of(jobs, board(), usual_setup) fails :too_large
 }
 
 // A number of any length, and sometimes the largest.
@@ -92,7 +92,7 @@ test "a sheet is refused as too large just when an order of its jobs would be" (
   }
 
   _ = Run.of(jobs, paper, setup) catch refusal {
-    expect refusal.name == if is_accepted { "dearer_than_alone" } else { "too_large" }
+    expect refusal == if is_accepted { :dearer_than_alone } else { :too_large }
     return
   }
 
