@@ -71,17 +71,28 @@ pub spec fn Order.is_consistent(self) -> Bool {
     }
 }
 
+// These sizes are beyond any real order's, and are never refused as too large. They're stated apart
+// from `arithmetic_bound`, so that a slip there can't turn real orders away.
+pub spec fn are_modest(jobs: [Job], papers: [Paper], setup: Setup) -> Bool {
+  jobs.size <= 100_000
+    and setup.cost <= 1_000_000
+    and setup.sheets <= 1_000_000
+    and (every job in jobs { job.exact_need() <= 10_000_000 })
+    and every paper in papers { paper.price_per_1000 <= 50_000 }
+}
+
 // Fails if the order can't be planned. Once it has passed, no sum in its plan can overflow.
 pub fn Order.check(self) fails Problem {
   claim if succeeds { @is_consistent() }
   claim if @is_consistent() { succeeds or fails :too_large }
+  claim if @is_consistent() and are_modest(@jobs, @papers, @setup) { succeeds }
 
   var papers = Map<Text, Paper>()
   for i, paper in @papers {
     invariant @papers[..i].all_distinct(earlier => earlier.name)
     invariant every k in 0..i { papers.has(@papers[k].name) }
-    invariant every name, _ in papers {
-      any k in 0..i { @papers[k].name == name }
+    invariant every name, known in papers {
+      any k in 0..i { @papers[k].name == name and @papers[k] == known }
     }
 
     if papers.has(paper.name) { fail Problem.repeated_paper(paper.name) }
@@ -90,6 +101,7 @@ pub fn Order.check(self) fails Problem {
 
   var titles = Set<Text>(), total = 0
   for i, job in @jobs {
+    invariant if are_modest(@jobs, @papers, @setup) { 0 <= total <= i * (1 << 46) }
     invariant @jobs[..i].all_distinct(earlier => earlier.title)
     invariant every k in 0..i { titles.has(@jobs[k].title) and papers.has(@jobs[k].paper) }
     invariant every title in titles {
@@ -106,8 +118,12 @@ pub fn Order.check(self) fails Problem {
 
 // Whether an order of just these jobs would be refused as too large.
 pub fn are_too_large(jobs: [Job], paper: Paper, setup: Setup) -> Bool {
+  claim if are_modest(jobs, [paper], setup) { not result }
+
   var total = 0
-  for job in jobs {
+  for i, job in jobs {
+    invariant if are_modest(jobs, [paper], setup) { 0 <= total <= i * (1 << 46) }
+
     bound = arithmetic_bound(job, paper, setup) else return true
     total = total.checked_add(bound) else return true
   }
@@ -119,6 +135,8 @@ pub fn are_too_large(jobs: [Job], paper: Paper, setup: Setup) -> Bool {
 // an Int. At worst the job has a run of its own with one position. The bound is that run's cost in
 // thousandths of a cent, plus twice its sheets, which covers copies and free paper.
 fn arithmetic_bound(job: Job, paper: Paper, setup: Setup) -> Int? {
+  claim if are_modest([job], [paper], setup) { result is some(bound) and 0 <= bound <= 1 << 46 }
+
   need = try job.quantity.checked_add(job.spoilage)
   sheets = try need.checked_add(setup.sheets)
   for_paper = try sheets.checked_mul(try paper.price_per_1000.units.checked_add(2))

@@ -21,6 +21,9 @@ pub fn plan(order: Order) -> Plan fails Problem {
   claim if succeeds { order.is_consistent() and promises.are_kept(order, result) }
   claim if succeeds { audit.breach(order, result) is none }
   claim if order.is_consistent() { succeeds or fails :too_large }
+  claim if order.is_consistent() and orders.are_modest(order.jobs, order.papers, order.setup) {
+    succeeds
+  }
 
   // This also ties the plan to the one for ample stock, for the two lemmas below.
   claim if succeeds {
