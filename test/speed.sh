@@ -1,0 +1,43 @@
+#!/bin/sh
+# Times 10,000 covers at 8 to a sheet. Each order is measured in processor time against the plainest
+# one, so that a slow or busy machine doesn't matter.
+set -eu
+
+# Prints the seconds that an order takes. The arguments are the covers to a finish, the number of
+# papers, and their stock in all. Printing everything takes 7 to 8 million sheets.
+seconds_for() {
+  awk -v alike="$1" -v papers="$2" -v stock="$3" '
+    function below(n) { seed = seed * 16807 % 2147483647; return seed % n }
+
+    BEGIN {
+      seed = 1
+      print "{\"setup\": {\"cost\": 180, \"sheets\": 250}, \"papers\": ["
+      for (i = 0; i < papers; i++) {
+        printf "%s{\"name\": \"p%d\", \"positions\": 8, ", (i ? "," : ""), i
+        printf "\"stock\": %d, \"price_per_1000\": 215}\n", stock / papers
+      }
+      print "], \"jobs\": ["
+      for (i = 0; i < 10000; i++) {
+        finish = int(i / alike)
+        printf "%s{\"title\": \"t%d\", \"paper\": \"p%d\", ", (i ? "," : ""), i, finish % papers
+        printf "\"finish\": \"f%d\", \"quantity\": %d, ", finish, 500 + below(9501)
+        printf "\"deadline\": \"2027-03-%02d\"}\n", 1 + below(28)
+      }
+      print "]}"
+    }' > order.json
+
+  # The second line from `times` has the program's time, as in "0m1.25s 0m0.02s".
+  ("$PROGRAM" order.json > plan.txt && times > spent) || return 1
+  awk -F '[ms ]+' 'NR == 2 { print 60 * ($1 + $3) + $2 + $4 }' spent
+}
+
+plain=$(seconds_for 10000 1 100000000)
+
+# The slowest of these takes about 8 times as long as the plain order.
+expect_quick() {
+  seconds=$(seconds_for "$@")
+  echo "$*: $seconds s, against $plain s"
+  awk "BEGIN { exit $seconds > 25 * $plain }"
+}
+
+expect_quick 12 1 7000000
