@@ -40,4 +40,9 @@ expect_quick() {
   awk "BEGIN { exit $seconds > 25 * $plain }"
 }
 
-expect_quick 12 1 7000000
+# These lie on both sides of the exact search's limit, and of a batch's.
+for alike in 6 12 13 256 10000; do
+  for stock in 100000000 7000000 4000000; do expect_quick "$alike" 1 "$stock"; done
+done
+
+expect_quick 12 100 7000000
