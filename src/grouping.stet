@@ -68,16 +68,20 @@ fn among_all(needs: [Positive], positions: Positive, setup_sheets: Count) -> Lis
       step.from < placed and adds_set(step, needs, positions, setup_sheets)
     }
 
-    // The order of runs doesn't matter, so let the last be the one that has the lowest cover. The
-    // loop goes through each subset of the others that could have been placed before it.
+    invariant enters_each_before(search.offered, placed, 2)
+    invariant placed <= everyone or is_entered(search.offered, everyone, 2)
+
+    // The order of runs doesn't matter, so let the last be the one that has the lowest cover. Then
+    // cover 0 is only placed by the very last run.
+    if placed % 2 == 1 and placed != everyone { continue }
+
+    // This goes through each subset of the others that could have been placed before that run.
     others = placed & (placed - 1)
     var earlier = others
     loop {
       invariant 0 <= earlier <= others and earlier & others == earlier
-      invariant enters_each_before(
-        search.offered,
-        if earlier == others { placed } else { placed + 1 },
-      )
+      invariant enters_each_before(search.offered, placed, 2)
+      invariant earlier == others or is_entered(search.offered, placed, 2)
 
       proof lowest_cover_is_alone(placed)
       if sheets_for[placed - earlier] is some(sheets) {
@@ -91,7 +95,7 @@ fn among_all(needs: [Positive], positions: Positive, setup_sheets: Count) -> Lis
     }
   }
 
-  proof some_route_exists(search, search.last_state())
+  proof some_route_exists(search, search.last_state(), 2)
   var found = List<Grouping>()
   for route in search.routes() {
     groups = route.steps.map(step => members(step.to - step.from))
@@ -147,12 +151,13 @@ fn among_neighbors(needs: [Positive], positions: Positive, setup_sheets: Count) 
       step.from < to and adds_neighbors(step, needs, positions, setup_sheets)
     }
 
-    invariant enters_each_before(search.offered, to)
+    invariant enters_each_before(search.offered, to, 1)
 
     for from in max(to - positions, 0)..to {
       invariant enters_each_before(
         search.offered,
         if from == max(to - positions, 0) { to } else { to + 1 },
+        1,
       )
       invariant search.last_state() == needs.size
       invariant every step in search.offered {
@@ -164,7 +169,7 @@ fn among_neighbors(needs: [Positive], positions: Positive, setup_sheets: Count) 
     }
   }
 
-  proof some_route_exists(search, search.last_state())
+  proof some_route_exists(search, search.last_state(), 1)
   var found = List<Grouping>()
   for k, route in search.routes() {
     invariant found.size == k

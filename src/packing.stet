@@ -5,7 +5,7 @@ part proofs/packing
 import ./exchanges
 import ./grouping { Grouping }
 import ./impossible { impossible }
-import ./orders { Job, Paper, Positive, Setup }
+import ./orders { Count, Job, Paper, Positive, Setup }
 import ./proofs/counting { shares_out }
 import ./tariff
 import ./tradeoffs { Route, Step, Tradeoffs }
@@ -17,7 +17,43 @@ const most_in_batch = 256
 // Jobs of one finish, smallest first, and the ways to group them.
 data Batch { jobs: List<Job>, needs: List<Positive>, candidates: List<Grouping> }
 
-fn batches(jobs: [Job], paper: Paper, setup: Setup) -> List<Batch> {
+// The candidates that have been found already, for some lists of needs.
+type Known = Map<List<Positive>, List<Grouping>>
+
+// The ways to group some jobs on a paper, whatever its stock. Finding them is the slow part.
+pub type Search {
+  pub readonly jobs: ProofOnly<List<Job>>,
+  pub readonly paper: Paper,
+  pub readonly setup: Setup,
+  batches: List<Batch>,
+}
+  claim every batch in @batches { batch.is_sound(@paper, @setup) }
+  claim shares_out(@batches.map(batch => batch.jobs), @jobs)
+
+pub fn Search.new(jobs: [Job], paper: Paper, setup: Setup) -> Search {
+  claim result.jobs == jobs and result.paper == paper and result.setup == setup
+
+  Search { jobs: proof_only(jobs), paper, setup, batches: batches(jobs, paper, setup, Known()) }
+}
+
+// The same search for other jobs. It doesn't repeat a batch that either of these has searched.
+pub fn Search.reusing(jobs: [Job], first: Search, second: Search) -> Search {
+  proved require first.paper == second.paper and first.setup == second.setup
+  claim result.jobs == jobs and result.paper == first.paper and result.setup == first.setup
+
+  var known = Known()
+  for batch in first.batches { known[batch.needs] = batch.candidates }
+  for batch in second.batches { known[batch.needs] = batch.candidates }
+  Search {
+    jobs: proof_only(jobs),
+    paper: first.paper,
+    setup: first.setup,
+    batches: batches(jobs, first.paper, first.setup, known),
+  }
+}
+
+fn batches(jobs: [Job], paper: Paper, setup: Setup, known: Known) -> List<Batch> {
+  proved require are_sound(known, paper, setup)
   claim every batch in result { batch.is_sound(paper, setup) }
   claim shares_out(result.map(batch => batch.jobs), jobs)
 
@@ -35,14 +71,14 @@ fn batches(jobs: [Job], paper: Paper, setup: Setup) -> List<Batch> {
       alike.count_of(job) == if job.finish == finish { jobs.count_of(job) } else { 0 }
     }
 
-    all.append(batches_of_one_finish(alike, paper, setup))
+    all.append(batches_of_one_finish(alike, paper, setup, known))
   }
 
   all
 }
 
-fn batches_of_one_finish(jobs: [Job], paper: Paper, setup: Setup) -> List<Batch> {
-  proved require has_one_finish(jobs)
+fn batches_of_one_finish(jobs: [Job], paper: Paper, setup: Setup, known: Known) -> List<Batch> {
+  proved require has_one_finish(jobs) and are_sound(known, paper, setup)
   claim every batch in result { batch.is_sound(paper, setup) }
   claim every job: Job {
     result.sum(batch => batch.jobs.count_of(job)) == jobs.count_of(job)
@@ -64,17 +100,19 @@ fn batches_of_one_finish(jobs: [Job], paper: Paper, setup: Setup) -> List<Batch>
         == jobs.count_of(job)
     }
 
-    all.push(Batch.new(part, paper, setup))
+    all.push(Batch.new(part, paper, setup, known))
   }
 
   all
 }
 
-fn Batch.new(jobs: [Job], paper: Paper, setup: Setup) -> Batch {
+fn Batch.new(jobs: [Job], paper: Paper, setup: Setup, known: Known) -> Batch {
+  proved require are_sound(known, paper, setup)
   proved require has_one_finish(jobs) and 0 < jobs.size <= most_in_batch
   claim result.jobs == jobs and result.is_sound(paper, setup)
 
   needs: List<Positive> = jobs.map(job => job.need())
+  if known.get(needs) is some(candidates) { return Batch { jobs, needs, candidates } }
   Batch { jobs, needs, candidates: grouping.candidates(needs, paper.positions, setup.sheets) }
 }
 
@@ -112,10 +150,10 @@ pub fn sheets_at_least(jobs: [Job], paper: Paper, setup: Setup) -> Int {
 }
 
 // Whether `cheapest` would find a grouping.
-pub fn fits_stock(jobs: [Job], paper: Paper, setup: Setup) -> Bool {
-  claim result == (least_sheets(batches(jobs, paper, setup)) <= paper.stock)
+pub fn Search.fits(self, stock: Count) -> Bool {
+  claim result == (@least_stock() <= stock)
 
-  batches(jobs, paper, setup).sum(batch => batch.fewest_sheets()) <= paper.stock
+  @batches.sum(batch => batch.fewest_sheets()) <= stock
 }
 
 fn Batch.fewest_sheets(self) -> Int {
@@ -141,41 +179,41 @@ pub spec fn fits_a_sheet(group: [Job], paper: Paper) -> Bool {
   1 <= group.size <= paper.positions and has_one_finish(group)
 }
 
-// The cheapest grouping that was found within the paper's stock. Of two that cost the same, it's
+// The cheapest grouping that was found within the stock. Of two that cost the same, it's
 // the one that takes less paper.
-pub fn cheapest(jobs: [Job], paper: Paper, setup: Setup) -> Choice? {
+pub fn Search.cheapest(self, stock: Count) -> Choice? {
   claim if result is some(choice) {
-    shares_out(choice.groups, jobs)
-      and (every group in choice.groups { fits_a_sheet(group, paper) })
-      and choice.groups.sum(group => tariff.shared_sheets(group, paper, setup))
+    shares_out(choice.groups, @jobs)
+      and (every group in choice.groups { fits_a_sheet(group, @paper) })
+      and choice.groups.sum(group => tariff.shared_sheets(group, @paper, @setup))
         <= choice.stock_asked
-      and choice.stock_asked <= paper.stock
-      and choice.stock_asked <= tariff.ample_stock(jobs, setup)
+      and choice.stock_asked <= stock
+      and choice.stock_asked <= tariff.ample_stock(@jobs, @setup)
   }
 
-  claim if jobs.is_empty() or paper.stock == Int.max_value() { result is not none }
-  claim if fits_stock(jobs, paper, setup) { result is not none }
+  claim if @jobs.is_empty() or stock == Int.max_value() { result is not none }
+  claim if @least_stock() <= stock { result is not none }
 
-  all = batches(jobs, paper, setup)
-  routes = routes_through(all)
-  in_stock = routes.filter(route => route.sheets <= paper.stock)
-  prove if jobs.is_empty() { all.is_empty() } by {
-    if all.first() is some(batch) { prove jobs.has(batch.jobs[0]) }
+  routes = routes_through(@batches)
+  in_stock = routes.filter(route => route.sheets <= stock)
+  prove if @jobs.is_empty() { @batches.is_empty() } by {
+    if @batches.first() is some(batch) { prove @jobs.has(batch.jobs[0]) }
   }
 
-  best = try in_stock.min_by(route => (exact_cost(route, paper, setup), route.sheets))
-  proof route_fits_ample_stock(best, all, jobs, paper, setup)
+  best = try in_stock.min_by(route => (exact_cost(route, @paper, @setup), route.sheets))
+  proof route_fits_ample_stock(best, @batches, @jobs, @paper, @setup)
 
   var groups = List<List<Job>>()
   for i, step in best.steps {
     invariant every job: Job {
-      groups.sum(group => group.count_of(job)) == all[..i].sum(batch => batch.jobs.count_of(job))
+      groups.sum(group => group.count_of(job))
+        == @batches[..i].sum(batch => batch.jobs.count_of(job))
     }
 
-    invariant groups.sum(group => tariff.shared_sheets(group, paper, setup))
+    invariant groups.sum(group => tariff.shared_sheets(group, @paper, @setup))
       <= best.steps[..i].sum(done => done.sheets)
 
-    groups.append(all[i].groups(step, paper, setup))
+    groups.append(@batches[i].groups(step, @paper, @setup))
   }
 
   Choice { groups, stock_asked: best.sheets }

@@ -1,10 +1,10 @@
-import ./orders { Count }
 import ./samples { board, cover, usual_setup }
 
 // Each run's titles, as in "A+B C", or "none".
 fn chosen(jobs: [Job], paper: Paper, setup: Setup = usual_setup) -> Text {
-  found = cheapest(jobs, paper, setup)
-  expect fits_stock(jobs, paper, setup) == (found is not none)
+  search = Search.new(jobs, paper, setup)
+  found = search.cheapest(paper.stock)
+  expect search.fits(paper.stock) == (found is not none)
 
   groups = found?.groups else return "none"
   groups.map(group => group.map(job => job.title).sorted().join("+")).sorted().join(" ")
@@ -45,7 +45,7 @@ test "the bound on sheets is met by full sheets, and no grouping goes below it" 
   jobs = quantities.first_items(6).map(quantity => cover("any", 1 + Int(quantity)))
   paper = board(1 + Int(positions))
   if Count.of(sheets_at_least(jobs, paper, usual_setup) - 1) is some(stock) {
-    expect not fits_stock(jobs, Paper { ..paper, stock }, usual_setup)
+    expect not Search.new(jobs, paper, usual_setup).fits(stock)
   }
 }
 
@@ -56,5 +56,20 @@ test "when everything is free, it saves paper" {
 
 test "a list that's longer than a batch still fills its sheets" {
   jobs = List.filled_by(most_in_batch + 44, i => cover("{i}", 1000))
-  expect cheapest(jobs, board(), usual_setup)?.groups.size == 75
+  expect Search.new(jobs, board(), usual_setup).cheapest(board().stock)?.groups.size == 75
+}
+
+// The quantities are few, so that different finishes often have the same needs.
+test "a search that reuses two others finds just what a new one does" (drawn: List<(u8, u8)>) {
+  var jobs = List<Job>()
+  for i, (size, finish) in drawn.first_items(10) {
+    jobs.push(cover("{i}", 500 << (size % 3), finish: "{finish % 4}"))
+  }
+
+  half = Search.new(jobs[..jobs.size / 2], board(), usual_setup)
+  whole = Search.new(jobs, board(), usual_setup)
+  for count in 0..=jobs.size {
+    expect Search.reusing(jobs[..count], half, whole).batches
+      == Search.new(jobs[..count], board(), usual_setup).batches
+  }
 }

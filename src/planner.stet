@@ -6,7 +6,7 @@ import ./costs { cost_alone, sheets_alone }
 import ./impossible { impossible }
 import ./layout
 import ./orders { Count, Job, Money, Order, Paper, Problem, Setup }
-import ./packing
+import ./packing { Search }
 import ./plans { Plan, Postponed, Reason }
 import ./promises {
   goes_before, has_run_out_for, jobs_in, jobs_on, postponed_on, runs_on, printable, prints, serves,
@@ -148,20 +148,21 @@ fn best_runs(queue: [Job], paper: Paper, setup: Setup) -> List<Run> {
     setup,
   )
 
-  // This only saves a search that couldn't succeed.
+  search = Search.new(queue, unlimited(paper), setup)
+
+  // This only saves making runs that couldn't fit.
   if packing.sheets_at_least(queue, paper, setup) > paper.stock {
-    proof floor_is_below_ample_choice(queue, paper, setup)
-    return rationed_runs(queue, paper, setup)
+    proof floor_is_below_ample_choice(search, queue, paper, setup)
+    return rationed_runs(queue, search, paper, setup)
   }
 
-  choice =
-    packing.cheapest(queue, unlimited(paper), setup) else impossible("any jobs fit an ample stock")
+  choice = search.cheapest(Int.max_value()) else impossible("any jobs fit an ample stock")
   ample = runs_for_each(choice.groups, proof_only(queue), paper, setup)
   if choice.stock_asked <= paper.stock { return ample }
 
   // A search within this stock passes over that choice, though its finished runs may fit. What it
   // finds instead may be better or worse.
-  rationed = rationed_runs(queue, paper, setup)
+  rationed = rationed_runs(queue, search, paper, setup)
   if sheets(ample) > paper.stock { return rationed }
   if job_count(rationed) < queue.size { return ample }
   if (cost(rationed), sheets(rationed)) <= (cost(ample), sheets(ample)) { rationed } else { ample }
@@ -174,13 +175,14 @@ fn sheets(planned: [Run]) -> Int { planned.sum(run => run.sheets) }
 fn cost(planned: [Run]) -> Money { planned.sum(run => run.cost) }
 
 // Runs for as many jobs from the front of the queue as a search within the stock finds room for.
-fn rationed_runs(queue: [Job], paper: Paper, setup: Setup) -> List<Run> {
+fn rationed_runs(queue: [Job], take whole: Search, paper: Paper, setup: Setup) -> List<Run> {
+  proved require whole.jobs == queue and whole.paper == unlimited(paper) and whole.setup == setup
   proved require every job in queue { job.paper == paper.name }
   claim serves_front(result, queue, paper, setup)
 
-  var accepted = most_that_fit(queue, paper, setup)
-  choice =
-    packing.cheapest(queue[..accepted], paper, setup) else impossible("these jobs fit the stock")
+  (fitting, search) = most_that_fit(queue, whole, paper.stock)
+  choice = search.cheapest(paper.stock) else impossible("these jobs fit the stock")
+  var accepted = fitting
   var planned = runs_for_each(choice.groups, proof_only(queue[..accepted]), paper, setup)
 
   // Among many jobs the search isn't exact, so it may leave room for more.
@@ -248,24 +250,29 @@ fn by_urgency(jobs: [Job]) -> List<Job> {
   jobs.sorted_by(job => (job.deadline, job.need()))
 }
 
-// How many jobs from the front of the queue the stock is enough for.
-fn most_that_fit(queue: [Job], paper: Paper, setup: Setup) -> Int {
-  claim 0 <= result <= queue.size
-  claim result == 0 or packing.fits_stock(queue[..result], paper, setup)
+// How many jobs from the front of the queue the stock is enough for, and the search for those.
+fn most_that_fit(queue: [Job], take whole: Search, stock: Count) -> (Int, Search) {
+  proved require whole.jobs == queue
+  claim 0 <= result.0 <= queue.size and result.1.jobs == queue[..result.0]
+  claim result.1.paper == (old whole).paper and result.1.setup == (old whole).setup
+  claim result.0 == 0 or result.1.least_stock() <= stock
 
-  if packing.fits_stock(queue, paper, setup) { return queue.size }
+  if whole.fits(stock) { return (queue.size, whole) }
 
-  var fitting = 0, too_many = queue.size
+  // As the two ends close in, most finishes have the same jobs in the middle as at one of them.
+  var fitting = 0, below = Search.new([], whole.paper, whole.setup)
+  var too_many = queue.size, above = whole
   while too_many - fitting > 1 {
     middle = (fitting + too_many) / 2
-    if packing.fits_stock(queue[..middle], paper, setup) {
-      fitting = middle
+    search = Search.reusing(queue[..middle], below, above)
+    if search.fits(stock) {
+      (fitting, below) = (middle, search)
     } else {
-      too_many = middle
+      (too_many, above) = (middle, search)
     }
   }
 
-  fitting
+  (fitting, below)
 }
 
 // The runs for some groups, which hold these jobs between them.

@@ -95,8 +95,9 @@ test "paper that the exchanges save goes to the next job" {
   jobs.push(cover("late", 4, day: 2, finish: "matte"))
   paper = board(4, 6875)
 
-  expect most_that_fit(jobs, paper, usual_setup) == 13
-  expect job_count(rationed_runs(jobs, paper, usual_setup)) == 14
+  search = Search.new(jobs, unlimited(paper), usual_setup)
+  expect most_that_fit(jobs, search, paper.stock).0 == 13
+  expect job_count(rationed_runs(jobs, search, paper, usual_setup)) == 14
   expect plan(Order { setup: usual_setup, papers: [paper], jobs }).postponed.is_empty()
 }
 

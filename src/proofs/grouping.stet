@@ -165,27 +165,34 @@ pub proof fn no_longer_than_apart(
   sum_by_group(found.groups, needs.size, positions, i => (needs.get(i) else 0) + setup_sheets)
 }
 
-// Some step leads into each state below this one.
-spec fn enters_each_before(steps: [Step], end: Int) -> Bool {
-  every state in 1..end {
-    any step in steps { step.from < state and step.to == state }
-  }
+// A search may pass over some states. Those that it goes on from are the multiples of its stride.
+spec fn enters(step: Step, state: Int, stride: Positive) -> Bool {
+  step.from < state and step.to == state and step.from % stride == 0
 }
 
-spec fn sheets_to(steps: [Step], state: Int) -> Int {
+spec fn is_entered(steps: [Step], state: Int, stride: Positive) -> Bool {
+  state == 0 or any step in steps { enters(step, state, stride) }
+}
+
+spec fn enters_each_before(steps: [Step], end: Int, stride: Positive) -> Bool {
+  every state in 1..end { state % stride != 0 or is_entered(steps, state, stride) }
+}
+
+spec fn sheets_to(steps: [Step], state: Int, stride: Positive) -> Int {
   decreases max(state, 0)
 
-  last = steps.first_where(step => step.from < state and step.to == state) else return 0
-  sheets_to(steps, last.from) + last.sheets
+  last = steps.first_where(step => enters(step, state, stride)) else return 0
+  sheets_to(steps, last.from, stride) + last.sheets
 }
 
-proof fn some_route_exists(search: Tradeoffs, state: Int) {
-  require 0 <= state, enters_each_before(search.offered, state + 1)
+proof fn some_route_exists(search: Tradeoffs, state: Int, stride: Positive) {
+  require 0 <= state, enters_each_before(search.offered, state, stride)
+  require is_entered(search.offered, state, stride)
   decreases state
-  claim search.reaches(state, sheets_to(search.offered, state))
+  claim search.reaches(state, sheets_to(search.offered, state, stride))
 
-  if search.offered.first_where(step => step.from < state and step.to == state) is some(last) {
-    some_route_exists(search, last.from)
+  if search.offered.first_where(step => enters(step, state, stride)) is some(last) {
+    some_route_exists(search, last.from, stride)
   }
 }
 

@@ -9,6 +9,13 @@ spec fn Batch.is_sound(self, paper: Paper, setup: Setup) -> Bool {
     and every found in @candidates { found.is_sound(@needs, paper.positions, setup.sheets) }
 }
 
+spec fn are_sound(known: Known, paper: Paper, setup: Setup) -> Bool {
+  every needs, candidates in known {
+    candidates.size > 0
+      and every found in candidates { found.is_sound(needs, paper.positions, setup.sheets) }
+  }
+}
+
 spec fn Batch.has_candidate(self, step: Step) -> Bool {
   any found in @candidates {
     found.groups.size == step.runs and found.sheets == step.sheets
@@ -99,6 +106,8 @@ proof fn step_fits_ample_stock(step: Step, batch: Batch, paper: Paper, setup: Se
 spec fn Batch.least_sheets(self) -> Int { @candidates.last()?.sheets else 0 }
 
 spec fn least_sheets(all: [Batch]) -> Int { all.sum(batch => batch.least_sheets()) }
+
+pub spec fn Search.least_stock(self) -> Int { least_sheets(@batches) }
 
 spec fn offers_last_of_each(steps: [Step], all: [Batch], count: Int) -> Bool {
   every i in 0..min(count, all.size) {

@@ -60,7 +60,8 @@ spec fn follows_ample_choice(
   setup: Setup,
 ) -> Bool {
   is_ample = paper.stock >= tariff.ample_stock(queue, setup)
-  choice = packing.cheapest(queue, unlimited(paper), setup) else return not is_ample
+  choice =
+    Search.new(queue, unlimited(paper), setup).cheapest(Int.max_value()) else return not is_ample
   ample_sheets = choice.groups.sum(group => sheets_for(group, unlimited(paper), setup))
   ample_cents = choice.groups.sum(group => cents_for(group, unlimited(paper), setup))
   (not is_ample or (is_complete and used == ample_sheets and cents == ample_cents))
@@ -73,9 +74,10 @@ proof fn stock_is_ignored(group: [Job], paper: Paper, setup: Setup) {
 }
 
 // The shortcut in `best_runs` is never taken by a stock that's ample, or that covers those groups.
-proof fn floor_is_below_ample_choice(queue: [Job], paper: Paper, setup: Setup) {
+proof fn floor_is_below_ample_choice(search: Search, queue: [Job], paper: Paper, setup: Setup) {
+  require search.jobs == queue, search.paper == unlimited(paper)
   claim tariff.floor_sheets(queue, paper, setup) <= tariff.ample_stock(queue, setup)
-  claim if packing.cheapest(queue, unlimited(paper), setup) is some(choice) {
+  claim if search.cheapest(Int.max_value()) is some(choice) {
     tariff.floor_sheets(queue, paper, setup)
       <= choice.groups.sum(group => sheets_for(group, unlimited(paper), setup))
   }
@@ -83,7 +85,7 @@ proof fn floor_is_below_ample_choice(queue: [Job], paper: Paper, setup: Setup) {
   prove tariff.ample_stock(queue, setup)
     == queue.sum(job => job.exact_need()) + queue.size * setup.sheets
 
-  if packing.cheapest(queue, unlimited(paper), setup) is some(choice) {
+  if search.cheapest(Int.max_value()) is some(choice) {
     floor_is_below_groups(choice.groups, queue, unlimited(paper), setup)
   }
 }
