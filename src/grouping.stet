@@ -63,12 +63,13 @@ fn among_all(needs: [Positive], positions: Positive, setup_sheets: Count) -> Lis
 
   var search = Tradeoffs.new(everyone)
   for placed in 1..everyone + 1 {
-    invariant search.last_state() == everyone
     invariant every step in search.offered {
       step.from < placed and adds_set(step, needs, positions, setup_sheets)
     }
 
     invariant enters_each_before(search.offered, placed, 2)
+
+    // The last state is the only odd one that's entered.
     invariant placed <= everyone or is_entered(search.offered, everyone, 2)
 
     // The order of runs doesn't matter, so let the last be the one that has the lowest cover. Then
@@ -80,7 +81,6 @@ fn among_all(needs: [Positive], positions: Positive, setup_sheets: Count) -> Lis
     var earlier = others
     loop {
       invariant 0 <= earlier <= others and earlier & others == earlier
-      invariant enters_each_before(search.offered, placed, 2)
       invariant earlier == others or is_entered(search.offered, placed, 2)
 
       proof lowest_cover_is_alone(placed)

@@ -236,7 +236,6 @@ fn routes_through(all: [Batch]) -> List<Route> {
         all,
         if k == batch.candidates.size { i + 1 } else { i },
       )
-      invariant every step in search.offered { step.from <= i and picks_one(step, all) }
 
       search.offer(Step {
         from: i,

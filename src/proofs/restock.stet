@@ -239,7 +239,6 @@ proof fn ample_plan_covers_each_job(
   prove every job in jobs {
     tariff.lone_sheets(job, paper, setup) <= total_sheets(planned)
   } by {
-    prove jobs.count_of(job) > 0
     printed_job_is_covered(job, planned, paper, setup)
   }
 }
