@@ -145,13 +145,16 @@ test "a stock that covers the plan with ample stock prints every job, for no mor
 
   // The second order also has a paper that may run out.
   other = silk(rng.below(3000))
-  with_others = jobs + lettered(thirteen[..4])
+  var with_others = jobs + lettered(thirteen[..4])
   for spare in [0, rng.below(1000)] {
     bought = Paper { ..ample, stock: first.sheets_used(ample) + spare }
     second = planner.plan(Order { setup, papers: [other, bought], jobs: with_others })
     expect second.postponed.all(one => one.job.paper == other.name)
     expect second.runs.filter(run => run.paper == bought).sum(run => run.cost) <= first.cost()
     expect second.sheets_used(bought) <= bought.stock
+
+    // The proof of this rule doesn't cover jobs that are listed in another order.
+    rng.shuffle(edit with_others)
   }
 
   short = Paper { ..ample, stock: first.sheets_used(ample) - 1 }
