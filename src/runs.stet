@@ -97,6 +97,10 @@ pub fn Run.of(jobs: [Job], paper: Paper, setup: Setup) -> Run fails Refusal {
     succeeds == (can_share(jobs, paper) and not tariff.is_dearer_shared(jobs, paper, setup))
   }
 
+  claim if fails and can_share(jobs, paper) and not orders.are_too_large(jobs, paper, setup) {
+    fails :dearer_than_alone
+  }
+
   if orders.are_too_large(jobs, paper, setup) { fail :too_large }
   lay_out(jobs, paper, setup)
 }
