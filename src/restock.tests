@@ -5,30 +5,30 @@ import ./planner
 import ./plans { Plan }
 import ./samples { cover }
 
-const silk_setup: Setup = Setup { cost: 180, sheets: 250 }
+pub const silk_setup: Setup = Setup { cost: 180, sheets: 250 }
 
-const thirteen: List<Positive> = [
+pub const thirteen: List<Positive> = [
   1000, 1500, 2000, 2000, 3000, 3000, 3500, 4000, 4000, 7000, 7000, 7500, 9500,
 ]
 
-fn silk(stock: Count) -> Paper {
+pub fn silk(stock: Count) -> Paper {
   Paper { name: "Silk", positions: 8, stock, price_per_1000: 215 }
 }
 
 // The covers A, B and so on, each due a day after the one before.
-fn lettered(quantities: [Positive]) -> List<Job> {
+pub fn lettered(quantities: [Positive]) -> List<Job> {
   List.filled_by(
     quantities.size,
     i => cover("ABCDEFGHIJKLM"[i..i + 1], quantities[i], i + 1, paper: "Silk"),
   )
 }
 
-fn plan_on_silk(jobs: List<Job>, stock: Count) -> Plan {
+pub fn plan_on_silk(jobs: List<Job>, stock: Count) -> Plan {
   planner.plan(Order { setup: silk_setup, papers: [silk(stock)], jobs })
 }
 
 // The postponed jobs, as in "M:paper_ran_out".
-fn waiting(plan: Plan) -> Text {
+pub fn waiting(plan: Plan) -> Text {
   plan.postponed.map(one => "{one.job.title}:{one.reason.name}").join(" ")
 }
 
@@ -106,7 +106,7 @@ test "a tight stock keeps a grouping that's cheaper than the one for ample stock
 
 // Up to three finishes on one paper. The first is too long for the exact search, and the others
 // may be. Round quantities are the likeliest to fill a sheet exactly.
-fn drawn_jobs(edit rng: random.Rng, paper: Str) -> List<Job> {
+pub fn drawn_jobs(edit rng: random.Rng, paper: Str) -> List<Job> {
   step = [1, 500][rng.below(2)]
   var jobs = List<Job>()
   for finish in 0..=rng.below(3) {

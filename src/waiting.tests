@@ -1,0 +1,72 @@
+// Plans a list, and again with less urgent covers that the paper won't stretch to.
+import time
+import ./orders { Job, Order, Paper, Positive }
+import ./planner
+import ./restock { lettered, plan_on_silk, silk, silk_setup, thirteen, waiting }
+import ./samples { cover }
+
+fn later(title: Str = "N", quantity: Positive = 5000, day: Int = 20) -> Job {
+  cover(title, quantity, day, paper: "Silk")
+}
+
+test "a cover that waits doesn't push out a more urgent one" {
+  plan = plan_on_silk(lettered(thirteen) + [later()], 8125)
+  expect waiting(plan) == "N:paper_ran_out"
+  expect plan.runs == plan_on_silk(lettered(thirteen), 8125).runs
+  expect plan.cost() <= 2286.88
+}
+
+test "a cover that waits doesn't make the others dearer" {
+  jobs = lettered([500, 500, 2000, 2500, 3000, 3000, 4000, 6500, 7500, 7500, 8500, 9500, 9500])
+  plan = plan_on_silk(jobs + [later()], 9750)
+  expect waiting(plan) == "N:paper_ran_out"
+  expect plan.runs == plan_on_silk(jobs, 9750).runs
+  expect plan.cost() <= 2636.25
+}
+
+test "nor does a fifteenth" {
+  jobs = lettered(thirteen) + [later()]
+  plan = plan_on_silk(jobs + [later("O", 9000, day: 21)], 9250)
+  expect waiting(plan) == "O:paper_ran_out"
+  expect plan.runs == plan_on_silk(jobs, 9250).runs
+  expect plan.cost() <= 2528.75
+}
+
+test "a cover changes nothing if it's listed first, and only less urgent for being larger" {
+  matte = cover("N", 10_000, day: 13, paper: "Silk", finish: "matte")
+  plan = plan_on_silk([matte] + lettered(thirteen), 8125)
+  expect waiting(plan) == "N:paper_ran_out"
+  expect plan.runs == plan_on_silk(lettered(thirteen), 8125).runs
+  expect plan.cost() <= 2286.88
+}
+
+test "400 covers that wait change nothing" {
+  more = List.filled_by(400, i => later("{i}"))
+  plan = plan_on_silk(lettered(thirteen) + more, 8125)
+  expect plan.postponed.map(one => one.job) == more
+  expect plan.runs == plan_on_silk(lettered(thirteen), 8125).runs
+}
+
+test "a cover that waits changes nothing beside one that's too large, and another paper" {
+  laid = Paper { name: "Laid", positions: 4, stock: 600, price_per_1000: 342.50 }
+  huge = Job {
+    ..cover("Z", 70_000, paper: "Silk"),
+    deadline: time.Date.of(2027, 2, 20) else panic("that's a date"),
+  }
+
+  plan = planner.plan(Order {
+    setup: silk_setup,
+    papers: [silk(8125), laid],
+    jobs: lettered(thirteen) + [later(), huge, cover("O", 1000, day: 25, paper: "Laid")],
+  })
+
+  expect waiting(plan) == "Z:exceeds_stock N:paper_ran_out"
+  expect plan.cost() <= 2638.13
+}
+
+test "a cover that waits without the later one still waits with it" {
+  plan = plan_on_silk(lettered(thirteen) + [later()], 7999)
+  expect waiting(plan) == "M:paper_ran_out N:paper_ran_out"
+  expect plan.sheets_used(silk(7999)) == 7500
+  expect plan.cost() == 1972.50
+}
