@@ -1,8 +1,9 @@
 // Plans a list, and again with less urgent covers that the paper won't stretch to.
+import random
 import time
-import ./orders { Job, Order, Paper, Positive }
+import ./orders { Job, Money, Order, Paper, Positive, Setup }
 import ./planner
-import ./restock { lettered, plan_on_silk, silk, silk_setup, thirteen, waiting }
+import ./restock { drawn_jobs, lettered, plan_on_silk, silk, silk_setup, thirteen, waiting }
 import ./samples { cover }
 
 fn later(title: Str = "N", quantity: Positive = 5000, day: Int = 20) -> Job {
@@ -69,4 +70,51 @@ test "a cover that waits without the later one still waits with it" {
   expect waiting(plan) == "M:paper_ran_out N:paper_ran_out"
   expect plan.sheets_used(silk(7999)) == 7500
   expect plan.cost() == 1972.50
+}
+
+// The list without its least urgent job, and that job.
+fn without_least_urgent(take jobs: List<Job>) -> (List<Job>, Job) {
+  var last = 0
+  for i, job in jobs {
+    if (job.deadline, job.need()) >= (jobs[last].deadline, jobs[last].need()) { last = i }
+  }
+
+  least = jobs.remove(last)
+  (jobs, least)
+}
+
+// Takes the least urgent job away again and again, for as long as it's one that waits.
+fn expect_waiting_changes_nothing(take order: Order) {
+  var plan = planner.plan(order)
+  while not order.jobs.is_empty() {
+    (others, least) = without_least_urgent(order.jobs)
+    if plan.postponed.all(one => one.job != least) { return }
+
+    order.jobs = others
+    without = planner.plan(order)
+    expect plan.runs == without.runs
+    expect plan.postponed.filter(one => one.job != least) == without.postponed
+    plan = without
+  }
+}
+
+test "the least urgent job, if it waits, changes nothing for the others" (seed: u32) {
+  set_time_limit(120s)
+  var rng = random.new(seed)
+  setup = Setup { cost: Money.units(rng.below(30_000)), sheets: rng.below(300) }
+  jobs = drawn_jobs(edit rng, "board")
+  ample = Paper {
+    name: "board",
+    positions: 1 + rng.below(10),
+    stock: 1_000_000_000,
+    price_per_1000: Money.units(rng.below(40_000)),
+  }
+
+  // The stock is just what the most urgent jobs take, or is near that.
+  var urgent = copy jobs
+  for _ in 0..=rng.below(5) { urgent = without_least_urgent(urgent).0 }
+  used = planner.plan(Order { setup, papers: [ample], jobs: urgent }).sheets_used(ample)
+  for stock in [used, used * (90 + rng.below(20)) / 100] {
+    expect_waiting_changes_nothing(Order { setup, papers: [Paper { ..ample, stock }], jobs })
+  }
 }
