@@ -16,6 +16,11 @@ import ./proofs/counting
 import ./runs { Run, can_share }
 import ./tariff
 
+// A queue that doesn't fit is shortened one job at a time, which takes a search for each. This many
+// lets a job be added to 500 others. A longer queue is halved instead, and then a job that waits
+// may affect the others.
+const most_to_step_through = 501
+
 pub fn plan(order: Order) -> Plan fails Problem {
   claim terminates
   claim if succeeds { order.is_consistent() and promises.are_kept(order, result) }
@@ -148,24 +153,53 @@ fn best_runs(queue: [Job], paper: Paper, setup: Setup) -> List<Run> {
     setup,
   )
 
-  search = Search.new(queue, unlimited(paper), setup)
+  front = contenders(queue, paper, setup)
+  found = options(front, Search.new(front, unlimited(paper), setup), paper, setup)
+  found.min_by(planned => (-job_count(planned), cost(planned), sheets(planned)))
+    else impossible("there's always an option")
+}
 
-  // This only saves making runs that couldn't fit.
-  if packing.sheets_at_least(queue, paper, setup) > paper.stock {
-    proof floor_is_below_ample_choice(search, queue, paper, setup)
-    return rationed_runs(queue, search, paper, setup)
+// The front of the queue that's worth a search. It ends at the first job that the stock couldn't
+// stretch to even with no waste, if that's among those that are stepped through.
+fn contenders(queue: [Job], paper: Paper, setup: Setup) -> [Job] {
+  for count in 0..=min(queue.size, most_to_step_through) {
+    if packing.sheets_at_least(queue[..count], paper, setup) > paper.stock { return queue[..count] }
   }
 
-  choice = search.cheapest(Int.max_value()) else impossible("any jobs fit an ample stock")
-  ample = runs_for_each(choice.groups, proof_only(queue), paper, setup)
-  if choice.stock_asked <= paper.stock { return ample }
+  queue
+}
 
-  // A search within this stock passes over that choice, though its finished runs may fit. What it
-  // finds instead may be better or worse.
-  rationed = rationed_runs(queue, search, paper, setup)
-  if sheets(ample) > paper.stock { return rationed }
-  if job_count(rationed) < queue.size { return ample }
-  if (cost(rationed), sheets(rationed)) <= (cost(ample), sheets(ample)) { rationed } else { ample }
+// Some ways to print the front of the queue from the stock. If none of them prints the last job,
+// they're just the ways for the queue without it, so that job can't affect the others.
+fn options(queue: [Job], take search: Search, paper: Paper, setup: Setup) -> List<List<Run>> {
+  proof floor_is_below_ample_choice(search, queue, paper, setup)
+  var as_if_ample = List<List<Run>>()
+
+  // This test only saves making runs that couldn't fit.
+  if packing.sheets_at_least(queue, paper, setup) <= paper.stock {
+    choice = search.cheapest(Int.max_value()) else impossible("any jobs fit an ample stock")
+    ample = runs_for_each(choice.groups, proof_only(queue), paper, setup)
+    if choice.stock_asked <= paper.stock { return [ample] }
+
+    // A search within this stock passes over that choice, though its finished runs may fit. What
+    // it finds instead may be better or worse.
+    if sheets(ample) <= paper.stock { as_if_ample.push(ample) }
+  }
+
+  if search.fits(paper.stock) or queue.size > most_to_step_through {
+    return [rationed_runs(queue, search, paper, setup)] + as_if_ample
+  }
+
+  // Every option is kept, since a dearer one may be the only one with room for a later job.
+  others = queue[..queue.size - 1]
+  search = Search.reusing(others, search, search)
+  var shorter = options(others, search, paper, setup)
+  for edit planned in shorter {
+    if job_count(planned) < others.size { continue }
+    _ = add_if_room(edit planned, queue[others.size], paper, setup)
+  }
+
+  shorter + as_if_ample
 }
 
 fn unlimited(paper: Paper) -> Paper { Paper { ..paper, stock: Int.max_value() } }

@@ -101,6 +101,24 @@ test "paper that the exchanges save goes to the next job" {
   expect plan(Order { setup: usual_setup, papers: [paper], jobs }).postponed.is_empty()
 }
 
+// The lists are always the same ones, since this is a measurement and not a guarantee.
+test "over many lists, stepping through the queue prints no fewer jobs than halving it" {
+  set_time_limit(120s)
+  var rng = random.new(1), stepped = 0, halved = 0
+  setup = Setup { cost: 180, sheets: 250 }
+  positions = each(4, 8)
+  for _ in 0..100 {
+    queue = List.filled_by(14 + rng.below(20), i => cover("{i}", 500 * (1 + rng.below(20))))
+    used = sheets(best_runs(queue, board(positions), setup))
+    paper = board(positions, used * (70 + rng.below(30)) / 100)
+    search = Search.new(queue, unlimited(paper), setup)
+    stepped += job_count(best_runs(queue, paper, setup))
+    halved += job_count(rationed_runs(queue, search, paper, setup))
+  }
+
+  expect stepped >= halved
+}
+
 test "a job that can't run alone joins the run that it lengthens least" {
   planned = [cover("A", 1200), cover("B", 900), cover("C", 1500)].map(
     job => run_alone(job, board(), usual_setup)

@@ -41,8 +41,8 @@ test "a cover changes nothing if it's listed first, and only less urgent for bei
   expect plan.cost() <= 2286.88
 }
 
-test "400 covers that wait change nothing" {
-  more = List.filled_by(400, i => later("{i}"))
+test "hundreds of covers that wait change nothing, and nor do thousands" {
+  more = List.filled_by(each(400, 3000), i => later("{i}"))
   plan = plan_on_silk(lettered(thirteen) + more, 8125)
   expect plan.postponed.map(one => one.job) == more
   expect plan.runs == plan_on_silk(lettered(thirteen), 8125).runs
@@ -70,6 +70,12 @@ test "a cover that waits without the later one still waits with it" {
   expect waiting(plan) == "M:paper_ran_out N:paper_ran_out"
   expect plan.sheets_used(silk(7999)) == 7500
   expect plan.cost() == 1972.50
+}
+
+test "a cover doesn't wait if a dearer plan for the others has room for it" {
+  jobs = lettered([2500, 500, 7000, 1500, 5500, 10_000, 8000, 8000, 6000, 6000, 1000, 2500, 5000])
+  expect plan_on_silk(jobs, 9917).sheets_used(silk(9917)) == 9917
+  expect waiting(plan_on_silk(jobs + [later("N", 2500)], 9917)) == ""
 }
 
 // The list without its least urgent job, and that job.
