@@ -1,5 +1,6 @@
 // Improves a grouping that came from the quick search, by passing covers between its runs.
 import ./grouping { divides, is_group, length, length_of, times_in }
+import ./layout { positions_for }
 import ./orders { Positive }
 
 // The quick search lists its runs in order of their covers' sizes, and covers of very different
@@ -12,13 +13,15 @@ pub fn improve(edit groups: [List<Size>], needs: [Positive], positions: Positive
   proved require divides(groups, needs.size, positions)
   claim is_no_worse(groups, old groups, needs, positions)
 
-  var is_improving = true
+  var is_improving = true, pass = 0
+  var changed_in = List.filled(groups.size, 0)  // the last pass that changed each run
   while is_improving {
     invariant is_no_worse(groups, old groups, needs, positions)
     decreases total_length(groups, needs, positions) + Int(is_improving)
 
     spec at_start = total_length(groups, needs, positions)
     is_improving = false
+    pass += 1
     for second in 1..groups.size {
       invariant is_no_worse(groups, old groups, needs, positions)
       invariant total_length(groups, needs, positions) + Int(is_improving) <= at_start
@@ -27,9 +30,14 @@ pub fn improve(edit groups: [List<Size>], needs: [Positive], positions: Positive
         invariant is_no_worse(groups, old groups, needs, positions)
         invariant total_length(groups, needs, positions) + Int(is_improving) <= at_start
 
+        // The pass before this one found nothing for these same two runs.
+        if max(changed_in[first], changed_in[second]) < pass - 1 { continue }
+
         (a, b) = better_pair(groups[first], groups[second], needs, positions) else continue
         groups[first] = a
         groups[second] = b
+        changed_in[first] = pass
+        changed_in[second] = pass
         is_improving = true
       }
     }
@@ -72,21 +80,44 @@ fn better_pair(
       }
   }
 
-  now = length(a, needs, positions) + length(b, needs, positions)
+  (length_a, length_b) = (length(a, needs, positions), length(b, needs, positions))
+  (cut_a, cut_b) = (Cut.of(a, length_a, needs), Cut.of(b, length_b, needs))
 
   // An index just past the end of a run means that it gives up no cover.
   for i in 0..=a.size {
     for j in 0..=b.size {
-      new_a = exchanged(a, i, b.get(j))
-      new_b = exchanged(b, j, a.get(i))
+      (from_a, from_b) = (a.get(i), b.get(j))
+
+      // An exchange can only help if one of the runs gets shorter, which is much quicker to test.
+      shortens_a = cut_a is some(cut) and cut.taken_after(from_a, from_b, needs) <= positions
+      shortens_b = cut_b is some(cut) and cut.taken_after(from_b, from_a, needs) <= positions
+      if not shortens_a and not shortens_b { continue }
+
+      new_a = exchanged(a, i, from_b)
+      new_b = exchanged(b, j, from_a)
       if not (1 <= new_a.size <= positions and 1 <= new_b.size <= positions) { continue }
-      if length(new_a, needs, positions) + length(new_b, needs, positions) < now {
+      if length(new_a, needs, positions) + length(new_b, needs, positions) < length_a + length_b {
         return (new_a, new_b)
       }
     }
   }
 
   none
+}
+
+// A run that's cut by one impression, and the positions that its covers would then take.
+data Cut { impressions: Positive, taken: Int }
+
+fn Cut.of(group: [Size], length: Int, needs: [Positive]) -> Cut? {
+  impressions = try Positive.of(length - 1)
+  Cut { impressions, taken: group.sum(cover => positions_for(needs[cover], impressions)) }
+}
+
+fn Cut.taken_after(self, leaving: Size?, arriving: Size?, needs: [Positive]) -> Int {
+  var taken = @taken
+  if leaving is some(cover) { taken -= positions_for(needs[cover], @impressions) }
+  if arriving is some(cover) { taken += positions_for(needs[cover], @impressions) }
+  taken
 }
 
 fn exchanged(group: [Size], leaving: Int, arriving: Size?) -> List<Size> {

@@ -1,3 +1,5 @@
+import random
+
 fn improved(
   take groups: List<List<Size>>,
   needs: [Positive],
@@ -24,4 +26,50 @@ test "every cover keeps one place, and the runs get no longer in all" (drawn: Li
   expect after.flat_map(group => group).sorted() == everyone
   expect after.size == before.size and after.all(group => 1 <= group.size <= 4)
   expect after.sum(group => length(group, needs, 4)) <= before.sum(group => length(group, needs, 4))
+}
+
+// The same exchanges in the same order, with no shortcuts.
+fn plainly_improve(edit groups: [List<Size>], needs: [Positive], positions: Positive) {
+  loop {
+    before = copy groups
+    for second in 1..groups.size {
+      for first in max(second - reach, 0)..second {
+        (a, b) = plain_better_pair(groups[first], groups[second], needs, positions) else continue
+        groups[first] = a
+        groups[second] = b
+      }
+    }
+
+    if groups == before { return }
+  }
+}
+
+fn plain_better_pair(
+  a: [Size],
+  b: [Size],
+  needs: [Positive],
+  positions: Positive,
+) -> (List<Size>, List<Size>)? {
+  now = length(a, needs, positions) + length(b, needs, positions)
+  for i in 0..=a.size {
+    for j in 0..=b.size {
+      pair = [exchanged(a, i, b.get(j)), exchanged(b, j, a.get(i))]
+      if pair.any(group => group.is_empty() or group.size > positions) { continue }
+      if pair.sum(group => length(group, needs, positions)) < now { return (pair[0], pair[1]) }
+    }
+  }
+
+  none
+}
+
+test "the shortcuts skip no exchange that would help" (seed: u32) {
+  var rng = random.new(seed)
+  (positions, largest) = (1 + rng.below(8), 1 << rng.below(16))
+  needs: List<Positive> = List.filled_by(rng.below(40), _ => 1 + rng.below(largest))
+  everyone = List.filled_by(needs.size, i => Size(i))
+  var quick: List<List<Size>> = everyone.chunks(1 + rng.below(positions)).map(part => copy part)
+  var plain = copy quick
+  improve(edit quick, needs, positions)
+  plainly_improve(edit plain, needs, positions)
+  expect quick == plain
 }
