@@ -51,8 +51,10 @@ pub fn shortest_run(needs: [Positive], positions: Positive) -> Positive {
     if shorter < result and needs.size > 0 { positions_taken(needs, shorter) > positions }
   }
 
-  // A run as long as the largest need always fits, with one position for each cover.
-  var too_short = 0, long_enough: Positive = needs.max() else 1
+  // A run as long as the largest need always fits, with one position for each cover. On a full
+  // sheet, nothing shorter does.
+  var long_enough: Positive = needs.max() else 1
+  var too_short = if needs.size == positions { long_enough - 1 } else { 0 }
   while long_enough - too_short > 1 {
     // The answer stays above `too_short`, and no higher than `long_enough`.
     invariant positions_taken(needs, long_enough) <= positions

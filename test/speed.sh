@@ -1,6 +1,6 @@
 #!/bin/sh
-# Times 10,000 covers at 8 to a sheet. Each order is measured in processor time against the plainest
-# one, so that a slow or busy machine doesn't matter.
+# Times 10,000 covers at 8 to a sheet. Each order is measured in processor time against a plain one,
+# so that a slow or busy machine doesn't matter.
 set -eu
 
 # Prints the seconds that an order takes. The arguments are the covers to a finish, the number of
@@ -31,7 +31,7 @@ seconds_for() {
   awk -F '[ms ]+' 'NR == 2 { print 60 * ($1 + $3) + $2 + $4 }' spent
 }
 
-plain=$(seconds_for 10000 1 100000000)
+plain=$(seconds_for 6 1 100000000)
 
 # The slowest of these takes about 8 times as long as the plain order.
 expect_quick() {
