@@ -1,10 +1,16 @@
 #!/bin/sh
-# Times 10,000 covers at 8 to a sheet. Each order is measured in processor time against a plain one,
-# so that a slow or busy machine doesn't matter.
+# Times long orders at 8 to a sheet. Each is measured in processor time against a plain one, so that
+# a slow or busy machine doesn't matter.
 set -eu
 
-# Prints the seconds that an order takes. The arguments are the covers to a finish, the number of
-# papers, and their stock in all. Printing everything takes 7 to 8 million sheets.
+seconds_to_plan() {
+  # The second line from `times` has the program's time, as in "0m1.25s 0m0.02s".
+  ("$PROGRAM" order.json > plan.txt && times > spent) || return 1
+  awk -F '[ms ]+' 'NR == 2 { print 60 * ($1 + $3) + $2 + $4 }' spent
+}
+
+# Prints the seconds that 10,000 covers take. The arguments are the covers to a finish, the number
+# of papers, and their stock in all. Printing everything takes 7 to 8 million sheets.
 seconds_for() {
   awk -v alike="$1" -v papers="$2" -v stock="$3" '
     function below(n) { seed = seed * 16807 % 2147483647; return seed % n }
@@ -26,9 +32,7 @@ seconds_for() {
       print "]}"
     }' > order.json
 
-  # The second line from `times` has the program's time, as in "0m1.25s 0m0.02s".
-  ("$PROGRAM" order.json > plan.txt && times > spent) || return 1
-  awk -F '[ms ]+' 'NR == 2 { print 60 * ($1 + $3) + $2 + $4 }' spent
+  seconds_to_plan
 }
 
 plain=$(seconds_for 6 1 100000000)
@@ -46,3 +50,35 @@ for alike in 6 12 13 256 10000; do
 done
 
 expect_quick 12 100 7000000
+
+# This is the slowest kind of order of 500 covers. The stock would hold them all if none of it were
+# wasted, but it runs out among the first, which are large. So each of the small ones that follow
+# takes a search. The arguments are the covers to a finish, the large ones, and their most copies.
+expect_quick_steps() {
+  awk -v alike="$1" -v large="$2" -v most="$3" '
+    function below(n) { seed = seed * 16807 % 2147483647; return seed % n }
+
+    BEGIN {
+      seed = 1
+      print "{\"setup\": {\"cost\": 180, \"sheets\": 250}, \"jobs\": ["
+      for (i = 0; i < 500; i++) {
+        quantity = i < large ? 500 + below(most - 499) : 10 + below(190)
+        copies += quantity
+        printf "%s{\"title\": \"t%d\", \"paper\": \"p\", ", (i ? "," : ""), i
+        printf "\"finish\": \"f%d\", \"quantity\": %d, ", i / alike, quantity
+        printf "\"deadline\": \"2027-03-0%d\"}\n", (i < large ? 1 : 2)
+      }
+      printf "], \"papers\": [{\"name\": \"p\", \"positions\": 8, \"price_per_1000\": 215, "
+      printf "\"stock\": %d}]}\n", copies / 8 + 1 + 63 * 250
+    }' > order.json
+
+  # The slowest of these takes about 3 times as long as the plain order.
+  seconds=$(seconds_to_plan)
+  echo "500 covers, $*: $seconds s, against $plain s"
+  awk "BEGIN { exit $seconds > 8 * $plain }"
+}
+
+for alike in 1 12 13 40 500; do
+  expect_quick_steps "$alike" 250 10000
+  expect_quick_steps "$alike" 150 1000000
+done
