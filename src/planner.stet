@@ -154,14 +154,31 @@ fn best_runs(queue: [Job], paper: Paper, setup: Setup) -> List<Run> {
   )
 
   front = contenders(queue, paper, setup)
-  found = options(front, Search.new(front, unlimited(paper), setup), paper, setup)
+  planned = best_of(options(front, Search.new(front, unlimited(paper), setup), paper, setup))
+  proof floor_is_below_ample_stock(queue, paper, setup)
+  proof rest_would_wait(planned, front, queue, paper, setup)
+  planned
+}
+
+// The option that prints the most jobs, for the least money, and then from the least paper.
+fn best_of(found: [List<Run>]) -> List<Run> {
+  proved require found.size > 0
+  claim found.has(result)
+  claim every other in found {
+    title_count(other) < title_count(result)
+      or (title_count(other) == title_count(result) and total_cents(other) >= total_cents(result))
+  }
+
   found.min_by(planned => (-job_count(planned), cost(planned), sheets(planned)))
-    else impossible("there's always an option")
+    else impossible("there's an option")
 }
 
 // The front of the queue that's worth a search. It ends at the first job that the stock couldn't
 // stretch to even with no waste, if that's among those that are stepped through.
 fn contenders(queue: [Job], paper: Paper, setup: Setup) -> [Job] {
+  claim result.size <= queue.size and result == queue[..result.size]
+  claim result.size == queue.size or tariff.floor_sheets(result, paper, setup) > paper.stock
+
   for count in 0..=min(queue.size, most_to_step_through) {
     if packing.sheets_at_least(queue[..count], paper, setup) > paper.stock { return queue[..count] }
   }
@@ -172,7 +189,13 @@ fn contenders(queue: [Job], paper: Paper, setup: Setup) -> [Job] {
 // Some ways to print the front of the queue from the stock. If none of them prints the last job,
 // they're just the ways for the queue without it, so that job can't affect the others.
 fn options(queue: [Job], take search: Search, paper: Paper, setup: Setup) -> List<List<Run>> {
-  proof floor_is_below_ample_choice(search, queue, paper, setup)
+  proved require search.jobs == queue and search.paper == unlimited(paper) and search.setup == setup
+  proved require every job in queue { job.paper == paper.name }
+  decreases queue.size
+  claim result.size > 0
+  claim every planned in result { serves_front(planned, queue, paper, setup) }
+  claim offers_ample_choice(result, (old search).cheapest(Int.max_value()), queue, paper, setup)
+
   var as_if_ample = List<List<Run>>()
 
   // This test only saves making runs that couldn't fit.
@@ -194,12 +217,19 @@ fn options(queue: [Job], take search: Search, paper: Paper, setup: Setup) -> Lis
   others = queue[..queue.size - 1]
   search = Search.reusing(others, search, search)
   var shorter = options(others, search, paper, setup)
-  for edit planned in shorter {
-    if job_count(planned) < others.size { continue }
-    _ = add_if_room(edit planned, queue[others.size], paper, setup)
-  }
-
+  for edit planned in shorter { offer_last(edit planned, queue, paper, setup) }
   shorter + as_if_ample
+}
+
+// Prints the last job too, if the runs print all the others and there's room for it.
+fn offer_last(edit planned: List<Run>, queue: [Job], paper: Paper, setup: Setup) {
+  proved require queue.size > 0 and serves_front(planned, queue[..queue.size - 1], paper, setup)
+  proved require every job in queue { job.paper == paper.name }
+  claim serves_front(planned, queue, paper, setup)
+  claim title_count(planned) == queue.size or planned == old planned
+
+  last = queue.size - 1
+  if job_count(planned) == last { _ = add_if_room(edit planned, queue[last], paper, setup) }
 }
 
 fn unlimited(paper: Paper) -> Paper { Paper { ..paper, stock: Int.max_value() } }
@@ -246,7 +276,9 @@ fn add_if_room(edit planned: List<Run>, job: Job, paper: Paper, setup: Setup) ->
       == times_printed(old planned, other) + Int(result and other == job)
   }
 
-  claim if not result { has_run_out_for(job, planned, paper, setup) }
+  claim if not result {
+    planned == old planned and has_run_out_for(job, planned, paper, setup)
+  }
 
   left: Count = paper.stock - sheets(planned)
   if sheets_alone(job, paper, setup) <= left {

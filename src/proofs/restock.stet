@@ -50,7 +50,8 @@ spec fn follows_ample_plan(
 }
 
 // With ample stock, a plan takes just what those groups do. With a stock that covers them, it's
-// complete and no dearer.
+// complete and no dearer. A stock below the floor is neither, and may get no search of the whole
+// queue.
 spec fn follows_ample_choice(
   queue: [Job],
   is_complete: Bool,
@@ -60,12 +61,38 @@ spec fn follows_ample_choice(
   setup: Setup,
 ) -> Bool {
   is_ample = paper.stock >= tariff.ample_stock(queue, setup)
+  floor = tariff.floor_sheets(queue, paper, setup)
+  if paper.stock < floor { return not is_ample }
+
   choice =
     Search.new(queue, unlimited(paper), setup).cheapest(Int.max_value()) else return not is_ample
   ample_sheets = choice.groups.sum(group => sheets_for(group, unlimited(paper), setup))
   ample_cents = choice.groups.sum(group => cents_for(group, unlimited(paper), setup))
-  (not is_ample or (is_complete and used == ample_sheets and cents == ample_cents))
+  (not is_ample or (is_complete and floor <= used == ample_sheets and cents == ample_cents))
     and (paper.stock < ample_sheets or (is_complete and cents <= ample_cents))
+}
+
+// The same, of the options that the best is chosen from.
+spec fn offers_ample_choice(
+  found: [List<Run>],
+  cheapest: packing.Choice?,
+  queue: [Job],
+  paper: Paper,
+  setup: Setup,
+) -> Bool {
+  is_ample = paper.stock >= tariff.ample_stock(queue, setup)
+  if paper.stock < tariff.floor_sheets(queue, paper, setup) { return true }
+
+  choice = cheapest else return not is_ample
+  ample_sheets = choice.groups.sum(group => sheets_for(group, unlimited(paper), setup))
+  ample_cents = choice.groups.sum(group => cents_for(group, unlimited(paper), setup))
+  is_offered = any planned in found {
+    title_count(planned) == queue.size
+      and total_sheets(planned) == ample_sheets
+      and total_cents(planned) == ample_cents
+  }
+
+  (not is_ample or (is_offered and found.size == 1)) and (paper.stock < ample_sheets or is_offered)
 }
 
 proof fn stock_is_ignored(group: [Job], paper: Paper, setup: Setup) {
@@ -73,21 +100,49 @@ proof fn stock_is_ignored(group: [Job], paper: Paper, setup: Setup) {
   claim cents_for(group, paper, setup) == cents_for(group, unlimited(paper), setup)
 }
 
-// The shortcut in `best_runs` is never taken by a stock that's ample, or that covers those groups.
-proof fn floor_is_below_ample_choice(search: Search, queue: [Job], paper: Paper, setup: Setup) {
-  require search.jobs == queue, search.paper == unlimited(paper)
+proof fn floor_is_below_ample_stock(queue: [Job], paper: Paper, setup: Setup) {
   claim tariff.floor_sheets(queue, paper, setup) <= tariff.ample_stock(queue, setup)
-  claim if search.cheapest(Int.max_value()) is some(choice) {
-    tariff.floor_sheets(queue, paper, setup)
-      <= choice.groups.sum(group => sheets_for(group, unlimited(paper), setup))
-  }
 
   prove tariff.ample_stock(queue, setup)
     == queue.sum(job => job.exact_need()) + queue.size * setup.sheets
+}
 
-  if search.cheapest(Int.max_value()) is some(choice) {
-    floor_is_below_groups(choice.groups, queue, unlimited(paper), setup)
+// A queue that `contenders` cuts short runs out within the front, and the stock doesn't cover it.
+proof fn rest_would_wait(planned: [Run], front: [Job], queue: [Job], paper: Paper, setup: Setup) {
+  require front.size <= queue.size, front == queue[..front.size]
+  require front.size == queue.size or tariff.floor_sheets(front, paper, setup) > paper.stock
+  require serves_front(planned, front, paper, setup)
+  claim serves_front(planned, queue, paper, setup)
+  claim front.size == queue.size or tariff.floor_sheets(queue, paper, setup) > paper.stock
+  claim title_count(planned) < front.size
+    or tariff.floor_sheets(queue, paper, setup) <= total_sheets(planned)
+
+  floor_rises(queue, front.size, paper, setup)
+  if title_count(planned) == front.size { floor_is_below_runs(planned, front, paper, setup) }
+}
+
+proof fn floor_rises(jobs: [Job], count: Int, paper: Paper, setup: Setup) {
+  require 0 <= count <= jobs.size
+  claim tariff.floor_sheets(jobs[..count], paper, setup) <= tariff.floor_sheets(jobs, paper, setup)
+
+  prove jobs[..count].sum(job => job.exact_need()) <= jobs.sum(job => job.exact_need())
+  prove count.ceil_div(paper.positions) <= jobs.size.ceil_div(paper.positions)
+}
+
+proof fn floor_is_below_runs(planned: [Run], jobs: [Job], paper: Paper, setup: Setup) {
+  require prints(planned, jobs, paper, setup)
+  claim tariff.floor_sheets(jobs, paper, setup) <= total_sheets(planned)
+
+  groups = planned.map(run => jobs_in(run))
+  prove every run in planned { run.titles.size <= run.titles.sum(title => title.positions) }
+  prove every run in planned { packing.fits_a_sheet(jobs_in(run), paper) }
+  prove every run in planned { sheets_for(jobs_in(run), paper, setup) <= run.sheets } by {
+    if tariff.is_dearer_shared(jobs_in(run), paper, setup) {
+      dearer_takes_more_paper(jobs_in(run), paper, setup)
+    }
   }
+
+  floor_is_below_groups(groups, jobs, paper, setup)
 }
 
 proof fn floor_is_below_groups(groups: [List<Job>], jobs: [Job], paper: Paper, setup: Setup) {
