@@ -29,6 +29,7 @@ pub type Search {
 }
   claim every batch in @batches { batch.is_sound(@paper, @setup) }
   claim shares_out(@batches.map(batch => batch.jobs), @jobs)
+  claim are_cut_from(@batches, @jobs)
 
 pub fn Search.new(jobs: [Job], paper: Paper, setup: Setup) -> Search {
   claim result.jobs == jobs and result.paper == paper and result.setup == setup
@@ -52,17 +53,35 @@ pub fn Search.reusing(jobs: [Job], first: Search, second: Search) -> Search {
   }
 }
 
+// What a search reuses makes no difference to it.
+pub proof fn searches_agree(a: Search, b: Search) {
+  require a.jobs == b.jobs, a.paper == b.paper, a.setup == b.setup
+  claim identical(a, b)
+
+  same_batches(a, b)
+}
+
 fn batches(jobs: [Job], paper: Paper, setup: Setup, known: Known) -> List<Batch> {
   proved require are_sound(known, paper, setup)
   claim every batch in result { batch.is_sound(paper, setup) }
-  claim shares_out(result.map(batch => batch.jobs), jobs)
+  claim shares_out(result.map(batch => batch.jobs), jobs) and are_cut_from(result, jobs)
+
+  parts = cut_up(jobs)
+  all = parts.map(part => Batch.new(part, paper, setup, known))
+  prove all.map(batch => batch.jobs) == parts
+  all
+}
+
+// The jobs of each batch.
+fn cut_up(jobs: [Job]) -> List<List<Job>> {
+  claim shares_out(result, jobs) and every part in result { fits_a_batch(part) }
 
   by_finish = jobs.group_by(job => job.finish)
-  var all = List<Batch>()
+  var all = List<List<Job>>()
   for finish, alike in by_finish {
-    invariant every batch in all { batch.is_sound(paper, setup) }
+    invariant every part in all { fits_a_batch(part) }
     invariant every job: Job {
-      all.sum(batch => batch.jobs.count_of(job))
+      all.sum(part => part.count_of(job))
         == if _rest.has(job.finish) { 0 } else { jobs.count_of(job) }
     }
 
@@ -71,18 +90,15 @@ fn batches(jobs: [Job], paper: Paper, setup: Setup, known: Known) -> List<Batch>
       alike.count_of(job) == if job.finish == finish { jobs.count_of(job) } else { 0 }
     }
 
-    all.append(batches_of_one_finish(alike, paper, setup, known))
+    all.append(cut_up_one_finish(alike))
   }
 
   all
 }
 
-fn batches_of_one_finish(jobs: [Job], paper: Paper, setup: Setup, known: Known) -> List<Batch> {
-  proved require has_one_finish(jobs) and are_sound(known, paper, setup)
-  claim every batch in result { batch.is_sound(paper, setup) }
-  claim every job: Job {
-    result.sum(batch => batch.jobs.count_of(job)) == jobs.count_of(job)
-  }
+fn cut_up_one_finish(jobs: [Job]) -> List<List<Job>> {
+  proved require has_one_finish(jobs)
+  claim shares_out(result, jobs) and every part in result { fits_a_batch(part) }
 
   by_size = jobs.sorted_by(job => job.need())
   prove every job: Job {
@@ -92,15 +108,16 @@ fn batches_of_one_finish(jobs: [Job], paper: Paper, setup: Setup, known: Known) 
     counting.flat_count(by_size.chunks(most_in_batch).remaining(), job)
   }
 
-  var all = List<Batch>()
+  var all = List<List<Job>>()
   for part in by_size.chunks(most_in_batch) {
+    invariant every done in all { fits_a_batch(done) }
     invariant every job: Job {
-      all.sum(batch => batch.jobs.count_of(job))
-          + _rest.remaining().sum(later => later.count_of(job))
+      all.sum(done => done.count_of(job)) + _rest.remaining().sum(later => later.count_of(job))
         == jobs.count_of(job)
     }
 
-    all.push(Batch.new(part, paper, setup, known))
+    prove has_one_finish(part) and 0 < part.size <= most_in_batch
+    all.push(part)
   }
 
   all
@@ -108,7 +125,7 @@ fn batches_of_one_finish(jobs: [Job], paper: Paper, setup: Setup, known: Known) 
 
 fn Batch.new(jobs: [Job], paper: Paper, setup: Setup, known: Known) -> Batch {
   proved require are_sound(known, paper, setup)
-  proved require has_one_finish(jobs) and 0 < jobs.size <= most_in_batch
+  proved require fits_a_batch(jobs)
   claim result.jobs == jobs and result.is_sound(paper, setup)
 
   needs: List<Positive> = jobs.map(job => job.need())

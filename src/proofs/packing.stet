@@ -1,9 +1,43 @@
 // Why the chosen groups hold every job, and fit the stock.
 part of packing
 
+spec fn fits_a_batch(jobs: [Job]) -> Bool {
+  has_one_finish(jobs) and 0 < jobs.size <= most_in_batch
+}
+
+spec fn are_cut_from(all: [Batch], jobs: [Job]) -> Bool {
+  opaque
+
+  jobs.size <= 1 << 48 and cut_up(jobs) returns _ and all.map(batch => batch.jobs) == cut_up(jobs)
+}
+
+spec fn are_found_for(
+  candidates: [Grouping],
+  needs: List<Positive>,
+  paper: Paper,
+  setup: Setup,
+) -> Bool {
+  opaque
+
+  needs.is_sorted()
+    and grouping.candidates(needs, paper.positions, setup.sheets) returns _
+    and candidates == grouping.candidates(needs, paper.positions, setup.sheets)
+}
+
+proof fn same_batches(a: Search, b: Search) {
+  require a.jobs == b.jobs, a.paper == b.paper, a.setup == b.setup
+  claim a.batches == b.batches
+
+  prove a.batches.map(batch => batch.jobs) == b.batches.map(batch => batch.jobs)
+  prove a.batches.size == b.batches.size
+  prove every i in 0..a.batches.size { a.batches[i].jobs == b.batches[i].jobs }
+  prove every i in 0..a.batches.size { a.batches[i].needs == b.batches[i].needs }
+  prove every i in 0..a.batches.size { a.batches[i].candidates == b.batches[i].candidates }
+}
+
 spec fn Batch.is_sound(self, paper: Paper, setup: Setup) -> Bool {
-  has_one_finish(@jobs)
-    and 0 < @jobs.size <= most_in_batch
+  fits_a_batch(@jobs)
+    and are_found_for(@candidates, @needs, paper, setup)
     and @candidates.size > 0
     and @needs == tariff.needs_of(@jobs)
     and every found in @candidates { found.is_sound(@needs, paper.positions, setup.sheets) }
@@ -12,6 +46,7 @@ spec fn Batch.is_sound(self, paper: Paper, setup: Setup) -> Bool {
 spec fn are_sound(known: Known, paper: Paper, setup: Setup) -> Bool {
   every needs, candidates in known {
     candidates.size > 0
+      and are_found_for(candidates, needs, paper, setup)
       and every found in candidates { found.is_sound(needs, paper.positions, setup.sheets) }
   }
 }
