@@ -1,5 +1,5 @@
 // Turns an order into a plan. It uses no files, clock or randomness.
-part proofs/planner, proofs/restock
+part proofs/planner, proofs/restock, proofs/waiting
 
 import ./audit
 import ./costs { cost_alone, sheets_alone }
@@ -30,7 +30,7 @@ pub fn plan(order: Order) -> Plan fails Problem {
     succeeds
   }
 
-  // This also ties the plan to the one for ample stock, for the two lemmas below.
+  // This also ties the plan to those for other stocks and lists, for the lemmas below.
   claim if succeeds {
     every paper in order.papers { is_served(order, paper, result.runs, result.postponed) }
   }
@@ -83,6 +83,26 @@ pub proof fn covering_stock_is_enough_for_the_rest(
   }
 }
 
+// Add a job that's less urgent than every other on its paper, of which there are up to 500. If it
+// waits, the others get the same runs, with the same charges, and the same ones wait.
+pub proof fn waiting_job_changes_nothing(first: Order, added: Job, at: Int, second: Order) {
+  require promises.adds_least_urgent(first, added, at, second)
+  require first.jobs.count(job => job.paper == added.paper) <= 500
+  claim if plan(first) returns before and plan(second) returns after {
+    if times_postponed(after.postponed, added) > 0 {
+      is_permutation(after.runs, before.runs) and every job in first.jobs {
+        times_postponed(after.postponed, job) == times_postponed(before.postponed, job)
+      }
+    }
+  }
+
+  if plan(first) returns before and plan(second) returns after {
+    if times_postponed(after.postponed, added) > 0 {
+      plans_agree(first, before, added, at, second, after)
+    }
+  }
+}
+
 fn draw_up(order: Order) -> Plan {
   proved require order.is_consistent()
   claim promises.are_kept(order, result)
@@ -114,6 +134,7 @@ fn plan_paper(jobs: [Job], paper: Paper, setup: Setup) -> Plan {
   proved require every job in jobs { job.paper == paper.name }
   claim serves(jobs, result.runs, result.postponed, paper, setup)
   claim follows_ample_plan(jobs, result.runs, result.postponed, paper, setup)
+  claim are_best_runs(jobs, result.runs, paper, setup)
 
   // Sharing never shortens a run, so a job that's too large alone can't be printed at all. It's
   // kept out of the queue, where it would hold up the others for nothing.
@@ -178,6 +199,9 @@ fn best_of(found: [List<Run>]) -> List<Run> {
 fn contenders(queue: [Job], paper: Paper, setup: Setup) -> [Job] {
   claim result.size <= queue.size and result == queue[..result.size]
   claim result.size == queue.size or tariff.floor_sheets(result, paper, setup) > paper.stock
+  claim every count in 0..min(result.size, most_to_step_through + 1) {
+    tariff.floor_sheets(queue[..count], paper, setup) <= paper.stock
+  }
 
   for count in 0..=min(queue.size, most_to_step_through) {
     if packing.sheets_at_least(queue[..count], paper, setup) > paper.stock { return queue[..count] }
@@ -189,12 +213,15 @@ fn contenders(queue: [Job], paper: Paper, setup: Setup) -> [Job] {
 // Some ways to print the front of the queue from the stock. If none of them prints the last job,
 // they're just the ways for the queue without it, so that job can't affect the others.
 fn options(queue: [Job], take search: Search, paper: Paper, setup: Setup) -> List<List<Run>> {
-  proved require search.jobs == queue and search.paper == unlimited(paper) and search.setup == setup
+  proved require is_search_of(search, queue, paper, setup)
   proved require every job in queue { job.paper == paper.name }
   decreases queue.size
   claim result.size > 0
   claim every planned in result { serves_front(planned, queue, paper, setup) }
   claim offers_ample_choice(result, (old search).cheapest(Int.max_value()), queue, paper, setup)
+  claim if 0 < queue.size <= most_to_step_through and none_is_whole(result, queue) {
+    options_without_last(queue, old search, paper, setup) == some(result)
+  }
 
   var as_if_ample = List<List<Run>>()
 
@@ -216,20 +243,35 @@ fn options(queue: [Job], take search: Search, paper: Paper, setup: Setup) -> Lis
   // Every option is kept, since a dearer one may be the only one with room for a later job.
   others = queue[..queue.size - 1]
   search = Search.reusing(others, search, search)
-  var shorter = options(others, search, paper, setup)
-  for edit planned in shorter { offer_last(edit planned, queue, paper, setup) }
-  shorter + as_if_ample
+  with_last(options(others, search, paper, setup), queue, paper, setup) + as_if_ample
 }
 
-// Prints the last job too, if the runs print all the others and there's room for it.
-fn offer_last(edit planned: List<Run>, queue: [Job], paper: Paper, setup: Setup) {
-  proved require queue.size > 0 and serves_front(planned, queue[..queue.size - 1], paper, setup)
-  proved require every job in queue { job.paper == paper.name }
-  claim serves_front(planned, queue, paper, setup)
-  claim title_count(planned) == queue.size or planned == old planned
+// Adds the last job to each option that prints all the others, and has room for it.
+fn with_last(
+  take found: List<List<Run>>,
+  queue: [Job],
+  paper: Paper,
+  setup: Setup,
+) -> List<List<Run>> {
+  proved require queue.size > 0 and every job in queue { job.paper == paper.name }
+  proved require every planned in found {
+    serves_front(planned, queue[..queue.size - 1], paper, setup)
+  }
+
+  claim result.size == (old found).size
+  claim every planned in result { serves_front(planned, queue, paper, setup) }
+  claim if none_is_whole(result, queue) { result == old found }
 
   last = queue.size - 1
-  if job_count(planned) == last { _ = add_if_room(edit planned, queue[last], paper, setup) }
+  for edit planned in found {
+    if job_count(planned) == last { _ = add_if_room(edit planned, queue[last], paper, setup) }
+  }
+
+  prove every i in 0..found.size {
+    title_count(found[i]) == queue.size or found[i] == (old found)[i]
+  }
+
+  found
 }
 
 fn unlimited(paper: Paper) -> Paper { Paper { ..paper, stock: Int.max_value() } }
@@ -240,9 +282,10 @@ fn cost(planned: [Run]) -> Money { planned.sum(run => run.cost) }
 
 // Runs for as many jobs from the front of the queue as a search within the stock finds room for.
 fn rationed_runs(queue: [Job], take whole: Search, paper: Paper, setup: Setup) -> List<Run> {
-  proved require whole.jobs == queue and whole.paper == unlimited(paper) and whole.setup == setup
+  proved require is_search_of(whole, queue, paper, setup)
   proved require every job in queue { job.paper == paper.name }
   claim serves_front(result, queue, paper, setup)
+  claim if (old whole).least_stock() <= paper.stock { title_count(result) == queue.size }
 
   (fitting, search) = most_that_fit(queue, whole, paper.stock)
   choice = search.cheapest(paper.stock) else impossible("these jobs fit the stock")
@@ -251,7 +294,7 @@ fn rationed_runs(queue: [Job], take whole: Search, paper: Paper, setup: Setup) -
 
   // Among many jobs the search isn't exact, so it may leave room for more.
   while accepted < queue.size {
-    invariant 0 <= accepted <= queue.size and accepted == title_count(planned)
+    invariant fitting <= accepted <= queue.size and accepted == title_count(planned)
 
     // The runs always print the front of the queue, from the stock.
     invariant prints(planned, queue[..accepted], paper, setup)
@@ -322,6 +365,7 @@ fn most_that_fit(queue: [Job], take whole: Search, stock: Count) -> (Int, Search
   claim 0 <= result.0 <= queue.size and result.1.jobs == queue[..result.0]
   claim result.1.paper == (old whole).paper and result.1.setup == (old whole).setup
   claim result.0 == 0 or result.1.least_stock() <= stock
+  claim if (old whole).least_stock() <= stock { result.0 == queue.size }
 
   if whole.fits(stock) { return (queue.size, whole) }
 

@@ -111,6 +111,18 @@ pub spec fn is_restocked(first: Order, ample: Paper, second: Order, bought: Pape
     and second.setup == first.setup
 }
 
+// The second order is the first with one more job, which is listed at this index. It's less urgent
+// than every other job on its paper.
+pub spec fn adds_least_urgent(first: Order, added: Job, at: Int, second: Order) -> Bool {
+  second.setup == first.setup
+    and second.papers == first.papers
+    and 0 <= at <= first.jobs.size
+    and second.jobs == first.jobs[..at] + [added] + first.jobs[at..]
+    and every job in first.jobs {
+      job.paper != added.paper or goes_before(job, added, second.jobs)
+    }
+}
+
 // The jobs that the whole stock could print, one at a time.
 pub spec fn printable(jobs: [Job], paper: Paper, setup: Setup) -> List<Job> {
   jobs.filter(job => lone_sheets(job, paper, setup) <= paper.stock)

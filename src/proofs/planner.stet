@@ -12,6 +12,10 @@ spec fn serves_front(planned: [Run], queue: [Job], paper: Paper, setup: Setup) -
     and (count == queue.size or has_run_out_for(queue[count], planned, paper, setup))
 }
 
+spec fn is_search_of(search: Search, queue: [Job], paper: Paper, setup: Setup) -> Bool {
+  search.jobs == queue and search.paper == unlimited(paper) and search.setup == setup
+}
+
 proof fn alone_is_shortest(job: Job, paper: Paper, setup: Setup) {
   claim tariff.shared_sheets([job], paper, setup) == tariff.lone_sheets(job, paper, setup)
 
@@ -123,6 +127,7 @@ spec fn is_served(order: Order, paper: Paper, planned: [Run], postponed: [Postpo
     (jobs_on(order.jobs, paper), runs_on(planned, paper), postponed_on(postponed, paper))
   serves(jobs, its_runs, waiting, paper, order.setup)
     and follows_ample_plan(jobs, its_runs, waiting, paper, order.setup)
+    and are_best_runs(jobs, its_runs, paper, order.setup)
 }
 
 spec fn is_among_first(order: Order, count: Int, name: Str) -> Bool {
@@ -165,6 +170,12 @@ proof fn one_more_paper(
     jobs_on(order.jobs, order.papers[count]),
     new_runs,
     new_postponed,
+    order.papers[count],
+    order.setup,
+  )
+  require are_best_runs(
+    jobs_on(order.jobs, order.papers[count]),
+    new_runs,
     order.papers[count],
     order.setup,
   )
@@ -230,8 +241,10 @@ proof fn reordering_still_serves(
   require is_permutation(new_runs, planned), is_permutation(new_postponed, postponed)
   require serves(jobs, planned, postponed, paper, setup)
   require follows_ample_plan(jobs, planned, postponed, paper, setup)
+  require are_best_runs(jobs, planned, paper, setup)
   claim serves(jobs, new_runs, new_postponed, paper, setup)
   claim follows_ample_plan(jobs, new_runs, new_postponed, paper, setup)
+  claim are_best_runs(jobs, new_runs, paper, setup)
 
   reordering_loses_nothing(jobs, planned, postponed, new_runs, new_postponed)
   permutation_has_same_items(new_runs, planned)

@@ -1,0 +1,314 @@
+// Why the least urgent job changes nothing if it waits. It's last in its paper's queue, and
+// `options` finds the same for a queue as for one job fewer, unless some option prints that job.
+part of planner
+
+// The runs are those that `best_runs` makes for these jobs, in any order.
+spec fn are_best_runs(jobs: [Job], planned: [Run], paper: Paper, setup: Setup) -> Bool {
+  opaque
+
+  listed = printable(jobs, paper, setup)
+  listed.size <= 1 << 48
+    and by_urgency(listed) returns _
+    and are_best_for(by_urgency(listed), planned, paper, setup)
+}
+
+spec fn are_best_for(queue: List<Job>, planned: [Run], paper: Paper, setup: Setup) -> Bool {
+  opaque
+
+  queue.size <= 1 << 48
+    and (every job in queue { job.paper == paper.name })
+    and best_runs(queue, paper, setup) returns _
+    and is_permutation(planned, best_runs(queue, paper, setup))
+}
+
+// A claim of `options` can only be used elsewhere if it calls `options` through another function.
+// To a proof, this is none if the call doesn't return.
+fn options_without_last(
+  queue: [Job],
+  search: Search,
+  paper: Paper,
+  setup: Setup,
+) -> List<List<Run>>? {
+  proved require queue.size > 0 and is_search_of(search, queue, paper, setup)
+  proved require every job in queue { job.paper == paper.name }
+
+  others = queue[..queue.size - 1]
+  options(others, Search.reusing(others, search, search), paper, setup)
+}
+
+spec fn none_is_whole(found: [List<Run>], queue: [Job]) -> Bool {
+  every planned in found { title_count(planned) < queue.size }
+}
+
+spec fn has_no_repeats(jobs: [Job]) -> Bool {
+  every job: Job { jobs.count_of(job) <= 1 }
+}
+
+proof fn options_agree(
+  others: List<Job>,
+  fewer: Search,
+  queue: List<Job>,
+  search: Search,
+  paper: Paper,
+  setup: Setup,
+) {
+  require 0 < queue.size <= most_to_step_through, others == queue[..queue.size - 1]
+  require every job in queue { job.paper == paper.name }
+  require is_search_of(fewer, others, paper, setup), is_search_of(search, queue, paper, setup)
+  claim if options(others, fewer, paper, setup) returns before
+      and options(queue, search, paper, setup) returns after {
+    if none_is_whole(after, queue) { after == before }
+  }
+
+  if options(queue, search, paper, setup) returns after and none_is_whole(after, queue) {
+    prove options_without_last(queue, search, paper, setup) == some(after)
+    prove Search.reusing(queue[..queue.size - 1], search, search) returns _
+    reused = Search.reusing(queue[..queue.size - 1], search, search)
+    prove after == options(queue[..queue.size - 1], reused, paper, setup)
+    packing.searches_agree(reused, fewer)
+    prove after == options(others, fewer, paper, setup)
+  }
+}
+
+proof fn last_job_changes_nothing(others: List<Job>, queue: List<Job>, paper: Paper, setup: Setup) {
+  require 0 < queue.size <= most_to_step_through, others == queue[..queue.size - 1]
+  require every job in queue { job.paper == paper.name }
+  claim if best_runs(others, paper, setup) returns before
+      and best_runs(queue, paper, setup) returns after {
+    title_count(after) == queue.size or after == before
+  }
+
+  if best_runs(others, paper, setup) returns before
+      and best_runs(queue, paper, setup) returns after {
+    (shorter, longer) = (contenders(others, paper, setup), contenders(queue, paper, setup))
+    prove shorter == queue[..shorter.size]
+    if longer.size < queue.size {
+      prove longer == others[..longer.size]
+      prove shorter.size <= longer.size
+      prove shorter.size >= longer.size
+      prove shorter == longer
+      prove after == before
+    } else {
+      prove longer == queue
+      prove shorter == others
+      found = options(queue, Search.new(queue, unlimited(paper), setup), paper, setup)
+      prove after == best_of(found)
+      prove before
+        == best_of(options(others, Search.new(others, unlimited(paper), setup), paper, setup))
+      if title_count(after) < queue.size {
+        prove none_is_whole(found, queue)
+        options_agree(
+          others,
+          Search.new(others, unlimited(paper), setup),
+          queue,
+          Search.new(queue, unlimited(paper), setup),
+          paper,
+          setup,
+        )
+        prove found == options(others, Search.new(others, unlimited(paper), setup), paper, setup)
+      }
+    }
+  }
+}
+
+proof fn queues_agree(
+  others: List<Job>,
+  before: [Run],
+  added: Job,
+  queue: List<Job>,
+  after: [Run],
+  paper: Paper,
+  setup: Setup,
+) {
+  require queue == others + [added], queue.size <= most_to_step_through
+  require are_best_for(others, before, paper, setup), are_best_for(queue, after, paper, setup)
+  require times_printed(after, added) == 0
+  claim is_permutation(after, before)
+
+  last_job_changes_nothing(others, queue, paper, setup)
+  best = best_runs(queue, paper, setup)
+  prove times_printed(best, added) == 0
+  prove queue.count_of(added) > 0
+  prove title_count(best) < queue.size
+}
+
+// Jobs that all differ have only one order of urgency.
+proof fn lines_agree(a: [Job], b: [Job], listed: [Job]) {
+  require has_no_repeats(listed), is_permutation(a, b), is_in_line(a, listed), is_in_line(b, listed)
+  claim a == b
+
+  prove every x in a {
+    every y in a {
+      not (goes_before(x, y, listed) and goes_before(y, x, listed))
+    }
+  }
+
+  permutation_sorted(a, b, (x, y) => goes_before(x, y, listed))
+}
+
+proof fn insertion_keeps_order(earlier: [Job], added: Job, later: [Job], a: Job, b: Job) {
+  claim if appears_before(earlier + later, a, b) { appears_before(earlier + [added] + later, a, b) }
+}
+
+proof fn added_job_is_last(earlier: [Job], added: Job, later: [Job], others: [Job], queue: [Job]) {
+  spec listed = earlier + [added] + later
+
+  require has_no_repeats(listed), every job in earlier + later { goes_before(job, added, listed) }
+  require is_permutation(others, earlier + later), is_in_line(others, earlier + later)
+  require is_permutation(queue, listed), is_in_line(queue, listed)
+
+  claim queue == others + [added]
+
+  prove every a in others {
+    every b in others {
+      not goes_before(a, b, earlier + later) or goes_before(a, b, listed)
+    }
+  } by {
+    insertion_keeps_order(earlier, added, later, a, b)
+  }
+
+  prove every job in others { goes_before(job, added, listed) }
+  prove is_in_line(others + [added], listed)
+  prove is_permutation(queue, others + [added])
+  lines_agree(queue, others + [added], listed)
+}
+
+spec fn listed_on(jobs: [Job], paper: Paper, setup: Setup) -> List<Job> {
+  printable(jobs_on(jobs, paper), paper, setup)
+}
+
+proof fn listing_joins(a: [Job], b: [Job], paper: Paper, setup: Setup) {
+  claim listed_on(a + b, paper, setup) == listed_on(a, paper, setup) + listed_on(b, paper, setup)
+}
+
+proof fn listing_adds_none(jobs: [Job], paper: Paper, setup: Setup) {
+  claim every job: Job {
+    listed_on(jobs, paper, setup).count_of(job) <= jobs.count_of(job)
+  }
+
+  claim every job in listed_on(jobs, paper, setup) { jobs.has(job) and job.paper == paper.name }
+  claim listed_on(jobs, paper, setup).size <= jobs.count(job => job.paper == paper.name)
+}
+
+// Leaving out the other papers' jobs, and those that are too large, keeps the added job last.
+proof fn added_job_stays_last(
+  earlier: [Job],
+  added: Job,
+  later: [Job],
+  job: Job,
+  paper: Paper,
+  setup: Setup,
+) {
+  spec (kept_earlier, kept_later) =
+    (listed_on(earlier, paper, setup), listed_on(later, paper, setup))
+
+  require not later.has(added), not earlier.has(added), (kept_earlier + kept_later).has(job)
+  require goes_before(job, added, earlier + [added] + later)
+
+  claim goes_before(job, added, kept_earlier + [added] + kept_later)
+
+  if appears_before(earlier + [added] + later, job, added) {
+    prove earlier.has(job)
+    prove kept_earlier.has(job)
+    prove (kept_earlier + [added] + kept_later)[kept_earlier.size] == added
+    prove appears_before(kept_earlier + [added] + kept_later, job, added)
+  }
+}
+
+proof fn papers_agree(
+  earlier: [Job],
+  added: Job,
+  later: [Job],
+  before: [Run],
+  after: [Run],
+  paper: Paper,
+  setup: Setup,
+) {
+  spec all = earlier + [added] + later
+
+  require has_no_repeats(all),
+    (earlier + later).count(job => job.paper == added.paper) < most_to_step_through
+  require every job in earlier + later { job.paper != added.paper or goes_before(job, added, all) }
+  require are_best_runs(jobs_on(earlier + later, paper), before, paper, setup)
+  require are_best_runs(jobs_on(all, paper), after, paper, setup), times_printed(after, added) == 0
+
+  claim is_permutation(after, before)
+
+  (kept_earlier, kept_later) = (listed_on(earlier, paper, setup), listed_on(later, paper, setup))
+  (fewer, listed) = (listed_on(earlier + later, paper, setup), listed_on(all, paper, setup))
+  listing_joins(earlier, later, paper, setup)
+  listing_joins(earlier, [added], paper, setup)
+  listing_joins(earlier + [added], later, paper, setup)
+  listing_adds_none(all, paper, setup)
+  listing_adds_none(earlier + later, paper, setup)
+  prove fewer == kept_earlier + kept_later
+  prove listed == kept_earlier + listed_on([added], paper, setup) + kept_later
+  if added.paper == paper.name and tariff.lone_sheets(added, paper, setup) <= paper.stock {
+    prove listed_on([added], paper, setup) == [added]
+    prove listed == kept_earlier + [added] + kept_later
+    prove has_no_repeats(listed)
+    prove all.count_of(added) == earlier.count_of(added) + 1 + later.count_of(added)
+    prove not earlier.has(added) and not later.has(added)
+    prove every job in kept_earlier + kept_later { goes_before(job, added, all) }
+    prove every job in kept_earlier + kept_later { goes_before(job, added, listed) } by {
+      added_job_stays_last(earlier, added, later, job, paper, setup)
+    }
+
+    prove fewer.size < most_to_step_through
+    added_job_is_last(kept_earlier, added, kept_later, by_urgency(fewer), by_urgency(listed))
+    queues_agree(by_urgency(fewer), before, added, by_urgency(listed), after, paper, setup)
+  } else {
+    prove listed_on([added], paper, setup).is_empty()
+    prove listed == fewer
+  }
+}
+
+proof fn plans_agree(first: Order, before: Plan, added: Job, at: Int, second: Order, after: Plan) {
+  require promises.adds_least_urgent(first, added, at, second), second.is_consistent()
+  require first.jobs.count(job => job.paper == added.paper) < most_to_step_through
+  require promises.are_kept(first, before), promises.are_kept(second, after)
+  require every paper in first.papers { is_served(first, paper, before.runs, before.postponed) }
+  require every paper in second.papers { is_served(second, paper, after.runs, after.postponed) }
+  require times_postponed(after.postponed, added) > 0
+  claim is_permutation(after.runs, before.runs)
+  claim every job in first.jobs {
+    times_postponed(after.postponed, job) == times_postponed(before.postponed, job)
+  }
+
+  (earlier, later) = (first.jobs[..at], first.jobs[at..])
+  prove has_no_repeats(second.jobs)
+  prove first.jobs == earlier + later
+  prove not earlier.has(added) and not later.has(added)
+  prove second.jobs.count_of(added) == 1
+  prove times_printed(after.runs, added) == 0
+  prove every paper in first.papers {
+    is_permutation(runs_on(after.runs, paper), runs_on(before.runs, paper))
+  } by {
+    prove times_printed(runs_on(after.runs, paper), added) == 0
+    papers_agree(
+      earlier,
+      added,
+      later,
+      runs_on(before.runs, paper),
+      runs_on(after.runs, paper),
+      paper,
+      first.setup,
+    )
+  }
+
+  prove every run in after.runs + before.runs {
+    after.runs.count_of(run) == before.runs.count_of(run)
+  } by {
+    prove first.papers.has(run.paper)
+    prove runs_on(after.runs, run.paper).count_of(run) == after.runs.count_of(run)
+    prove runs_on(before.runs, run.paper).count_of(run) == before.runs.count_of(run)
+    permutation_count_of(runs_on(after.runs, run.paper), runs_on(before.runs, run.paper), run)
+  }
+
+  prove is_permutation(after.runs, before.runs)
+  prove every job in first.jobs {
+    times_printed(after.runs, job) == times_printed(before.runs, job)
+  }
+
+  prove every job in first.jobs { second.jobs.count_of(job) == first.jobs.count_of(job) }
+}
