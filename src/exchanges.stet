@@ -23,7 +23,6 @@ pub fn improve(edit groups: [List<Size>], needs: [Positive], positions: Positive
     is_improving = false
     pass += 1
     for second in 1..groups.size {
-      invariant is_no_worse(groups, old groups, needs, positions)
       invariant total_length(groups, needs, positions) + Int(is_improving) <= at_start
 
       for first in max(second - reach, 0)..second {

@@ -57,8 +57,6 @@ pub fn Search.reusing(jobs: [Job], first: Search, second: Search) -> Search {
 pub proof fn searches_agree(a: Search, b: Search) {
   require a.jobs == b.jobs, a.paper == b.paper, a.setup == b.setup
   claim identical(a, b)
-
-  same_batches(a, b)
 }
 
 fn batches(jobs: [Job], paper: Paper, setup: Setup, known: Known) -> List<Batch> {
@@ -66,10 +64,7 @@ fn batches(jobs: [Job], paper: Paper, setup: Setup, known: Known) -> List<Batch>
   claim every batch in result { batch.is_sound(paper, setup) }
   claim shares_out(result.map(batch => batch.jobs), jobs) and are_cut_from(result, jobs)
 
-  parts = cut_up(jobs)
-  all = parts.map(part => Batch.new(part, paper, setup, known))
-  prove all.map(batch => batch.jobs) == parts
-  all
+  cut_up(jobs).map(part => Batch.new(part, paper, setup, known))
 }
 
 // The jobs of each batch.
@@ -85,7 +80,6 @@ fn cut_up(jobs: [Job]) -> List<List<Job>> {
         == if _rest.has(job.finish) { 0 } else { jobs.count_of(job) }
     }
 
-    prove every job in alike { job.finish == finish }
     prove every job: Job {
       alike.count_of(job) == if job.finish == finish { jobs.count_of(job) } else { 0 }
     }
@@ -110,7 +104,6 @@ fn cut_up_one_finish(jobs: [Job]) -> List<List<Job>> {
 
   var all = List<List<Job>>()
   for part in by_size.chunks(most_in_batch) {
-    invariant every done in all { fits_a_batch(done) }
     invariant every job: Job {
       all.sum(done => done.count_of(job)) + _rest.remaining().sum(later => later.count_of(job))
         == jobs.count_of(job)

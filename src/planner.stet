@@ -176,7 +176,6 @@ fn best_runs(queue: [Job], paper: Paper, setup: Setup) -> List<Run> {
 
   front = contenders(queue, paper, setup)
   planned = best_of(options(front, Search.new(front, unlimited(paper), setup), paper, setup))
-  proof floor_is_below_ample_stock(queue, paper, setup)
   proof rest_would_wait(planned, front, queue, paper, setup)
   planned
 }

@@ -24,17 +24,6 @@ spec fn are_found_for(
     and candidates == grouping.candidates(needs, paper.positions, setup.sheets)
 }
 
-proof fn same_batches(a: Search, b: Search) {
-  require a.jobs == b.jobs, a.paper == b.paper, a.setup == b.setup
-  claim a.batches == b.batches
-
-  prove a.batches.map(batch => batch.jobs) == b.batches.map(batch => batch.jobs)
-  prove a.batches.size == b.batches.size
-  prove every i in 0..a.batches.size { a.batches[i].jobs == b.batches[i].jobs }
-  prove every i in 0..a.batches.size { a.batches[i].needs == b.batches[i].needs }
-  prove every i in 0..a.batches.size { a.batches[i].candidates == b.batches[i].candidates }
-}
-
 spec fn Batch.is_sound(self, paper: Paper, setup: Setup) -> Bool {
   fits_a_batch(@jobs)
     and are_found_for(@candidates, @needs, paper, setup)

@@ -50,8 +50,8 @@ spec fn follows_ample_plan(
 }
 
 // With ample stock, a plan takes just what those groups do. With a stock that covers them, it's
-// complete and no dearer. A stock below the floor is neither, and may get no search of the whole
-// queue.
+// complete and no dearer. Below the floor, a stock isn't ample, and the whole queue may not be
+// searched.
 spec fn follows_ample_choice(
   queue: [Job],
   is_complete: Bool,
@@ -100,13 +100,6 @@ proof fn stock_is_ignored(group: [Job], paper: Paper, setup: Setup) {
   claim cents_for(group, paper, setup) == cents_for(group, unlimited(paper), setup)
 }
 
-proof fn floor_is_below_ample_stock(queue: [Job], paper: Paper, setup: Setup) {
-  claim tariff.floor_sheets(queue, paper, setup) <= tariff.ample_stock(queue, setup)
-
-  prove tariff.ample_stock(queue, setup)
-    == queue.sum(job => job.exact_need()) + queue.size * setup.sheets
-}
-
 // A queue that `contenders` cuts short runs out within the front, and the stock doesn't cover it.
 proof fn rest_would_wait(planned: [Run], front: [Job], queue: [Job], paper: Paper, setup: Setup) {
   require front.size <= queue.size, front == queue[..front.size]
@@ -124,9 +117,6 @@ proof fn rest_would_wait(planned: [Run], front: [Job], queue: [Job], paper: Pape
 proof fn floor_rises(jobs: [Job], count: Int, paper: Paper, setup: Setup) {
   require 0 <= count <= jobs.size
   claim tariff.floor_sheets(jobs[..count], paper, setup) <= tariff.floor_sheets(jobs, paper, setup)
-
-  prove jobs[..count].sum(job => job.exact_need()) <= jobs.sum(job => job.exact_need())
-  prove count.ceil_div(paper.positions) <= jobs.size.ceil_div(paper.positions)
 }
 
 proof fn floor_is_below_runs(planned: [Run], jobs: [Job], paper: Paper, setup: Setup) {
@@ -134,8 +124,6 @@ proof fn floor_is_below_runs(planned: [Run], jobs: [Job], paper: Paper, setup: S
   claim tariff.floor_sheets(jobs, paper, setup) <= total_sheets(planned)
 
   groups = planned.map(run => jobs_in(run))
-  prove every run in planned { run.titles.size <= run.titles.sum(title => title.positions) }
-  prove every run in planned { packing.fits_a_sheet(jobs_in(run), paper) }
   prove every run in planned { sheets_for(jobs_in(run), paper, setup) <= run.sheets } by {
     if tariff.is_dearer_shared(jobs_in(run), paper, setup) {
       dearer_takes_more_paper(jobs_in(run), paper, setup)

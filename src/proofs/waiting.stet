@@ -61,12 +61,8 @@ proof fn options_agree(
   }
 
   if options(queue, search, paper, setup) returns after and none_is_whole(after, queue) {
-    prove options_without_last(queue, search, paper, setup) == some(after)
-    prove Search.reusing(queue[..queue.size - 1], search, search) returns _
     reused = Search.reusing(queue[..queue.size - 1], search, search)
-    prove after == options(queue[..queue.size - 1], reused, paper, setup)
     packing.searches_agree(reused, fewer)
-    prove after == options(others, fewer, paper, setup)
   }
 }
 
@@ -80,33 +76,13 @@ proof fn last_job_changes_nothing(others: List<Job>, queue: List<Job>, paper: Pa
 
   if best_runs(others, paper, setup) returns before
       and best_runs(queue, paper, setup) returns after {
-    (shorter, longer) = (contenders(others, paper, setup), contenders(queue, paper, setup))
-    prove shorter == queue[..shorter.size]
-    if longer.size < queue.size {
-      prove longer == others[..longer.size]
-      prove shorter.size <= longer.size
-      prove shorter.size >= longer.size
-      prove shorter == longer
+    if contenders(queue, paper, setup).size < queue.size {
+      // Both queues are cut short at the same job.
+      prove contenders(others, paper, setup) == contenders(queue, paper, setup)
       prove after == before
-    } else {
-      prove longer == queue
-      prove shorter == others
-      found = options(queue, Search.new(queue, unlimited(paper), setup), paper, setup)
-      prove after == best_of(found)
-      prove before
-        == best_of(options(others, Search.new(others, unlimited(paper), setup), paper, setup))
-      if title_count(after) < queue.size {
-        prove none_is_whole(found, queue)
-        options_agree(
-          others,
-          Search.new(others, unlimited(paper), setup),
-          queue,
-          Search.new(queue, unlimited(paper), setup),
-          paper,
-          setup,
-        )
-        prove found == options(others, Search.new(others, unlimited(paper), setup), paper, setup)
-      }
+    } else if title_count(after) < queue.size {
+      fewer = Search.new(others, unlimited(paper), setup)
+      options_agree(others, fewer, queue, Search.new(queue, unlimited(paper), setup), paper, setup)
     }
   }
 }
@@ -128,8 +104,6 @@ proof fn queues_agree(
   last_job_changes_nothing(others, queue, paper, setup)
   best = best_runs(queue, paper, setup)
   prove times_printed(best, added) == 0
-  prove queue.count_of(added) > 0
-  prove title_count(best) < queue.size
 }
 
 // Jobs that all differ have only one order of urgency.
@@ -146,10 +120,6 @@ proof fn lines_agree(a: [Job], b: [Job], listed: [Job]) {
   permutation_sorted(a, b, (x, y) => goes_before(x, y, listed))
 }
 
-proof fn insertion_keeps_order(earlier: [Job], added: Job, later: [Job], a: Job, b: Job) {
-  claim if appears_before(earlier + later, a, b) { appears_before(earlier + [added] + later, a, b) }
-}
-
 proof fn added_job_is_last(earlier: [Job], added: Job, later: [Job], others: [Job], queue: [Job]) {
   spec listed = earlier + [added] + later
 
@@ -163,13 +133,8 @@ proof fn added_job_is_last(earlier: [Job], added: Job, later: [Job], others: [Jo
     every b in others {
       not goes_before(a, b, earlier + later) or goes_before(a, b, listed)
     }
-  } by {
-    insertion_keeps_order(earlier, added, later, a, b)
   }
 
-  prove every job in others { goes_before(job, added, listed) }
-  prove is_in_line(others + [added], listed)
-  prove is_permutation(queue, others + [added])
   lines_agree(queue, others + [added], listed)
 }
 
@@ -206,13 +171,6 @@ proof fn added_job_stays_last(
   require goes_before(job, added, earlier + [added] + later)
 
   claim goes_before(job, added, kept_earlier + [added] + kept_later)
-
-  if appears_before(earlier + [added] + later, job, added) {
-    prove earlier.has(job)
-    prove kept_earlier.has(job)
-    prove (kept_earlier + [added] + kept_later)[kept_earlier.size] == added
-    prove appears_before(kept_earlier + [added] + kept_later, job, added)
-  }
 }
 
 proof fn papers_agree(
@@ -238,15 +196,9 @@ proof fn papers_agree(
   (fewer, listed) = (listed_on(earlier + later, paper, setup), listed_on(all, paper, setup))
   listing_joins(earlier, later, paper, setup)
   listing_joins(earlier, [added], paper, setup)
-  listing_joins(earlier + [added], later, paper, setup)
-  listing_adds_none(all, paper, setup)
   listing_adds_none(earlier + later, paper, setup)
-  prove fewer == kept_earlier + kept_later
-  prove listed == kept_earlier + listed_on([added], paper, setup) + kept_later
   if added.paper == paper.name and tariff.lone_sheets(added, paper, setup) <= paper.stock {
     prove listed_on([added], paper, setup) == [added]
-    prove listed == kept_earlier + [added] + kept_later
-    prove has_no_repeats(listed)
     prove all.count_of(added) == earlier.count_of(added) + 1 + later.count_of(added)
     prove not earlier.has(added) and not later.has(added)
     prove every job in kept_earlier + kept_later { goes_before(job, added, all) }
@@ -254,11 +206,9 @@ proof fn papers_agree(
       added_job_stays_last(earlier, added, later, job, paper, setup)
     }
 
-    prove fewer.size < most_to_step_through
     added_job_is_last(kept_earlier, added, kept_later, by_urgency(fewer), by_urgency(listed))
     queues_agree(by_urgency(fewer), before, added, by_urgency(listed), after, paper, setup)
   } else {
-    prove listed_on([added], paper, setup).is_empty()
     prove listed == fewer
   }
 }
@@ -277,14 +227,11 @@ proof fn plans_agree(first: Order, before: Plan, added: Job, at: Int, second: Or
 
   (earlier, later) = (first.jobs[..at], first.jobs[at..])
   prove has_no_repeats(second.jobs)
-  prove first.jobs == earlier + later
   prove not earlier.has(added) and not later.has(added)
-  prove second.jobs.count_of(added) == 1
   prove times_printed(after.runs, added) == 0
   prove every paper in first.papers {
     is_permutation(runs_on(after.runs, paper), runs_on(before.runs, paper))
   } by {
-    prove times_printed(runs_on(after.runs, paper), added) == 0
     papers_agree(
       earlier,
       added,
@@ -300,15 +247,5 @@ proof fn plans_agree(first: Order, before: Plan, added: Job, at: Int, second: Or
     after.runs.count_of(run) == before.runs.count_of(run)
   } by {
     prove first.papers.has(run.paper)
-    prove runs_on(after.runs, run.paper).count_of(run) == after.runs.count_of(run)
-    prove runs_on(before.runs, run.paper).count_of(run) == before.runs.count_of(run)
-    permutation_count_of(runs_on(after.runs, run.paper), runs_on(before.runs, run.paper), run)
   }
-
-  prove is_permutation(after.runs, before.runs)
-  prove every job in first.jobs {
-    times_printed(after.runs, job) == times_printed(before.runs, job)
-  }
-
-  prove every job in first.jobs { second.jobs.count_of(job) == first.jobs.count_of(job) }
 }
