@@ -10,9 +10,11 @@ None.
 4. No title pays more than it would alone.
 5. A plan never uses more of a paper than is in stock.
 6. No job is lost or printed twice: each is in one run, or is postponed.
-7. A job waits only when its paper has run out, and never while a less urgent job gets that paper, unless the whole stock couldn't print it. The paper has run out when what's left couldn't print the next job, either alone or by adding it to one of the runs.
+7. A job waits only when its paper has run out, and never while a less urgent job gets that paper, unless its artwork is late or the whole stock couldn't print it. The paper has run out when what's left couldn't print the next job, either alone or by adding it to a run on a day that suits them all.
 8. A stock that covers the sheets of a paper's plan with ample stock postpones nothing on that paper, and costs no more than that plan. README.md says what's ample.
 9. The least urgent job on a paper, if it waits, changes nothing for the others: they get the runs and charges that they get without it, and the same ones wait. README.md gives the limit, of 500 other jobs.
+10. Every run has a day on which each of its jobs may be printed: no later than its deadline, no earlier than its `ready`, and at most `days_early` before its deadline.
+11. A job whose artwork is ready after its deadline is never printed, and changes nothing for the others. Rules 8 and 9 hold once such jobs are set aside.
 
 ## Other rules
 - Rule 8 also holds for the jobs that remain once those that the whole stock couldn't print are set aside.
@@ -20,7 +22,10 @@ None.
 - Once a paper runs out for one job, every less urgent job on that paper waits too, even a small one that would fit.
 - If the quicker search leaves paper over, the next job gets a run of its own if that fits, even where joining a run would be cheaper. Otherwise it joins the run that it lengthens least, before it's postponed.
 - Of the plans that are found for short stock, the one that prints the most jobs is chosen, then the cheapest, and then the one that takes the least paper.
-- Deadlines only set urgency, and don't limit which jobs share a sheet. A run is due when its most urgent job is.
+- In an order with no `ready` and no `days_early`, deadlines only set urgency. If one day suits all of a paper's jobs, they get the runs and charges that they'd get in such an order.
+- First days play no part in urgency. A run is due when its most urgent job is.
+- A `ready` or a `days_early` that's null counts as left out.
+- A first day that would fall before 0000-01-01, the earliest date, is that date.
 - A finish has no price. It only decides who may share.
 - A job is printed whole in one run. It's never split between runs, or printed in part.
 - Surplus is the copies beyond the quantity and the spoilage allowance. A position that no job needs is left blank, so a job gets the fewest positions that serve it.
