@@ -11,6 +11,7 @@ pub type Money = orders.Money
 pub type Price = orders.Price
 pub type Count = orders.Count
 pub type Positive = orders.Positive
+pub type DaysEarly = orders.DaysEarly
 pub type Name = orders.Name
 
 pub type Order = orders.Order

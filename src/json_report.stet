@@ -7,6 +7,7 @@ import ./runs { Run, Title }
 
 data TitleRow {
   title: Text,
+  ready: time.Date?,
   deadline: time.Date,
   quantity: Int,
   spoilage: Int,
@@ -22,6 +23,7 @@ data TitleRow {
 data RunRow {
   paper: Text,
   finish: Text,
+  from: time.Date?,
   due: time.Date,
   impressions: Int,
   sheets: Int,
@@ -32,6 +34,7 @@ data RunRow {
 
 data PostponedRow {
   title: Text,
+  ready: time.Date?,
   deadline: time.Date,
   paper: Text,
   reason: Text,
@@ -67,6 +70,7 @@ fn run_row(run: Run) -> RunRow {
   RunRow {
     paper: run.paper.name,
     finish: run.finish,
+    from: run.from(),
     due: run.due(),
     impressions: run.impressions,
     sheets: run.sheets,
@@ -79,6 +83,7 @@ fn run_row(run: Run) -> RunRow {
 fn title_row(title: Title) -> TitleRow {
   TitleRow {
     title: title.job.title,
+    ready: title.job.ready,
     deadline: title.job.deadline,
     quantity: title.job.quantity,
     spoilage: title.job.spoilage,
@@ -95,6 +100,7 @@ fn title_row(title: Title) -> TitleRow {
 fn postponed_row(waiting: Postponed) -> PostponedRow {
   PostponedRow {
     title: waiting.job.title,
+    ready: waiting.job.ready,
     deadline: waiting.job.deadline,
     paper: waiting.job.paper,
     reason: waiting.reason.name,

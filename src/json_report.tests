@@ -1,6 +1,6 @@
 import ./orders { Order }
 import ./planner
-import ./samples { board, cover, usual_setup }
+import ./samples { board, cover, date, usual_setup }
 
 test "the document has the runs, the postponed jobs and the paper that's left" {
   papers: List<Paper> = [board(5, 1100)]
@@ -26,4 +26,20 @@ test "the document has the runs, the postponed jobs and the paper that's left" {
       `"papers":[{"name":"board","stock":1100,"used":500,"left":600}],`,
       `"cost":200.00,"cost_alone":296.00}`,
     ].join("")
+}
+
+test "a run shows its first day, and a cover its `ready`, if they have one" {
+  papers: List<Paper> = [board(5, 1100)]
+  jobs: List<orders.Job> = [
+    orders.Job { ..cover("A", 1000), ready: date("2027-02-01") },
+    cover("B", 900, day: 2),
+    orders.Job { ..cover("C", 5500), ready: date("2027-02-20") },
+  ]
+
+  written = text(planner.plan(Order { setup: usual_setup, papers, jobs }), papers)
+  compact = written.words().list().join("")
+  expect compact.contains(`"finish":"gloss","from":"2027-02-01","due":"2027-03-01",`)
+  expect compact.contains(`{"title":"A","ready":"2027-02-01","deadline":"2027-03-01",`)
+  expect compact.contains(`{"title":"B","deadline":"2027-03-02",`)
+  expect compact.contains(`"postponed":[{"title":"C","ready":"2027-02-20","deadline":"2027-03-01",`)
 }

@@ -66,3 +66,34 @@ test "a reader that goes away ends the tool with 141" with scenarios {
     expect process.wait_for_exit(1m) == 141
   })
 }
+
+const dated = """
+  \{"setup": \{"cost": 180, "sheets": 250, "days_early": 3650},
+   "papers": [\{"name": "Silk", "positions": 8, "stock": 1000000, "price_per_1000": 215}],
+   "jobs": [
+    \{"title": "A", "paper": "Silk", "finish": "gloss", "quantity": 3000,
+     "ready": "2027-02-01", "deadline": "2027-03-01"},
+    \{"title": "B", "paper": "Silk", "finish": "gloss", "quantity": 1000,
+     "ready": "2027-03-01", "deadline": "2027-03-20"}]}
+  """
+
+test "a run's heading gives the first day on which it may be printed" with scenarios {
+  with_tool(() => {
+    expect run_command("", input: dated).stdout
+      .starts_with("Run 1: Silk, finish gloss, from 2027-03-01, due 2027-03-01\n")
+  })
+}
+
+test "a bad `ready` or `days_early` is a mistake that names the field" with scenarios {
+  with_tool(() => {
+    (good, bad, field) = each(
+      ("2027-02-01", "2027-02-30", "jobs[0].ready"),
+      ("3650", "-1", "setup.days_early"),
+      ("3650", "2.5", "setup.days_early"),
+      ("3650", "3651", "setup.days_early"),
+    )
+
+    result = run_command("", input: dated.replace(good, bad))
+    expect result.exit_code == 1 and result.stdout == "" and result.stderr.contains(field)
+  })
+}

@@ -6,12 +6,14 @@ pub type Money = Decimal(2)
 pub type Price = Money where it >= 0
 pub type Count = Int where it >= 0
 pub type Positive = Int where it >= 1
+pub type DaysEarly = Int where 0 <= it <= 3650
 pub type Name = Text where not it.is_blank(), "can't be blank"
 
 // What every run takes before its first good sheet, however many titles share it.
 pub data Setup {
   cost: Price,
   sheets: Count = 0,  // These are spoiled while the press is made ready, and come out of the stock.
+  days_early: DaysEarly? = none,  // the most days before its deadline that a cover may be printed
 }
 
 pub data Paper {
@@ -28,6 +30,7 @@ pub data Job {
   quantity: Positive,
   spoilage: Count = 0,  // extra copies, to cover those lost in finishing and binding
   deadline: time.Date,
+  ready: time.Date? = none,  // when its artwork is ready
 }
 
 pub data Order { setup: Setup, papers: List<Paper>, jobs: List<Job> }

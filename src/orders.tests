@@ -36,6 +36,13 @@ const written = """
 
 expect json.decode_strict<Order>(written) == order_of([cover("A", 7)])
 
+test "a `ready` or a `days_early` that's null is left out" {
+  with_nulls = written
+    .replace(`"sheets": 50`, `"sheets": 50, "days_early": null`)
+    .replace(`"quantity": 7`, `"quantity": 7, "ready": null`)
+  expect json.decode_strict<Order>(with_nulls) == order_of([cover("A", 7)])
+}
+
 test "a value that's out of range is refused as it's read" {
   (good, bad, field) = each(
     (`"quantity": 7`, `"quantity": 0`, "jobs[0].quantity"),

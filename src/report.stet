@@ -19,6 +19,7 @@ pub fn text(plan: Plan, papers: [Paper]) -> Text {
 
 fn run_section(number: Int, run: Run) -> Text {
   heading = printf.replace_control_chars("Run {number}: {run.paper.name}, finish {run.finish}")
+  from = run.from().map(day => "from {day}, ") else ""
   length = run.impressions.with_commas()
   sheets = run.sheets.with_commas()
   used = run.paper.positions - run.blank_positions()
@@ -35,7 +36,7 @@ fn run_section(number: Int, run: Run) -> Text {
     money(title.cost_alone),
   ])
 
-  "{heading}, due {run.due()}\n"
+  "{heading}, {from}due {run.due()}\n"
     + "Impressions {length}, sheets {sheets}, positions {used} of {run.paper.positions}, "
     + "cost {money(run.cost)}\n"
     + columns("Title|Due|Needed|Positions|Copies|Surplus|Paper|Setup+waste|Charge|Alone", 2, rows)

@@ -1,5 +1,6 @@
 // One run of the press: a sheet's layout, its length and what each title pays.
 import time
+import ./calendar
 import ./costs { Bounds, cost_alone, own_paper_cost, run_cost }
 import ./impossible { impossible }
 import ./layout
@@ -164,6 +165,11 @@ pub fn lay_out(jobs: [Job], paper: Paper, setup: Setup) -> Run fails Refusal {
 }
 
 pub fn Run.blank_positions(self) -> Int { @paper.positions - @titles.sum(title => title.positions) }
+
+// The latest first day among its jobs, or none if none of them has one.
+pub fn Run.from(self) -> time.Date? {
+  @titles.filter_map(title => calendar.first_day(title.job, @setup)).max()
+}
 
 // The earliest deadline among its jobs.
 pub fn Run.due(self) -> time.Date {

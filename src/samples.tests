@@ -21,3 +21,5 @@ pub fn cover(
   deadline = time.Date.of(2027, 3, day) else panic("March has no such day")
   Job { title, paper, finish, quantity, spoilage, deadline }
 }
+
+pub fn date(text: Str) -> time.Date { time.Date.parse(text) else panic("{text} isn't a date") }
