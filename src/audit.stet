@@ -30,6 +30,10 @@ pub fn breach(order: Order, plan: Plan) -> Breach? {
     var queue = List<Job>()
     for job in order.jobs {
       if job.paper != paper.name { continue }
+      is_late = job.deadline < (job.ready else job.deadline)
+      if is_late != (reasons.get(job.title) is some(:artwork_late)) { return :wrong_reason }
+      if is_late { continue }
+
       is_too_large = sheets_alone(job, paper, order.setup) > paper.stock
       if is_too_large != (reasons.get(job.title) is some(:exceeds_stock)) { return :wrong_reason }
       if not is_too_large { queue.push(job) }

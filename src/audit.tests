@@ -1,6 +1,6 @@
 import ./plans { Postponed, Reason }
 import ./runs { Run }
-import ./samples { board, cover, usual_setup }
+import ./samples { board, cover, date, usual_setup }
 
 // Each of these takes 150 sheets alone.
 const early: Job = cover("early", 400, day: 1)
@@ -48,6 +48,18 @@ test "the reason for a wait has to be the true one" {
   expect verdict(149, [], [early, late], :paper_ran_out) == :wrong_reason
   expect verdict(299, [early], [late], :exceeds_stock) == :wrong_reason
   expect verdict(150, [], [early, late], :exceeds_stock) == :wrong_reason
+}
+
+test "a job waits for its artwork just when that's late, and then holds up nobody" {
+  unready = Job { ..early, ready: date("2027-03-02") }
+  ordered = [unready, late]
+  expect verdict(300, [late], [unready], :artwork_late, ordered) is none
+  expect verdict(0, [], [unready], :artwork_late, [unready]) is none
+  expect verdict(0, [], [unready], :exceeds_stock, [unready]) == :wrong_reason
+  expect verdict(150, [late], [unready], :paper_ran_out, ordered) == :wrong_reason
+
+  just_ready = Job { ..early, ready: early.deadline }
+  expect verdict(300, [], [just_ready], :artwork_late, [just_ready]) == :wrong_reason
 }
 
 test "on the same day, a larger job can't go before a smaller one" {

@@ -84,6 +84,14 @@ test "a run's heading gives the first day on which it may be printed" with scena
   })
 }
 
+test "late artwork is a reason to wait, and not a mistake" with scenarios {
+  with_tool(() => {
+    (option, reason) = each(("", "the artwork is late"), ("--json", `"reason": "artwork_late"`))
+    result = run_command(option, input: dated.replace("2027-02-01", "2027-03-02"))
+    expect result.exit_code == 0 and result.stdout.contains(reason)
+  })
+}
+
 test "a bad `ready` or `days_early` is a mistake that names the field" with scenarios {
   with_tool(() => {
     (good, bad, field) = each(

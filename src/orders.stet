@@ -47,6 +47,9 @@ pub fn Job.need(self) -> Positive {
 // The same for claims, where it can't overflow.
 pub spec fn Job.exact_need(self) -> Int { @quantity + @spoilage }
 
+// Whether its artwork won't be ready by its deadline, so that no day suits it.
+pub fn Job.is_late(self) -> Bool { @ready is some(ready) and ready > @deadline }
+
 // Why an order can't be planned.
 pub type Problem =
   | repeated_paper(Text)

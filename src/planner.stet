@@ -136,18 +136,21 @@ fn plan_paper(jobs: [Job], paper: Paper, setup: Setup) -> Plan {
   claim follows_ample_plan(jobs, result.runs, result.postponed, paper, setup)
   claim are_best_runs(jobs, result.runs, paper, setup)
 
-  // Sharing never shortens a run, so a job that's too large alone can't be printed at all. It's
-  // kept out of the queue, where it would hold up the others for nothing.
-  too_large = by_urgency(jobs.filter(job => sheets_alone(job, paper, setup) > paper.stock))
-  listed = jobs.filter(job => sheets_alone(job, paper, setup) <= paper.stock)
+  // A late job can't be printed at all, and nor can one that's too large alone, since sharing never
+  // shortens a run. They're kept out of the queue, where they'd hold up the others for nothing.
+  late = by_urgency(jobs.filter(job => job.is_late()))
+  in_time = jobs.filter(job => not job.is_late())
+  too_large = by_urgency(in_time.filter(job => sheets_alone(job, paper, setup) > paper.stock))
+  listed = in_time.filter(job => sheets_alone(job, paper, setup) <= paper.stock)
   prove listed == printable(jobs, paper, setup)
   queue = by_urgency(listed)
 
   planned = best_runs(queue, paper, setup)
-  set_aside = postpone(too_large, :exceeds_stock, paper, setup)
+  set_aside =
+    postpone(late, :artwork_late, paper, setup) + postpone(too_large, :exceeds_stock, paper, setup)
   ran_out = postpone(queue[job_count(planned)..], :paper_ran_out, paper, setup)
   proof front_is_fair(planned, set_aside, ran_out, queue, listed, paper, setup)
-  proof none_is_lost(planned, set_aside, ran_out, queue, too_large, jobs, paper, setup)
+  proof none_is_lost(planned, set_aside, ran_out, queue, late + too_large, jobs, paper, setup)
   prove every job in too_large {
     job.paper == paper.name and tariff.lone_sheets(job, paper, setup) > paper.stock
   }

@@ -6,6 +6,7 @@ import ./runs { Run }
 pub type Reason =
   | exceeds_stock  // The whole stock wouldn't be enough for it.
   | paper_ran_out  // The paper ran out at this job, or at a more urgent one.
+  | artwork_late   // It's ready after its deadline, whatever the stock.
 
 pub data Postponed { job: Job, reason: Reason, sheets_alone: Int, cost_alone: Money }
 

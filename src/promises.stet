@@ -60,7 +60,9 @@ pub spec fn accounts_for(jobs: [Job], runs: [Run], postponed: [Postponed]) -> Bo
 // The reason and the figures that are given for a wait are true.
 pub spec fn is_explained(waiting: Postponed, paper: Paper, setup: Setup) -> Bool {
   waiting.job.paper == paper.name
-    and (waiting.reason is :exceeds_stock) == (lone_sheets(waiting.job, paper, setup) > paper.stock)
+    and (waiting.reason is :artwork_late) == waiting.job.is_late()
+    and (waiting.reason is :exceeds_stock)
+      == (not waiting.job.is_late() and lone_sheets(waiting.job, paper, setup) > paper.stock)
     and waiting.sheets_alone == lone_sheets(waiting.job, paper, setup)
     and waiting.cost_alone.units == lone_cents(waiting.job, paper, setup)
 }
@@ -70,7 +72,7 @@ pub spec fn prints_urgent_first(listed: [Job], runs: [Run], postponed: [Postpone
   every waiting in postponed {
     every run in runs {
       every title in run.titles {
-        waiting.reason is :exceeds_stock or goes_before(title.job, waiting.job, listed)
+        waiting.reason is not :paper_ran_out or goes_before(title.job, waiting.job, listed)
       }
     }
   }
@@ -85,7 +87,7 @@ pub spec fn waits_only_for_paper(
   setup: Setup,
 ) -> Bool {
   every waiting in postponed {
-    waiting.reason is :exceeds_stock or any next in postponed {
+    waiting.reason is not :paper_ran_out or any next in postponed {
       next.reason is :paper_ran_out
         and (next.job == waiting.job or goes_before(next.job, waiting.job, listed))
         and has_run_out_for(next.job, runs, paper, setup)
@@ -123,9 +125,11 @@ pub spec fn adds_least_urgent(first: Order, added: Job, at: Int, second: Order) 
     }
 }
 
-// The jobs that the whole stock could print, one at a time.
+pub spec fn on_time(jobs: [Job]) -> List<Job> { jobs.filter(job => not job.is_late()) }
+
+// The jobs that aren't late, and that the whole stock could print, one at a time.
 pub spec fn printable(jobs: [Job], paper: Paper, setup: Setup) -> List<Job> {
-  jobs.filter(job => lone_sheets(job, paper, setup) <= paper.stock)
+  on_time(jobs).filter(job => lone_sheets(job, paper, setup) <= paper.stock)
 }
 
 pub spec fn times_postponed(postponed: [Postponed], job: Job) -> Int {

@@ -45,6 +45,7 @@ fn run_section(number: Int, run: Run) -> Text {
 table explain(reason: Reason) -> Str {
   :exceeds_stock => "needs more than the whole stock"
   :paper_ran_out => "the paper ran out"
+  :artwork_late  => "the artwork is late"
 }
 
 fn postponed_section(postponed: [Postponed]) -> Text {
