@@ -1,5 +1,6 @@
 // Checks the rules about a whole plan as the program runs. They're proved too, in the words of
 // promises.stet, and this is written apart from that so that one slip can't change both.
+import time
 import ./costs { sheets_alone }
 import ./orders { Job, Order, Paper, Setup }
 import ./plans { Plan }
@@ -56,7 +57,18 @@ fn by_title(jobs: [Job]) -> List<Job> { jobs.sorted_by(job => job.title[..]) }
 fn could_share(run: Run, job: Job, left: Int) -> Bool {
   if job.paper != run.paper.name or job.finish != run.finish { return false }
 
+  // If any day suits them all, the earliest deadline does.
+  day = min(run.due(), job.deadline)
+  if not (run.jobs() + [job]).all(one => may_start_by(one, day, run.setup)) { return false }
+
   longest = run.impressions + left
   taken = run.titles.sum(title => title.job.need().ceil_div(longest))
   job.need().ceil_div(longest) <= run.paper.positions - taken
+}
+
+fn may_start_by(job: Job, day: time.Date, setup: Setup) -> Bool {
+  if job.ready is some(ready) and day < ready { return false }
+
+  most = setup.days_early else return true
+  job.deadline.day_number() - day.day_number() <= most
 }

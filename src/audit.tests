@@ -44,6 +44,14 @@ test "a job can't wait if it could have shared a run" {
   expect verdict(299, [early], [matte], ordered: [early, matte]) is none
 }
 
+test "a job can wait if no day suits both it and the run that has room" {
+  in_time = Job { ..late, ready: early.deadline }
+  expect verdict(299, [early], [in_time], ordered: [early, in_time]) == :postponed_needlessly
+
+  too_soon = Job { ..late, ready: late.deadline }
+  expect verdict(299, [early], [too_soon], ordered: [early, too_soon]) is none
+}
+
 test "the reason for a wait has to be the true one" {
   expect verdict(149, [], [early, late], :paper_ran_out) == :wrong_reason
   expect verdict(299, [early], [late], :exceeds_stock) == :wrong_reason

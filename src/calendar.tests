@@ -18,3 +18,9 @@ test "the first day is the later of the artwork's and the earliest that's allowe
 test "no first day is before the earliest date" {
   expect first_day_of(none, "0000-02-01", 3650) == date("0000-01-01")
 }
+
+test "each day takes every job that may be printed on the earliest deadline that's left" {
+  jobs = [9, 1, 4, 5, 8, 20].map(day => cover("{day}", 1, day))
+  days = cut_by_day(jobs, Setup { ..usual_setup, days_early: 3 })
+  expect days.map(day => day.map(job => job.title).join("+")) == ["1+4", "5+8", "9", "20"]
+}

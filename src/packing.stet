@@ -2,6 +2,7 @@
 // the same stock, so the choice among their groupings is made together.
 part proofs/packing
 
+import ./calendar
 import ./exchanges
 import ./grouping { Grouping }
 import ./impossible { impossible }
@@ -29,7 +30,7 @@ pub type Search {
 }
   claim every batch in @batches { batch.is_sound(@paper, @setup) }
   claim shares_out(@batches.map(batch => batch.jobs), @jobs)
-  claim are_cut_from(@batches, @jobs)
+  claim are_cut_from(@batches, @jobs, @setup)
 
 pub fn Search.new(jobs: [Job], paper: Paper, setup: Setup) -> Search {
   claim result.jobs == jobs and result.paper == paper and result.setup == setup
@@ -62,13 +63,13 @@ pub proof fn searches_agree(a: Search, b: Search) {
 fn batches(jobs: [Job], paper: Paper, setup: Setup, known: Known) -> List<Batch> {
   proved require are_sound(known, paper, setup)
   claim every batch in result { batch.is_sound(paper, setup) }
-  claim shares_out(result.map(batch => batch.jobs), jobs) and are_cut_from(result, jobs)
+  claim shares_out(result.map(batch => batch.jobs), jobs) and are_cut_from(result, jobs, setup)
 
-  cut_up(jobs).map(part => Batch.new(part, paper, setup, known))
+  cut_up(jobs, setup).map(part => Batch.new(part, paper, setup, known))
 }
 
 // The jobs of each batch.
-fn cut_up(jobs: [Job]) -> List<List<Job>> {
+fn cut_up(jobs: [Job], setup: Setup) -> List<List<Job>> {
   claim shares_out(result, jobs) and every part in result { fits_a_batch(part) }
 
   by_finish = jobs.group_by(job => job.finish)
@@ -84,13 +85,21 @@ fn cut_up(jobs: [Job]) -> List<List<Job>> {
       alike.count_of(job) == if job.finish == finish { jobs.count_of(job) } else { 0 }
     }
 
-    all.append(cut_up_one_finish(alike))
+    all.append(cut_up_one_finish(alike, setup))
   }
 
   all
 }
 
-fn cut_up_one_finish(jobs: [Job]) -> List<List<Job>> {
+fn cut_up_one_finish(jobs: [Job], setup: Setup) -> List<List<Job>> {
+  if calendar.one_day_suits(jobs, setup) { return cut_by_size(jobs) }
+
+  var all = List<List<Job>>()
+  for day in calendar.cut_by_day(jobs, setup) { all.append(cut_by_size(day)) }
+  all
+}
+
+fn cut_by_size(jobs: [Job]) -> List<List<Job>> {
   proved require has_one_finish(jobs)
   claim shares_out(result, jobs) and every part in result { fits_a_batch(part) }
 

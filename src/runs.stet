@@ -79,6 +79,7 @@ pub type Refusal =
   | too_many_jobs
   | other_paper
   | mixed_finishes
+  | no_common_day
   | dearer_than_alone
   | too_large
 
@@ -117,6 +118,7 @@ pub fn lay_out(jobs: [Job], paper: Paper, setup: Setup) -> Run fails Refusal {
   if jobs.size > paper.positions { fail :too_many_jobs }
   if jobs.any(job => job.paper != paper.name) { fail :other_paper }
   if jobs.any(job => job.finish != first.finish) { fail :mixed_finishes }
+  if not calendar.one_day_suits(jobs, setup) { fail :no_common_day }
 
   needs: List<Positive> = jobs.map(job => job.need())
   prove needs == tariff.needs_of(jobs)
@@ -192,13 +194,14 @@ internal spec fn Run.has_room_for(self, job: Job, spare: Int) -> Bool {
 internal fn Run.sheets_to_add(self, job: Job, spare: Count) -> Int? {
   claim (result is not none) == @has_room_for(job, spare)
 
-  spec joined = @titles.map(title => title.job) + [job]
   if job.paper != @paper.name or job.finish != @finish or @titles.size >= @paper.positions {
     return none
   }
 
-  var needs: List<Positive> = @titles.map(title => title.job.need())
-  needs.push(job.need())
+  joined = @jobs() + [job]
+  if not calendar.one_day_suits(joined, @setup) { return none }
+
+  needs: List<Positive> = joined.map(one => one.need())
   prove needs == tariff.needs_of(joined)
   proof layout.shorter_takes_more(
     needs,

@@ -1,6 +1,6 @@
 import random
 import ./orders { Order }
-import ./samples { board, cover, usual_setup }
+import ./samples { board, cover, date, usual_setup }
 
 test "two covers share a sheet" {
   jobs = [cover("A", 2900, day: 9, spoilage: 100), cover("B", 800, day: 5)]
@@ -27,6 +27,23 @@ test "jobs that can't share are refused" {
   expect Run.of([a, cover("B", 100)], board(1), usual_setup) fails :too_many_jobs
   expect Run.of([a, cover("B", 100, paper: "laid")], board(), usual_setup) fails :other_paper
   expect Run.of([a, cover("B", 100, finish: "matte")], board(), usual_setup) fails :mixed_finishes
+}
+
+test "jobs that no one day suits are refused, after mixed finishes and before dearer than alone" {
+  a = cover("A", 90_000, day: 1)
+  b = Job { ..cover("B", 100, day: 20), ready: date("2027-03-02") }
+  expect Run.of([a, b], board(), usual_setup) fails :no_common_day
+  expect Run.of([a, Job { ..b, finish: "matte" }], board(), usual_setup) fails :mixed_finishes
+  expect Run.of([a, Job { ..b, ready: a.deadline }], board(), usual_setup) fails :dearer_than_alone
+
+  // Nor does any day suit a job whose artwork is late.
+  expect Run.of([Job { ..a, ready: b.ready }], board(), usual_setup) fails :no_common_day
+}
+
+test "a run has no room for a job that no day suits with it" {
+  run = Run.of([cover("A", 900, day: 1)], board(), Setup { ..usual_setup, days_early: 7 })
+  expect run.sheets_to_add(cover("B", 300, day: 8), 1000) == 75
+  expect run.sheets_to_add(cover("B", 300, day: 9), 1000) is none
 }
 
 test "sharing is refused as soon as it costs more than printing apart" {

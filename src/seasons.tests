@@ -1,9 +1,11 @@
 // Plans orders whose covers have first days.
 import ./orders { Count, DaysEarly, Job, Order, Positive, Setup }
+import ./planner
 import ./plans { Plan }
 import ./report
 import ./json_report
 import ./restock { lettered, plan_on_silk, silk, silk_setup, thirteen, waiting }
+import ./runs { Run }
 import ./samples { cover, date }
 
 // A cover on Silk, whose dates are months and days in 2027.
@@ -16,6 +18,44 @@ fn dated(title: Str, quantity: Positive, ready: Str?, due: Str) -> Job {
 }
 
 const cover_a: Job = dated("A", 3000, "02-01", "03-01")
+
+fn plan_within(days_early: DaysEarly, jobs: List<Job>, stock: Count = 1_000_000) -> Plan {
+  planner.plan(Order { setup: Setup { ..silk_setup, days_early }, papers: [silk(stock)], jobs })
+}
+
+// Each run, as in "A+B from 2027-03-01 for 341.25".
+fn outline(plan: Plan) -> List<Text> {
+  plan.runs.map(run => {
+    titles = run.titles.map(title => title.job.title).join("+")
+    from = run.from().map(day => " from {day}") else ""
+    "{titles}{from} for {run.cost}"
+  })
+}
+
+test "two covers share a run if one is ready on the other's deadline, and not a day later" {
+  shared = plan_on_silk([cover_a, dated("B", 1000, "03-01", "03-20")], 1_000_000)
+  expect outline(shared) == ["A+B from 2027-03-01 for 341.25"]
+  expect charges(shared) == ["A 197.50, B 143.75"] and shared.runs[0].sheets == 750
+
+  jobs: List<Job> = [cover_a, dated("B", 1000, "03-02", "03-20")]
+  expect outline(plan_on_silk(jobs, 1_000_000))
+    == ["A from 2027-02-01 for 314.38", "B from 2027-03-02 for 260.63"]
+  expect Run.of(jobs, silk(1_000_000), silk_setup) fails :no_common_day
+}
+
+test "no cover is printed more than `days_early` before its deadline" {
+  a = dated("A", 3000, none, "03-01")
+  expect outline(plan_within(30, [a, dated("B", 1000, "01-05", "03-31")]))
+    == ["A+B from 2027-03-01 for 341.25"]
+
+  apart = plan_within(30, [a, dated("B", 1000, "01-05", "04-01")])
+  expect outline(apart) == ["A from 2027-01-30 for 314.38", "B from 2027-03-02 for 260.63"]
+  expect apart.cost() == 575.01
+
+  due = each("03-31", "04-01")
+  expect outline(plan_within(0, [a, dated("B", 1000, "01-05", due)]))
+    == ["A from 2027-03-01 for 314.38", "B from 2027-{due} for 260.63"]
+}
 
 test "covers that one day suits get the runs and charges that they get with no dates" {
   undated = plan_on_silk(lettered(thirteen), 1_000_000)

@@ -5,10 +5,12 @@ spec fn fits_a_batch(jobs: [Job]) -> Bool {
   has_one_finish(jobs) and 0 < jobs.size <= most_in_batch
 }
 
-spec fn are_cut_from(all: [Batch], jobs: [Job]) -> Bool {
+spec fn are_cut_from(all: [Batch], jobs: [Job], setup: Setup) -> Bool {
   opaque
 
-  jobs.size <= 1 << 48 and cut_up(jobs) returns _ and all.map(batch => batch.jobs) == cut_up(jobs)
+  jobs.size <= 1 << 48
+    and cut_up(jobs, setup) returns _
+    and all.map(batch => batch.jobs) == cut_up(jobs, setup)
 }
 
 spec fn are_found_for(
