@@ -1,6 +1,7 @@
 // Finds ways to divide compatible covers into runs. It counts sheets, and knows nothing of prices.
 part proofs/grouping
 
+import ./calendar { Window }
 import ./layout
 import ./orders { Count, Positive }
 import ./proofs/counting
@@ -38,28 +39,41 @@ pub spec fn Grouping.is_sound(self, needs: [Int], positions: Int, setup_sheets: 
 }
 
 // The groupings that are worth having. Each takes more runs than the one before it, and fewer
-// sheets. The needs have to be in rising order.
-pub fn candidates(needs: [Positive], positions: Positive, setup_sheets: Count) -> List<Grouping> {
+// sheets. The needs have to be in rising order, and each has its window. If there are too many for
+// the exact search, one day has to suit them all.
+pub fn candidates(
+  needs: [Positive],
+  windows: [Window],
+  positions: Positive,
+  setup_sheets: Count,
+) -> List<Grouping> {
   require needs.is_sorted()
   claim every found in result { found.is_sound(needs, positions, setup_sheets) }
   claim result.size > 0
 
   if needs.size <= most_for_exact_search {
-    among_all(needs, positions, setup_sheets)
+    among_all(needs, windows, positions, setup_sheets)
   } else {
     among_neighbors(needs, positions, setup_sheets)
   }
 }
 
 // Considers every grouping. A state is the set of covers that have a run, with a bit for each.
-fn among_all(needs: [Positive], positions: Positive, setup_sheets: Count) -> List<Grouping> {
+fn among_all(
+  needs: [Positive],
+  windows: [Window],
+  positions: Positive,
+  setup_sheets: Count,
+) -> List<Grouping> {
   require needs.size <= most_for_exact_search
   claim every found in result { found.is_sound(needs, positions, setup_sheets) }
   claim result.size > 0
 
   everyone = (1 << needs.size) - 1
-  sheets_for: List<Int?> =
-    List.filled_by(everyone + 1, set => sheets_for_set(set, needs, positions, setup_sheets))
+  sheets_for: List<Int?> = List.filled_by(
+    everyone + 1,
+    set => sheets_for_set(set, needs, windows, positions, setup_sheets),
+  )
 
   var search = Tradeoffs.new(everyone)
   for placed in 1..everyone + 1 {
@@ -107,15 +121,21 @@ fn among_all(needs: [Positive], positions: Positive, setup_sheets: Count) -> Lis
   found
 }
 
-// None if the set has too many covers for a sheet.
-fn sheets_for_set(set: Int, needs: [Positive], positions: Positive, setup_sheets: Count) -> Int? {
+// None if the set has too many covers for a sheet, or no day suits them.
+fn sheets_for_set(
+  set: Int,
+  needs: [Positive],
+  windows: [Window],
+  positions: Positive,
+  setup_sheets: Count,
+) -> Int? {
   claim (result is not none) == (set_members(set).size <= positions)
   claim if result is some(sheets) {
     sheets == length_of(set_members(set), needs, positions) + setup_sheets
   }
 
   group = members(set)
-  if group.size > positions { return none }
+  if group.size > positions or common_days(group, windows).is_empty() { return none }
   length(group, needs, positions) + setup_sheets
 }
 
@@ -128,6 +148,13 @@ fn members(set: Int) -> List<Size> {
   }
 
   indexes
+}
+
+// The days on which a run of these covers could be printed.
+pub fn common_days(group: [Size], windows: [Window]) -> Window {
+  var common = calendar.any_day
+  for cover in group { common = common.overlap(windows[cover]) }
+  common
 }
 
 // The impressions of a run of these covers.

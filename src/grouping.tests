@@ -1,14 +1,18 @@
-expect candidates([], 4, 50) == [Grouping { groups: [], sheets: 0 }]
-expect candidates([1000, 3000], 4, 50) == [Grouping { groups: [[0, 1]], sheets: 1050 }]
+fn undated(needs: [Positive], positions: Positive, setup_sheets: Count) -> List<Grouping> {
+  candidates(needs, needs.map(_ => calendar.any_day), positions, setup_sheets)
+}
+
+expect undated([], 4, 50) == [Grouping { groups: [], sheets: 0 }]
+expect undated([1000, 3000], 4, 50) == [Grouping { groups: [[0, 1]], sheets: 1050 }]
 
 // A second run is worth having only if it saves more sheets than its setup spoils.
-expect candidates([100, 9000], 2, 50).map(found => found.sheets) == [9050, 4650]
-expect candidates([100, 9000], 2, 5000).map(found => found.sheets) == [14_000]
+expect undated([100, 9000], 2, 50).map(found => found.sheets) == [9050, 4650]
+expect undated([100, 9000], 2, 5000).map(found => found.sheets) == [14_000]
 
 test "the exact search pairs covers that aren't neighbors" {
   // 100 and 300 fill one sheet exactly, and the two of 200 fill another.
   expect among_neighbors([100, 200, 200, 300], 4, 10).map(found => found.sheets) == [310, 245, 230]
-  expect candidates([100, 200, 200, 300], 4, 10).map(found => found.sheets) == [310, 220]
+  expect undated([100, 200, 200, 300], 4, 10).map(found => found.sheets) == [310, 220]
 }
 
 type SmallNeed = Positive where it <= 5000
@@ -20,7 +24,7 @@ test "every candidate places each cover once, and counts its sheets correctly" (
   setup_sheets: u8,
 ) {
   needs: List<Positive> = drawn.first_items(7).sorted().map(need => Positive(need))
-  exact = among_all(needs, positions, setup_sheets)
+  exact = among_all(needs, needs.map(_ => calendar.any_day), positions, setup_sheets)
   quick = among_neighbors(needs, positions, setup_sheets)
   for found in exact + quick {
     expect found.groups.flat_map(group => group).sorted()

@@ -1,12 +1,29 @@
 // Compares the planner with a slow model that tries every way to group the jobs and to deal out the
 // positions, and on larger orders with a quicker one. The models call nothing of the planner's.
 import random
+import time
 import ./orders { Job, Money, Order, Paper, Setup }
 import ./planner
-import ./samples { cover }
+import ./samples { cover, date }
 
 // What some runs take, not counting their price.
 pub data Usage { runs: Int, sheets: Int }
+
+pub fn may_print(job: Job, day: time.Date, setup: Setup) -> Bool {
+  if job.ready is some(ready) and day < ready { return false }
+  if day > job.deadline { return false }
+
+  most = setup.days_early else return true
+  job.deadline <= (day.plus_days(most) else panic("the tests' dates are far from the last"))
+}
+
+// Every job that the models see is due in March, so no other day could help.
+const march: List<time.Date> = date("2027-03-01").through(date("2027-03-31"))
+
+// The days that suit all these jobs.
+fn days_for(jobs: [Job], setup: Setup) -> List<time.Date> {
+  march.filter(day => jobs.all(job => may_print(job, day, setup)))
+}
 
 // The fewest impressions for these jobs, if they can share a sheet.
 fn impressions(jobs: [Job], positions: Int) -> Int? {
@@ -41,6 +58,7 @@ fn ways(jobs: [Job], paper: Paper, setup: Setup) -> List<Usage> {
   all = partitions(jobs).filter_map(groups => {
     var sheets = 0
     for group in groups {
+      if days_for(group, setup).is_empty() { return none }
       sheets += setup.sheets + (try impressions(group, paper.positions))
     }
 
@@ -54,7 +72,14 @@ fn ways(jobs: [Job], paper: Paper, setup: Setup) -> List<Usage> {
 // answers for each set of the jobs from those for smaller sets. A set has a bit for each job.
 //
 // It returns the fewest impressions in all, for each number of runs that could print these jobs.
-fn fewest_impressions(alike: [Job], positions: Int) -> Map<Int, Int> {
+fn fewest_impressions(alike: [Job], positions: Int, setup: Setup) -> Map<Int, Int> {
+  // `days[set]` has a bit for each day of March that suits that set.
+  var days: List<Int> = [-1]
+  for job in alike {
+    own = days_for([job], setup).sum(day => 1 << day.day)
+    days.extend(days.map(others => others & own))
+  }
+
   // `lengths[set][n]` is the shortest run for that set on n positions.
   var lengths: List<List<Int?>> = [List.filled(positions + 1, some(0))]
   for job in alike {
@@ -76,7 +101,7 @@ fn fewest_impressions(alike: [Job], positions: Int) -> Map<Int, Int> {
     for others in 0..bit {
       var best: List<Int?> = List.filled(totals[others].size + 1, none), part = others
       loop {
-        if lengths[bit + part][positions] is some(length) {
+        if days[bit + part] != 0 and lengths[bit + part][positions] is some(length) {
           for runs, found in totals[others - part] {
             total = length + (found else continue)
             best[runs + 1] = min(total, best[runs + 1] else total)
@@ -101,7 +126,7 @@ fn fewest_impressions(alike: [Job], positions: Int) -> Map<Int, Int> {
 pub fn best_ways(jobs: [Job], paper: Paper, setup: Setup) -> List<Usage> {
   var all: List<Usage> = [Usage { runs: 0, sheets: 0 }]
   for _, alike in jobs.group_by(job => job.finish) {
-    options = fewest_impressions(alike, paper.positions)
+    options = fewest_impressions(alike, paper.positions, setup)
     all = all.flat_map(way => options.map((runs, length) => Usage {
       runs: way.runs + runs,
       sheets: way.sheets + length + runs * setup.sheets,
@@ -162,10 +187,45 @@ test "a small order gets the model's jobs, at the model's lowest cost" (
   expect_models_plan(jobs, paper, setup)
 }
 
+// Gives the jobs new deadlines in March, and first days of either kind or both. A few are late.
+pub fn with_dates(edit rng: random.Rng, take order: Order) -> Order {
+  (days, longest) = (1 + rng.below(31), 1 + rng.below(20))
+  if rng.below(2) == 0 { order.setup.days_early = rng.below(longest) }
+  for edit job in order.jobs {
+    job.deadline = march[rng.below(days)]
+    if rng.below(4) > 0 { job.ready = job.deadline.plus_days(-rng.below(longest)) }
+    if rng.below(16) == 0 { job.ready = job.deadline.plus_days(1) }
+  }
+
+  order
+}
+
+test "so does a small order with dates" (seed: u32) {
+  var rng = random.new(seed)
+  Order { setup, papers, jobs } = with_dates(edit rng, Order {
+    setup: Setup { cost: Money.units(rng.below(30_000)), sheets: rng.below(300) },
+    papers: [samples.board(1 + rng.below(6), rng.below(4000))],
+    jobs: List.filled_by(rng.below(7), i => cover("{i}", 1 + rng.below(2000))),
+  })
+
+  expect best_ways(jobs, papers[0], setup) == best_of(ways(jobs, papers[0], setup))
+  expect_models_plan(jobs, papers[0], setup)
+}
+
 test "so does an order with up to twelve jobs to each finish" (seed: u32) {
   set_time_limit(120s)
   var rng = random.new(seed)
-  setup = Setup { cost: Money.units(rng.below(30_000)), sheets: rng.below(300) }
+  expect_models_plans(edit rng, has_dates: false)
+}
+
+test "and so does one with dates, where late jobs don't count towards the twelve" (seed: u32) {
+  set_time_limit(120s)
+  var rng = random.new(seed)
+  expect_models_plans(edit rng, has_dates: true)
+}
+
+fn expect_models_plans(edit rng: random.Rng, has_dates: Bool) {
+  var setup = Setup { cost: Money.units(rng.below(30_000)), sheets: rng.below(300) }
   positions = 2 + rng.below(12)
 
   // Round quantities are the likeliest to tie, and to fill a sheet exactly.
@@ -177,6 +237,12 @@ test "so does an order with up to twelve jobs to each finish" (seed: u32) {
       spoilage = 50 * rng.below(2)
       jobs.push(cover("{jobs.size}", quantity, 1 + rng.below(4), spoilage, finish: "{finish}"))
     }
+  }
+
+  if has_dates {
+    dated = with_dates(edit rng, Order { setup, papers: [], jobs })
+    (setup, jobs) = (dated.setup, dated.jobs)
+    jobs.push(Job { ..cover("late", 1000, finish: "0"), ready: march[1] })
   }
 
   rng.shuffle(edit jobs)
@@ -205,6 +271,8 @@ fn expect_models_plan(jobs: List<Job>, paper: Paper, setup: Setup) -> ignorable 
     == best.map(way => (price(way, paper, setup), way.sheets)).min()
 
   for run in plan.runs {
+    from = max(run.from() else march[0], march[0])
+    expect days_for(run.jobs(), setup) == from.through(run.due())
     expect run.cost.units
       == (price(Usage { runs: 1, sheets: run.sheets }, paper, setup) + 999) / 1000
     for title in run.titles {
@@ -214,7 +282,10 @@ fn expect_models_plan(jobs: List<Job>, paper: Paper, setup: Setup) -> ignorable 
   }
 
   for waiting in plan.postponed {
-    expect (waiting.reason is :exceeds_stock) == ways([waiting.job], paper, setup).is_empty()
+    is_late = days_for([waiting.job], setup).is_empty()
+    expect (waiting.reason is :artwork_late) == is_late
+    expect (waiting.reason is :exceeds_stock)
+      == (not is_late and ways([waiting.job], paper, setup).is_empty())
   }
 
   used.sheets

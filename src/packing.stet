@@ -2,7 +2,7 @@
 // the same stock, so the choice among their groupings is made together.
 part proofs/packing
 
-import ./calendar
+import ./calendar { Window }
 import ./exchanges
 import ./grouping { Grouping }
 import ./impossible { impossible }
@@ -16,10 +16,15 @@ import ./tradeoffs { Route, Step, Tradeoffs }
 const most_in_batch = 256
 
 // Jobs of one finish, smallest first, and the ways to group them.
-data Batch { jobs: List<Job>, needs: List<Positive>, candidates: List<Grouping> }
+data Batch {
+  jobs: List<Job>,
+  needs: List<Positive>,
+  windows: List<Window>,
+  candidates: List<Grouping>,
+}
 
-// The candidates that have been found already, for some lists of needs.
-type Known = Map<List<Positive>, List<Grouping>>
+// The candidates that have been found already, for some lists of needs and their windows.
+type Known = Map<(List<Positive>, List<Window>), List<Grouping>>
 
 // The ways to group some jobs on a paper, whatever its stock. Finding them is the slow part.
 pub type Search {
@@ -44,8 +49,8 @@ pub fn Search.reusing(jobs: [Job], first: Search, second: Search) -> Search {
   claim result.jobs == jobs and result.paper == first.paper and result.setup == first.setup
 
   var known = Known()
-  for batch in first.batches { known[batch.needs] = batch.candidates }
-  for batch in second.batches { known[batch.needs] = batch.candidates }
+  for batch in first.batches { known[(batch.needs, batch.windows)] = batch.candidates }
+  for batch in second.batches { known[(batch.needs, batch.windows)] = batch.candidates }
   Search {
     jobs: proof_only(jobs),
     paper: first.paper,
@@ -91,8 +96,11 @@ fn cut_up(jobs: [Job], setup: Setup) -> List<List<Job>> {
   all
 }
 
+// Only the exact search knows about dates, so the quicker one gets a day's jobs at a time.
 fn cut_up_one_finish(jobs: [Job], setup: Setup) -> List<List<Job>> {
-  if calendar.one_day_suits(jobs, setup) { return cut_by_size(jobs) }
+  if jobs.size <= grouping.most_for_exact_search or calendar.one_day_suits(jobs, setup) {
+    return cut_by_size(jobs)
+  }
 
   var all = List<List<Job>>()
   for day in calendar.cut_by_day(jobs, setup) { all.append(cut_by_size(day)) }
@@ -131,8 +139,13 @@ fn Batch.new(jobs: [Job], paper: Paper, setup: Setup, known: Known) -> Batch {
   claim result.jobs == jobs and result.is_sound(paper, setup)
 
   needs: List<Positive> = jobs.map(job => job.need())
-  if known.get(needs) is some(candidates) { return Batch { jobs, needs, candidates } }
-  Batch { jobs, needs, candidates: grouping.candidates(needs, paper.positions, setup.sheets) }
+  windows = jobs.map(job => Window.of(job, setup))
+  if known.get((needs, windows)) is some(candidates) {
+    return Batch { jobs, needs, windows, candidates }
+  }
+
+  candidates = grouping.candidates(needs, windows, paper.positions, setup.sheets)
+  Batch { jobs, needs, windows, candidates }
 }
 
 // The jobs of each run, in the grouping that the step was made from.

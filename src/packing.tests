@@ -59,17 +59,18 @@ test "a list that's longer than a batch still fills its sheets" {
   expect Search.new(jobs, board(), usual_setup).cheapest(board().stock)?.groups.size == 75
 }
 
-// The quantities are few, so that different finishes often have the same needs.
-test "a search that reuses two others finds just what a new one does" (drawn: List<(u8, u8)>) {
+// The quantities are few, so that different finishes often have the same needs, on other days.
+test "a search that reuses two others finds just what a new one does" (drawn: List<(u8, u8, u8)>) {
   var jobs = List<Job>()
-  for i, (size, finish) in drawn.first_items(10) {
-    jobs.push(cover("{i}", 500 << (size % 3), finish: "{finish % 4}"))
+  for i, (size, finish, day) in drawn.first_items(10) {
+    jobs.push(cover("{i}", 500 << (size % 3), 1 + Int(day % 2), finish: "{finish % 4}"))
   }
 
-  half = Search.new(jobs[..jobs.size / 2], board(), usual_setup)
-  whole = Search.new(jobs, board(), usual_setup)
+  setup = Setup { ..usual_setup, days_early: each(none, some(0)) }
+  half = Search.new(jobs[..jobs.size / 2], board(), setup)
+  whole = Search.new(jobs, board(), setup)
   for count in 0..=jobs.size {
     expect Search.reusing(jobs[..count], half, whole).batches
-      == Search.new(jobs[..count], board(), usual_setup).batches
+      == Search.new(jobs[..count], board(), setup).batches
   }
 }

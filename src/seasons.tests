@@ -43,6 +43,31 @@ test "two covers share a run if one is ready on the other's deadline, and not a 
   expect Run.of(jobs, silk(1_000_000), silk_setup) fails :no_common_day
 }
 
+test "a cover that could share with either of two others gets the cheaper run" {
+  jobs: List<Job> = [
+    dated("A", 8000, "02-01", "03-01"),
+    dated("B", 500, "02-20", "03-20"),
+    dated("C", 3500, "03-10", "04-10"),
+  ]
+
+  plan = plan_on_silk(jobs, 1_000_000)
+  expect outline(plan) == ["A from 2027-02-01 for 448.75", "B+C from 2027-03-10 for 341.25"]
+  expect (plan.runs[1].due(), plan.runs[1].sheets, plan.cost()) == (date("2027-03-20"), 750, 790)
+}
+
+test "short paper goes to the most urgent covers, in runs that a day suits" {
+  jobs: List<Job> = [cover_a, dated("B", 1000, "03-02", "03-20"), dated("C", 500, none, "03-25")]
+  expect waiting(plan_on_silk(jobs, 999)) == "B:paper_ran_out C:paper_ran_out"
+
+  two = plan_on_silk(jobs, 1074)
+  expect outline(two) == ["A from 2027-02-01 for 314.38", "B from 2027-03-02 for 260.63"]
+  expect waiting(two) == "C:paper_ran_out"
+
+  three = plan_on_silk(jobs, 1075)
+  expect outline(three) == ["A from 2027-02-01 for 314.38", "B+C from 2027-03-02 for 276.75"]
+  expect (three.runs[1].sheets, three.cost()) == (450, 591.13)
+}
+
 test "no cover is printed more than `days_early` before its deadline" {
   a = dated("A", 3000, none, "03-01")
   expect outline(plan_within(30, [a, dated("B", 1000, "01-05", "03-31")]))

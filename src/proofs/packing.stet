@@ -16,28 +16,29 @@ spec fn are_cut_from(all: [Batch], jobs: [Job], setup: Setup) -> Bool {
 spec fn are_found_for(
   candidates: [Grouping],
   needs: List<Positive>,
+  windows: List<Window>,
   paper: Paper,
   setup: Setup,
 ) -> Bool {
   opaque
 
   needs.is_sorted()
-    and grouping.candidates(needs, paper.positions, setup.sheets) returns _
-    and candidates == grouping.candidates(needs, paper.positions, setup.sheets)
+    and grouping.candidates(needs, windows, paper.positions, setup.sheets) returns _
+    and candidates == grouping.candidates(needs, windows, paper.positions, setup.sheets)
 }
 
 spec fn Batch.is_sound(self, paper: Paper, setup: Setup) -> Bool {
   fits_a_batch(@jobs)
-    and are_found_for(@candidates, @needs, paper, setup)
+    and are_found_for(@candidates, @needs, @windows, paper, setup)
     and @candidates.size > 0
     and @needs == tariff.needs_of(@jobs)
     and every found in @candidates { found.is_sound(@needs, paper.positions, setup.sheets) }
 }
 
 spec fn are_sound(known: Known, paper: Paper, setup: Setup) -> Bool {
-  every needs, candidates in known {
+  every (needs, windows), candidates in known {
     candidates.size > 0
-      and are_found_for(candidates, needs, paper, setup)
+      and are_found_for(candidates, needs, windows, paper, setup)
       and every found in candidates { found.is_sound(needs, paper.positions, setup.sheets) }
   }
 }
