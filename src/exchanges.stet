@@ -1,5 +1,6 @@
 // Improves a grouping that came from the quick search, by passing covers between its runs.
-import ./grouping { divides, is_group, length, length_of, times_in }
+import ./calendar { Window }
+import ./grouping { common_days, divides, is_group, length, length_of, times_in }
 import ./layout { positions_for }
 import ./orders { Positive }
 
@@ -7,9 +8,15 @@ import ./orders { Positive }
 // sizes seldom gain by an exchange. Looking only this far back keeps a pass linear.
 const reach = 8
 
-// Swaps and moves covers for as long as that saves sheets. Each group holds indexes into `needs`.
-// The number of runs stays the same, so the grouping gets no dearer and still fits the stock.
-pub fn improve(edit groups: [List<Size>], needs: [Positive], positions: Positive) {
+// Swaps and moves covers for as long as that saves sheets. Each group holds indexes into `needs`
+// and `windows`. The number of runs stays the same, so the grouping gets no dearer and still fits
+// the stock.
+pub fn improve(
+  edit groups: [List<Size>],
+  needs: [Positive],
+  windows: [Window],
+  positions: Positive,
+) {
   proved require divides(groups, needs.size, positions)
   claim is_no_worse(groups, old groups, needs, positions)
 
@@ -32,7 +39,7 @@ pub fn improve(edit groups: [List<Size>], needs: [Positive], positions: Positive
         // The pass before this one found nothing for these same two runs.
         if max(changed_in[first], changed_in[second]) < pass - 1 { continue }
 
-        (a, b) = better_pair(groups[first], groups[second], needs, positions) else continue
+        (a, b) = better_pair(groups[first], groups[second], needs, windows, positions) else continue
         groups[first] = a
         groups[second] = b
         changed_in[first] = pass
@@ -66,6 +73,7 @@ fn better_pair(
   a: [Size],
   b: [Size],
   needs: [Positive],
+  windows: [Window],
   positions: Positive,
 ) -> (List<Size>, List<Size>)? {
   proved require is_group(a, needs.size, positions) and is_group(b, needs.size, positions)
@@ -95,6 +103,10 @@ fn better_pair(
       new_a = exchanged(a, i, from_b)
       new_b = exchanged(b, j, from_a)
       if not (1 <= new_a.size <= positions and 1 <= new_b.size <= positions) { continue }
+      if common_days(new_a, windows).is_empty() or common_days(new_b, windows).is_empty() {
+        continue
+      }
+
       if length(new_a, needs, positions) + length(new_b, needs, positions) < length_a + length_b {
         return (new_a, new_b)
       }

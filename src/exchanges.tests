@@ -5,7 +5,7 @@ fn improved(
   needs: [Positive],
   positions: Positive,
 ) -> List<List<Size>> {
-  improve(edit groups, needs, positions)
+  improve(edit groups, needs, needs.map(_ => calendar.any_day), positions)
   groups.map(group => group.sorted()).sorted()
 }
 
@@ -29,12 +29,18 @@ test "every cover keeps one place, and the runs get no longer in all" (drawn: Li
 }
 
 // The same exchanges in the same order, with no shortcuts.
-fn plainly_improve(edit groups: [List<Size>], needs: [Positive], positions: Positive) {
+fn plainly_improve(
+  edit groups: [List<Size>],
+  needs: [Positive],
+  windows: [Window],
+  positions: Positive,
+) {
   loop {
     before = copy groups
     for second in 1..groups.size {
       for first in max(second - reach, 0)..second {
-        (a, b) = plain_better_pair(groups[first], groups[second], needs, positions) else continue
+        (a, b) =
+          plain_better_pair(groups[first], groups[second], needs, windows, positions) else continue
         groups[first] = a
         groups[second] = b
       }
@@ -48,6 +54,7 @@ fn plain_better_pair(
   a: [Size],
   b: [Size],
   needs: [Positive],
+  windows: [Window],
   positions: Positive,
 ) -> (List<Size>, List<Size>)? {
   now = length(a, needs, positions) + length(b, needs, positions)
@@ -55,6 +62,7 @@ fn plain_better_pair(
     for j in 0..=b.size {
       pair = [exchanged(a, i, b.get(j)), exchanged(b, j, a.get(i))]
       if pair.any(group => group.is_empty() or group.size > positions) { continue }
+      if pair.any(group => common_days(group, windows).is_empty()) { continue }
       if pair.sum(group => length(group, needs, positions)) < now { return (pair[0], pair[1]) }
     }
   }
@@ -69,7 +77,19 @@ test "the shortcuts skip no exchange that would help" (seed: u32) {
   everyone = List.filled_by(needs.size, i => Size(i))
   var quick: List<List<Size>> = everyone.chunks(1 + rng.below(positions)).map(part => copy part)
   var plain = copy quick
-  improve(edit quick, needs, positions)
-  plainly_improve(edit plain, needs, positions)
+
+  // Each run has a day that suits it.
+  var windows = needs.map(_ => calendar.any_day)
+  if each(false, true) {
+    for group in quick {
+      day = rng.below(20)
+      for cover in group {
+        windows[cover] = Window { first: day - rng.below(9), last: day + rng.below(9) }
+      }
+    }
+  }
+
+  improve(edit quick, needs, windows, positions)
+  plainly_improve(edit plain, needs, windows, positions)
   expect quick == plain
 }

@@ -8,6 +8,7 @@ import ./grouping { Grouping }
 import ./impossible { impossible }
 import ./orders { Count, Job, Paper, Positive, Setup }
 import ./proofs/counting { shares_out }
+import ./rescheduling
 import ./tariff
 import ./tradeoffs { Route, Step, Tradeoffs }
 
@@ -96,11 +97,8 @@ fn cut_up(jobs: [Job], setup: Setup) -> List<List<Job>> {
   all
 }
 
-// Only the exact search knows about dates, so the quicker one gets a day's jobs at a time.
 fn cut_up_one_finish(jobs: [Job], setup: Setup) -> List<List<Job>> {
-  if jobs.size <= grouping.most_for_exact_search or calendar.one_day_suits(jobs, setup) {
-    return cut_by_size(jobs)
-  }
+  if not rescheduling.is_cut_by_day(jobs, setup) { return cut_by_size(jobs) }
 
   var all = List<List<Job>>()
   for day in calendar.cut_by_day(jobs, setup) { all.append(cut_by_size(day)) }
@@ -162,7 +160,7 @@ fn Batch.groups(self, step: Step, paper: Paper, setup: Setup) -> List<List<Job>>
   prove chosen.is_sound(@needs, paper.positions, setup.sheets)
   var indexes = copy chosen.groups
   if @jobs.size > grouping.most_for_exact_search {
-    exchanges.improve(edit indexes, @needs, paper.positions)
+    exchanges.improve(edit indexes, @needs, @windows, paper.positions)
   }
 
   groups: List<List<Job>> = indexes.map(group => group.map(i => @jobs[i]))
@@ -248,7 +246,7 @@ pub fn Search.cheapest(self, stock: Count) -> Choice? {
     groups.append(@batches[i].groups(step, @paper, @setup))
   }
 
-  Choice { groups, stock_asked: best.sheets }
+  Choice { groups: rescheduling.improve(groups, @paper, @setup), stock_asked: best.sheets }
 }
 
 // The ways worth having to choose a grouping for every batch.

@@ -1,5 +1,8 @@
 // Plans orders whose covers have first days.
-import ./orders { Count, DaysEarly, Job, Order, Positive, Setup }
+import random
+import time
+import ./model { may_print }
+import ./orders { Count, DaysEarly, Job, Money, Order, Positive, Setup }
 import ./planner
 import ./plans { Plan }
 import ./report
@@ -109,6 +112,82 @@ test "a cover whose artwork is late is postponed whatever the stock, and holds u
 
 test "a cover that's ready on its deadline isn't late" {
   expect waiting(plan_on_silk([dated("A", 3000, "03-01", "03-01")], 1000)) == ""
+}
+
+test "half a year of weekly covers costs less than by hand, and fits the sheets that it uses" {
+  quantities = [1000, 3000, 7000, 2000, 4000, 9500, 3000, 7000, 1500, 3500, 7500, 2000, 4000]
+  jobs = List.filled_by(26, i => Job {
+    ..cover("{i}", quantities[i % 13], paper: "Silk"),
+    deadline: days_on(7 * i),
+  })
+
+  plan = plan_within(28, jobs)
+  expect waiting(plan) == ""
+  for run in plan.runs {
+    expect run.jobs().all(job => job.deadline.day_number() - run.due().day_number() <= 28)
+  }
+
+  expect cost_by_hand(jobs, Setup { ..silk_setup, days_early: 28 }) == 5165
+  expect plan.cost() == 4896.25
+
+  bought = plan_within(28, jobs, plan.sheets_used(silk(1_000_000)))
+  expect waiting(bought) == "" and bought.cost() <= plan.cost()
+}
+
+fn days_on(days: Int) -> time.Date {
+  date("2027-03-01").plus_days(days) else panic("that's a date")
+}
+
+// Covers that are due over this many days, with artwork ready three to eight weeks before.
+fn drawn_season(edit rng: random.Rng, count: Size, days: Int) -> List<Job> {
+  List.filled_by(count, i => {
+    due = rng.below(days)
+    Job {
+      ..cover("{i}", 500 + rng.below(9501), paper: "Silk"),
+      ready: days_on(due - 21 - rng.below(36)),
+      deadline: days_on(due),
+    }
+  })
+}
+
+const ample = 1_000_000_000
+
+// Takes the earliest deadline, plans together every cover that may be printed that day, and repeats
+// with the rest.
+fn cost_by_hand(take jobs: List<Job>, setup: Setup) -> Money {
+  var cost: Money = 0
+  while jobs.map(job => job.deadline).min() is some(day) {
+    today = jobs.filter(job => may_print(job, day, setup))
+    cost += plan_on_silk(today.map(job => Job { ..job, ready: none }), ample).cost()
+    jobs.retain(job => not may_print(job, day, setup))
+  }
+
+  cost
+}
+
+// The seasons are always the same ones, since these savings are measurements and not guarantees.
+test "drawn seasons cost less than by hand" {
+  set_time_limit(120s)
+
+  // The saving is in hundredths of a percent.
+  (seasons, count, days, saving) = each(
+    (100, 20, 180, 140),
+    (100, 60, 180, 90),
+    (20, 200, 365, 120),
+    (10, 500, 365, 110),
+    (1, 10_000, 365, 10),
+  )
+
+  var rng = random.new(1), planned = 0, by_hand = 0
+  for _ in 0..seasons {
+    jobs = drawn_season(edit rng, count, days)
+    (plan, limit) = (plan_on_silk(jobs, ample), cost_by_hand(jobs, silk_setup))
+    expect waiting(plan) == "" and plan.cost() <= limit
+    planned += plan.cost().units
+    by_hand += limit.units
+  }
+
+  expect (by_hand - planned) * 10_000 >= saving * by_hand
 }
 
 // Each run's titles and their charges, as in "A 197.50, B 143.75".
