@@ -29,11 +29,14 @@ pub fn first_day(job: Job, setup: Setup) -> Date? {
   Date.from_day_number(Window.of(job, setup).first)
 }
 
-pub fn one_day_suits(jobs: [Job], setup: Setup) -> Bool {
+// The days that suit all these jobs.
+pub fn common_days(jobs: [Job], setup: Setup) -> Window {
   var common = any_day
   for job in jobs { common = common.overlap(Window.of(job, setup)) }
-  not common.is_empty()
+  common
 }
+
+pub fn one_day_suits(jobs: [Job], setup: Setup) -> Bool { not common_days(jobs, setup).is_empty() }
 
 // Takes the earliest deadline, with every job that may be printed that day, and repeats with the
 // rest. Those jobs are the next ones in order of first day, for as long as a day suits them all.

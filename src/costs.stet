@@ -1,6 +1,7 @@
 // What printing costs, and how a run's cost is split among its titles.
 import ./impossible { impossible }
-import ./orders { Job, Money, Paper, Setup }
+import ./layout
+import ./orders { Job, Money, Paper, Positive, Setup }
 import ./tariff
 
 // One setup, and the sheets rounded up to a cent. Rounding up means that fewer sheets in one run
@@ -16,6 +17,14 @@ pub fn sheets_alone(job: Job, paper: Paper, setup: Setup) -> Int {
   claim result == tariff.lone_sheets(job, paper, setup)
 
   job.need().ceil_div(paper.positions) + setup.sheets
+}
+
+// The sheets that some jobs take in one run.
+pub fn sheets_shared(jobs: [Job], paper: Paper, setup: Setup) -> Int {
+  claim result == tariff.shared_sheets(jobs, paper, setup)
+
+  needs: List<Positive> = jobs.map(job => job.need())
+  layout.shortest_run(needs, paper.positions) + setup.sheets
 }
 
 pub fn cost_alone(job: Job, paper: Paper, setup: Setup) -> Money {

@@ -3,6 +3,7 @@
 part proofs/packing
 
 import ./calendar { Window }
+import ./costs { sheets_shared }
 import ./exchanges
 import ./grouping { Grouping }
 import ./impossible { impossible }
@@ -196,8 +197,8 @@ fn Batch.fewest_sheets(self) -> Int {
 pub data Choice {
   groups: List<List<Job>>,  // the jobs of each run
 
-  // The least stock with which the search makes this choice. It's counted before the exchanges, so
-  // the groups may take fewer sheets.
+  // The stock that the search counted on for this choice. The exchanges come after that, so the
+  // groups may take fewer sheets.
   stock_asked: Int,
 }
 
@@ -246,7 +247,9 @@ pub fn Search.cheapest(self, stock: Count) -> Choice? {
     groups.append(@batches[i].groups(step, @paper, @setup))
   }
 
-  Choice { groups: rescheduling.improve(groups, @paper, @setup), stock_asked: best.sheets }
+  groups = rescheduling.improve(groups, stock - best.sheets, @paper, @setup)
+  taken = groups.sum(group => sheets_shared(group, @paper, @setup))
+  Choice { groups, stock_asked: max(best.sheets, taken) }
 }
 
 // The ways worth having to choose a grouping for every batch.

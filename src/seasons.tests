@@ -171,9 +171,9 @@ test "drawn seasons cost less than by hand" {
 
   // The saving is in hundredths of a percent.
   (seasons, count, days, saving) = each(
-    (100, 20, 180, 140),
-    (100, 60, 180, 90),
-    (20, 200, 365, 120),
+    (100, 20, 180, 170),
+    (100, 60, 180, 110),
+    (20, 200, 365, 140),
     (10, 500, 365, 110),
     (1, 10_000, 365, 10),
   )
