@@ -1,6 +1,6 @@
 // Improves a grouping that came from the quick search, by passing covers between its runs.
 import ./calendar { Window }
-import ./grouping { common_days, divides, is_group, length, length_of, times_in }
+import ./grouping { divides, is_group, length, length_of, times_in }
 import ./layout { positions_for }
 import ./orders { Positive }
 
@@ -87,6 +87,8 @@ fn better_pair(
       }
   }
 
+  if span(a, windows).overlap(span(b, windows)).is_empty() { return none }
+
   (length_a, length_b) = (length(a, needs, positions), length(b, needs, positions))
   (cut_a, cut_b) = (Cut.of(a, length_a, needs), Cut.of(b, length_b, needs))
 
@@ -100,13 +102,14 @@ fn better_pair(
       shortens_b = cut_b is some(cut) and cut.taken_after(from_b, from_a, needs) <= positions
       if not shortens_a and not shortens_b { continue }
 
+      draft_a = Draft { group: a, leaving: from_a, arriving: from_b }
+      draft_b = Draft { group: b, leaving: from_b, arriving: from_a }
+      if not draft_a.has_a_day(windows) or not draft_b.has_a_day(windows) { continue }
+      if not fit_within(draft_a, draft_b, length_a + length_b - 1, needs, positions) { continue }
+
       new_a = exchanged(a, i, from_b)
       new_b = exchanged(b, j, from_a)
       if not (1 <= new_a.size <= positions and 1 <= new_b.size <= positions) { continue }
-      if common_days(new_a, windows).is_empty() or common_days(new_b, windows).is_empty() {
-        continue
-      }
-
       if length(new_a, needs, positions) + length(new_b, needs, positions) < length_a + length_b {
         return (new_a, new_b)
       }
@@ -129,6 +132,49 @@ fn Cut.taken_after(self, leaving: Size?, arriving: Size?, needs: [Positive]) -> 
   if leaving is some(cover) { taken -= positions_for(needs[cover], @impressions) }
   if arriving is some(cover) { taken += positions_for(needs[cover], @impressions) }
   taken
+}
+
+// From the earliest first day among the covers to the latest deadline.
+fn span(group: [Size], windows: [Window]) -> Window {
+  var first = calendar.any_day.last, last = calendar.any_day.first
+  for cover in group {
+    first = min(first, windows[cover].first)
+    last = max(last, windows[cover].last)
+  }
+
+  Window { first, last }
+}
+
+// A run as it would be after an exchange. Most exchanges don't help, so they're tried on these
+// before any list is made.
+data Draft { group: [Size], leaving: Size?, arriving: Size? }
+
+// Whether a day still suits all its covers.
+fn Draft.has_a_day(self, windows: [Window]) -> Bool {
+  arriving = @arriving else return true
+  @group.all(cover => cover == @leaving or not windows[cover].overlap(windows[arriving]).is_empty())
+}
+
+fn Draft.sum(self, amount: fn(Size) -> Int) -> Int {
+  @group.sum(amount) - (@leaving.map(amount) else 0) + (@arriving.map(amount) else 0)
+}
+
+// Whether the two runs could be printed with this many impressions between them. It stops at the
+// first split that's enough for both or for neither, which is much sooner than finding each length.
+fn fit_within(a: Draft, b: Draft, total: Int, needs: [Positive], positions: Positive) -> Bool {
+  var least_for_a = max(a.sum(cover => needs[cover]).ceil_div(positions), 1)
+  var most_for_a = total - max(b.sum(cover => needs[cover]).ceil_div(positions), 1)
+  while least_for_a <= most_for_a {
+    decreases most_for_a - least_for_a + 1
+
+    for_a = least_for_a + (most_for_a - least_for_a) / 2
+    a_fits = a.sum(cover => positions_for(needs[cover], for_a)) <= positions
+    b_fits = b.sum(cover => positions_for(needs[cover], total - for_a)) <= positions
+    if a_fits == b_fits { return a_fits }
+    if a_fits { most_for_a = for_a - 1 } else { least_for_a = for_a + 1 }
+  }
+
+  false
 }
 
 fn exchanged(group: [Size], leaving: Int, arriving: Size?) -> List<Size> {

@@ -62,7 +62,7 @@ fn plain_better_pair(
     for j in 0..=b.size {
       pair = [exchanged(a, i, b.get(j)), exchanged(b, j, a.get(i))]
       if pair.any(group => group.is_empty() or group.size > positions) { continue }
-      if pair.any(group => common_days(group, windows).is_empty()) { continue }
+      if pair.any(group => grouping.common_days(group, windows).is_empty()) { continue }
       if pair.sum(group => length(group, needs, positions)) < now { return (pair[0], pair[1]) }
     }
   }
