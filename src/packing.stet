@@ -147,16 +147,22 @@ fn Batch.new(jobs: [Job], paper: Paper, setup: Setup, known: Known) -> Batch {
   Batch { jobs, needs, windows, candidates }
 }
 
+// A route only counts the runs beyond the fewest for each batch. Its table then stays small, even
+// where thousands of days have a batch each.
+fn Batch.extra_runs(self, candidate: Grouping) -> Int {
+  candidate.groups.size - @candidates[0].groups.size
+}
+
 // The jobs of each run, in the grouping that the step was made from.
 fn Batch.groups(self, step: Step, paper: Paper, setup: Setup) -> List<List<Job>> {
   proved require @is_sound(paper, setup) and @has_candidate(step)
   claim shares_out(result, @jobs)
   claim every group in result { fits_a_sheet(group, paper) }
   claim result.sum(group => tariff.shared_sheets(group, paper, setup)) <= step.sheets
-  claim result.size == step.runs
+  claim result.size == @candidates[0].groups.size + step.runs
 
   chosen = @candidates.first_where(
-    found => found.groups.size == step.runs and found.sheets == step.sheets
+    found => @extra_runs(found) == step.runs and found.sheets == step.sheets
   ) else impossible("each step was made from a candidate")
   prove chosen.is_sound(@needs, paper.positions, setup.sheets)
   var indexes = copy chosen.groups
@@ -273,7 +279,7 @@ fn routes_through(all: [Batch]) -> List<Route> {
       search.offer(Step {
         from: i,
         to: i + 1,
-        runs: candidate.groups.size,
+        runs: batch.extra_runs(candidate),
         sheets: candidate.sheets,
       })
     }
@@ -288,7 +294,7 @@ fn routes_through(all: [Batch]) -> List<Route> {
   routes
 }
 
-// In thousandths of a cent, before each run's cost is rounded.
+// In thousandths of a cent, before rounding, and without the setups that every route has.
 fn exact_cost(route: Route, paper: Paper, setup: Setup) -> Int {
   route.runs * setup.cost.units * 1000 + route.sheets * paper.price_per_1000.units
 }

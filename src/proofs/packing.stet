@@ -45,7 +45,7 @@ spec fn are_sound(known: Known, paper: Paper, setup: Setup) -> Bool {
 
 spec fn Batch.has_candidate(self, step: Step) -> Bool {
   any found in @candidates {
-    found.groups.size == step.runs and found.sheets == step.sheets
+    found.groups.size == @candidates[0].groups.size + step.runs and found.sheets == step.sheets
   }
 }
 
