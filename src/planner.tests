@@ -165,6 +165,9 @@ test "an order that's only just small enough to be accepted gets a plan" (seed: 
     ),
   }
 
+  // With dates, a long list is planned a day at a time and then rescheduled.
+  if each(false, true) { order.setup.days_early = rng.below(2) }
+
   // Grow one job after another, for as long as the order is still accepted.
   for bit in reverse 0..62 {
     var larger = copy order

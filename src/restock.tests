@@ -1,5 +1,6 @@
 // Plans a list with plenty of stock, and again with about as much as that plan used.
 import random
+import ./model { with_dates }
 import ./orders { Count, Job, Money, Order, Paper, Positive, Setup }
 import ./planner
 import ./plans { Plan }
@@ -126,6 +127,38 @@ pub fn drawn_jobs(edit rng: random.Rng, paper: Str) -> List<Job> {
   }
 
   jobs
+}
+
+pub fn drawn_dated_order(edit rng: random.Rng) -> Order {
+  setup = Setup { cost: Money.units(rng.below(30_000)), sheets: rng.below(300) }
+  jobs = drawn_jobs(edit rng, "board")
+  ample = Paper {
+    name: "board",
+    positions: 1 + rng.below(10),
+    stock: 1_000_000_000,
+    price_per_1000: Money.units(rng.below(40_000)),
+  }
+
+  with_dates(edit rng, Order { setup, papers: [ample], jobs })
+}
+
+test "with dates, a stock that covers the plan prints every job that isn't late, for no more" (
+  seed: u32,
+) {
+  set_time_limit(120s)
+  var rng = random.new(seed)
+  var order = drawn_dated_order(edit rng)
+  first = planner.plan(order)
+  expect first.postponed.all(one => one.reason is :artwork_late)
+
+  used = first.sheets_used(order.papers[0])
+  for spare in [0, rng.below(1000)] {
+    order.papers[0].stock = used + spare
+    second = planner.plan(order)
+    expect second.postponed.size == first.postponed.size and second.cost() <= first.cost()
+    expect second.sheets_used(order.papers[0]) <= used + spare
+    rng.shuffle(edit order.jobs)
+  }
 }
 
 test "a stock that covers the plan with ample stock prints every job, for no more" (seed: u32) {

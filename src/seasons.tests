@@ -7,7 +7,7 @@ import ./planner
 import ./plans { Plan }
 import ./report
 import ./json_report
-import ./restock { lettered, plan_on_silk, silk, silk_setup, thirteen, waiting }
+import ./restock { drawn_jobs, lettered, plan_on_silk, silk, silk_setup, thirteen, waiting }
 import ./runs { Run }
 import ./samples { cover, date }
 
@@ -96,6 +96,17 @@ test "covers that one day suits get the runs and charges that they get with no d
   expect undated.runs.all(run => run.from() is none)
   expect not report.text(undated, []).contains("from")
   expect not json_report.text(undated, []).contains("from")
+}
+
+test "so do those of any long list, with any stock" (seed: u32) {
+  set_time_limit(120s)
+  var rng = random.new(seed)
+  jobs = drawn_jobs(edit rng, "Silk")
+  stock = plan_on_silk(jobs, ample).sheets_used(silk(ample)) * (80 + rng.below(30)) / 100
+
+  // They're all due in the first four weeks of March.
+  with_ready = jobs.map(job => Job { ..job, ready: days_on(-rng.below(60)) })
+  expect charges(plan_within(27, with_ready, stock)) == charges(plan_on_silk(jobs, stock))
 }
 
 test "a cover whose artwork is late is postponed whatever the stock, and holds up nobody" {

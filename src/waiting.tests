@@ -3,7 +3,9 @@ import random
 import time
 import ./orders { Job, Money, Order, Paper, Positive, Setup }
 import ./planner
-import ./restock { drawn_jobs, lettered, plan_on_silk, silk, silk_setup, thirteen, waiting }
+import ./restock {
+  drawn_dated_order, drawn_jobs, lettered, plan_on_silk, silk, silk_setup, thirteen, waiting,
+}
 import ./samples { cover }
 
 fn later(title: Str = "N", quantity: Positive = 5000, day: Int = 20) -> Job {
@@ -123,4 +125,18 @@ test "the least urgent job, if it waits, changes nothing for the others" (seed: 
   for stock in [used, used * (90 + rng.below(20)) / 100] {
     expect_waiting_changes_nothing(Order { setup, papers: [Paper { ..ample, stock }], jobs })
   }
+}
+
+test "with dates, neither does it, and nor do the jobs whose artwork is late" (seed: u32) {
+  set_time_limit(120s)
+  var rng = random.new(seed)
+  var order = drawn_dated_order(edit rng)
+  used = planner.plan(order).sheets_used(order.papers[0])
+  order.papers[0].stock = used * (70 + rng.below(35)) / 100
+
+  on_time = Order { ..order, jobs: order.jobs.filter(job => not job.is_late()) }
+  (plan, without) = (planner.plan(order), planner.plan(on_time))
+  expect plan.runs == without.runs
+  expect plan.postponed.filter(one => one.reason is not :artwork_late) == without.postponed
+  expect_waiting_changes_nothing(on_time)
 }

@@ -82,3 +82,59 @@ for alike in 1 12 13 40 500; do
   expect_quick_steps "$alike" 250 10000
   expect_quick_steps "$alike" 150 1000000
 done
+
+# Covers that are due over a year, with artwork ready up to some days before. The arguments are the
+# limit, as a multiple of the plain order's time, the covers, the papers, the finishes on each, the
+# fewest and the most days before, and the stock as a percentage of what they'd take with no waste.
+# If an eighth is given, that many large covers come first and all the others are small.
+expect_quick_dates() {
+  limit=$1
+  shift
+  awk -v count="$1" -v papers="$2" -v finishes="$3" -v least="$4" -v most="$5" -v percent="$6" \
+    -v large="${7:-0}" '
+    function below(n) { seed = seed * 16807 % 2147483647; return seed % n }
+
+    # Every month is taken to have 28 days.
+    function date(n) {
+      return sprintf("%d-%02d-%02d", 2026 + n / 336, 1 + n % 336 / 28, 1 + n % 28)
+    }
+
+    BEGIN {
+      seed = 1
+      print "{\"setup\": {\"cost\": 180, \"sheets\": 250}, \"jobs\": ["
+      for (i = 0; i < count; i++) {
+        quantity = !large ? 500 + below(9501) : i < large ? 500 + below(1000000) : 10 + below(190)
+        sheets += (quantity + 250) / 8
+        due = 336 + int(i * 365 / count)
+        printf "%s{\"title\": \"t%d\", \"paper\": \"p%d\", ", (i ? "," : ""), i, i % papers
+        printf "\"finish\": \"f%d\", \"quantity\": %d, ", below(finishes), quantity
+        printf "\"ready\": \"%s\", ", date(due - least - below(most - least + 1))
+        printf "\"deadline\": \"%s\"}\n", date(due)
+      }
+      print "], \"papers\": ["
+      for (i = 0; i < papers; i++) {
+        printf "%s{\"name\": \"p%d\", \"positions\": 8, ", (i ? "," : ""), i
+        printf "\"stock\": %d, \"price_per_1000\": 215}\n", sheets * percent / 100 / papers + 250
+      }
+      print "]}"
+    }' > order.json
+
+  seconds=$(seconds_to_plan)
+  echo "with dates, $*: $seconds s, against $plain s"
+  awk "BEGIN { exit $seconds > $limit * $plain }"
+}
+
+for percent in 1000 100; do
+  for finishes in 1 5 100; do
+    expect_quick_dates 8 500 1 "$finishes" 21 56 "$percent"
+    expect_quick_dates 25 10000 1 "$finishes" 21 56 "$percent"
+    expect_quick_dates 25 10000 1 "$finishes" 0 3 "$percent"
+  done
+
+  # Each paper's queue is short enough to be stepped through.
+  expect_quick_dates 40 10000 20 1 21 56 "$percent"
+done
+
+# These are the slowest kind of order of 500 covers again, with dates.
+expect_quick_dates 25 500 1 1 21 56 100 150
+expect_quick_dates 25 500 1 1 0 300 100 150
