@@ -1,6 +1,10 @@
 // Improves a grouping that came from the quick search, by passing covers between its runs.
+part proofs/exchanges
+
 import ./calendar { Window }
-import ./grouping { divides, is_group, length, length_of, times_in }
+import ./grouping {
+  divides, has_a_day, have_days, is_group, length, length_of, times_in, window_at,
+}
 import ./layout { positions_for }
 import ./orders { Positive }
 
@@ -17,8 +21,8 @@ pub fn improve(
   windows: [Window],
   positions: Positive,
 ) {
-  proved require divides(groups, needs.size, positions)
-  claim is_no_worse(groups, old groups, needs, positions)
+  proved require divides(groups, needs.size, positions) and have_days(groups, windows)
+  claim is_no_worse(groups, old groups, needs, positions) and have_days(groups, windows)
 
   var is_improving = true, pass = 0
   var changed_in = List.filled(groups.size, 0)  // the last pass that changed each run
@@ -39,6 +43,8 @@ pub fn improve(
         // The pass before this one found nothing for these same two runs.
         if max(changed_in[first], changed_in[second]) < pass - 1 { continue }
 
+        proof none_is_repeated(groups, first, needs.size, positions)
+        proof none_is_repeated(groups, second, needs.size, positions)
         (a, b) = better_pair(groups[first], groups[second], needs, windows, positions) else continue
         groups[first] = a
         groups[second] = b
@@ -77,6 +83,12 @@ fn better_pair(
   positions: Positive,
 ) -> (List<Size>, List<Size>)? {
   proved require is_group(a, needs.size, positions) and is_group(b, needs.size, positions)
+  proved require has_a_day(a, windows) and has_a_day(b, windows)
+  proved require has_no_repeats(a) and has_no_repeats(b)
+  claim if result is some((new_a, new_b)) {
+    has_a_day(new_a, windows) and has_a_day(new_b, windows)
+  }
+
   claim if result is some((new_a, new_b)) {
     is_group(new_a, needs.size, positions)
       and is_group(new_b, needs.size, positions)
@@ -109,6 +121,8 @@ fn better_pair(
 
       new_a = exchanged(a, i, from_b)
       new_b = exchanged(b, j, from_a)
+      proof day_is_kept(draft_a, new_a, b, windows)
+      proof day_is_kept(draft_b, new_b, a, windows)
       if not (1 <= new_a.size <= positions and 1 <= new_b.size <= positions) { continue }
       if length(new_a, needs, positions) + length(new_b, needs, positions) < length_a + length_b {
         return (new_a, new_b)
@@ -151,6 +165,8 @@ data Draft { group: [Size], leaving: Size?, arriving: Size? }
 
 // Whether a day still suits all its covers.
 fn Draft.has_a_day(self, windows: [Window]) -> Bool {
+  claim if result { @suits_arrival(windows) }
+
   arriving = @arriving else return true
   @group.all(cover => cover == @leaving or not windows[cover].overlap(windows[arriving]).is_empty())
 }

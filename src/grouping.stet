@@ -26,6 +26,31 @@ pub spec fn is_group(group: [Int], count: Int, positions: Int) -> Bool {
   1 <= group.size <= positions and every i in group { 0 <= i < count }
 }
 
+// Some day is in the window of each of these covers.
+pub spec fn has_a_day(group: [Int], windows: [Window]) -> Bool {
+  opaque
+
+  every i in group {
+    every j in group { window_at(windows, i).first <= window_at(windows, j).last }
+  }
+}
+
+pub spec fn window_at(windows: [Window], cover: Int) -> Window {
+  windows.get(cover) else calendar.any_day
+}
+
+pub spec fn have_days(groups: [List<Size>], windows: [Window]) -> Bool {
+  every group in groups { has_a_day(group, windows) }
+}
+
+// Each cover has a day. If there are too many for the exact search, one day suits them all.
+pub spec fn can_be_searched(windows: [Window]) -> Bool {
+  every a in windows {
+    a.first <= a.last
+      and every b in windows { windows.size <= most_for_exact_search or a.first <= b.last }
+  }
+}
+
 pub spec fn length_of(group: [Int], needs: [Int], positions: Int) -> Int {
   layout.least_length(group.map(i => needs.get(i) else 0), positions)
 }
@@ -39,8 +64,7 @@ pub spec fn Grouping.is_sound(self, needs: [Int], positions: Int, setup_sheets: 
 }
 
 // The groupings that are worth having. Each takes more runs than the one before it, and fewer
-// sheets. The needs have to be in rising order, and each has its window. If there are too many for
-// the exact search, one day has to suit them all.
+// sheets. The needs have to be in rising order, and each has its window.
 pub fn candidates(
   needs: [Positive],
   windows: [Window],
@@ -48,6 +72,8 @@ pub fn candidates(
   setup_sheets: Count,
 ) -> List<Grouping> {
   require needs.is_sorted()
+  proved require windows.size == needs.size and can_be_searched(windows)
+  claim every found in result { have_days(found.groups, windows) }
   claim every found in result { found.is_sound(needs, positions, setup_sheets) }
   claim result.size > 0
 
@@ -66,6 +92,8 @@ fn among_all(
   setup_sheets: Count,
 ) -> List<Grouping> {
   require needs.size <= most_for_exact_search
+  proved require every window in windows { window.first <= window.last }
+  claim every found in result { have_days(found.groups, windows) }
   claim every found in result { found.is_sound(needs, positions, setup_sheets) }
   claim result.size > 0
 
@@ -81,6 +109,7 @@ fn among_all(
       step.from < placed and adds_set(step, needs, positions, setup_sheets)
     }
 
+    invariant every step in search.offered { has_a_day(set_members(step.to - step.from), windows) }
     invariant enters_each_before(search.offered, placed, 2)
 
     // The last state is the only odd one that's entered.
@@ -129,7 +158,8 @@ fn sheets_for_set(
   positions: Positive,
   setup_sheets: Count,
 ) -> Int? {
-  claim (result is not none) == (set_members(set).size <= positions)
+  claim (result is not none)
+    == (set_members(set).size <= positions and has_a_day(set_members(set), windows))
   claim if result is some(sheets) {
     sheets == length_of(set_members(set), needs, positions) + setup_sheets
   }
@@ -152,8 +182,22 @@ fn members(set: Int) -> List<Size> {
 
 // The days on which a run of these covers could be printed.
 pub fn common_days(group: [Size], windows: [Window]) -> Window {
+  claim result.is_empty() == not has_a_day(group, windows)
+
   var common = calendar.any_day
-  for cover in group { common = common.overlap(windows[cover]) }
+  for at, cover in group {
+    invariant every i in group[..at] {
+      window_at(windows, i).first <= common.first and common.last <= window_at(windows, i).last
+    }
+
+    invariant common.first == calendar.any_day.first
+      or any i in group[..at] { window_at(windows, i).first == common.first }
+    invariant common.last == calendar.any_day.last
+      or any i in group[..at] { window_at(windows, i).last == common.last }
+
+    common = common.overlap(windows[cover])
+  }
+
   common
 }
 

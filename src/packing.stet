@@ -2,7 +2,7 @@
 // the same stock, so the choice among their groupings is made together.
 part proofs/packing
 
-import ./calendar { Window }
+import ./calendar { Window, share_a_day }
 import ./costs { sheets_shared }
 import ./exchanges
 import ./grouping { Grouping }
@@ -40,6 +40,7 @@ pub type Search {
   claim are_cut_from(@batches, @jobs, @setup)
 
 pub fn Search.new(jobs: [Job], paper: Paper, setup: Setup) -> Search {
+  proved require none_is_late(jobs)
   claim result.jobs == jobs and result.paper == paper and result.setup == setup
 
   Search { jobs: proof_only(jobs), paper, setup, batches: batches(jobs, paper, setup, Known()) }
@@ -47,7 +48,7 @@ pub fn Search.new(jobs: [Job], paper: Paper, setup: Setup) -> Search {
 
 // The same search for other jobs. It doesn't repeat a batch that either of these has searched.
 pub fn Search.reusing(jobs: [Job], first: Search, second: Search) -> Search {
-  proved require first.paper == second.paper and first.setup == second.setup
+  proved require first.paper == second.paper and first.setup == second.setup and none_is_late(jobs)
   claim result.jobs == jobs and result.paper == first.paper and result.setup == first.setup
 
   var known = Known()
@@ -68,7 +69,7 @@ pub proof fn searches_agree(a: Search, b: Search) {
 }
 
 fn batches(jobs: [Job], paper: Paper, setup: Setup, known: Known) -> List<Batch> {
-  proved require are_sound(known, paper, setup)
+  proved require are_sound(known, paper, setup) and none_is_late(jobs)
   claim every batch in result { batch.is_sound(paper, setup) }
   claim shares_out(result.map(batch => batch.jobs), jobs) and are_cut_from(result, jobs, setup)
 
@@ -77,12 +78,13 @@ fn batches(jobs: [Job], paper: Paper, setup: Setup, known: Known) -> List<Batch>
 
 // The jobs of each batch.
 fn cut_up(jobs: [Job], setup: Setup) -> List<List<Job>> {
-  claim shares_out(result, jobs) and every part in result { fits_a_batch(part) }
+  proved require none_is_late(jobs)
+  claim shares_out(result, jobs) and every part in result { fits_a_batch(part, setup) }
 
   by_finish = jobs.group_by(job => job.finish)
   var all = List<List<Job>>()
   for finish, alike in by_finish {
-    invariant every part in all { fits_a_batch(part) }
+    invariant every part in all { fits_a_batch(part, setup) }
     invariant every job: Job {
       all.sum(part => part.count_of(job))
         == if _rest.has(job.finish) { 0 } else { jobs.count_of(job) }
@@ -99,16 +101,29 @@ fn cut_up(jobs: [Job], setup: Setup) -> List<List<Job>> {
 }
 
 fn cut_up_one_finish(jobs: [Job], setup: Setup) -> List<List<Job>> {
-  if not rescheduling.is_cut_by_day(jobs, setup) { return cut_by_size(jobs) }
+  proved require has_one_finish(jobs) and none_is_late(jobs)
+  claim shares_out(result, jobs) and every part in result { fits_a_batch(part, setup) }
+
+  if not rescheduling.is_cut_by_day(jobs, setup) { return cut_by_size(jobs, proof_only(setup)) }
 
   var all = List<List<Job>>()
-  for day in calendar.cut_by_day(jobs, setup) { all.append(cut_by_size(day)) }
+  days = calendar.cut_by_day(jobs, setup)
+  proof counting.parts_have_no_others(days, jobs)
+  for i, day in days {
+    invariant every part in all { fits_a_batch(part, setup) }
+    invariant every job: Job {
+      all.sum(part => part.count_of(job)) == days[..i].sum(done => done.count_of(job))
+    }
+
+    all.append(cut_by_size(day, proof_only(setup)))
+  }
+
   all
 }
 
-fn cut_by_size(jobs: [Job]) -> List<List<Job>> {
-  proved require has_one_finish(jobs)
-  claim shares_out(result, jobs) and every part in result { fits_a_batch(part) }
+fn cut_by_size(jobs: [Job], setup: ProofOnly<Setup>) -> List<List<Job>> {
+  proved require has_one_finish(jobs) and can_be_searched(jobs, setup)
+  claim shares_out(result, jobs) and every part in result { fits_a_batch(part, setup) }
 
   by_size = jobs.sorted_by(job => job.need())
   prove every job: Job {
@@ -125,7 +140,11 @@ fn cut_by_size(jobs: [Job]) -> List<List<Job>> {
         == jobs.count_of(job)
     }
 
-    prove has_one_finish(part) and 0 < part.size <= most_in_batch
+    invariant every done in all { fits_a_batch(done, setup) }
+
+    prove every job in part { jobs.has(job) }
+    prove has_one_finish(part) and 0 < part.size <= most_in_batch and part.size <= jobs.size
+    prove can_be_searched(part, setup)
     all.push(part)
   }
 
@@ -134,7 +153,7 @@ fn cut_by_size(jobs: [Job]) -> List<List<Job>> {
 
 fn Batch.new(jobs: [Job], paper: Paper, setup: Setup, known: Known) -> Batch {
   proved require are_sound(known, paper, setup)
-  proved require fits_a_batch(jobs)
+  proved require fits_a_batch(jobs, setup)
   claim result.jobs == jobs and result.is_sound(paper, setup)
 
   needs: List<Positive> = jobs.map(job => job.need())
@@ -157,7 +176,7 @@ fn Batch.extra_runs(self, candidate: Grouping) -> Int {
 fn Batch.groups(self, step: Step, paper: Paper, setup: Setup) -> List<List<Job>> {
   proved require @is_sound(paper, setup) and @has_candidate(step)
   claim shares_out(result, @jobs)
-  claim every group in result { fits_a_sheet(group, paper) }
+  claim every group in result { fits_a_sheet(group, paper, setup) }
   claim result.sum(group => tariff.shared_sheets(group, paper, setup)) <= step.sheets
   claim result.size == @candidates[0].groups.size + step.runs
 
@@ -208,12 +227,16 @@ pub data Choice {
   stock_asked: Int,
 }
 
+pub spec fn none_is_late(jobs: [Job]) -> Bool {
+  every job in jobs { not job.is_late() }
+}
+
 pub spec fn has_one_finish(jobs: [Job]) -> Bool {
   every job in jobs { job.finish == jobs[0].finish }
 }
 
-pub spec fn fits_a_sheet(group: [Job], paper: Paper) -> Bool {
-  1 <= group.size <= paper.positions and has_one_finish(group)
+pub spec fn fits_a_sheet(group: [Job], paper: Paper, setup: Setup) -> Bool {
+  1 <= group.size <= paper.positions and has_one_finish(group) and share_a_day(group, setup)
 }
 
 // The cheapest grouping that was found within the stock. Of two that cost the same, it's
@@ -221,7 +244,7 @@ pub spec fn fits_a_sheet(group: [Job], paper: Paper) -> Bool {
 pub fn Search.cheapest(self, stock: Count) -> Choice? {
   claim if result is some(choice) {
     shares_out(choice.groups, @jobs)
-      and (every group in choice.groups { fits_a_sheet(group, @paper) })
+      and (every group in choice.groups { fits_a_sheet(group, @paper, @setup) })
       and choice.groups.sum(group => tariff.shared_sheets(group, @paper, @setup))
         <= choice.stock_asked
       and choice.stock_asked <= stock
@@ -254,6 +277,7 @@ pub fn Search.cheapest(self, stock: Count) -> Choice? {
   }
 
   groups = rescheduling.improve(groups, stock - best.sheets, @paper, @setup)
+  proof groups_fit_ample_stock(groups, @jobs, @paper, @setup)
   taken = groups.sum(group => sheets_shared(group, @paper, @setup))
   Choice { groups, stock_asked: max(best.sheets, taken) }
 }

@@ -9,8 +9,8 @@ import ./orders { Count, Job, Money, Order, Paper, Problem, Setup }
 import ./packing { Search }
 import ./plans { Plan, Postponed, Reason }
 import ./promises {
-  goes_before, has_run_out_for, jobs_in, jobs_on, postponed_on, runs_on, printable, prints, serves,
-  times_postponed, times_printed, total_cents, total_sheets,
+  goes_before, has_run_out_for, is_rival, jobs_in, jobs_on, on_time, postponed_on, runs_on,
+  printable, prints, serves, times_postponed, times_printed, total_cents, total_sheets,
 }
 import ./proofs/counting
 import ./runs { Run, can_share }
@@ -44,13 +44,14 @@ pub fn plan(order: Order) -> Plan fails Problem {
 }
 
 // If a paper's plan with ample stock uses N sheets, any stock of N or more prints all of that
-// paper's jobs, for no more money. The two orders may differ in their other papers and jobs.
+// paper's jobs that aren't late, for no more money. The two orders may differ in their other papers
+// and jobs.
 pub proof fn covering_stock_is_enough(first: Order, ample: Paper, second: Order, bought: Paper) {
   require promises.is_restocked(first, ample, second, bought)
-  require jobs_on(second.jobs, bought) == jobs_on(first.jobs, ample)
+  require on_time(jobs_on(second.jobs, bought)) == on_time(jobs_on(first.jobs, ample))
   claim if plan(first) returns before and plan(second) returns after {
     if bought.stock >= total_sheets(runs_on(before.runs, ample)) {
-      postponed_on(after.postponed, bought).is_empty()
+      (every waiting in postponed_on(after.postponed, bought) { waiting.job.is_late() })
         and total_cents(runs_on(after.runs, bought)) <= total_cents(runs_on(before.runs, ample))
     }
   }
@@ -70,11 +71,12 @@ pub proof fn covering_stock_is_enough_for_the_rest(
 ) {
   require promises.is_restocked(first, ample, second, bought)
   require printable(jobs_on(second.jobs, bought), bought, second.setup)
-    == jobs_on(first.jobs, ample)
+    == on_time(jobs_on(first.jobs, ample))
   claim if plan(first) returns before and plan(second) returns after {
     if bought.stock >= total_sheets(runs_on(before.runs, ample)) {
-      (every waiting in postponed_on(after.postponed, bought) { waiting.reason is :exceeds_stock })
-        and total_cents(runs_on(after.runs, bought)) <= total_cents(runs_on(before.runs, ample))
+      (every waiting in postponed_on(after.postponed, bought) {
+        waiting.reason is not :paper_ran_out
+      }) and total_cents(runs_on(after.runs, bought)) <= total_cents(runs_on(before.runs, ample))
     }
   }
 
@@ -84,10 +86,11 @@ pub proof fn covering_stock_is_enough_for_the_rest(
 }
 
 // Add a job that's less urgent than every other on its paper, of which there are up to 500. If it
-// waits, the others get the same runs, with the same charges, and the same ones wait.
+// waits, the others get the same runs, with the same charges, and the same ones wait. Late jobs
+// don't count among the others on its paper.
 pub proof fn waiting_job_changes_nothing(first: Order, added: Job, at: Int, second: Order) {
   require promises.adds_least_urgent(first, added, at, second)
-  require first.jobs.count(job => job.paper == added.paper) <= 500
+  require first.jobs.count(job => is_rival(job, added)) <= 500
   claim if plan(first) returns before and plan(second) returns after {
     if times_postponed(after.postponed, added) > 0 {
       is_permutation(after.runs, before.runs) and every job in first.jobs {
@@ -100,6 +103,24 @@ pub proof fn waiting_job_changes_nothing(first: Order, added: Job, at: Int, seco
     if times_postponed(after.postponed, added) > 0 {
       plans_agree(first, before, added, at, second, after)
     }
+  }
+}
+
+// Add a job whose artwork is late, to an order of any size. It waits, the others get the same runs,
+// with the same charges, and the same ones wait.
+pub proof fn late_job_changes_nothing(first: Order, added: Job, at: Int, second: Order) {
+  require promises.adds_job(first, added, at, second), added.is_late()
+  claim if plan(first) returns before and plan(second) returns after {
+    times_postponed(after.postponed, added) > 0
+      and is_permutation(after.runs, before.runs)
+      and every job in first.jobs {
+        times_postponed(after.postponed, job) == times_postponed(before.postponed, job)
+      }
+  }
+
+  if plan(first) returns before and plan(second) returns after {
+    late_job_is_not_printed(after.runs, added)
+    plans_agree(first, before, added, at, second, after)
   }
 }
 
@@ -151,12 +172,17 @@ fn plan_paper(jobs: [Job], paper: Paper, setup: Setup) -> Plan {
   ran_out = postpone(queue[job_count(planned)..], :paper_ran_out, paper, setup)
   proof front_is_fair(planned, set_aside, ran_out, queue, listed, paper, setup)
   proof none_is_lost(planned, set_aside, ran_out, queue, late + too_large, jobs, paper, setup)
+  prove every job in late { job.paper == paper.name and job.is_late() }
   prove every job in too_large {
-    job.paper == paper.name and tariff.lone_sheets(job, paper, setup) > paper.stock
+    job.paper == paper.name
+      and not job.is_late()
+      and tariff.lone_sheets(job, paper, setup) > paper.stock
   }
 
   prove every job in queue {
-    job.paper == paper.name and tariff.lone_sheets(job, paper, setup) <= paper.stock
+    job.paper == paper.name
+      and not job.is_late()
+      and tariff.lone_sheets(job, paper, setup) <= paper.stock
   }
 
   prove every waiting in set_aside + ran_out { promises.is_explained(waiting, paper, setup) }
@@ -166,7 +192,7 @@ fn plan_paper(jobs: [Job], paper: Paper, setup: Setup) -> Plan {
 // Runs for the front of the queue. If the stock covers the runs that ample stock would get, these
 // print the whole queue too, and cost no more.
 fn best_runs(queue: [Job], paper: Paper, setup: Setup) -> List<Run> {
-  proved require every job in queue { job.paper == paper.name }
+  proved require can_queue(queue, paper)
   claim serves_front(result, queue, paper, setup)
   claim follows_ample_choice(
     queue,
@@ -216,7 +242,7 @@ fn contenders(queue: [Job], paper: Paper, setup: Setup) -> [Job] {
 // they're just the ways for the queue without it, so that job can't affect the others.
 fn options(queue: [Job], take search: Search, paper: Paper, setup: Setup) -> List<List<Run>> {
   proved require is_search_of(search, queue, paper, setup)
-  proved require every job in queue { job.paper == paper.name }
+  proved require can_queue(queue, paper)
   decreases queue.size
   claim result.size > 0
   claim every planned in result { serves_front(planned, queue, paper, setup) }
@@ -255,7 +281,7 @@ fn with_last(
   paper: Paper,
   setup: Setup,
 ) -> List<List<Run>> {
-  proved require queue.size > 0 and every job in queue { job.paper == paper.name }
+  proved require queue.size > 0 and can_queue(queue, paper)
   proved require every planned in found {
     serves_front(planned, queue[..queue.size - 1], paper, setup)
   }
@@ -285,7 +311,7 @@ fn cost(planned: [Run]) -> Money { planned.sum(run => run.cost) }
 // Runs for as many jobs from the front of the queue as a search within the stock finds room for.
 fn rationed_runs(queue: [Job], take whole: Search, paper: Paper, setup: Setup) -> List<Run> {
   proved require is_search_of(whole, queue, paper, setup)
-  proved require every job in queue { job.paper == paper.name }
+  proved require can_queue(queue, paper)
   claim serves_front(result, queue, paper, setup)
   claim if (old whole).least_stock() <= paper.stock { title_count(result) == queue.size }
 
@@ -311,7 +337,9 @@ fn rationed_runs(queue: [Job], take whole: Search, paper: Paper, setup: Setup) -
 
 // Prints the job from the paper that's left, alone if that fits, or else in one of the runs.
 fn add_if_room(edit planned: List<Run>, job: Job, paper: Paper, setup: Setup) -> Bool {
-  proved require job.paper == paper.name and total_sheets(planned) <= paper.stock
+  proved require job.paper == paper.name
+    and not job.is_late()
+    and total_sheets(planned) <= paper.stock
   proved require every run in planned { run.paper == paper and run.setup == setup }
   claim total_sheets(planned) <= paper.stock
   claim every run in planned { run.paper == paper and run.setup == setup }
@@ -363,7 +391,7 @@ fn by_urgency(jobs: [Job]) -> List<Job> {
 
 // How many jobs from the front of the queue the stock is enough for, and the search for those.
 fn most_that_fit(queue: [Job], take whole: Search, stock: Count) -> (Int, Search) {
-  proved require whole.jobs == queue
+  proved require whole.jobs == queue and packing.none_is_late(queue)
   claim 0 <= result.0 <= queue.size and result.1.jobs == queue[..result.0]
   claim result.1.paper == (old whole).paper and result.1.setup == (old whole).setup
   claim result.0 == 0 or result.1.least_stock() <= stock
@@ -395,8 +423,8 @@ fn runs_for_each(
   setup: Setup,
 ) -> List<Run> {
   proved require counting.shares_out(groups, jobs)
-  proved require every group in groups { packing.fits_a_sheet(group, paper) }
-  proved require every job in jobs { job.paper == paper.name }
+  proved require every group in groups { packing.fits_a_sheet(group, paper, setup) }
+  proved require can_queue(jobs, paper)
   claim prints(result, jobs, paper, setup) and title_count(result) == jobs.size
   claim total_sheets(result) <= groups.sum(group => tariff.shared_sheets(group, paper, setup))
   claim total_sheets(result) == groups.sum(group => sheets_for(group, unlimited(paper), setup))
@@ -428,7 +456,7 @@ fn runs_for_each(
 // One shared run, or a run for each job if sharing would cost more. That only happens when the
 // shared run takes more paper too, so splitting it can't overdraw the stock.
 fn runs_for(group: [Job], paper: Paper, setup: Setup) -> List<Run> {
-  proved require can_share(group, paper)
+  proved require can_share(group, paper, setup)
   claim prints(result, group, paper, setup) and title_count(result) == group.size
   claim total_sheets(result) <= tariff.shared_sheets(group, paper, setup)
   claim total_sheets(result) == sheets_for(group, paper, setup)
@@ -446,7 +474,7 @@ fn runs_for(group: [Job], paper: Paper, setup: Setup) -> List<Run> {
 }
 
 fn runs_apart(jobs: [Job], paper: Paper, setup: Setup) -> List<Run> {
-  proved require every job in jobs { job.paper == paper.name }
+  proved require can_queue(jobs, paper)
   claim prints(result, jobs, paper, setup) and title_count(result) == jobs.size
   claim total_sheets(result) == jobs.sum(job => tariff.lone_sheets(job, paper, setup))
   claim total_cents(result) == jobs.sum(job => tariff.lone_cents(job, paper, setup))
@@ -464,7 +492,7 @@ fn runs_apart(jobs: [Job], paper: Paper, setup: Setup) -> List<Run> {
 }
 
 fn run_alone(job: Job, paper: Paper, setup: Setup) -> Run {
-  proved require job.paper == paper.name
+  proved require job.paper == paper.name and not job.is_late()
   claim result.paper == paper and result.setup == setup and jobs_in(result) == [job]
   claim result.titles.size == 1 and result.sheets == tariff.lone_sheets(job, paper, setup)
 

@@ -107,22 +107,29 @@ pub spec fn goes_before(a: Job, b: Job, listed: [Job]) -> Bool {
 // The first order has ample stock of a paper, and the second has the same paper with any stock.
 pub spec fn is_restocked(first: Order, ample: Paper, second: Order, bought: Paper) -> Bool {
   first.papers.has(ample)
-    and ample.stock >= tariff.ample_stock(jobs_on(first.jobs, ample), first.setup)
+    and ample.stock >= tariff.ample_stock(on_time(jobs_on(first.jobs, ample)), first.setup)
     and second.papers.has(bought)
     and bought == Paper { ..ample, stock: bought.stock }
     and second.setup == first.setup
 }
 
-// The second order is the first with one more job, which is listed at this index. It's less urgent
-// than every other job on its paper.
-pub spec fn adds_least_urgent(first: Order, added: Job, at: Int, second: Order) -> Bool {
+// The second order is the first with one more job, which is listed at this index.
+pub spec fn adds_job(first: Order, added: Job, at: Int, second: Order) -> Bool {
   second.setup == first.setup
     and second.papers == first.papers
     and 0 <= at <= first.jobs.size
     and second.jobs == first.jobs[..at] + [added] + first.jobs[at..]
-    and every job in first.jobs {
-      job.paper != added.paper or goes_before(job, added, second.jobs)
-    }
+}
+
+// It's less urgent than every other job on its paper that isn't late.
+pub spec fn adds_least_urgent(first: Order, added: Job, at: Int, second: Order) -> Bool {
+  adds_job(first, added, at, second) and every job in first.jobs {
+    not is_rival(job, added) or goes_before(job, added, second.jobs)
+  }
+}
+
+pub spec fn is_rival(job: Job, added: Job) -> Bool {
+  job.paper == added.paper and not job.is_late()
 }
 
 pub spec fn on_time(jobs: [Job]) -> List<Job> { jobs.filter(job => not job.is_late()) }

@@ -1,15 +1,34 @@
 // Improves runs that were chosen one day at a time, by moving covers to other days that suit them.
-import ./calendar { Window }
+part proofs/rescheduling
+
+import ./calendar { Window, share_a_day }
 import ./costs { run_cost, sheets_shared }
-import ./exchanges
-import ./grouping
+import ./exchanges { is_no_worse }
+import ./grouping { divides, have_days }
 import ./orders { Count, Job, Paper, Positive, Setup }
+import ./packing { fits_a_sheet, has_one_finish }
+import ./proofs/counting
+import ./tariff
 
 // Each group is the jobs of one run, and those of a finish are in order of their days. The new runs
 // may take up to `spare` more sheets in all, if that saves money.
 pub fn improve(groups: [List<Job>], spare: Count, paper: Paper, setup: Setup) -> List<List<Job>> {
+  proved require fit_sheets(groups, paper, setup)
+  claim fit_sheets(result, paper, setup) and have_same_jobs(result, groups)
+  claim sheets_of(result, paper, setup) <= sheets_of(groups, paper, setup) + spare
+
   var all = List<List<Job>>(), left: Count = spare
-  for alike in groups.chunks_by(group => group[0].finish[..]) {
+  by_finish = groups.chunks_by(group => group[0].finish[..])
+  proof chunks_add_up(groups, by_finish, paper, setup)
+  for i, alike in by_finish {
+    invariant fit_sheets(all, paper, setup)
+    invariant every job: Job {
+      times_in(all, job) == by_finish[..i].sum(done => times_in(done, job))
+    }
+
+    invariant sheets_of(all, paper, setup) + left
+      <= by_finish[..i].sum(done => sheets_of(done, paper, setup)) + spare
+
     if is_cut_by_day(alike.flat_map(group => group), setup) {
       all.append(exchanged(merged(alike, edit left, paper, setup), paper, setup))
     } else {
@@ -22,8 +41,20 @@ pub fn improve(groups: [List<Job>], spare: Count, paper: Paper, setup: Setup) ->
 
 // Adds each run's jobs to an earlier run nearby, if that's cheaper.
 fn merged(groups: [List<Job>], edit spare: Count, paper: Paper, setup: Setup) -> List<List<Job>> {
+  proved require fit_sheets(groups, paper, setup) and are_alike(groups)
+  claim fit_sheets(result, paper, setup) and have_same_jobs(result, groups) and are_alike(result)
+  claim sheets_of(result, paper, setup) + spare <= sheets_of(groups, paper, setup) + old spare
+
   var all = List<List<Job>>()
-  for group in groups {
+  for i, group in groups {
+    invariant fit_sheets(all, paper, setup) and have_same_jobs(all, groups[..i])
+    invariant every done in all {
+      every job in done { job.finish == groups[0][0].finish }
+    }
+
+    invariant sheets_of(all, paper, setup) + spare
+      <= sheets_of(groups[..i], paper, setup) + old spare
+
     if not join_earlier(edit all, group, edit spare, paper, setup) { all.push(group) }
   }
 
@@ -52,6 +83,15 @@ fn join_earlier(
 // How many more sheets two runs would take as one, which may be negative. It's none if they can't
 // share a sheet, or would save nothing.
 fn sheets_to_merge(a: [Job], b: [Job], paper: Paper, setup: Setup) -> Int? {
+  claim if result is some(added) {
+    a.size + b.size <= paper.positions
+      and share_a_day(a + b, setup)
+      and added
+        == tariff.shared_sheets(a + b, paper, setup)
+          - tariff.shared_sheets(a, paper, setup)
+          - tariff.shared_sheets(b, paper, setup)
+  }
+
   if a.size + b.size > paper.positions
       or calendar.common_days(a, setup).overlap(calendar.common_days(b, setup)).is_empty() {
     return none
@@ -65,21 +105,53 @@ fn sheets_to_merge(a: [Job], b: [Job], paper: Paper, setup: Setup) -> Int? {
 }
 
 fn exchanged(groups: [List<Job>], paper: Paper, setup: Setup) -> List<List<Job>> {
+  proved require fit_sheets(groups, paper, setup) and are_alike(groups)
+  claim fit_sheets(result, paper, setup) and have_same_jobs(result, groups)
+  claim sheets_of(result, paper, setup) <= sheets_of(groups, paper, setup)
+
+  var (jobs, indexes) = numbered(groups, proof_only(paper))
+  needs: List<Positive> = jobs.map(job => job.need())
+  windows = jobs.map(job => Window.of(job, setup))
+  spec before = indexes
+  prove needs == tariff.needs_of(jobs) and windows == packing.windows_of(jobs, setup)
+  proof indexes_have_days(groups, indexes, jobs, paper, setup)
+  exchange_by_date_and_length(edit indexes, needs, windows, paper.positions)
+
+  improved: List<List<Job>> = indexes.map(group => group.map(i => jobs[i]))
+  proof regrouping_is_no_worse(improved, indexes, groups, before, jobs, paper, setup)
+  improved
+}
+
+// The exchanges only pair runs that are near each other in the list. Where a day has few runs, it
+// pays to pair those that are near in date, and where it has many, those of like length.
+fn exchange_by_date_and_length(
+  edit groups: [List<Size>],
+  needs: [Positive],
+  windows: [Window],
+  positions: Positive,
+) {
+  proved require divides(groups, needs.size, positions) and have_days(groups, windows)
+  claim is_no_worse(groups, old groups, needs, positions) and have_days(groups, windows)
+
+  exchanges.improve(edit groups, needs, windows, positions)
+  groups.sort_by_int(group => grouping.length(group, needs, positions))
+  exchanges.improve(edit groups, needs, windows, positions)
+}
+
+// All the jobs in one list, and each group as indexes into that.
+fn numbered(groups: [List<Job>], paper: ProofOnly<Paper>) -> (List<Job>, List<List<Size>>) {
+  proved require every group in groups { 1 <= group.size <= paper.positions }
+  claim are_numbered(groups, result.1, result.0, paper.positions)
+
   var jobs = List<Job>(), indexes = List<List<Size>>()
-  for group in groups {
+  for k, group in groups {
+    invariant are_numbered(groups[..k], indexes, jobs, paper.positions)
+
     indexes.push(List.filled_by(group.size, i => Size(jobs.size + i)))
     jobs.extend(group)
   }
 
-  needs: List<Positive> = jobs.map(job => job.need())
-  windows = jobs.map(job => Window.of(job, setup))
-
-  // The exchanges only pair runs that are near each other in the list. Where a day has few runs,
-  // it pays to pair those that are near in date, and where it has many, those of like length.
-  exchanges.improve(edit indexes, needs, windows, paper.positions)
-  indexes.sort_by_int(group => grouping.length(group, needs, paper.positions))
-  exchanges.improve(edit indexes, needs, windows, paper.positions)
-  indexes.map(group => group.map(i => jobs[i]))
+  (jobs, indexes)
 }
 
 // Whether the jobs of a finish have to be planned a day at a time. Only the exact search knows

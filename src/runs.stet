@@ -1,6 +1,6 @@
 // One run of the press: a sheet's layout, its length and what each title pays.
 import time
-import ./calendar
+import ./calendar { may_print_on, share_a_day }
 import ./costs { Bounds, cost_alone, own_paper_cost, run_cost }
 import ./impossible { impossible }
 import ./layout
@@ -50,6 +50,9 @@ pub type Run {
     title.job.paper == @paper.name and title.job.finish == @finish
   }
 
+  // Some day suits every job. `from` and `due` say which.
+  claim share_a_day(@titles.map(title => title.job), @setup)
+
   // The charges equal the run's cost, and no title pays more than it would alone.
   claim @titles.sum(title => title.charge) == @cost
   claim every title in @titles { title.charge <= title.cost_alone }
@@ -83,9 +86,10 @@ pub type Refusal =
   | dearer_than_alone
   | too_large
 
-pub spec fn can_share(jobs: [Job], paper: Paper) -> Bool {
+pub spec fn can_share(jobs: [Job], paper: Paper, setup: Setup) -> Bool {
   1 <= jobs.size <= paper.positions
-    and every job in jobs { job.paper == paper.name and job.finish == jobs[0].finish }
+    and (every job in jobs { job.paper == paper.name and job.finish == jobs[0].finish })
+    and share_a_day(jobs, setup)
 }
 
 // Puts the jobs on one sheet, with the shortest run that serves them all. A position that nobody
@@ -96,10 +100,12 @@ pub fn Run.of(jobs: [Job], paper: Paper, setup: Setup) -> Run fails Refusal {
   }
 
   claim if not orders.are_too_large(jobs, paper, setup) {
-    succeeds == (can_share(jobs, paper) and not tariff.is_dearer_shared(jobs, paper, setup))
+    succeeds == (can_share(jobs, paper, setup) and not tariff.is_dearer_shared(jobs, paper, setup))
   }
 
-  claim if fails and can_share(jobs, paper) and not orders.are_too_large(jobs, paper, setup) {
+  claim if fails
+      and can_share(jobs, paper, setup)
+      and not orders.are_too_large(jobs, paper, setup) {
     fails :dearer_than_alone
   }
 
@@ -111,8 +117,9 @@ pub fn Run.of(jobs: [Job], paper: Paper, setup: Setup) -> Run fails Refusal {
 pub fn lay_out(jobs: [Job], paper: Paper, setup: Setup) -> Run fails Refusal {
   claim if succeeds { result.paper == paper and result.setup == setup }
   claim if succeeds { result.titles.map(title => title.job) == jobs }
-  claim succeeds == (can_share(jobs, paper) and not tariff.is_dearer_shared(jobs, paper, setup))
-  claim if fails and can_share(jobs, paper) { fails :dearer_than_alone }
+  claim succeeds
+    == (can_share(jobs, paper, setup) and not tariff.is_dearer_shared(jobs, paper, setup))
+  claim if fails and can_share(jobs, paper, setup) { fails :dearer_than_alone }
 
   first = jobs.first() else fail :no_jobs
   if jobs.size > paper.positions { fail :too_many_jobs }
@@ -140,6 +147,7 @@ pub fn lay_out(jobs: [Job], paper: Paper, setup: Setup) -> Run fails Refusal {
   for i, job in jobs {
     invariant titles.sum(title => title.positions)
       == layout.positions_taken(needs[..i], impressions)
+    invariant titles.size == i and titles.map(title => title.job) == jobs[..i]
 
     positions = layout.positions_for(needs[i], impressions)
     titles.push(Title {
@@ -170,6 +178,13 @@ pub fn Run.blank_positions(self) -> Int { @paper.positions - @titles.sum(title =
 
 // The latest first day among its jobs, or none if none of them has one.
 pub fn Run.from(self) -> time.Date? {
+  claim (result is none)
+    == (@setup.days_early is none and @titles.all(title => title.job.ready is none))
+  claim every day: time.Date {
+    (every title in @titles { may_print_on(title.job, day, @setup) })
+      == ((result else day) <= day <= @due())
+  }
+
   @titles.filter_map(title => calendar.first_day(title.job, @setup)).max()
 }
 
@@ -177,6 +192,11 @@ pub fn Run.from(self) -> time.Date? {
 pub fn Run.due(self) -> time.Date {
   claim any title in @titles { title.job.deadline == result }
   claim every title in @titles { result <= title.job.deadline }
+
+  // So every run has a day on which each of its jobs may be printed, and none of them is late.
+  claim every title in @titles {
+    may_print_on(title.job, result, @setup) and not title.job.is_late()
+  }
 
   @titles.map(title => title.job.deadline).min() else impossible("a run has a title")
 }
@@ -186,7 +206,8 @@ pub fn Run.jobs(self) -> List<Job> { @titles.map(title => title.job) }
 // Whether the run could print this job too, with these spare sheets.
 internal spec fn Run.has_room_for(self, job: Job, spare: Int) -> Bool {
   joined = @titles.map(title => title.job) + [job]
-  can_share(joined, @paper) and tariff.shared_sheets(joined, @paper, @setup) <= @sheets + spare
+  can_share(joined, @paper, @setup)
+    and tariff.shared_sheets(joined, @paper, @setup) <= @sheets + spare
 }
 
 // The fewest impressions that the run would have to add to print this job too, or none if it can't

@@ -1,14 +1,19 @@
 // Why the chosen groups hold every job, and fit the stock.
 part of packing
 
-spec fn fits_a_batch(jobs: [Job]) -> Bool {
-  has_one_finish(jobs) and 0 < jobs.size <= most_in_batch
+spec fn can_be_searched(jobs: [Job], setup: Setup) -> Bool {
+  none_is_late(jobs) and (jobs.size <= grouping.most_for_exact_search or share_a_day(jobs, setup))
+}
+
+spec fn fits_a_batch(jobs: [Job], setup: Setup) -> Bool {
+  has_one_finish(jobs) and 0 < jobs.size <= most_in_batch and can_be_searched(jobs, setup)
 }
 
 spec fn are_cut_from(all: [Batch], jobs: [Job], setup: Setup) -> Bool {
   opaque
 
   jobs.size <= 1 << 48
+    and none_is_late(jobs)
     and cut_up(jobs, setup) returns _
     and all.map(batch => batch.jobs) == cut_up(jobs, setup)
 }
@@ -23,15 +28,19 @@ spec fn are_found_for(
   opaque
 
   needs.is_sorted()
+    and windows.size == needs.size
+    and grouping.can_be_searched(windows)
     and grouping.candidates(needs, windows, paper.positions, setup.sheets) returns _
     and candidates == grouping.candidates(needs, windows, paper.positions, setup.sheets)
 }
 
 spec fn Batch.is_sound(self, paper: Paper, setup: Setup) -> Bool {
-  fits_a_batch(@jobs)
+  fits_a_batch(@jobs, setup)
     and are_found_for(@candidates, @needs, @windows, paper, setup)
     and @candidates.size > 0
     and @needs == tariff.needs_of(@jobs)
+    and @windows == windows_of(@jobs, setup)
+    and (every found in @candidates { grouping.have_days(found.groups, @windows) })
     and every found in @candidates { found.is_sound(@needs, paper.positions, setup.sheets) }
 }
 
@@ -39,6 +48,7 @@ spec fn are_sound(known: Known, paper: Paper, setup: Setup) -> Bool {
   every (needs, windows), candidates in known {
     candidates.size > 0
       and are_found_for(candidates, needs, windows, paper, setup)
+      and (every found in candidates { grouping.have_days(found.groups, windows) })
       and every found in candidates { found.is_sound(needs, paper.positions, setup.sheets) }
   }
 }
@@ -66,8 +76,12 @@ proof fn one_batch_at_a_time(steps: [Step], count: Int) {
   prove every i in 0..steps.size { steps[i].from == i }
 }
 
+pub spec fn windows_of(jobs: [Job], setup: Setup) -> List<Window> {
+  jobs.map(job => Window.of(job, setup))
+}
+
 // What's true of groups of indexes is true of the jobs that they stand for.
-proof fn looked_up(
+pub proof fn looked_up(
   groups: [List<Job>],
   indexes: [List<Size>],
   jobs: [Job],
@@ -77,11 +91,12 @@ proof fn looked_up(
   spec needs = tariff.needs_of(jobs)
 
   require has_one_finish(jobs), grouping.divides(indexes, jobs.size, paper.positions)
-  require groups.size == indexes.size, jobs.size <= most_in_batch
+  require groups.size == indexes.size, jobs.size <= 1 << 48
+  require grouping.have_days(indexes, windows_of(jobs, setup))
   require every k in 0..groups.size { groups[k] == indexes[k].map(i => jobs[i]) }
 
   claim shares_out(groups, jobs)
-  claim every group in groups { fits_a_sheet(group, paper) }
+  claim every group in groups { fits_a_sheet(group, paper, setup) }
   claim groups.sum(group => tariff.shared_sheets(group, paper, setup))
     == indexes.sum(group => grouping.length_of(group, needs, paper.positions) + setup.sheets)
 
@@ -97,6 +112,18 @@ proof fn looked_up(
       groups[k].count_of(job) == indexes[k].sum(i => Int(jobs.get(i) == job))
     }
   }
+}
+
+proof fn groups_fit_ample_stock(groups: [List<Job>], jobs: [Job], paper: Paper, setup: Setup) {
+  require shares_out(groups, jobs), every group in groups { group.size > 0 }
+  claim groups.sum(group => tariff.shared_sheets(group, paper, setup))
+    <= tariff.ample_stock(jobs, setup)
+
+  prove every group in groups {
+    tariff.shared_sheets(group, paper, setup) <= tariff.ample_stock(group, setup)
+  }
+
+  counting.sum_by_parts(groups, jobs, job => job.exact_need() + setup.sheets)
 }
 
 proof fn route_fits_ample_stock(

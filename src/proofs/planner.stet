@@ -3,6 +3,10 @@ part of planner
 
 spec fn title_count(planned: [Run]) -> Int { planned.sum(run => run.titles.size) }
 
+spec fn can_queue(jobs: [Job], paper: Paper) -> Bool {
+  every job in jobs { job.paper == paper.name and not job.is_late() }
+}
+
 // The runs print the front of the queue from the stock, which has run out for the job after that.
 spec fn serves_front(planned: [Run], queue: [Job], paper: Paper, setup: Setup) -> Bool {
   count = title_count(planned)
@@ -27,8 +31,8 @@ proof fn alone_is_shortest(job: Job, paper: Paper, setup: Setup) {
 }
 
 proof fn reordering_changes_nothing(a: [Job], b: [Job], paper: Paper, setup: Setup) {
-  require is_permutation(a, b), can_share(b, paper)
-  claim can_share(a, paper)
+  require is_permutation(a, b), can_share(b, paper, setup)
+  claim can_share(a, paper, setup)
   claim tariff.shared_sheets(a, paper, setup) == tariff.shared_sheets(b, paper, setup)
   claim a.sum(job => tariff.lone_sheets(job, paper, setup))
     == b.sum(job => tariff.lone_sheets(job, paper, setup))
@@ -81,7 +85,7 @@ proof fn front_is_fair(
 ) {
   require serves_front(planned, queue, paper, setup), is_in_line(queue, listed)
   require ran_out.map(waiting => waiting.job) == queue[title_count(planned)..]
-  require every waiting in set_aside { waiting.reason is :exceeds_stock }
+  require every waiting in set_aside { waiting.reason is not :paper_ran_out }
   require every waiting in ran_out { waiting.reason is :paper_ran_out }
   claim promises.prints_urgent_first(listed, planned, set_aside + ran_out)
   claim promises.waits_only_for_paper(listed, planned, set_aside + ran_out, paper, setup)
@@ -99,16 +103,16 @@ proof fn none_is_lost(
   set_aside: [Postponed],
   ran_out: [Postponed],
   queue: [Job],
-  too_large: [Job],
+  kept_out: [Job],
   jobs: [Job],
   paper: Paper,
   setup: Setup,
 ) {
   require serves_front(planned, queue, paper, setup)
   require ran_out.map(waiting => waiting.job) == queue[title_count(planned)..]
-  require set_aside.map(waiting => waiting.job) == too_large
+  require set_aside.map(waiting => waiting.job) == kept_out
   require every job: Job {
-    too_large.count_of(job) + queue.count_of(job) == jobs.count_of(job)
+    kept_out.count_of(job) + queue.count_of(job) == jobs.count_of(job)
   }
 
   claim promises.accounts_for(jobs, planned, set_aside + ran_out)
@@ -117,7 +121,7 @@ proof fn none_is_lost(
   prove every job: Job {
     times_printed(planned, job) + times_postponed(set_aside + ran_out, job) == jobs.count_of(job)
   } by {
-    prove times_postponed(set_aside, job) == too_large.count_of(job)
+    prove times_postponed(set_aside, job) == kept_out.count_of(job)
     prove times_postponed(ran_out, job) == queue[count..].count_of(job)
   }
 }

@@ -23,7 +23,7 @@ spec fn cents_for(group: [Job], paper: Paper, setup: Setup) -> Int {
 }
 
 spec fn none_ran_out(postponed: [Postponed]) -> Bool {
-  every waiting in postponed { waiting.reason is :exceeds_stock }
+  every waiting in postponed { waiting.reason is not :paper_ran_out }
 }
 
 spec fn follows_ample_plan(
@@ -63,6 +63,7 @@ spec fn follows_ample_choice(
   is_ample = paper.stock >= tariff.ample_stock(queue, setup)
   floor = tariff.floor_sheets(queue, paper, setup)
   if paper.stock < floor { return not is_ample }
+  if not packing.none_is_late(queue) { return false }
 
   choice =
     Search.new(queue, unlimited(paper), setup).cheapest(Int.max_value()) else return not is_ample
@@ -135,7 +136,7 @@ proof fn floor_is_below_runs(planned: [Run], jobs: [Job], paper: Paper, setup: S
 
 proof fn floor_is_below_groups(groups: [List<Job>], jobs: [Job], paper: Paper, setup: Setup) {
   require counting.shares_out(groups, jobs),
-    every group in groups { packing.fits_a_sheet(group, paper) }
+    every group in groups { packing.fits_a_sheet(group, paper, setup) }
   claim tariff.floor_sheets(jobs, paper, setup)
     <= groups.sum(group => sheets_for(group, paper, setup))
 
@@ -147,7 +148,7 @@ proof fn floor_is_below_groups(groups: [List<Job>], jobs: [Job], paper: Paper, s
 }
 
 proof fn groups_hold_their_copies(groups: [List<Job>], paper: Paper, setup: Setup) {
-  require every group in groups { packing.fits_a_sheet(group, paper) }
+  require every group in groups { packing.fits_a_sheet(group, paper, setup) }
   claim groups.sum(group => group.sum(_ => 1)) <= groups.size * paper.positions
   claim groups.sum(group => group.sum(job => job.exact_need()))
     <= (groups.sum(group => sheets_for(group, paper, setup)) - groups.size * setup.sheets)
@@ -160,7 +161,7 @@ proof fn groups_hold_their_copies(groups: [List<Job>], paper: Paper, setup: Setu
 }
 
 proof fn group_holds_its_copies(group: [Job], paper: Paper, setup: Setup) {
-  require packing.fits_a_sheet(group, paper)
+  require packing.fits_a_sheet(group, paper, setup)
   claim group.sum(job => job.exact_need())
     <= (sheets_for(group, paper, setup) - setup.sheets) * paper.positions
 
@@ -180,8 +181,8 @@ proof fn apart_holds_the_copies(jobs: [Job], paper: Paper, setup: Setup) {
 }
 
 proof fn ample_stock_prints_any_job(jobs: [Job], paper: Paper, setup: Setup) {
-  require paper.stock >= tariff.ample_stock(jobs, setup)
-  claim printable(jobs, paper, setup) == jobs
+  require paper.stock >= tariff.ample_stock(on_time(jobs), setup)
+  claim printable(jobs, paper, setup) == on_time(jobs)
 }
 
 proof fn covered_queue_is_printed(
@@ -196,7 +197,7 @@ proof fn covered_queue_is_printed(
   require is_served(first, ample, before.runs, before.postponed),
     is_served(second, bought, after.runs, after.postponed)
   require printable(jobs_on(second.jobs, bought), bought, second.setup)
-    == jobs_on(first.jobs, ample)
+    == on_time(jobs_on(first.jobs, ample))
   claim if bought.stock >= total_sheets(runs_on(before.runs, ample)) {
     none_ran_out(postponed_on(after.postponed, bought))
       and total_cents(runs_on(after.runs, bought)) <= total_cents(runs_on(before.runs, ample))
@@ -204,7 +205,8 @@ proof fn covered_queue_is_printed(
 
   jobs = jobs_on(first.jobs, ample)
   ample_stock_prints_any_job(jobs, ample, first.setup)
-  prove tariff.ample_stock(by_urgency(jobs), first.setup) == tariff.ample_stock(jobs, first.setup)
+  prove tariff.ample_stock(by_urgency(on_time(jobs)), first.setup)
+    == tariff.ample_stock(on_time(jobs), first.setup)
 }
 
 proof fn covered_list_is_printed(
@@ -218,9 +220,9 @@ proof fn covered_list_is_printed(
   require promises.is_restocked(first, ample, second, bought)
   require is_served(first, ample, before.runs, before.postponed),
     is_served(second, bought, after.runs, after.postponed)
-  require jobs_on(second.jobs, bought) == jobs_on(first.jobs, ample)
+  require on_time(jobs_on(second.jobs, bought)) == on_time(jobs_on(first.jobs, ample))
   claim if bought.stock >= total_sheets(runs_on(before.runs, ample)) {
-    postponed_on(after.postponed, bought).is_empty()
+    (every waiting in postponed_on(after.postponed, bought) { waiting.job.is_late() })
       and total_cents(runs_on(after.runs, bought)) <= total_cents(runs_on(before.runs, ample))
   }
 
@@ -236,7 +238,7 @@ proof fn covered_list_is_printed(
 
     covered_queue_is_printed(first, ample, before, second, bought, after)
     none_is_set_aside(
-      jobs,
+      jobs_on(second.jobs, bought),
       runs_on(after.runs, bought),
       postponed_on(after.postponed, bought),
       bought,
@@ -253,15 +255,15 @@ proof fn none_is_set_aside(
   setup: Setup,
 ) {
   require serves(jobs, planned, postponed, paper, setup), none_ran_out(postponed)
-  require every job in jobs { tariff.lone_sheets(job, paper, setup) <= paper.stock }
-  claim postponed.is_empty()
+  require every job in on_time(jobs) { tariff.lone_sheets(job, paper, setup) <= paper.stock }
+  claim every waiting in postponed { waiting.job.is_late() }
 
-  if postponed.first() is some(waiting) {
+  if postponed.first_where(one => not one.job.is_late()) is some(waiting) {
     prove times_postponed(postponed, waiting.job) > 0 and times_printed(planned, waiting.job) >= 0
   }
 }
 
-// Every job is in some run, which takes no fewer sheets than that job would alone.
+// Every job that isn't late is in some run, which takes no fewer sheets than that job would alone.
 proof fn ample_plan_covers_each_job(
   jobs: [Job],
   planned: [Run],
@@ -271,17 +273,21 @@ proof fn ample_plan_covers_each_job(
 ) {
   require serves(jobs, planned, postponed, paper, setup),
     follows_ample_plan(jobs, planned, postponed, paper, setup)
-  require paper.stock >= tariff.ample_stock(jobs, setup)
-  claim every job in jobs {
+  require paper.stock >= tariff.ample_stock(on_time(jobs), setup)
+  claim every job in on_time(jobs) {
     tariff.lone_sheets(job, paper, setup) <= total_sheets(planned)
   }
 
-  prove tariff.ample_stock(by_urgency(jobs), setup) == tariff.ample_stock(jobs, setup)
+  ample_stock_prints_any_job(jobs, paper, setup)
+  prove tariff.ample_stock(by_urgency(on_time(jobs)), setup)
+    == tariff.ample_stock(on_time(jobs), setup)
 
   none_is_set_aside(jobs, planned, postponed, paper, setup)
-  prove every job in jobs {
+  prove every job in on_time(jobs) {
     tariff.lone_sheets(job, paper, setup) <= total_sheets(planned)
   } by {
+    prove jobs.has(job) and not job.is_late()
+    prove times_postponed(postponed, job) == 0
     printed_job_is_covered(job, planned, paper, setup)
   }
 }

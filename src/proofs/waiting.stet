@@ -16,7 +16,7 @@ spec fn are_best_for(queue: List<Job>, planned: [Run], paper: Paper, setup: Setu
   opaque
 
   queue.size <= 1 << 48
-    and (every job in queue { job.paper == paper.name })
+    and (can_queue(queue, paper))
     and best_runs(queue, paper, setup) returns _
     and is_permutation(planned, best_runs(queue, paper, setup))
 }
@@ -30,7 +30,7 @@ fn options_without_last(
   setup: Setup,
 ) -> List<List<Run>>? {
   proved require queue.size > 0 and is_search_of(search, queue, paper, setup)
-  proved require every job in queue { job.paper == paper.name }
+  proved require can_queue(queue, paper)
 
   others = queue[..queue.size - 1]
   options(others, Search.reusing(others, search, search), paper, setup)
@@ -53,7 +53,7 @@ proof fn options_agree(
   setup: Setup,
 ) {
   require 0 < queue.size <= most_to_step_through, others == queue[..queue.size - 1]
-  require every job in queue { job.paper == paper.name }
+  require can_queue(queue, paper)
   require is_search_of(fewer, others, paper, setup), is_search_of(search, queue, paper, setup)
   claim if options(others, fewer, paper, setup) returns before
       and options(queue, search, paper, setup) returns after {
@@ -68,7 +68,7 @@ proof fn options_agree(
 
 proof fn last_job_changes_nothing(others: List<Job>, queue: List<Job>, paper: Paper, setup: Setup) {
   require 0 < queue.size <= most_to_step_through, others == queue[..queue.size - 1]
-  require every job in queue { job.paper == paper.name }
+  require can_queue(queue, paper)
   claim if best_runs(others, paper, setup) returns before
       and best_runs(queue, paper, setup) returns after {
     title_count(after) == queue.size or after == before
@@ -151,11 +151,16 @@ proof fn listing_adds_none(jobs: [Job], paper: Paper, setup: Setup) {
     listed_on(jobs, paper, setup).count_of(job) <= jobs.count_of(job)
   }
 
-  claim every job in listed_on(jobs, paper, setup) { jobs.has(job) and job.paper == paper.name }
-  claim listed_on(jobs, paper, setup).size <= jobs.count(job => job.paper == paper.name)
+  claim every job in listed_on(jobs, paper, setup) {
+    jobs.has(job) and job.paper == paper.name and not job.is_late()
+  }
+
+  claim listed_on(jobs, paper, setup).size
+    <= jobs.count(job => job.paper == paper.name and not job.is_late())
 }
 
-// Leaving out the other papers' jobs, and those that are too large, keeps the added job last.
+// Leaving out the other papers' jobs, and those that are late or too large, keeps the added job
+// last.
 proof fn added_job_stays_last(
   earlier: [Job],
   added: Job,
@@ -173,6 +178,18 @@ proof fn added_job_stays_last(
   claim goes_before(job, added, kept_earlier + [added] + kept_later)
 }
 
+spec fn is_last_of_few(added: Job, others: [Job], all: [Job]) -> Bool {
+  others.count(job => is_rival(job, added)) < most_to_step_through
+    and every job in others { not is_rival(job, added) or goes_before(job, added, all) }
+}
+
+proof fn late_job_is_not_printed(planned: [Run], job: Job) {
+  require job.is_late()
+  claim times_printed(planned, job) == 0
+
+  prove every run in planned { not jobs_in(run).has(job) }
+}
+
 proof fn papers_agree(
   earlier: [Job],
   added: Job,
@@ -184,9 +201,7 @@ proof fn papers_agree(
 ) {
   spec all = earlier + [added] + later
 
-  require has_no_repeats(all),
-    (earlier + later).count(job => job.paper == added.paper) < most_to_step_through
-  require every job in earlier + later { job.paper != added.paper or goes_before(job, added, all) }
+  require has_no_repeats(all), added.is_late() or is_last_of_few(added, earlier + later, all)
   require are_best_runs(jobs_on(earlier + later, paper), before, paper, setup)
   require are_best_runs(jobs_on(all, paper), after, paper, setup), times_printed(after, added) == 0
 
@@ -196,8 +211,11 @@ proof fn papers_agree(
   (fewer, listed) = (listed_on(earlier + later, paper, setup), listed_on(all, paper, setup))
   listing_joins(earlier, later, paper, setup)
   listing_joins(earlier, [added], paper, setup)
+  listing_joins(earlier + [added], later, paper, setup)
   listing_adds_none(earlier + later, paper, setup)
-  if added.paper == paper.name and tariff.lone_sheets(added, paper, setup) <= paper.stock {
+  if added.paper == paper.name
+      and not added.is_late()
+      and tariff.lone_sheets(added, paper, setup) <= paper.stock {
     prove listed_on([added], paper, setup) == [added]
     prove all.count_of(added) == earlier.count_of(added) + 1 + later.count_of(added)
     prove not earlier.has(added) and not later.has(added)
@@ -207,15 +225,18 @@ proof fn papers_agree(
     }
 
     added_job_is_last(kept_earlier, added, kept_later, by_urgency(fewer), by_urgency(listed))
+    prove fewer.size < most_to_step_through
     queues_agree(by_urgency(fewer), before, added, by_urgency(listed), after, paper, setup)
+    prove is_permutation(after, before)
   } else {
+    prove listed_on([added], paper, setup).is_empty()
     prove listed == fewer
   }
 }
 
 proof fn plans_agree(first: Order, before: Plan, added: Job, at: Int, second: Order, after: Plan) {
-  require promises.adds_least_urgent(first, added, at, second), second.is_consistent()
-  require first.jobs.count(job => job.paper == added.paper) < most_to_step_through
+  require promises.adds_job(first, added, at, second), second.is_consistent()
+  require added.is_late() or is_last_of_few(added, first.jobs, second.jobs)
   require promises.are_kept(first, before), promises.are_kept(second, after)
   require every paper in first.papers { is_served(first, paper, before.runs, before.postponed) }
   require every paper in second.papers { is_served(second, paper, after.runs, after.postponed) }

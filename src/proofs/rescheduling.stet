@@ -1,0 +1,96 @@
+// Why rescheduling keeps every job, in runs that a day suits.
+part of rescheduling
+
+pub spec fn fit_sheets(groups: [List<Job>], paper: Paper, setup: Setup) -> Bool {
+  every group in groups { fits_a_sheet(group, paper, setup) }
+}
+
+pub spec fn sheets_of(groups: [List<Job>], paper: Paper, setup: Setup) -> Int {
+  groups.sum(group => tariff.shared_sheets(group, paper, setup))
+}
+
+spec fn times_in(groups: [List<Job>], job: Job) -> Int { groups.sum(group => group.count_of(job)) }
+
+pub spec fn have_same_jobs(a: [List<Job>], b: [List<Job>]) -> Bool {
+  every job: Job { times_in(a, job) == times_in(b, job) }
+}
+
+spec fn are_alike(groups: [List<Job>]) -> Bool {
+  every group in groups {
+    every job in group { groups[0].size > 0 and job.finish == groups[0][0].finish }
+  }
+}
+
+spec fn are_numbered(
+  groups: [List<Job>],
+  indexes: [List<Size>],
+  jobs: [Job],
+  positions: Int,
+) -> Bool {
+  divides(indexes, jobs.size, positions)
+    and groups.size == indexes.size
+    and (every job in jobs {
+      any group in groups { group.has(job) }
+    })
+    and every k in 0..groups.size {
+      groups[k].size == indexes[k].size
+        and every i in 0..groups[k].size { jobs.get(indexes[k][i]) == groups[k][i] }
+    }
+}
+
+proof fn indexes_have_days(
+  groups: [List<Job>],
+  indexes: [List<Size>],
+  jobs: [Job],
+  paper: Paper,
+  setup: Setup,
+) {
+  require are_numbered(groups, indexes, jobs, paper.positions), fit_sheets(groups, paper, setup)
+  claim have_days(indexes, packing.windows_of(jobs, setup))
+}
+
+proof fn chunks_add_up(groups: [List<Job>], chunks: [List<List<Job>>], paper: Paper, setup: Setup) {
+  require identical(chunks.flat_map(chunk => chunk), groups)
+  claim every job: Job {
+    chunks.sum(chunk => times_in(chunk, job)) == times_in(groups, job)
+  }
+
+  claim chunks.sum(chunk => sheets_of(chunk, paper, setup)) == sheets_of(groups, paper, setup)
+
+  sum_by_pieces(groups, chunks, group => tariff.shared_sheets(group, paper, setup))
+  prove every job: Job {
+    chunks.sum(chunk => times_in(chunk, job)) == times_in(groups, job)
+  } by {
+    sum_by_pieces(groups, chunks, group => group.count_of(job))
+  }
+}
+
+// What the exchanges keep of the indexes, they keep of the jobs that those stand for.
+proof fn regrouping_is_no_worse(
+  now: [List<Job>],
+  indexes: [List<Size>],
+  before: [List<Job>],
+  indexes_before: [List<Size>],
+  jobs: [Job],
+  paper: Paper,
+  setup: Setup,
+) {
+  require are_numbered(before, indexes_before, jobs, paper.positions), jobs.size <= 1 << 48
+  require fit_sheets(before, paper, setup), are_alike(before)
+  require is_no_worse(indexes, indexes_before, tariff.needs_of(jobs), paper.positions)
+  require have_days(indexes, packing.windows_of(jobs, setup)), now.size == indexes.size
+  require every k in 0..now.size { now[k] == indexes[k].map(i => jobs[i]) }
+  claim fit_sheets(now, paper, setup) and have_same_jobs(now, before)
+  claim sheets_of(now, paper, setup) <= sheets_of(before, paper, setup)
+
+  indexes_have_days(before, indexes_before, jobs, paper, setup)
+  packing.looked_up(before, indexes_before, jobs, paper, setup)
+  packing.looked_up(now, indexes, jobs, paper, setup)
+  exchanges.takes_no_more_sheets(
+    indexes,
+    indexes_before,
+    tariff.needs_of(jobs),
+    paper.positions,
+    setup.sheets,
+  )
+}
