@@ -34,4 +34,4 @@ None.
 - Runs, the titles in a run, and postponed jobs are listed by deadline.
 - `Run.of` takes its jobs as they're given, so a job that's passed twice is printed and charged twice.
 - Names are compared exactly, so "Gloss" and "gloss" don't share a sheet.
-- An order is refused whole if it has a repeated title or paper, a job on an unlisted paper, a blank name, an unknown field, a quantity or positions below 1, a negative number, a price with a part of a cent, or sums too large for 64 bits.
+- An order is refused whole if it has a repeated title or paper, a job on an unlisted paper, a blank name, an unknown field, a quantity or positions below 1, a negative number, a price with a part of a cent, or sums too large for 64 bits. Jobs with late artwork are checked like the others.
