@@ -110,7 +110,6 @@ fn cut_up_one_finish(jobs: [Job], setup: Setup) -> List<List<Job>> {
   days = calendar.cut_by_day(jobs, setup)
   proof counting.parts_have_no_others(days, jobs)
   for i, day in days {
-    invariant every part in all { fits_a_batch(part, setup) }
     invariant every job: Job {
       all.sum(part => part.count_of(job)) == days[..i].sum(done => done.count_of(job))
     }
@@ -139,8 +138,6 @@ fn cut_by_size(jobs: [Job], setup: ProofOnly<Setup>) -> List<List<Job>> {
       all.sum(done => done.count_of(job)) + _rest.remaining().sum(later => later.count_of(job))
         == jobs.count_of(job)
     }
-
-    invariant every done in all { fits_a_batch(done, setup) }
 
     prove every job in part { jobs.has(job) }
     prove has_one_finish(part) and 0 < part.size <= most_in_batch and part.size <= jobs.size

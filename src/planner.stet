@@ -186,6 +186,9 @@ fn plan_paper(jobs: [Job], paper: Paper, setup: Setup) -> Plan {
   }
 
   prove every waiting in set_aside + ran_out { promises.is_explained(waiting, paper, setup) }
+
+  // This links `follows_ample_plan` to what `best_runs` claims.
+  prove none_ran_out(set_aside + ran_out) == (title_count(planned) == queue.size)
   Plan { runs: planned, postponed: set_aside + ran_out }
 }
 

@@ -21,7 +21,6 @@ pub fn improve(groups: [List<Job>], spare: Count, paper: Paper, setup: Setup) ->
   by_finish = groups.chunks_by(group => group[0].finish[..])
   proof chunks_add_up(groups, by_finish, paper, setup)
   for i, alike in by_finish {
-    invariant fit_sheets(all, paper, setup)
     invariant every job: Job {
       times_in(all, job) == by_finish[..i].sum(done => times_in(done, job))
     }

@@ -29,7 +29,6 @@ proof fn none_is_repeated(groups: [List<Size>], at: Int, count: Int, positions: 
   claim has_no_repeats(groups[at])
 
   prove every cover in groups[at] { times_in(groups[at], cover) == 1 } by {
-    prove 0 <= cover < count and times_in(groups[at], cover) >= 1
     counted_once(groups, at, cover, count, positions)
   }
 }
@@ -40,24 +39,4 @@ proof fn counted_once(groups: [List<Size>], at: Int, cover: Int, count: Int, pos
 
   prove groups.sum(group => times_in(group, cover)) == 1
   prove times_in(groups[at], cover) <= groups.sum(group => times_in(group, cover))
-}
-
-pub proof fn takes_no_more_sheets(
-  now: [List<Size>],
-  before: [List<Size>],
-  needs: [Int],
-  positions: Int,
-  setup_sheets: Int,
-) {
-  require is_no_worse(now, before, needs, positions)
-  claim now.sum(group => length_of(group, needs, positions) + setup_sheets)
-    <= before.sum(group => length_of(group, needs, positions) + setup_sheets)
-
-  setups_add_up(now, needs, positions, setup_sheets)
-  setups_add_up(before, needs, positions, setup_sheets)
-}
-
-proof fn setups_add_up(groups: [List<Size>], needs: [Int], positions: Int, setup_sheets: Int) {
-  claim groups.sum(group => length_of(group, needs, positions) + setup_sheets)
-    == total_length(groups, needs, positions) + groups.size * setup_sheets
 }

@@ -83,14 +83,6 @@ proof fn regrouping_is_no_worse(
   claim fit_sheets(now, paper, setup) and have_same_jobs(now, before)
   claim sheets_of(now, paper, setup) <= sheets_of(before, paper, setup)
 
-  indexes_have_days(before, indexes_before, jobs, paper, setup)
   packing.looked_up(before, indexes_before, jobs, paper, setup)
   packing.looked_up(now, indexes, jobs, paper, setup)
-  exchanges.takes_no_more_sheets(
-    indexes,
-    indexes_before,
-    tariff.needs_of(jobs),
-    paper.positions,
-    setup.sheets,
-  )
 }

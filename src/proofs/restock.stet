@@ -297,7 +297,6 @@ proof fn printed_job_is_covered(job: Job, planned: [Run], paper: Paper, setup: S
     every run in planned { run.paper == paper and run.setup == setup }
   claim tariff.lone_sheets(job, paper, setup) <= total_sheets(planned)
 
-  prove any run in planned { jobs_in(run).count_of(job) > 0 }
   prove every run in planned {
     every title in run.titles { tariff.lone_sheets(title.job, paper, setup) <= run.sheets }
   } by {

@@ -217,9 +217,7 @@ proof fn papers_agree(
       and not added.is_late()
       and tariff.lone_sheets(added, paper, setup) <= paper.stock {
     prove listed_on([added], paper, setup) == [added]
-    prove all.count_of(added) == earlier.count_of(added) + 1 + later.count_of(added)
     prove not earlier.has(added) and not later.has(added)
-    prove every job in kept_earlier + kept_later { goes_before(job, added, all) }
     prove every job in kept_earlier + kept_later { goes_before(job, added, listed) } by {
       added_job_stays_last(earlier, added, later, job, paper, setup)
     }
@@ -227,9 +225,7 @@ proof fn papers_agree(
     added_job_is_last(kept_earlier, added, kept_later, by_urgency(fewer), by_urgency(listed))
     prove fewer.size < most_to_step_through
     queues_agree(by_urgency(fewer), before, added, by_urgency(listed), after, paper, setup)
-    prove is_permutation(after, before)
   } else {
-    prove listed_on([added], paper, setup).is_empty()
     prove listed == fewer
   }
 }
@@ -262,11 +258,5 @@ proof fn plans_agree(first: Order, before: Plan, added: Job, at: Int, second: Or
       paper,
       first.setup,
     )
-  }
-
-  prove every run in after.runs + before.runs {
-    after.runs.count_of(run) == before.runs.count_of(run)
-  } by {
-    prove first.papers.has(run.paper)
   }
 }
