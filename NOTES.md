@@ -1,7 +1,7 @@
 # Notes
 
 ## Open questions about the spec
-None.
+- **Who pays when the other titles can't carry a cover that rides along?** The ticket has it pay only for its paper, but SPEC.md says that no title pays more than it would alone, and on some runs both can't hold. On the ticket's Silk, 8,000 copies of A and 1,000 of C cost 479.50 together. If C paid only its 26.87, A would pay 452.63, against 448.75 alone. Rule 4 is kept, and so are the runs: A pays 448.75, and C pays the other 30.75, of which 3.88 shows as setup and waste. Is that how the accounts should book it?
 
 ## Rules that must always hold
 1. Every accepted job gets at least its ordered quantity plus its spoilage allowance, from positions that fit on the sheet.
@@ -15,6 +15,8 @@ None.
 9. The least urgent job on a paper, if it waits, changes nothing for the others: they get the runs and charges that they get without it, and the same ones wait. README.md gives the limit, of 500 other jobs.
 10. Every run has a day on which each of its jobs may be printed: no later than its deadline, no earlier than its `ready`, and at most `days_early` before its deadline.
 11. A job whose artwork is ready after its deadline is never printed, and changes nothing for the others. Rules 8 and 9 hold once such jobs are set aside.
+12. Marking a cover as riding along changes only who pays. The runs, their positions and costs, each title's cost alone and the postponed covers stay the same.
+13. A title that rides along pays only for its own paper, unless every title on its run that doesn't ride along already pays its whole cost alone.
 
 ## Other rules
 - Rule 8 also holds for the jobs that remain once those that the whole stock couldn't print are set aside.
@@ -24,7 +26,8 @@ None.
 - Of the plans that are found for short stock, the one that prints the most jobs is chosen, then the cheapest, and then the one that takes the least paper.
 - In an order with no `ready` and no `days_early`, deadlines only set urgency. If one day suits all of a paper's jobs, they get the runs and charges that they'd get in such an order.
 - First days play no part in urgency. A run is due when its most urgent job is.
-- A `ready` or a `days_early` that's null counts as left out.
+- A `ready` or a `days_early` that's null counts as left out. A null `rides_along` is refused, as a null `spoilage` is.
+- The text marks a cover as riding along only in a run's table, and not in the list of postponed covers.
 - A first day that would fall before 0000-01-01, the earliest date, is that date.
 - A finish has no price. It only decides who may share.
 - A job is printed whole in one run. It's never split between runs, or printed in part.
