@@ -7,6 +7,7 @@ import ./runs { Run, Title }
 
 data TitleRow {
   title: Text,
+  rides_along: Bool?,
   ready: time.Date?,
   deadline: time.Date,
   quantity: Int,
@@ -34,6 +35,7 @@ data RunRow {
 
 data PostponedRow {
   title: Text,
+  rides_along: Bool?,
   ready: time.Date?,
   deadline: time.Date,
   paper: Text,
@@ -83,6 +85,7 @@ fn run_row(run: Run) -> RunRow {
 fn title_row(title: Title) -> TitleRow {
   TitleRow {
     title: title.job.title,
+    rides_along: only_if_true(title.job.rides_along),
     ready: title.job.ready,
     deadline: title.job.deadline,
     quantity: title.job.quantity,
@@ -100,6 +103,7 @@ fn title_row(title: Title) -> TitleRow {
 fn postponed_row(waiting: Postponed) -> PostponedRow {
   PostponedRow {
     title: waiting.job.title,
+    rides_along: only_if_true(waiting.job.rides_along),
     ready: waiting.job.ready,
     deadline: waiting.job.deadline,
     paper: waiting.job.paper,
@@ -111,4 +115,9 @@ fn postponed_row(waiting: Postponed) -> PostponedRow {
 
 fn paper_row(paper: Paper, used: Int) -> PaperRow {
   PaperRow { name: paper.name, stock: paper.stock, used, left: paper.stock - used }
+}
+
+// A field that's none is left out of the document.
+fn only_if_true(flag: Bool) -> Bool? {
+  if flag { true } else { none }
 }

@@ -1,6 +1,6 @@
 import ./orders { Order }
 import ./planner
-import ./samples { board, cover, date, usual_setup }
+import ./samples { board, cover, date, riding, usual_setup }
 
 test "the document has the runs, the postponed jobs and the paper that's left" {
   papers: List<Paper> = [board(5, 1100)]
@@ -42,4 +42,20 @@ test "a run shows its first day, and a cover its `ready`, if they have one" {
   expect compact.contains(`{"title":"A","ready":"2027-02-01","deadline":"2027-03-01",`)
   expect compact.contains(`{"title":"B","deadline":"2027-03-02",`)
   expect compact.contains(`"postponed":[{"title":"C","ready":"2027-02-20","deadline":"2027-03-01",`)
+}
+
+test "only a title or a postponed cover that rides along has `rides_along`" {
+  papers: List<Paper> = [board(5, 1100)]
+  jobs: List<orders.Job> = [
+    cover("A", 1000),
+    riding(cover("B", 900)),
+    cover("C", 5500),
+    riding(cover("D", 5500)),
+  ]
+
+  written = text(planner.plan(Order { setup: usual_setup, papers, jobs }), papers)
+  compact = written.words().list().join("")
+  expect compact.contains(`{"title":"B","rides_along":true,"deadline":"2027-03-01","quantity"`)
+  expect compact.contains(`{"title":"D","rides_along":true,"deadline":"2027-03-01","paper"`)
+  expect compact.count("rides_along") == 2
 }

@@ -105,3 +105,45 @@ test "a bad `ready` or `days_early` is a mistake that names the field" with scen
     expect result.exit_code == 1 and result.stdout == "" and result.stderr.contains(field)
   })
 }
+
+// An order in which C has this value for `rides_along`, or none.
+fn three_covers(rides_along: Str?) -> Text {
+  field = rides_along.map(value => `, "rides_along": ` + value) else ""
+  """
+    \{"setup": \{"cost": 180, "sheets": 250},
+     "papers": [\{"name": "Silk", "positions": 8, "stock": 1000000, "price_per_1000": 215}],
+     "jobs": [
+      \{"title": "A", "paper": "Silk", "finish": "gloss", "quantity": 4000,
+       "deadline": "2027-03-01"},
+      \{"title": "B", "paper": "Silk", "finish": "gloss", "quantity": 3000,
+       "deadline": "2027-03-08"},
+      \{"title": "C", "paper": "Silk", "finish": "gloss", "quantity": 1000,
+       "deadline": "2027-03-15"{field}}]}
+    """
+}
+
+test "a run's table says which title rides along" with scenarios {
+  with_tool(() => {
+    printed = run_command("", input: three_covers("true")).stdout
+    expect printed.contains("\nC (rides along)  2027-03-15")
+    expect printed.count("rides along") == 1
+  })
+}
+
+test "a `rides_along` that's false is the same as none" with scenarios {
+  with_tool(() => {
+    option = each("", "--json")
+    result = run_command(option, input: three_covers("false"))
+    expect result == run_command(option, input: three_covers(none))
+    expect ["185.42", "158.54", "104.79"].all(charge => result.stdout.contains(charge))
+    expect not result.stdout.contains("rides")
+  })
+}
+
+test "a bad `rides_along` is a mistake that names the field" with scenarios {
+  with_tool(() => {
+    result = run_command("", input: three_covers(each(`"yes"`, `"true"`, "1", "0", "null")))
+    expect result.exit_code == 1 and result.stdout == ""
+    expect result.stderr.contains("jobs[2].rides_along")
+  })
+}

@@ -30,7 +30,8 @@ pub data Job {
   quantity: Positive,
   spoilage: Count = 0,  // extra copies, to cover those lost in finishing and binding
   deadline: time.Date,
-  ready: time.Date? = none,  // when its artwork is ready
+  ready: time.Date? = none,   // when its artwork is ready
+  rides_along: Bool = false,  // whether the other titles on its run pay for the setup and waste
 }
 
 pub data Order { setup: Setup, papers: List<Paper>, jobs: List<Job> }

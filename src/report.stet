@@ -24,7 +24,7 @@ fn run_section(number: Int, run: Run) -> Text {
   sheets = run.sheets.with_commas()
   used = run.paper.positions - run.blank_positions()
   rows: List<List<Text>> = run.titles.map(title => [
-    title.job.title,
+    title.job.title + if title.job.rides_along { " (rides along)" } else { "" },
     "{title.job.deadline}",
     title.job.need().with_commas(),
     "{title.positions}",

@@ -22,4 +22,6 @@ pub fn cover(
   Job { title, paper, finish, quantity, spoilage, deadline }
 }
 
+pub fn riding(job: Job) -> Job { Job { ..job, rides_along: true } }
+
 pub fn date(text: Str) -> time.Date { time.Date.parse(text) else panic("{text} isn't a date") }
