@@ -41,11 +41,13 @@ pub fn own_paper_cost(job: Job, paper: Paper) -> Money {
   Money.units(job.need() * paper.price_per_1000.units / paper.positions / 1000)
 }
 
-// The least and the most that a title can be charged.
-pub data Bounds { own_paper: Money, alone: Money } where own_paper <= alone
+// The least and the most that a title can be charged, and whether it's to pay as little as it can.
+pub data Bounds { own_paper: Money, alone: Money, rides_along: Bool } where own_paper <= alone
 
-// Each title pays for its own paper. What's left is setup and waste, which is split in proportion
-// to the setup and waste that each would have had alone.
+// Each title pays for its own paper. What's left is setup and waste, which the titles that don't
+// ride along pay, up to their cost alone. Those that ride along pay any that remains, which is all
+// of it if there are no others. Each part is split in proportion to the setup and waste that its
+// titles would have had alone.
 pub fn split(cost: Money, titles: [Bounds]) -> List<Money> {
   require titles.sum(title => title.own_paper) <= cost <= titles.sum(title => title.alone)
   proved require titles.sum(title => title.own_paper) <= cost <= titles.sum(title => title.alone)
@@ -53,22 +55,44 @@ pub fn split(cost: Money, titles: [Bounds]) -> List<Money> {
   claim result.sum() == cost
   claim every i in 0..titles.size { titles[i].own_paper <= result[i] <= titles[i].alone }
   claim every i in 0..titles.size {
-    tariff.is_in_proportion(
+    tariff.is_fair_share(
       share: result[i].units - titles[i].own_paper.units,
       amount: cost.units - titles.sum(title => title.own_paper.units),
       weight: titles[i].alone.units - titles[i].own_paper.units,
-      whole: titles.sum(title => title.alone.units - title.own_paper.units),
+      rides_along: titles[i].rides_along,
+      leads: titles.sum(title => title.weight_among(riders: false)),
+      riders: titles.sum(title => title.weight_among(riders: true)),
     )
   }
 
   shared = cost - titles.sum(title => title.own_paper)
-  if shared == 0 { return titles.map(title => title.own_paper) }
-
-  weights = titles.map(title => (title.alone - title.own_paper).units)
-  shares =
-    shared.split_by_weights(weights) else impossible("the weights add up to at least `shared`")
+  leads = titles.map(title => title.weight_among(riders: false))
+  riders = titles.map(title => title.weight_among(riders: true))
+  for_leads = min(shared, Money.units(leads.sum()))
+  lead_shares = share_out(for_leads, leads)
+  rider_shares = share_out(shared - for_leads, riders)
 
   var charges = List<Money>()
-  for i, title in titles { charges.push(title.own_paper + shares[i]) }
+  for i, title in titles {
+    charges.push(title.own_paper + lead_shares[i] + rider_shares[i])
+  }
+
   charges
+}
+
+// The cents of setup and waste that the title would have had alone, or 0 if it's of the other kind.
+pub fn Bounds.weight_among(self, riders: Bool) -> Int {
+  if @rides_along == riders { (@alone - @own_paper).units } else { 0 }
+}
+
+fn share_out(amount: Money, weights: [Int]) -> List<Money> {
+  proved require 0 <= amount.units <= weights.sum() and every weight in weights { weight >= 0 }
+  claim result.size == weights.size and result.sum() == amount
+  claim every i in 0..weights.size { 0 <= result[i].units <= weights[i] }
+  claim every i in 0..weights.size {
+    tariff.is_in_proportion(result[i].units, amount.units, weights[i], weights.sum())
+  }
+
+  if amount == 0 { return List.filled(weights.size, amount) }
+  amount.split_by_weights(weights) else impossible("the weights add up to at least the amount")
 }

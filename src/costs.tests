@@ -11,7 +11,11 @@ test "a part of a cent is rounded up for a run, and down for a title's own paper
   expect own_paper_cost(cover("A", 12), paper) == 0.25
 }
 
-fn between(own_paper: Money, alone: Money) -> Bounds { Bounds { own_paper, alone } }
+fn between(own_paper: Money, alone: Money, rides_along: Bool = false) -> Bounds {
+  Bounds { own_paper, alone, rides_along }
+}
+
+fn rider(own_paper: Money, alone: Money) -> Bounds { between(own_paper, alone, rides_along: true) }
 
 expect split(300, [between(150, 250), between(50, 150)]) == [200, 100]
 expect split(40, [between(0, 90), between(0, 30)]) == [30, 10]
@@ -20,6 +24,21 @@ expect split(7, [between(3, 3), between(4, 4)]) == [3, 4]
 
 // The odd cent can't go to a title that's already at its cost alone.
 expect split(0.01, [between(0, 0), between(0, 0.01), between(0, 0.01)]) == [0, 0.01, 0]
+
+// Nor does it go to a title that rides along.
+expect split(1.01, [rider(1, 9), between(0, 1), between(0, 1)]) == [1, 0.01, 0]
+
+test "titles that ride along pay only what the others can't, in proportion" {
+  titles = [rider(10, 40), between(50, 150), rider(5, 15)]
+  expect split(164.99, titles) == [10, 149.99, 5]
+  expect split(165, titles) == [10, 150, 5]
+  expect split(165.01, titles) == [10.01, 150, 5]
+  expect split(185, titles) == [25, 150, 10]
+  expect split(205, titles) == [40, 150, 15]
+
+  // This one would have had no setup or waste alone, so it can't pay for any.
+  expect split(8, [between(3, 3), rider(4, 6)]) == [3, 5]
+}
 
 test "a split doesn't overflow when its amounts are huge" {
   huge = between(0, 40_000_000_000_000)

@@ -125,7 +125,8 @@ fn three_covers(rides_along: Str?) -> Text {
 test "a run's table says which title rides along" with scenarios {
   with_tool(() => {
     printed = run_command("", input: three_covers("true")).stdout
-    expect printed.contains("\nC (rides along)  2027-03-15")
+    row = printed.lines().first_where(line => line.starts_with("C (rides along)  2027-03-15"))
+    expect row?.words().list().last_items(4).join(" ") == "26.87 0.00 26.87 260.63"
     expect printed.count("rides along") == 1
   })
 }

@@ -22,6 +22,11 @@ pub fn Title.surplus(self) -> Int { @copies - @job.need() }
 
 pub fn Title.setup_and_waste(self) -> Money { @charge - @own_paper }
 
+// The cents of setup and waste that it would have had alone, or 0 if it's of the other kind.
+spec fn Title.weight_among(self, riders: Bool) -> Int {
+  if @job.rides_along == riders { @cost_alone.units - @own_paper.units } else { 0 }
+}
+
 // Only `lay_out` can make one, so the claims below hold for every run in every plan.
 pub type Run {
   pub readonly paper: Paper,
@@ -66,13 +71,16 @@ pub type Run {
     title.own_paper.units == tariff.own_paper_cents(title.job, @paper)
   }
 
-  // The setup and waste are split in proportion to what each title would have had alone.
+  // The setup and waste are split in proportion to what each title would have had alone, among the
+  // titles that don't ride along. Those that do split only what the others can't pay.
   claim every title in @titles {
-    tariff.is_in_proportion(
+    tariff.is_fair_share(
       share: title.charge.units - title.own_paper.units,
       amount: @cost.units - @titles.sum(other => other.own_paper.units),
       weight: title.cost_alone.units - title.own_paper.units,
-      whole: @titles.sum(other => other.cost_alone.units - other.own_paper.units),
+      rides_along: title.job.rides_along,
+      leads: @titles.sum(other => other.weight_among(riders: false)),
+      riders: @titles.sum(other => other.weight_among(riders: true)),
     )
   }
 
@@ -135,6 +143,7 @@ pub fn lay_out(jobs: [Job], paper: Paper, setup: Setup) -> Run fails Refusal {
   bounds = jobs.map(job => Bounds {
     own_paper: own_paper_cost(job, paper),
     alone: cost_alone(job, paper, setup),
+    rides_along: job.rides_along,
   })
 
   if cost > bounds.sum(title => title.alone) { fail :dearer_than_alone }

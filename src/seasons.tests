@@ -202,6 +202,6 @@ test "drawn seasons cost less than by hand" {
 }
 
 // Each run's titles and their charges, as in "A 197.50, B 143.75".
-fn charges(plan: Plan) -> List<Text> {
+pub fn charges(plan: Plan) -> List<Text> {
   plan.runs.map(run => run.titles.map(title => "{title.job.title} {title.charge}").join(", "))
 }

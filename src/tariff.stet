@@ -60,6 +60,25 @@ pub spec fn own_paper_cents(job: Job, paper: Paper) -> Int {
   job.exact_need() * paper.price_per_1000.units / (1000 * paper.positions)
 }
 
+// A title's share of a run's setup and waste, which come to `amount`. Its weight is the setup and
+// waste that it would have had alone. The weights of the titles that ride along add up to `riders`,
+// and the others' to `leads`. The riders only share what the leads couldn't pay within their cost
+// alone.
+pub spec fn is_fair_share(
+  share: Int,
+  amount: Int,
+  weight: Int,
+  rides_along: Bool,
+  leads: Int,
+  riders: Int,
+) -> Bool {
+  if rides_along {
+    is_in_proportion(share, max(amount - leads, 0), weight, riders)
+  } else {
+    is_in_proportion(share, min(amount, leads), weight, leads)
+  }
+}
+
 // A share is less than a cent away from the amount's exact part `weight / whole`.
 pub spec fn is_in_proportion(share: Int, amount: Int, weight: Int, whole: Int) -> Bool {
   opaque
