@@ -177,6 +177,7 @@ test "an order that's only just small enough to be accepted gets a plan" (seed: 
     order = larger
   }
 
+  for edit job in order.jobs { job.rides_along = rng.below(3) == 0 }
   in_full = plan(order)
   expect in_full.postponed.is_empty() and in_full.cost() <= in_full.cost_alone()
 

@@ -1,9 +1,12 @@
 // Plans orders in which some covers ride along.
+import random
 import ./json_report
-import ./orders { Count, Job, Positive }
+import ./orders { Count, Job, Money, Order, Positive }
+import ./planner
+import ./plans { Postponed }
 import ./report
-import ./restock { plan_on_silk, silk, silk_setup, waiting }
-import ./runs { Run }
+import ./restock { drawn_dated_order, plan_on_silk, silk, silk_setup, waiting }
+import ./runs { Run, Title }
 import ./samples { cover, date, riding }
 import ./seasons { charges }
 
@@ -60,4 +63,81 @@ test "no title pays more than it would alone so that another can ride along" {
   expect charges(plan) == ["A 448.75, C 30.75"]
   expect plan.runs[0].titles.map(title => (title.setup_and_waste(), title.cost_alone))
     == [(233.75, 448.75), (3.88, 260.63)]
+}
+
+fn waste_alone(title: Title) -> Int { (title.cost_alone - title.own_paper).units }
+
+// Deals some cents among the titles of one kind: whole cents first, and then one more to each of
+// those that lost the most, the earliest first. It calls nothing of costs.stet's.
+fn deal(edit cents: List<Int>, amount: Int, titles: [Title], riders: Bool) {
+  if amount == 0 { return }
+
+  payers = List.filled_by(titles.size, i => i).filter(i => titles[i].job.rides_along == riders)
+  whole = payers.sum(i => waste_alone(titles[i]))
+  var odd = amount
+  for i in payers {
+    share = amount * waste_alone(titles[i]) / whole
+    cents[i] += share
+    odd -= share
+  }
+
+  for i in payers.sorted_by(i => -(amount * waste_alone(titles[i]) % whole))[..odd] {
+    cents[i] += 1
+  }
+}
+
+// The charges as the ticket words them, and then mended if a title would pay more than alone.
+fn model_charges(run: Run) -> List<Money> {
+  var cents = run.titles.map(title => title.own_paper.units)
+  all_ride = run.titles.all(title => title.job.rides_along)
+  payers = run.titles.filter(title => title.job.rides_along == all_ride)
+  rest = run.cost.units - cents.sum()
+  if rest <= payers.sum(waste_alone) {
+    deal(edit cents, rest, run.titles, riders: all_ride)
+  } else {
+    for i, title in run.titles {
+      if not title.job.rides_along { cents[i] = title.cost_alone.units }
+    }
+
+    deal(edit cents, run.cost.units - cents.sum(), run.titles, riders: true)
+  }
+
+  cents.map(amount => Money.units(amount))
+}
+
+fn unmarked(job: Job) -> Job { Job { ..job, rides_along: false } }
+
+fn without_charges(run: Run) -> List<Title> {
+  run.titles.map(title => Title { ..title, job: unmarked(title.job), charge: 0 })
+}
+
+test "marking covers changes only who pays, and they pay what the model says" (seed: u32) {
+  set_time_limit(120s)
+  var rng = random.new(seed)
+  var order = drawn_dated_order(edit rng)
+  if rng.below(2) == 0 { order.jobs.truncate(1 + rng.below(12)) }
+  if rng.below(2) == 0 {
+    order.setup.days_early = none
+    for edit job in order.jobs { job.ready = none }
+  }
+
+  used = planner.plan(order).sheets_used(order.papers[0])
+  order.papers[0].stock = used * (70 + rng.below(60)) / 100
+  before = planner.plan(order)
+
+  quarters = 1 + rng.below(4)
+  for edit job in order.jobs { job.rides_along = rng.below(4) < quarters }
+  after = planner.plan(order)
+
+  expect after.runs.map(without_charges) == before.runs.map(without_charges)
+  expect after.postponed.map(one => Postponed { ..one, job: unmarked(one.job) }) == before.postponed
+  for i, run in after.runs {
+    expect (run.sheets, run.cost) == (before.runs[i].sheets, before.runs[i].cost)
+    expect run.titles.all(title => title.charge <= title.cost_alone)
+  }
+
+  for run in before.runs + after.runs {
+    expect run.titles.map(title => title.charge) == model_charges(run)
+    expect Run.of(run.jobs(), run.paper, run.setup) == run
+  }
 }
