@@ -44,6 +44,21 @@ pub fn own_paper_cost(job: Job, paper: Paper) -> Money {
 // The least and the most that a title can be charged, and whether it's to pay as little as it can.
 pub data Bounds { own_paper: Money, alone: Money, rides_along: Bool } where own_paper <= alone
 
+pub fn bounds_for(jobs: [Job], paper: Paper, setup: Setup) -> List<Bounds> {
+  claim result.size == jobs.size
+  claim every i in 0..jobs.size {
+    result[i].own_paper.units == tariff.own_paper_cents(jobs[i], paper)
+      and result[i].alone.units == tariff.lone_cents(jobs[i], paper, setup)
+      and result[i].rides_along == jobs[i].rides_along
+  }
+
+  jobs.map(job => Bounds {
+    own_paper: own_paper_cost(job, paper),
+    alone: cost_alone(job, paper, setup),
+    rides_along: job.rides_along,
+  })
+}
+
 // Each title pays for its own paper. What's left is setup and waste, which the titles that don't
 // ride along pay, up to their cost alone. Those that ride along pay any that remains, which is all
 // of it if there are no others. Each part is split in proportion to the setup and waste that its
@@ -63,6 +78,12 @@ pub fn split(cost: Money, titles: [Bounds]) -> List<Money> {
       leads: titles.sum(title => title.weight_among(riders: false)),
       riders: titles.sum(title => title.weight_among(riders: true)),
     )
+  }
+
+  claim every i in 0..titles.size {
+    if titles[i].rides_along and result[i] != titles[i].own_paper {
+      every k in 0..titles.size { titles[k].rides_along or result[k] == titles[k].alone }
+    }
   }
 
   shared = cost - titles.sum(title => title.own_paper)
@@ -91,6 +112,10 @@ fn share_out(amount: Money, weights: [Int]) -> List<Money> {
   claim every i in 0..weights.size { 0 <= result[i].units <= weights[i] }
   claim every i in 0..weights.size {
     tariff.is_in_proportion(result[i].units, amount.units, weights[i], weights.sum())
+  }
+
+  claim if amount.units == weights.sum() {
+    every i in 0..weights.size { result[i].units == weights[i] }
   }
 
   if amount == 0 { return List.filled(weights.size, amount) }

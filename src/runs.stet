@@ -1,7 +1,7 @@
 // One run of the press: a sheet's layout, its length and what each title pays.
 import time
 import ./calendar { may_print_on, share_a_day }
-import ./costs { Bounds, cost_alone, own_paper_cost, run_cost }
+import ./costs { run_cost }
 import ./impossible { impossible }
 import ./layout
 import ./orders { Count, Job, Money, Paper, Positive, Setup }
@@ -71,6 +71,13 @@ pub type Run {
     title.own_paper.units == tariff.own_paper_cents(title.job, @paper)
   }
 
+  // A title that rides along pays for no setup or waste while one that doesn't could pay more.
+  claim every rider in @titles {
+    if rider.job.rides_along and rider.charge != rider.own_paper {
+      every other in @titles { other.job.rides_along or other.charge == other.cost_alone }
+    }
+  }
+
   // The setup and waste are split in proportion to what each title would have had alone, among the
   // titles that don't ride along. Those that do split only what the others can't pay.
   claim every title in @titles {
@@ -121,6 +128,34 @@ pub fn Run.of(jobs: [Job], paper: Paper, setup: Setup) -> Run fails Refusal {
   lay_out(jobs, paper, setup)
 }
 
+// Which of a sheet's jobs ride along changes only who pays.
+pub proof fn riding_changes_only_charges(plain: [Job], marked: [Job], paper: Paper, setup: Setup) {
+  require marked.size == plain.size
+  require every i in 0..plain.size {
+    marked[i] == Job { ..plain[i], rides_along: marked[i].rides_along }
+  }
+
+  claim if Run.of(plain, paper, setup) returns before
+      and Run.of(marked, paper, setup) returns after {
+    after.sheets == before.sheets and after.cost == before.cost and every i in 0..plain.size {
+      after.titles[i]
+        == Title { ..before.titles[i], job: marked[i], charge: after.titles[i].charge }
+    }
+  }
+
+  prove tariff.needs_of(marked) == tariff.needs_of(plain)
+
+  if Run.of(plain, paper, setup) returns before and Run.of(marked, paper, setup) returns after {
+    prove after.impressions == before.impressions
+    prove every i in 0..plain.size {
+      before.titles[i].job == plain[i] and after.titles[i].job == marked[i]
+    }
+
+    prove every i in 0..plain.size { after.titles[i].positions == before.titles[i].positions }
+    prove every i in 0..plain.size { after.titles[i].cost_alone == before.titles[i].cost_alone }
+  }
+}
+
 // The same, for jobs whose amounts have been checked already.
 pub fn lay_out(jobs: [Job], paper: Paper, setup: Setup) -> Run fails Refusal {
   claim if succeeds { result.paper == paper and result.setup == setup }
@@ -140,12 +175,7 @@ pub fn lay_out(jobs: [Job], paper: Paper, setup: Setup) -> Run fails Refusal {
   impressions = layout.shortest_run(needs, paper.positions)
   sheets = impressions + setup.sheets
   cost = run_cost(sheets, paper, setup)
-  bounds = jobs.map(job => Bounds {
-    own_paper: own_paper_cost(job, paper),
-    alone: cost_alone(job, paper, setup),
-    rides_along: job.rides_along,
-  })
-
+  bounds = costs.bounds_for(jobs, paper, setup)
   if cost > bounds.sum(title => title.alone) { fail :dearer_than_alone }
 
   proof own_paper_is_covered(jobs, impressions, paper, setup)
@@ -170,8 +200,10 @@ pub fn lay_out(jobs: [Job], paper: Paper, setup: Setup) -> Run fails Refusal {
   }
 
   prove titles.sum(title => title.own_paper.units) == bounds.sum(title => title.own_paper.units)
-  prove titles.sum(title => title.cost_alone.units - title.own_paper.units)
-    == bounds.sum(title => title.alone.units - title.own_paper.units)
+  prove titles.sum(title => title.weight_among(riders: false))
+    == bounds.sum(title => title.weight_among(riders: false))
+  prove titles.sum(title => title.weight_among(riders: true))
+    == bounds.sum(title => title.weight_among(riders: true))
 
   prove every i in 0..titles.size {
     titles[i].charge == charges[i]
