@@ -46,6 +46,7 @@ fn merged(groups: [List<Job>], edit spare: Count, paper: Paper, setup: Setup) ->
 
   var all = List<List<Job>>()
   for i, group in groups {
+    // The merged runs hold just the jobs of the groups so far.
     invariant fit_sheets(all, paper, setup) and have_same_jobs(all, groups[..i])
     invariant every done in all {
       every job in done { job.finish == groups[0][0].finish }

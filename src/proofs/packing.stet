@@ -119,6 +119,7 @@ proof fn groups_fit_ample_stock(groups: [List<Job>], jobs: [Job], paper: Paper, 
   claim groups.sum(group => tariff.shared_sheets(group, paper, setup))
     <= tariff.ample_stock(jobs, setup)
 
+  // It holds for each group, and so for their sum.
   prove every group in groups {
     tariff.shared_sheets(group, paper, setup) <= tariff.ample_stock(group, setup)
   }
