@@ -1,8 +1,5 @@
 # Notes
 
-## Open questions about the spec
-- **Who pays when the other titles can't carry a cover that rides along?** The ticket has it pay only for its paper, but SPEC.md says that no title pays more than it would alone, and on some runs both can't hold. On the ticket's Silk, 8,000 copies of A and 1,000 of C cost 479.50 together. If C paid only its 26.87, A would pay 452.63, against 448.75 alone. Rule 4 is kept, and so are the runs: A pays 448.75, and C pays the other 30.75, of which 3.88 shows as setup and waste. Is that how the accounts should book it?
-
 ## Rules that must always hold
 1. Every accepted job gets at least its ordered quantity plus its spoilage allowance, from positions that fit on the sheet.
 2. Jobs share a sheet only when their paper and finish match.
