@@ -1,5 +1,6 @@
 import random
 import ./orders { Order }
+import ./planner
 import ./restock { plan_on_silk, silk, silk_setup }
 import ./samples { board, cover, date, usual_setup }
 import ./seasons { charges }
@@ -125,4 +126,22 @@ test "the odd cent goes where it does in a plan, and the titles come back as the
 
   run = Run.of([b, a], silk(1_000_000), silk_setup)
   expect run.titles.map(title => (title.job, title.charge)) == [(b, 224.37), (a, 224.38)]
+}
+
+// The quantities are few, so that shares often tie for an odd cent. No two deadlines are the same,
+// unless the covers need different numbers of copies.
+test "a sheet of a plan, listed in any order, gives each title what the plan does" (seed: u32) {
+  var rng = random.new(seed)
+  jobs = List.filled_by(2 + rng.below(9), i => Job {
+    ..cover("{i}", 1000 * (1 + rng.below(2)), day: 1 + i / 2, spoilage: i % 2),
+    rides_along: rng.below(4) == 0,
+  })
+
+  setup = Setup { cost: Money.units(rng.below(30_000)), sheets: rng.below(300) }
+  paper = Paper { ..board(2 + rng.below(9)), price_per_1000: Money.units(rng.below(40_000)) }
+  for run in planner.plan(Order { setup, papers: [paper], jobs }).runs {
+    var listed = copy run.titles
+    rng.shuffle(edit listed)
+    expect Run.of(listed.map(title => title.job), paper, setup).titles == listed
+  }
 }
