@@ -32,6 +32,7 @@
 - Of two groupings that cost the same before rounding, the one that takes less paper is chosen.
 - A title's cost alone ignores the stock. A postponed job shows its cost alone, but is charged nothing and is left out of the totals.
 - Runs, the titles in a run, and postponed jobs are listed by deadline.
-- `Run.of` takes its jobs as they're given, so a job that's passed twice is printed and charged twice.
+- `Run.of` prints and charges a job twice if it's passed twice.
+- Of two titles with the same right to an odd cent, the more urgent pays it.
 - Names are compared exactly, so "Gloss" and "gloss" don't share a sheet.
 - An order is refused whole if it has a repeated title or paper, a job on an unlisted paper, a blank name, an unknown field, a quantity or positions below 1, a negative number, a price with a part of a cent, or sums too large for 64 bits. Jobs with late artwork are checked like the others.

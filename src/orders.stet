@@ -48,6 +48,10 @@ pub fn Job.need(self) -> Positive {
 // The same for claims, where it can't overflow.
 pub spec fn Job.exact_need(self) -> Int { @quantity + @spoilage }
 
+// Lower is more urgent. Of two jobs that are due on the same day, the smaller goes first, so that
+// more are printed.
+pub fn Job.urgency(self) -> (time.Date, Positive) { (@deadline, @need()) }
+
 // Whether its artwork won't be ready by its deadline, so that no day suits it.
 pub fn Job.is_late(self) -> Bool { @ready is some(ready) and ready > @deadline }
 

@@ -385,11 +385,10 @@ fn run_to_join(planned: [Run], job: Job, left: Count) -> Size? {
   best
 }
 
-// Of two jobs that are due on the same day, the smaller goes first, so that more are printed.
 fn by_urgency(jobs: [Job]) -> List<Job> {
   claim is_permutation(result, jobs) and is_in_line(result, jobs)
 
-  jobs.sorted_by(job => (job.deadline, job.need()))
+  jobs.sorted_by(job => job.urgency())
 }
 
 // How many jobs from the front of the queue the stock is enough for, and the search for those.
@@ -466,7 +465,7 @@ fn runs_for(group: [Job], paper: Paper, setup: Setup) -> List<Run> {
   claim total_cents(result) == cents_for(group, paper, setup)
 
   jobs = by_urgency(group)
-  proof reordering_changes_nothing(jobs, group, paper, setup)
+  proof runs.reordering_changes_nothing(jobs, group, paper, setup)
   run = runs.lay_out(jobs, paper, setup) catch refusal {
     if refusal is not :dearer_than_alone { impossible("the group can share a sheet") }
     proof dearer_takes_more_paper(jobs, paper, setup)

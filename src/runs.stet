@@ -27,7 +27,7 @@ spec fn Title.weight_among(self, riders: Bool) -> Int {
   if @job.rides_along == riders { @cost_alone.units - @own_paper.units } else { 0 }
 }
 
-// Only `lay_out` can make one, so the claims below hold for every run in every plan.
+// Only this module can make one, so the claims below hold for every run in every plan.
 pub type Run {
   pub readonly paper: Paper,
   pub readonly finish: Text,
@@ -125,7 +125,41 @@ pub fn Run.of(jobs: [Job], paper: Paper, setup: Setup) -> Run fails Refusal {
   }
 
   if orders.are_too_large(jobs, paper, setup) { fail :too_large }
-  lay_out(jobs, paper, setup)
+
+  // An odd cent goes to the earlier of two titles, so they're charged in the order of a plan.
+  queue = jobs.sorted_by(job => job.urgency())
+  proof reordering_changes_nothing(queue, jobs, paper, setup)
+  lay_out(queue, paper, setup).listed_as(jobs)
+}
+
+// The same run, with its titles in the order of these jobs.
+fn Run.listed_as(self, jobs: [Job]) -> Run {
+  proved require is_permutation(@titles.map(title => title.job), jobs)
+  claim result.paper == @paper and result.setup == @setup
+  claim result.titles.map(title => title.job) == jobs
+
+  titles = in_order_of(jobs, @titles)
+  proof reordering_changes_nothing(@titles.map(title => title.job), jobs, @paper, @setup)
+  Run { ..self, titles }
+}
+
+fn in_order_of(jobs: [Job], titles: [Title]) -> List<Title> {
+  proved require is_permutation(titles.map(title => title.job), jobs)
+  claim is_permutation(result, titles) and result.map(title => title.job) == jobs
+
+  var listed = List<Title>(), rest = copy titles
+  for i, job in jobs {
+    invariant listed.map(title => title.job) == jobs[..i]
+    invariant is_permutation(listed + rest, titles)
+    invariant every other: Job {
+      rest.count(title => title.job == other) == jobs[i..].count_of(other)
+    }
+
+    at = rest.find_where(title => title.job == job) else impossible("each job has a title")
+    listed.push(rest.remove(at))
+  }
+
+  listed
 }
 
 // Which of a sheet's jobs ride along changes only who pays.
@@ -156,7 +190,7 @@ pub proof fn riding_changes_only_charges(plain: [Job], marked: [Job], paper: Pap
   }
 }
 
-// The same, for jobs whose amounts have been checked already.
+// The same, for jobs that are in order of urgency, and whose amounts have been checked already.
 pub fn lay_out(jobs: [Job], paper: Paper, setup: Setup) -> Run fails Refusal {
   claim if succeeds { result.paper == paper and result.setup == setup }
   claim if succeeds { result.titles.map(title => title.job) == jobs }
@@ -272,6 +306,18 @@ internal fn Run.sheets_to_add(self, job: Job, spare: Count) -> Int? {
   )
   if not layout.fits(needs, @impressions + spare, @paper.positions) { return none }
   layout.shortest_run(needs, @paper.positions) - @impressions
+}
+
+internal proof fn reordering_changes_nothing(a: [Job], b: [Job], paper: Paper, setup: Setup) {
+  require is_permutation(a, b)
+  claim can_share(a, paper, setup) == can_share(b, paper, setup)
+  claim tariff.shared_sheets(a, paper, setup) == tariff.shared_sheets(b, paper, setup)
+  claim a.sum(job => tariff.lone_sheets(job, paper, setup))
+    == b.sum(job => tariff.lone_sheets(job, paper, setup))
+  claim a.sum(job => tariff.lone_cents(job, paper, setup))
+    == b.sum(job => tariff.lone_cents(job, paper, setup))
+
+  layout.order_is_ignored(tariff.needs_of(a), tariff.needs_of(b), paper.positions)
 }
 
 // The paper under the titles' copies never costs more than the run, so there's a rest to split.

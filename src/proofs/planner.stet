@@ -30,18 +30,6 @@ proof fn alone_is_shortest(job: Job, paper: Paper, setup: Setup) {
   prove least * paper.positions >= need
 }
 
-proof fn reordering_changes_nothing(a: [Job], b: [Job], paper: Paper, setup: Setup) {
-  require is_permutation(a, b), can_share(b, paper, setup)
-  claim can_share(a, paper, setup)
-  claim tariff.shared_sheets(a, paper, setup) == tariff.shared_sheets(b, paper, setup)
-  claim a.sum(job => tariff.lone_sheets(job, paper, setup))
-    == b.sum(job => tariff.lone_sheets(job, paper, setup))
-  claim a.sum(job => tariff.lone_cents(job, paper, setup))
-    == b.sum(job => tariff.lone_cents(job, paper, setup))
-
-  layout.order_is_ignored(tariff.needs_of(a), tariff.needs_of(b), paper.positions)
-}
-
 // One run has one setup, and is rounded up once, so it's only dearer if it takes more sheets.
 proof fn dearer_takes_more_paper(jobs: [Job], paper: Paper, setup: Setup) {
   require jobs.size > 0, tariff.is_dearer_shared(jobs, paper, setup)
