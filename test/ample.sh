@@ -42,3 +42,9 @@ expect_quick() {
 
 expect_quick 0 4 365
 tr -d , < plan.txt | awk '$1 == "Total" { total = $2 } END { exit !(0 < total && total <= 17701865.91) }'
+
+# The covers may be spread over few finishes and days, or over thousands.
+expect_quick 0 1 1
+expect_quick 0 1 365
+expect_quick 0 2000 1
+expect_quick 0 19 365
