@@ -12,6 +12,13 @@ pub fn run_cost(sheets: Int, paper: Paper, setup: Setup) -> Money {
   setup.cost + Money.units((sheets * paper.price_per_1000.units).ceil_div(1000))
 }
 
+// What some setups and sheets come to before any rounding, in thousandths of a cent.
+pub fn exact_cost(runs: Int, sheets: Int, paper: Paper, setup: Setup) -> Int {
+  claim result == tariff.exact_price(runs, sheets, paper, setup)
+
+  runs * setup.cost.units * 1000 + sheets * paper.price_per_1000.units
+}
+
 // The sheets that a job takes in a run of its own, with every position to itself.
 pub fn sheets_alone(job: Job, paper: Paper, setup: Setup) -> Int {
   claim result == tariff.lone_sheets(job, paper, setup)

@@ -3,7 +3,7 @@
 part proofs/packing
 
 import ./calendar { Window, share_a_day }
-import ./costs { sheets_shared }
+import ./costs { exact_cost, sheets_shared }
 import ./exchanges
 import ./grouping { Grouping }
 import ./impossible { impossible }
@@ -169,6 +169,11 @@ fn Batch.extra_runs(self, candidate: Grouping) -> Int {
   candidate.groups.size - @candidates[0].groups.size
 }
 
+// Choosing this candidate, for the batch at this place in the list.
+fn Batch.step_for(self, candidate: Grouping, at: Size) -> Step {
+  Step { from: at, to: at + 1, runs: @extra_runs(candidate), sheets: candidate.sheets }
+}
+
 // The jobs of each run, in the grouping that the step was made from.
 fn Batch.groups(self, step: Step, paper: Paper, setup: Setup) -> List<List<Job>> {
   proved require @is_sound(paper, setup) and @has_candidate(step)
@@ -251,13 +256,11 @@ pub fn Search.cheapest(self, stock: Count) -> Choice? {
   claim if @jobs.is_empty() or stock == Int.max_value() { result is not none }
   claim if @least_stock() <= stock { result is not none }
 
-  routes = routes_through(@batches)
-  in_stock = routes.filter(route => route.sheets <= stock)
   prove if @jobs.is_empty() { @batches.is_empty() } by {
     if @batches.first() is some(batch) { prove @jobs.has(batch.jobs[0]) }
   }
 
-  best = try in_stock.min_by(route => (exact_cost(route, @paper, @setup), route.sheets))
+  best = try cheapest_route(@batches, stock, @paper, @setup)
   proof route_fits_ample_stock(best, @batches, @jobs, @paper, @setup)
 
   var groups = List<List<Job>>()
@@ -279,6 +282,35 @@ pub fn Search.cheapest(self, stock: Count) -> Choice? {
   Choice { groups, stock_asked: max(best.sheets, taken) }
 }
 
+// The cheapest way to choose a grouping for every batch, within the stock.
+fn cheapest_route(all: [Batch], stock: Count, paper: Paper, setup: Setup) -> Route? {
+  proved require every batch in all { batch.candidates.size > 0 }
+  claim if result is some(route) { picks_from_each(route, all) and route.sheets <= stock }
+  claim if least_sheets(all) <= stock or stock == Int.max_value() { result is not none }
+
+  // Batches only compete when paper is short. Weighing them against each other takes time and
+  // memory by the square of their number, so first each is given its own cheapest.
+  steps = List.filled_by(all.size, i => all[i].cheapest_step(i, paper, setup))
+  sheets = steps.sum(step => step.sheets)
+  if sheets <= stock {
+    return Route { runs: steps.sum(step => step.runs), sheets, steps }
+  }
+
+  routes_through(all)
+    .filter(route => route.sheets <= stock)
+    .min_by(route => (exact_cost(route.runs, route.sheets, paper, setup), route.sheets))
+}
+
+fn Batch.cheapest_step(self, at: Size, paper: Paper, setup: Setup) -> Step {
+  proved require @candidates.size > 0
+  claim @has_candidate(result)
+
+  best = @candidates.min_by(
+    found => (exact_cost(found.groups.size, found.sheets, paper, setup), found.sheets)
+  ) else impossible("covers can always be printed apart")
+  @step_for(best, at)
+}
+
 // The ways worth having to choose a grouping for every batch.
 fn routes_through(all: [Batch]) -> List<Route> {
   proved require every batch in all { batch.candidates.size > 0 }
@@ -297,12 +329,7 @@ fn routes_through(all: [Batch]) -> List<Route> {
         if k == batch.candidates.size { i + 1 } else { i },
       )
 
-      search.offer(Step {
-        from: i,
-        to: i + 1,
-        runs: batch.extra_runs(candidate),
-        sheets: candidate.sheets,
-      })
+      search.offer(batch.step_for(candidate, i))
     }
   }
 
@@ -313,9 +340,4 @@ fn routes_through(all: [Batch]) -> List<Route> {
   }
 
   routes
-}
-
-// In thousandths of a cent, before rounding, and without the setups that every route has.
-fn exact_cost(route: Route, paper: Paper, setup: Setup) -> Int {
-  route.runs * setup.cost.units * 1000 + route.sheets * paper.price_per_1000.units
 }
