@@ -1,10 +1,6 @@
 // Improves a grouping that came from the quick search, by passing covers between its runs.
-part proofs/exchanges
-
 import ./calendar { Window }
-import ./grouping {
-  divides, has_a_day, have_days, is_group, length, length_of, times_in, window_at,
-}
+import ./grouping { divides, has_a_day, have_days, is_group, length, length_of, times_in }
 import ./layout { positions_for }
 import ./orders { Positive }
 
@@ -26,6 +22,7 @@ pub fn improve(
 
   var is_improving = true, pass = 0
   var changed_in = List.filled(groups.size, 0)  // the last pass that changed each run
+  var outlines = groups.map(group => Outline.of(group, needs, windows, positions))
   while is_improving {
     invariant is_no_worse(groups, old groups, needs, positions)
     decreases total_length(groups, needs, positions) + Int(is_improving)
@@ -43,9 +40,18 @@ pub fn improve(
         // The pass before this one found nothing for these same two runs.
         if max(changed_in[first], changed_in[second]) < pass - 1 { continue }
 
-        proof none_is_repeated(groups, first, needs.size, positions)
-        proof none_is_repeated(groups, second, needs.size, positions)
-        (a, b) = better_pair(groups[first], groups[second], needs, windows, positions) else continue
+        (a, b) = better_pair(
+          groups[first],
+          outlines[first],
+          groups[second],
+          outlines[second],
+          needs,
+          windows,
+          positions,
+        ) else continue
+
+        outlines[first] = Outline.of(a, needs, windows, positions)
+        outlines[second] = Outline.of(b, needs, windows, positions)
         groups[first] = a
         groups[second] = b
         changed_in[first] = pass
@@ -77,14 +83,14 @@ spec fn total_length(groups: [List<Size>], needs: [Int], positions: Int) -> Int 
 // The two runs after the first swap or move that shortens them, taken together.
 fn better_pair(
   a: [Size],
+  outline_a: Outline,
   b: [Size],
+  outline_b: Outline,
   needs: [Positive],
   windows: [Window],
   positions: Positive,
 ) -> (List<Size>, List<Size>)? {
   proved require is_group(a, needs.size, positions) and is_group(b, needs.size, positions)
-  proved require has_a_day(a, windows) and has_a_day(b, windows)
-  proved require has_no_repeats(a) and has_no_repeats(b)
   claim if result is some((new_a, new_b)) {
     has_a_day(new_a, windows) and has_a_day(new_b, windows)
   }
@@ -99,53 +105,113 @@ fn better_pair(
       }
   }
 
-  if span(a, windows).overlap(span(b, windows)).is_empty() { return none }
-
-  (length_a, length_b) = (length(a, needs, positions), length(b, needs, positions))
-  (cut_a, cut_b) = (Cut.of(a, length_a, needs), Cut.of(b, length_b, needs))
+  if outline_a.span.overlap(outline_b.span).is_empty() { return none }
 
   // An index just past the end of a run means that it gives up no cover.
+  total = outline_a.length + outline_b.length - 1
   for i in 0..=a.size {
+    gap_a = outline_a.gaps[i]
     for j in 0..=b.size {
-      (from_a, from_b) = (a.get(i), b.get(j))
+      gap_b = outline_b.gaps[j]
 
       // An exchange can only help if one of the runs gets shorter, which is much quicker to test.
-      shortens_a = cut_a is some(cut) and cut.taken_after(from_a, from_b, needs) <= positions
-      shortens_b = cut_b is some(cut) and cut.taken_after(from_b, from_a, needs) <= positions
-      if not shortens_a and not shortens_b { continue }
+      if gap_b.need > gap_a.room and gap_a.need > gap_b.room { continue }
 
-      draft_a = Draft { group: a, leaving: from_a, arriving: from_b }
-      draft_b = Draft { group: b, leaving: from_b, arriving: from_a }
-      if not draft_a.has_a_day(windows) or not draft_b.has_a_day(windows) { continue }
-      if not fit_within(draft_a, draft_b, length_a + length_b - 1, needs, positions) { continue }
+      least_a = outline_a.least_after(gap_a, gap_b, positions) else continue
+      least_b = outline_b.least_after(gap_b, gap_a, positions) else continue
+      if least_a + least_b > total { continue }
 
-      new_a = exchanged(a, i, from_b)
-      new_b = exchanged(b, j, from_a)
-      proof day_is_kept(draft_a, new_a, b, windows)
-      proof day_is_kept(draft_b, new_b, a, windows)
-      if not (1 <= new_a.size <= positions and 1 <= new_b.size <= positions) { continue }
-      if length(new_a, needs, positions) + length(new_b, needs, positions) < length_a + length_b {
-        return (new_a, new_b)
-      }
+      draft_a = Draft { group: a, leaving: gap_a.need, arriving: gap_b.need, least: least_a }
+      draft_b = Draft { group: b, leaving: gap_b.need, arriving: gap_a.need, least: least_b }
+      if not fit_within(draft_a, draft_b, total, needs, positions) { continue }
+
+      pair = (exchanged(a, i, b.get(j)), exchanged(b, j, a.get(i)))
+      new_a = length_if_sound(pair.0, needs, windows, positions) else continue
+      new_b = length_if_sound(pair.1, needs, windows, positions) else continue
+      if new_a + new_b < length(a, needs, positions) + length(b, needs, positions) { return pair }
     }
   }
 
   none
 }
 
-// A run that's cut by one impression, and the positions that its covers would then take.
-data Cut { impressions: Positive, taken: Int }
-
-fn Cut.of(group: [Size], length: Int, needs: [Positive]) -> Cut? {
-  impressions = try Positive.of(length - 1)
-  Cut { impressions, taken: group.sum(cover => positions_for(needs[cover], impressions)) }
+// None if the covers can't be one run.
+fn length_if_sound(
+  group: [Size],
+  needs: [Positive],
+  windows: [Window],
+  positions: Positive,
+) -> Int? {
+  if not (1 <= group.size <= positions) { return none }
+  if grouping.common_days(group, windows).is_empty() { return none }
+  length(group, needs, positions)
 }
 
-fn Cut.taken_after(self, leaving: Size?, arriving: Size?, needs: [Positive]) -> Int {
-  var taken = @taken
-  if leaving is some(cover) { taken -= positions_for(needs[cover], @impressions) }
-  if arriving is some(cover) { taken += positions_for(needs[cover], @impressions) }
-  taken
+// What's worked out once about a run, to rule out most exchanges in a few steps. It has a gap for
+// each of its covers, and then one for giving up none.
+data Outline { length: Int, copies: Int, span: Window, gaps: List<Gap> }
+
+// A cover that could leave a run, and the room that the others would have for a new one.
+data Gap {
+  need: Int,       // the cover's, or 0 if there's none
+  window: Window,  // the cover's
+  days: Window,    // the days that suit the others
+  room: Int,       // the largest need that would leave the run shorter than it was
+  shortest: Int?,  // the run's length with the smallest of new covers, or none if it's full
+}
+
+fn Outline.of(group: [Size], needs: [Positive], windows: [Window], positions: Positive) -> Outline {
+  now = length(group, needs, positions)
+  var gaps = List<Gap>(), others = List<Positive>()
+  for leaving in 0..=group.size {
+    var days = calendar.any_day
+    others.clear()
+    for at, cover in group {
+      if at == leaving { continue }
+      others.push(needs[cover])
+      days = days.overlap(windows[cover])
+    }
+
+    room = largest_beside(others, now - 1, positions)
+    others.push(1)
+    gaps.push(Gap {
+      need: group.get(leaving).map(cover => needs[cover]) else 0,
+      window: group.get(leaving).map(cover => windows[cover]) else calendar.any_day,
+      days,
+      room,
+      shortest: if others.size <= positions {
+        layout.shortest_run(others, positions)
+      } else {
+        none
+      },
+    })
+  }
+
+  Outline {
+    length: now,
+    copies: group.sum(cover => needs[cover]),
+    span: span(group, windows),
+    gaps,
+  }
+}
+
+// The most copies that the positions beside these covers would print. It's negative if the covers
+// don't fit.
+fn largest_beside(needs: [Positive], impressions: Int, positions: Positive) -> Int {
+  if impressions < 1 { return -1 }
+
+  blank = positions - needs.sum(need => positions_for(need, impressions))
+  blank.saturating_mul(impressions)
+}
+
+// The run is at least this long once it has given up one cover for another, or none if it has no
+// position or no day for that one.
+fn Outline.least_after(self, leaving: Gap, arriving: Gap, positions: Positive) -> Int? {
+  if leaving.days.overlap(arriving.window).is_empty() { return none }
+
+  for_others = if arriving.need == 0 { 1 } else { try leaving.shortest }
+  least = max(for_others, (@copies - leaving.need + arriving.need).ceil_div(positions))
+  if arriving.need > leaving.room { max(least, @length) } else { least }
 }
 
 // From the earliest first day among the covers to the latest deadline.
@@ -161,31 +227,29 @@ fn span(group: [Size], windows: [Window]) -> Window {
 
 // A run as it would be after an exchange. Most exchanges don't help, so they're tried on these
 // before any list is made.
-data Draft { group: [Size], leaving: Size?, arriving: Size? }
+data Draft { group: [Size], leaving: Int, arriving: Int, least: Int }
 
-// Whether a day still suits all its covers.
-fn Draft.has_a_day(self, windows: [Window]) -> Bool {
-  claim if result { @suits_arrival(windows) }
-
-  arriving = @arriving else return true
-  @group.all(cover => cover == @leaving or not windows[cover].overlap(windows[arriving]).is_empty())
-}
-
-fn Draft.sum(self, amount: fn(Size) -> Int) -> Int {
-  @group.sum(amount) - (@leaving.map(amount) else 0) + (@arriving.map(amount) else 0)
+fn Draft.fits(self, impressions: Int, needs: [Positive], positions: Positive) -> Bool {
+  taken = @group.sum(cover => positions_for(needs[cover], impressions))
+  taken - @leaving.ceil_div(impressions) + @arriving.ceil_div(impressions) <= positions
 }
 
 // Whether the two runs could be printed with this many impressions between them. It stops at the
 // first split that's enough for both or for neither, which is much sooner than finding each length.
 fn fit_within(a: Draft, b: Draft, total: Int, needs: [Positive], positions: Positive) -> Bool {
-  var least_for_a = max(a.sum(cover => needs[cover]).ceil_div(positions), 1)
-  var most_for_a = total - max(b.sum(cover => needs[cover]).ceil_div(positions), 1)
+  var least_for_a = a.least, most_for_a = total - b.least
+
+  // Most often one of them is too long even if the other is as short as it could be.
+  if not b.fits(total - a.least, needs, positions) or not a.fits(most_for_a, needs, positions) {
+    return false
+  }
+
   while least_for_a <= most_for_a {
     decreases most_for_a - least_for_a + 1
 
     for_a = least_for_a + (most_for_a - least_for_a) / 2
-    a_fits = a.sum(cover => positions_for(needs[cover], for_a)) <= positions
-    b_fits = b.sum(cover => positions_for(needs[cover], total - for_a)) <= positions
+    a_fits = a.fits(for_a, needs, positions)
+    b_fits = b.fits(total - for_a, needs, positions)
     if a_fits == b_fits { return a_fits }
     if a_fits { most_for_a = for_a - 1 } else { least_for_a = for_a + 1 }
   }
