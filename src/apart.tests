@@ -1,6 +1,9 @@
 // Looks for two runs of a plan that would be cheaper as one.
-import ./orders { Job }
-import ./restock { lettered, plan_on_silk, silk, waiting }
+import random
+import ./model { Usage, price, shared_run, with_dates }
+import ./orders { Job, Money, Order, Paper, Setup }
+import ./planner
+import ./restock { drawn_jobs, lettered, plan_on_silk, silk, waiting }
 import ./samples { cover }
 
 test "two runs that are due on the same day become one, if the stock allows" {
@@ -22,4 +25,31 @@ test "so do two runs of covers that have no first days" {
   jobs = lettered([2000, 3000, 4000, 5000, 5000, 5000, 6000, 6000, 6000, 6000, 9000, 9000, 10_000])
   plan = plan_on_silk(jobs, 1_000_000)
   expect waiting(plan) == "" and plan.cost() <= 2832.50
+}
+
+test "with ample stock, no two runs would be cheaper as one" (seed: u32) {
+  set_time_limit(120s)
+  var rng = random.new(seed)
+  var order = Order {
+    setup: Setup { cost: Money.units(rng.below(60_000)), sheets: rng.below(300) },
+    papers: [
+      Paper {
+        name: "board",
+        positions: 2 + rng.below(9),
+        stock: 1_000_000_000,
+        price_per_1000: Money.units(rng.below(40_000) * min(rng.below(16), 1)),
+      },
+    ],
+    jobs: drawn_jobs(edit rng, "board"),
+  }
+
+  if each(false, true) { order = with_dates(edit rng, order) }
+  (planned, paper, setup) = (planner.plan(order).runs, order.papers[0], order.setup)
+  for i, a in planned {
+    for b in planned[..i] {
+      as_one = shared_run(a.jobs() + b.jobs(), paper, setup) else continue
+      apart = Usage { runs: 2, sheets: a.sheets + b.sheets }
+      expect price(as_one, paper, setup) >= price(apart, paper, setup)
+    }
+  }
 }

@@ -39,6 +39,12 @@ fn impressions(jobs: [Job], positions: Int) -> Int? {
   lengths.min()
 }
 
+// What one run of all these jobs would take, if they can share a sheet.
+pub fn shared_run(jobs: [Job], paper: Paper, setup: Setup) -> Usage? {
+  if jobs.size > paper.positions or days_for(jobs, setup).is_empty() { return none }
+  Usage { runs: 1, sheets: setup.sheets + (try impressions(jobs, paper.positions)) }
+}
+
 fn partitions(jobs: [Job]) -> List<List<List<Job>>> {
   first = jobs.first() else return [[]]
   var all = List<List<List<Job>>>()

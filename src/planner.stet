@@ -85,6 +85,18 @@ pub proof fn covering_stock_is_enough_for_the_rest(
   }
 }
 
+// With ample stock of a paper that has up to 500 jobs, no two of its runs would be cheaper as one.
+// Late jobs don't count.
+pub proof fn no_two_runs_are_cheaper_as_one(order: Order, paper: Paper) {
+  spec jobs = on_time(jobs_on(order.jobs, paper))
+
+  require order.papers.has(paper), jobs.size <= 500
+  require paper.stock >= tariff.ample_stock(jobs, order.setup)
+  claim if plan(order) returns found {
+    promises.leaves_none_apart(runs_on(found.runs, paper), paper, order.setup)
+  }
+}
+
 // Add a job that's less urgent than every other on its paper, of which there are up to 500. If it
 // waits, the others get the same runs, with the same charges, and the same ones wait. Late jobs
 // don't count among the others on its paper.

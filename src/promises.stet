@@ -1,7 +1,7 @@
 // The rules about a whole plan, in the words that the planner's claims use. None of this runs.
 import ./orders { Job, Order, Paper, Setup }
 import ./plans { Plan, Postponed }
-import ./runs { Run }
+import ./runs { Run, can_share }
 import ./tariff { lone_cents, lone_sheets }
 
 // All that a plan promises, beside what each Run does.
@@ -163,4 +163,22 @@ pub spec fn prints(runs: [Run], jobs: [Job], paper: Paper, setup: Setup) -> Bool
 pub spec fn has_run_out_for(job: Job, runs: [Run], paper: Paper, setup: Setup) -> Bool {
   left = paper.stock - total_sheets(runs)
   lone_sheets(job, paper, setup) > left and every run in runs { not run.has_room_for(job, left) }
+}
+
+// No two of these runs would be cheaper as one. Two that are equal are the same run, since no job
+// is printed twice.
+pub spec fn leaves_none_apart(runs: [Run], paper: Paper, setup: Setup) -> Bool {
+  every a in runs {
+    every b in runs { a == b or not are_cheaper_as_one(jobs_in(a), jobs_in(b), paper, setup) }
+  }
+}
+
+// The jobs of two runs could share a sheet on some day, and would cost less, before rounding.
+pub spec fn are_cheaper_as_one(a: [Job], b: [Job], paper: Paper, setup: Setup) -> Bool {
+  opaque
+
+  apart = tariff.shared_sheets(a, paper, setup) + tariff.shared_sheets(b, paper, setup)
+  can_share(a + b, paper, setup)
+    and tariff.exact_price(1, tariff.shared_sheets(a + b, paper, setup), paper, setup)
+      < tariff.exact_price(2, apart, paper, setup)
 }
