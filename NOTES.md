@@ -14,6 +14,7 @@
 11. A job whose artwork is ready after its deadline is never printed, and changes nothing for the others. Rules 8 and 9 hold once such jobs are set aside.
 12. Marking a cover as riding along changes only who pays. The runs, their positions and costs, each title's cost alone and the postponed covers stay the same.
 13. A title that rides along pays only for its own paper, unless every title on its run that doesn't ride along already pays its whole cost alone.
+14. With ample stock, no two runs would be cheaper as one, before rounding. README.md gives the limit, of 500 jobs on a paper.
 
 ## Other rules
 - Rule 8 also holds for the jobs that remain once those that the whole stock couldn't print are set aside.

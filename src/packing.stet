@@ -7,6 +7,7 @@ import ./costs { exact_cost, sheets_shared }
 import ./exchanges
 import ./grouping { Grouping }
 import ./impossible { impossible }
+import ./merging
 import ./orders { Count, Job, Paper, Positive, Setup }
 import ./proofs/counting { shares_out }
 import ./rescheduling
@@ -16,6 +17,9 @@ import ./tradeoffs { Route, Step, Tradeoffs }
 // A search takes time and memory by the square of its size, so a longer list is cut into batches.
 // Each cut may cost one more run, which is little among this many jobs.
 const most_in_batch = 256
+
+// Every pair of runs is only compared where a paper has no more jobs than this.
+pub const most_to_merge = 500
 
 // Jobs of one finish, smallest first, and the ways to group them.
 data Batch {
@@ -280,6 +284,25 @@ pub fn Search.cheapest(self, stock: Count) -> Choice? {
   proof groups_fit_ample_stock(groups, @jobs, @paper, @setup)
   taken = groups.sum(group => sheets_shared(group, @paper, @setup))
   Choice { groups, stock_asked: max(best.sheets, taken) }
+}
+
+// The grouping for a stock that's no limit.
+pub fn Search.ample_choice(self) -> Choice? {
+  claim result is some(choice)
+    and shares_out(choice.groups, @jobs)
+    and (every group in choice.groups { fits_a_sheet(group, @paper, @setup) })
+    and choice.groups.sum(group => tariff.shared_sheets(group, @paper, @setup))
+      <= choice.stock_asked
+    and choice.stock_asked <= tariff.ample_stock(@jobs, @setup)
+    and (@jobs.size > most_to_merge or merging.are_merged(choice.groups, @paper, @setup))
+
+  choice = try @cheapest(Int.max_value())
+  if choice.groups.sum(group => group.size) > most_to_merge { return choice }
+
+  groups = merging.merge_all(choice.groups, @paper, @setup)
+  proof groups_fit_ample_stock(groups, @jobs, @paper, @setup)
+  taken = groups.sum(group => sheets_shared(group, @paper, @setup))
+  Choice { groups, stock_asked: max(choice.stock_asked, taken) }
 }
 
 // The cheapest way to choose a grouping for every batch, within the stock.

@@ -92,6 +92,7 @@ pub proof fn no_two_runs_are_cheaper_as_one(order: Order, paper: Paper) {
 
   require order.papers.has(paper), jobs.size <= 500
   require paper.stock >= tariff.ample_stock(jobs, order.setup)
+
   claim if plan(order) returns found {
     promises.leaves_none_apart(runs_on(found.runs, paper), paper, order.setup)
   }
@@ -261,7 +262,7 @@ fn options(queue: [Job], take search: Search, paper: Paper, setup: Setup) -> Lis
   decreases queue.size
   claim result.size > 0
   claim every planned in result { serves_front(planned, queue, paper, setup) }
-  claim offers_ample_choice(result, (old search).cheapest(Int.max_value()), queue, paper, setup)
+  claim offers_ample_choice(result, (old search).ample_choice(), queue, paper, setup)
   claim if 0 < queue.size <= most_to_step_through and none_is_whole(result, queue) {
     options_without_last(queue, old search, paper, setup) == some(result)
   }
@@ -270,7 +271,7 @@ fn options(queue: [Job], take search: Search, paper: Paper, setup: Setup) -> Lis
 
   // This test only saves making runs that couldn't fit.
   if packing.sheets_at_least(queue, paper, setup) <= paper.stock {
-    choice = search.cheapest(Int.max_value()) else impossible("any jobs fit an ample stock")
+    choice = search.ample_choice() else impossible("any jobs fit an ample stock")
     ample = runs_for_each(choice.groups, proof_only(queue), paper, setup)
     if choice.stock_asked <= paper.stock { return [ample] }
 

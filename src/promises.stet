@@ -1,7 +1,8 @@
 // The rules about a whole plan, in the words that the planner's claims use. None of this runs.
 import ./orders { Job, Order, Paper, Setup }
+import ./packing { fits_a_sheet }
 import ./plans { Plan, Postponed }
-import ./runs { Run, can_share }
+import ./runs { Run }
 import ./tariff { lone_cents, lone_sheets }
 
 // All that a plan promises, beside what each Run does.
@@ -169,7 +170,9 @@ pub spec fn has_run_out_for(job: Job, runs: [Run], paper: Paper, setup: Setup) -
 // is printed twice.
 pub spec fn leaves_none_apart(runs: [Run], paper: Paper, setup: Setup) -> Bool {
   every a in runs {
-    every b in runs { a == b or not are_cheaper_as_one(jobs_in(a), jobs_in(b), paper, setup) }
+    every b in runs {
+      a == b or not are_cheaper_as_one(jobs_in(a), jobs_in(b), paper, setup)
+    }
   }
 }
 
@@ -178,7 +181,7 @@ pub spec fn are_cheaper_as_one(a: [Job], b: [Job], paper: Paper, setup: Setup) -
   opaque
 
   apart = tariff.shared_sheets(a, paper, setup) + tariff.shared_sheets(b, paper, setup)
-  can_share(a + b, paper, setup)
+  fits_a_sheet(a + b, paper, setup)
     and tariff.exact_price(1, tariff.shared_sheets(a + b, paper, setup), paper, setup)
       < tariff.exact_price(2, apart, paper, setup)
 }

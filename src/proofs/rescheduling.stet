@@ -9,7 +9,9 @@ pub spec fn sheets_of(groups: [List<Job>], paper: Paper, setup: Setup) -> Int {
   groups.sum(group => tariff.shared_sheets(group, paper, setup))
 }
 
-spec fn times_in(groups: [List<Job>], job: Job) -> Int { groups.sum(group => group.count_of(job)) }
+pub spec fn times_in(groups: [List<Job>], job: Job) -> Int {
+  groups.sum(group => group.count_of(job))
+}
 
 pub spec fn have_same_jobs(a: [List<Job>], b: [List<Job>]) -> Bool {
   every job: Job { times_in(a, job) == times_in(b, job) }

@@ -65,8 +65,7 @@ spec fn follows_ample_choice(
   if paper.stock < floor { return not is_ample }
   if not packing.none_is_late(queue) { return false }
 
-  choice =
-    Search.new(queue, unlimited(paper), setup).cheapest(Int.max_value()) else return not is_ample
+  choice = Search.new(queue, unlimited(paper), setup).ample_choice() else return not is_ample
   ample_sheets = choice.groups.sum(group => sheets_for(group, unlimited(paper), setup))
   ample_cents = choice.groups.sum(group => cents_for(group, unlimited(paper), setup))
   (not is_ample or (is_complete and floor <= used == ample_sheets and cents == ample_cents))
