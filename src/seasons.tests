@@ -145,7 +145,7 @@ test "half a year of weekly covers costs less than by hand, and fits the sheets 
   expect waiting(bought) == "" and bought.cost() <= plan.cost()
 }
 
-fn days_on(days: Int) -> time.Date {
+pub fn days_on(days: Int) -> time.Date {
   date("2027-03-01").plus_days(days) else panic("that's a date")
 }
 
