@@ -108,7 +108,7 @@ fn cut_up_one_finish(jobs: [Job], setup: Setup) -> List<List<Job>> {
   proved require has_one_finish(jobs) and none_is_late(jobs)
   claim shares_out(result, jobs) and every part in result { fits_a_batch(part, setup) }
 
-  if not rescheduling.is_cut_by_day(jobs, setup) { return cut_by_size(jobs, proof_only(setup)) }
+  if not rescheduling.is_cut_by_day(jobs, setup) { return cut_by_size(jobs, most_in_batch) }
 
   var all = List<List<Job>>()
   days = calendar.cut_by_day(jobs, setup)
@@ -118,34 +118,34 @@ fn cut_up_one_finish(jobs: [Job], setup: Setup) -> List<List<Job>> {
       all.sum(part => part.count_of(job)) == days[..i].sum(done => done.count_of(job))
     }
 
-    all.append(cut_by_size(day, proof_only(setup)))
+    all.append(cut_by_size(day, most_in_batch))
   }
 
   all
 }
 
-fn cut_by_size(jobs: [Job], setup: ProofOnly<Setup>) -> List<List<Job>> {
-  proved require has_one_finish(jobs) and can_be_searched(jobs, setup)
-  claim shares_out(result, jobs) and every part in result { fits_a_batch(part, setup) }
+// Lists of this many jobs each, from the smallest up. The last may be shorter.
+pub fn cut_by_size(jobs: [Job], most: Positive) -> List<List<Job>> {
+  claim shares_out(result, jobs)
+  claim every part in result {
+    0 < part.size <= min(most, jobs.size) and every job in part { jobs.has(job) }
+  }
 
   by_size = jobs.sorted_by(job => job.need())
   prove every job: Job {
-    by_size.chunks(most_in_batch).remaining().sum(later => later.count_of(job))
-      == by_size.count_of(job)
+    by_size.chunks(most).remaining().sum(later => later.count_of(job)) == by_size.count_of(job)
   } by {
-    counting.flat_count(by_size.chunks(most_in_batch).remaining(), job)
+    counting.flat_count(by_size.chunks(most).remaining(), job)
   }
 
   var all = List<List<Job>>()
-  for part in by_size.chunks(most_in_batch) {
+  for part in by_size.chunks(most) {
     invariant every job: Job {
       all.sum(done => done.count_of(job)) + _rest.remaining().sum(later => later.count_of(job))
         == jobs.count_of(job)
     }
 
     prove every job in part { jobs.has(job) }
-    prove has_one_finish(part) and 0 < part.size <= most_in_batch and part.size <= jobs.size
-    prove can_be_searched(part, setup)
     all.push(part)
   }
 

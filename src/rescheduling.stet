@@ -2,10 +2,11 @@
 part proofs/rescheduling
 
 import ./calendar { Window, share_a_day }
-import ./costs { run_cost, sheets_shared }
+import ./costs { cost_alone, run_cost, sheets_shared }
 import ./exchanges { is_no_worse }
+import ./filling
 import ./grouping { divides, have_days }
-import ./orders { Count, Job, Paper, Positive, Setup }
+import ./orders { Count, Job, Money, Paper, Positive, Setup }
 import ./packing { fits_a_sheet, has_one_finish }
 import ./proofs/counting
 import ./tariff
@@ -29,13 +30,60 @@ pub fn improve(groups: [List<Job>], spare: Count, paper: Paper, setup: Setup) ->
       <= by_finish[..i].sum(done => sheets_of(done, paper, setup)) + spare
 
     if is_cut_by_day(alike.flat_map(group => group), setup) {
-      all.append(exchanged(merged(alike, edit left, paper, setup), paper, setup))
+      all.append(rescheduled(alike, edit left, paper, setup))
     } else {
       all.extend(alike)
     }
   }
 
   all
+}
+
+// The runs so far print each cover on the first day that they can, which may leave the covers with
+// few days to print alone. Exchanges seldom mend that, so it also tries holding covers back.
+fn rescheduled(
+  groups: [List<Job>],
+  edit spare: Count,
+  paper: Paper,
+  setup: Setup,
+) -> List<List<Job>> {
+  proved require fit_sheets(groups, paper, setup) and are_alike(groups)
+  claim fit_sheets(result, paper, setup) and have_same_jobs(result, groups)
+  claim sheets_of(result, paper, setup) + spare <= sheets_of(groups, paper, setup) + old spare
+
+  early = exchanged(merged(groups, edit spare, paper, setup), paper, setup)
+  filled = filling.fill_sheets(groups.flat_map(group => group), paper, setup)
+
+  // Exchanges are slow, so these only get them if they're ahead already.
+  (to_beat, before) = (Bill.of(early, paper, setup), Bill.of(filled, paper, setup))
+  if before.cost >= to_beat.cost { return early }
+
+  late = exchanged(filled, paper, setup)
+  after = Bill.of(late, paper, setup)
+  added = after.sheets - to_beat.sheets
+  if after.cost >= to_beat.cost or added > spare { return early }
+
+  spare -= max(added, 0)
+  late
+}
+
+// What some groups take. The cost allows for printing a group apart, if that's cheaper.
+data Bill { sheets: Int, cost: Money }
+
+fn Bill.of(groups: [List<Job>], paper: Paper, setup: Setup) -> Bill {
+  claim result.sheets == sheets_of(groups, paper, setup)
+
+  var bill = Bill { sheets: 0, cost: 0 }
+  for group in groups {
+    sheets = sheets_shared(group, paper, setup)
+    bill.sheets += sheets
+    bill.cost += min(
+      run_cost(sheets, paper, setup),
+      group.sum(job => cost_alone(job, paper, setup)),
+    )
+  }
+
+  bill
 }
 
 // Adds each run's jobs to an earlier run nearby, if that's cheaper.

@@ -1,0 +1,54 @@
+// Groups covers as you would by hand, where some have few days and others can wait. Each day prints
+// the covers that can't wait for the next, and fills its last sheet with others of like size.
+import time { DayNumber }
+import ./calendar { Window, share_a_day }
+import ./orders { Job, Paper, Positive, Setup }
+import ./packing { fits_a_sheet, has_one_finish, none_is_late }
+import ./proofs/counting { shares_out }
+
+// Each group is the jobs of one run.
+pub fn fill_sheets(jobs: [Job], paper: Paper, setup: Setup) -> List<List<Job>> {
+  proved require has_one_finish(jobs) and none_is_late(jobs)
+  claim shares_out(result, jobs) and every group in result { fits_a_sheet(group, paper, setup) }
+
+  arrivals = calendar.cut_by_day(jobs, setup)
+  days = arrivals.map(arriving => calendar.common_days(arriving, setup).last)
+  var groups = List<List<Job>>(), ready = List<Cover>()
+  for i, arriving in arrivals {
+    ready.append(arriving.map(job => Cover {
+      job,
+      need: job.need(),
+      window: Window.of(job, setup),
+    }))
+
+    today = take_for_today(edit ready, days.get(i + 1), paper.positions)
+    groups.append(packing.cut_by_size(today, paper.positions))
+  }
+
+  groups
+}
+
+data Cover { job: Job, need: Positive, window: Window }
+
+fn Cover.can_wait(self, until: DayNumber?) -> Bool {
+  until is some(day) and @window.first <= day <= @window.last
+}
+
+// Takes the covers that can't wait, and fills their last sheet with those that are nearest in size
+// to the largest. Of two that are as near, it takes the smaller, and then the one that's due first.
+fn take_for_today(edit ready: List<Cover>, next_day: DayNumber?, positions: Positive) -> List<Job> {
+  var today = ready.filter(cover => not cover.can_wait(next_day)).map(cover => cover.job)
+  ready.retain(cover => cover.can_wait(next_day))
+
+  largest = today.map(job => job.need()).max() else return today
+  while today.size % positions != 0 {
+    decreases ready.size
+
+    nearest = ready.find_min_by(
+      cover => ((cover.need - largest).abs(), cover.need, cover.window.last)
+    ) else break
+    today.push(ready.swap_remove(nearest).job)
+  }
+
+  today
+}
