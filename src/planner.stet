@@ -98,6 +98,19 @@ pub proof fn no_two_runs_are_cheaper_as_one(order: Order, paper: Paper) {
   }
 }
 
+// On a paper with up to 500 jobs, none waits that would be printed if setups cost nothing, and
+// spoiled the same sheets. Late jobs don't count.
+pub proof fn price_makes_no_job_wait(order: Order, free: Order, paper: Paper) {
+  require free == Order { ..order, setup: Setup { ..order.setup, cost: 0 } }
+  require order.papers.has(paper), on_time(jobs_on(order.jobs, paper)).size <= 500
+  claim if plan(order) returns priced and plan(free) returns unpriced {
+    every job: Job {
+      times_postponed(postponed_on(priced.postponed, paper), job)
+        <= times_postponed(postponed_on(unpriced.postponed, paper), job)
+    }
+  }
+}
+
 // Add a job that's less urgent than every other on its paper, of which there are up to 500. If it
 // waits, the others get the same runs, with the same charges, and the same ones wait. Late jobs
 // don't count among the others on its paper.
