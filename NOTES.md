@@ -15,13 +15,14 @@
 12. Marking a cover as riding along changes only who pays. The runs, their positions and costs, each title's cost alone and the postponed covers stay the same.
 13. A title that rides along pays only for its own paper, unless every title on its run that doesn't ride along already pays its whole cost alone.
 14. With ample stock, no two runs would be cheaper as one, before rounding. README.md gives the limit, of 500 jobs on a paper.
+15. The price of a setup never makes a cover wait: none waits that would be printed if setups cost nothing and spoiled the same sheets. The limit is the same.
 
 ## Other rules
 - Rule 8 also holds for the jobs that remain once those that the whole stock couldn't print are set aside.
 - Of two jobs that are due on the same day, the one that needs fewer copies is more urgent, and then the one that's listed first.
 - Once a paper runs out for one job, every less urgent job on that paper waits too, even a small one that would fit.
 - If the quicker search leaves paper over, the next job gets a run of its own if that fits, even where joining a run would be cheaper. Otherwise it joins the run that it lengthens least, before it's postponed.
-- Of the plans that are found for short stock, the one that prints the most jobs is chosen, then the cheapest, and then the one that takes the least paper.
+- Of the plans that are found for short stock, the one that prints the most jobs is chosen, then the cheapest, and then the one that takes the least paper. The grouping for free setups only counts if it prints more jobs, and is then used whatever it costs.
 - In an order with no `ready` and no `days_early`, deadlines only set urgency. If one day suits all of a paper's jobs, they get the runs and charges that they'd get in such an order.
 - First days play no part in urgency. A run is due when its most urgent job is.
 - A `ready` or a `days_early` that's null counts as left out. A null `rides_along` is refused, as a null `spoilage` is.

@@ -16,6 +16,9 @@ pub data Setup {
   days_early: DaysEarly? = none,  // the most days before its deadline that a cover may be printed
 }
 
+// The same setup, if it cost nothing.
+pub fn Setup.free(self) -> Setup { Setup { ..self, cost: 0 } }
+
 pub data Paper {
   name: Name,
   positions: Positive,    // covers on one sheet

@@ -232,10 +232,48 @@ fn best_runs(queue: [Job], paper: Paper, setup: Setup) -> List<Run> {
     setup,
   )
 
+  planned = runs_at_price(queue, paper, setup)
+  if job_count(planned) == queue.size
+      or setup.cost == 0
+      or contenders(queue, paper, setup).size > most_to_step_through {
+    return planned
+  }
+
+  // The search weighs paper against setups, and the quicker one may then miss a grouping that fits.
+  // With free setups it only saves paper. That's dearer, so it has to print more to be chosen.
+  thrifty = runs_at_price(queue, paper, setup.free())
+  if job_count(thrifty) <= job_count(planned) { return planned }
+  thrifty.map(run => repriced(run, setup))
+}
+
+// The same as `best_runs`, from searches that all go by this setup's price.
+fn runs_at_price(queue: [Job], paper: Paper, setup: Setup) -> List<Run> {
+  proved require can_queue(queue, paper)
+  claim serves_front(result, queue, paper, setup)
+  claim follows_ample_choice(
+    queue,
+    title_count(result) == queue.size,
+    total_sheets(result),
+    total_cents(result),
+    paper,
+    setup,
+  )
+
   front = contenders(queue, paper, setup)
   planned = best_of(options(front, Search.new(front, unlimited(paper), setup), paper, setup))
   proof rest_would_wait(planned, front, queue, paper, setup)
   planned
+}
+
+// A run that was planned with free setups, at their real price.
+fn repriced(run: Run, setup: Setup) -> Run {
+  proved require run.setup == setup.free()
+  claim result.paper == run.paper and result.setup == setup
+  claim jobs_in(result) == jobs_in(run) and result.sheets == run.sheets
+
+  runs.lay_out(run.jobs(), run.paper, setup) catch _ {
+    impossible("a dearer setup only makes sharing save more")
+  }
 }
 
 // The option that prints the most jobs, for the least money, and then from the least paper.
