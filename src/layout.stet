@@ -51,6 +51,8 @@ pub fn shortest_run(needs: [Positive], positions: Positive) -> Positive {
     if shorter < result and needs.size > 0 { positions_taken(needs, shorter) > positions }
   }
 
+  if needs.size > 0 and positions <= most_to_deal { return dealt_length(needs, positions) }
+
   // A run as long as the largest need always fits, with one position for each cover. On a full
   // sheet, nothing shorter does.
   var long_enough: Positive = needs.max() else 1
@@ -71,6 +73,34 @@ pub fn shortest_run(needs: [Positive], positions: Positive) -> Positive {
   }
 
   long_enough
+}
+
+// On a sheet with no more positions than this, dealing them out is quicker than halving.
+const most_to_deal = 16
+
+// Gives each cover a position, and then each spare one to the cover that sets the run's length.
+fn dealt_length(needs: [Positive], positions: Positive) -> Positive {
+  proved require 0 < needs.size <= positions <= most_to_deal
+  claim positions_taken(needs, result) <= positions
+  claim every shorter in 1..result { positions_taken(needs, shorter) > positions }
+
+  var given: [Positive; most_to_deal] = [1; most_to_deal]
+  var lengths: [Positive; most_to_deal] = [1; most_to_deal]
+  var longest = 0
+  for i, need in needs {
+    lengths[i] = need
+    if need > lengths[longest] { longest = i }
+  }
+
+  for _ in needs.size..positions {
+    given[longest] += 1
+    lengths[longest] = needs[longest].ceil_div(given[longest])
+    for i in 0..needs.size {
+      if lengths[i] > lengths[longest] { longest = i }
+    }
+  }
+
+  lengths[longest]
 }
 
 pub proof fn shorter_takes_more(needs: [Int], shorter: Int, longer: Int) {

@@ -28,3 +28,14 @@ test "no way of dealing out the positions gives a shorter run" (
   positions = max(needs.size + spare, 1)
   expect shortest_run(needs, positions) == shortest_by_dealing(needs, positions)
 }
+
+// Small sheets have their positions dealt out, and larger ones are searched.
+test "on a sheet of any size, the run fits and one impression fewer wouldn't" (
+  drawn: List<SmallNeed>,
+  spare: u8,
+) {
+  needs: List<Positive> = drawn.first_items(20).map(need => Positive(need))
+  positions = max(needs.size + Int(spare % 24), 1)
+  length = shortest_run(needs, positions)
+  expect fits(needs, length, positions) and (length == 1 or not fits(needs, length - 1, positions))
+}
