@@ -40,6 +40,13 @@ pub fn cost_alone(job: Job, paper: Paper, setup: Setup) -> Money {
   run_cost(sheets_alone(job, paper, setup), paper, setup)
 }
 
+// What some jobs cost with a run each.
+pub fn cost_apart(jobs: [Job], paper: Paper, setup: Setup) -> Money {
+  claim result.units == jobs.sum(job => tariff.lone_cents(job, paper, setup))
+
+  jobs.sum(job => cost_alone(job, paper, setup))
+}
+
 // The price of the paper under the copies that a job needs, rounded down to a cent. The rest of a
 // run's cost is setup and waste.
 pub fn own_paper_cost(job: Job, paper: Paper) -> Money {

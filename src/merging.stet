@@ -3,7 +3,7 @@
 part proofs/merging
 
 import ./calendar { Window, share_a_day }
-import ./costs { cost_alone, run_cost }
+import ./costs { cost_apart, run_cost }
 import ./layout { positions_for }
 import ./orders { Job, Paper, Positive, Setup }
 import ./packing { fits_a_sheet }
@@ -30,7 +30,7 @@ fn merge_alike(groups: [List<Job>], paper: Paper, setup: Setup) -> List<List<Job
   for group in groups {
     sheet = Sheet.of(group, paper, setup)
     shared = run_cost(sheet.length + setup.sheets, paper, setup)
-    if shared <= group.sum(job => cost_alone(job, paper, setup)) {
+    if shared <= cost_apart(group, paper, setup) {
       settle(edit settled, sheet, paper, setup)
       continue
     }

@@ -320,15 +320,17 @@ fn options(queue: [Job], take search: Search, paper: Paper, setup: Setup) -> Lis
 
   var as_if_ample = List<List<Run>>()
 
-  // This test only saves making runs that couldn't fit.
+  // This test only saves a search for runs that couldn't fit.
   if packing.sheets_at_least(queue, paper, setup) <= paper.stock {
     choice = search.ample_choice() else impossible("any jobs fit an ample stock")
-    ample = runs_for_each(choice.groups, proof_only(queue), paper, setup)
-    if choice.stock_asked <= paper.stock { return [ample] }
+    if choice.groups.sum(group => sheets_to_print(group, paper, setup)) <= paper.stock {
+      ample = runs_for_each(choice.groups, proof_only(queue), paper, setup)
+      if choice.stock_asked <= paper.stock { return [ample] }
 
-    // A search within this stock passes over that choice, though its finished runs may fit. What
-    // it finds instead may be better or worse.
-    if sheets(ample) <= paper.stock { as_if_ample.push(ample) }
+      // A search within this stock passes over that choice, though its finished runs fit. What it
+      // finds instead may be better or worse.
+      as_if_ample.push(ample)
+    }
   }
 
   if search.fits(paper.stock) or queue.size > most_to_step_through {
@@ -537,6 +539,15 @@ fn runs_for(group: [Job], paper: Paper, setup: Setup) -> List<Run> {
   }
 
   [run]
+}
+
+// The sheets of those runs, which is much quicker than making them.
+fn sheets_to_print(group: [Job], paper: Paper, setup: Setup) -> Int {
+  claim result == sheets_for(group, unlimited(paper), setup)
+
+  shared = costs.sheets_shared(group, paper, setup)
+  if costs.run_cost(shared, paper, setup) <= costs.cost_apart(group, paper, setup) { return shared }
+  group.sum(job => sheets_alone(job, paper, setup))
 }
 
 fn runs_apart(jobs: [Job], paper: Paper, setup: Setup) -> List<Run> {

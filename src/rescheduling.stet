@@ -2,7 +2,7 @@
 part proofs/rescheduling
 
 import ./calendar { Window, share_a_day }
-import ./costs { cost_alone, run_cost, sheets_shared }
+import ./costs { cost_apart, run_cost, sheets_shared }
 import ./exchanges { is_no_worse }
 import ./filling
 import ./grouping { divides, have_days }
@@ -77,10 +77,7 @@ fn Bill.of(groups: [List<Job>], paper: Paper, setup: Setup) -> Bill {
   for group in groups {
     sheets = sheets_shared(group, paper, setup)
     bill.sheets += sheets
-    bill.cost += min(
-      run_cost(sheets, paper, setup),
-      group.sum(job => cost_alone(job, paper, setup)),
-    )
+    bill.cost += min(run_cost(sheets, paper, setup), cost_apart(group, paper, setup))
   }
 
   bill
