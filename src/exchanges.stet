@@ -200,7 +200,7 @@ fn Outline.of(group: [Size], needs: [Positive], windows: [Window], positions: Po
 fn largest_beside(needs: [Positive], impressions: Int, positions: Positive) -> Int {
   if impressions < 1 { return -1 }
 
-  blank = positions - needs.sum(need => positions_for(need, impressions))
+  blank = positions - layout.total_positions(needs, impressions)
   blank.saturating_mul(impressions)
 }
 

@@ -1,5 +1,6 @@
 // How covers fit on one sheet. All of them get the same number of impressions, so a cover that
 // needs more copies takes more positions.
+import ./impossible { impossible }
 import ./orders { Positive }
 
 // The fewest positions that give a cover its copies in a run of this length.
@@ -36,10 +37,16 @@ pub spec fn least_length(needs: [Int], positions: Int) -> Int {
   longest
 }
 
+pub fn total_positions(needs: [Positive], impressions: Positive) -> Int {
+  claim result == positions_taken(needs, impressions)
+
+  needs.sum(need => positions_for(need, impressions))
+}
+
 pub fn fits(needs: [Positive], impressions: Positive, positions: Positive) -> Bool {
   claim result == (positions_taken(needs, impressions) <= positions)
 
-  needs.sum(need => positions_for(need, impressions)) <= positions
+  total_positions(needs, impressions) <= positions
 }
 
 // The fewest impressions that give each cover the copies that it needs.
@@ -86,21 +93,56 @@ fn dealt_length(needs: [Positive], positions: Positive) -> Positive {
 
   var given: [Positive; most_to_deal] = [1; most_to_deal]
   var lengths: [Positive; most_to_deal] = [1; most_to_deal]
-  var longest = 0
   for i, need in needs {
+    invariant every k in 0..i { lengths[k] == needs[k] }
+
     lengths[i] = need
-    if need > lengths[longest] { longest = i }
   }
 
-  for _ in needs.size..positions {
+  var longest = place_of_largest(lengths[..needs.size])
+  for dealt in needs.size..positions {
+    invariant given[..needs.size].sum() == dealt and longest < needs.size
+    invariant every k in 0..needs.size {
+      lengths[k] == needs[k].ceil_div(given[k])
+        and lengths[k] <= lengths[longest]
+        and (given[k] == 1 or needs[k].ceil_div(given[k] - 1) >= lengths[longest])
+    }
+
     given[longest] += 1
     lengths[longest] = needs[longest].ceil_div(given[longest])
-    for i in 0..needs.size {
-      if lengths[i] > lengths[longest] { longest = i }
-    }
+    longest = place_of_largest(lengths[..needs.size])
   }
 
+  proof dealing_is_shortest(needs, given[..needs.size], longest, lengths[longest])
   lengths[longest]
+}
+
+fn place_of_largest(lengths: [Positive]) -> Size {
+  proved require lengths.size > 0
+  claim result < lengths.size and every length in lengths { length <= lengths[result] }
+
+  lengths.find_max_by(length => length) else impossible("there's a cover")
+}
+
+// Each cover needs all that it was given for any shorter run, and the longest needs more.
+proof fn dealing_is_shortest(needs: [Int], given: [Int], longest: Int, length: Int) {
+  require given.size == needs.size, 0 <= longest < needs.size
+  require every k in 0..needs.size {
+    needs[k] >= 1
+      and given[k] >= 1
+      and needs[k].ceil_div(given[k]) <= length
+      and (given[k] == 1 or needs[k].ceil_div(given[k] - 1) >= length)
+  }
+
+  require needs[longest].ceil_div(given[longest]) == length
+  claim positions_taken(needs, length) <= given.sum()
+  claim every shorter in 1..length { positions_taken(needs, shorter) > given.sum() }
+
+  prove every k in 0..needs.size { needs[k].ceil_div(length) <= given[k] }
+  prove every shorter in 1..length { positions_taken(needs, shorter) > given.sum() } by {
+    prove every k in 0..needs.size { needs[k].ceil_div(shorter) >= given[k] }
+    prove needs[longest].ceil_div(shorter) > given[longest]
+  }
 }
 
 pub proof fn shorter_takes_more(needs: [Int], shorter: Int, longer: Int) {

@@ -4,7 +4,7 @@ part proofs/merging
 
 import ./calendar { Window, share_a_day }
 import ./costs { cost_apart, run_cost }
-import ./layout { positions_for }
+import ./layout
 import ./orders { Job, Paper, Positive, Setup }
 import ./packing { fits_a_sheet }
 import ./promises { are_cheaper_as_one }
@@ -18,26 +18,60 @@ pub fn merge_all(groups: [List<Job>], paper: Paper, setup: Setup) -> List<List<J
   claim are_merged(result, paper, setup)
 
   var all = List<List<Job>>()
-  for _, alike in groups.group_by(group => group[0].finish) {
-    all.append(merge_alike(alike, paper, setup))
+  by_finish = groups.group_by(group => finish_of(group))
+  for finish, alike in by_finish {
+    invariant fit_sheets(all, paper, setup) and are_merged(all, paper, setup)
+    invariant every group in all { not _rest.has(finish_of(group)) }
+    invariant every job: Job {
+      times_in(all, job) == if _rest.has(some(job.finish)) { 0 } else { times_in(groups, job) }
+    }
+
+    proof finish_has_its_jobs(groups, alike, finish, paper, setup)
+    merged = merge_alike(alike, proof_only(finish), paper, setup)
+    proof finishes_stay_apart(all, merged, finish, paper, setup)
+    all.append(merged)
   }
 
   all
 }
 
-fn merge_alike(groups: [List<Job>], paper: Paper, setup: Setup) -> List<List<Job>> {
+fn finish_of(group: [Job]) -> Text? { group.first()?.finish }
+
+fn merge_alike(
+  groups: [List<Job>],
+  finish: ProofOnly<Text?>,
+  paper: Paper,
+  setup: Setup,
+) -> List<List<Job>> {
+  proved require every group in groups {
+    fits_a_sheet(group, paper, setup) and finish_of(group) == finish
+  }
+
+  claim have_same_jobs(result, groups) and are_merged(result, paper, setup)
+  claim every group in result {
+    fits_a_sheet(group, paper, setup) and finish_of(group) == finish
+  }
+
   var settled = List<Sheet>()
-  for group in groups {
+  for i, group in groups {
+    invariant are_settled(settled, finish, paper, setup)
+    invariant every job: Job { times_on(settled, job) == times_in(groups[..i], job) }
+
     sheet = Sheet.of(group, paper, setup)
-    shared = run_cost(sheet.length + setup.sheets, paper, setup)
-    if shared <= cost_apart(group, paper, setup) {
+    if run_cost(sheet.length + setup.sheets, paper, setup) <= cost_apart(group, paper, setup) {
       settle(edit settled, sheet, paper, setup)
       continue
     }
 
     // These jobs would be printed apart, and some of those runs might be cheaper as one.
-    for job in group {
-      settle(edit settled, Sheet.of([job], paper, setup), paper, setup)
+    for k, alone in group {
+      invariant are_settled(settled, finish, paper, setup)
+      invariant every job: Job {
+        times_on(settled, job) == times_in(groups[..i], job) + group[..k].count_of(job)
+      }
+
+      proof can_run_alone(alone, group, paper, setup)
+      settle(edit settled, Sheet.of([alone], paper, setup), paper, setup)
     }
   }
 
@@ -46,17 +80,62 @@ fn merge_alike(groups: [List<Job>], paper: Paper, setup: Setup) -> List<List<Job
 
 // Adds a run to some that can't be merged, once it has taken in each that it's cheaper with.
 fn settle(edit settled: List<Sheet>, take sheet: Sheet, paper: Paper, setup: Setup) {
-  while settled.find_where(other => other.is_cheaper_with(sheet, paper, setup)) is some(at) {
+  spec finish = (old sheet).finish()
+
+  proved require are_settled(settled, sheet.finish(), paper, setup)
+  proved require sheet.is_sound(paper, setup)
+    and not tariff.is_dearer_shared(sheet.jobs, paper, setup)
+  claim are_settled(settled, finish, paper, setup)
+  claim every job: Job {
+    times_on(settled, job) == times_on(old settled, job) + (old sheet).jobs.count_of(job)
+  }
+
+  loop {
+    decreases settled.size
+    invariant are_settled(settled, finish, paper, setup)
+    invariant sheet.is_sound(paper, setup) and sheet.finish() == finish
+    invariant not tariff.is_dearer_shared(sheet.jobs, paper, setup)
+    invariant every job: Job {
+      times_on(settled, job) + sheet.jobs.count_of(job)
+        == times_on(old settled, job) + (old sheet).jobs.count_of(job)
+    }
+
+    at = partner_for(sheet, settled, paper, setup) else break
+    proof merging_is_not_dearer(settled[at].jobs, sheet.jobs, paper, setup)
     sheet = Sheet.of(settled.remove(at).jobs + sheet.jobs, paper, setup)
   }
 
   settled.push(sheet)
 }
 
+fn partner_for(sheet: Sheet, others: [Sheet], paper: Paper, setup: Setup) -> Size? {
+  proved require sheet.is_sound(paper, setup)
+  proved require every other in others {
+    other.is_sound(paper, setup) and other.finish() == sheet.finish()
+  }
+
+  claim if result is some(at) {
+    at < others.size and are_cheaper_as_one(others[at].jobs, sheet.jobs, paper, setup)
+  }
+
+  claim if result is none {
+    every other in others { not are_cheaper_as_one(other.jobs, sheet.jobs, paper, setup) }
+  }
+
+  for at, other in others {
+    if other.is_cheaper_with(sheet, paper, setup) { return at }
+  }
+
+  none
+}
+
 // A run's jobs, with the figures that each pair of runs is compared by.
 data Sheet { jobs: List<Job>, needs: List<Positive>, days: Window, length: Positive }
 
 fn Sheet.of(take jobs: List<Job>, paper: Paper, setup: Setup) -> Sheet {
+  proved require fits_a_sheet(jobs, paper, setup)
+  claim result.jobs == old jobs and result.is_sound(paper, setup)
+
   needs: List<Positive> = jobs.map(job => job.need())
   days = calendar.common_days(jobs, setup)
   length = layout.shortest_run(needs, paper.positions)
@@ -65,17 +144,33 @@ fn Sheet.of(take jobs: List<Job>, paper: Paper, setup: Setup) -> Sheet {
 
 // Trying one length is much quicker than finding the shortest.
 fn Sheet.is_cheaper_with(self, other: Sheet, paper: Paper, setup: Setup) -> Bool {
+  proved require @is_sound(paper, setup) and other.is_sound(paper, setup)
+  proved require @finish() == other.finish()
+  claim result == are_cheaper_as_one(@jobs, other.jobs, paper, setup)
+
+  proof days_overlap(self, other, paper, setup)
   if @needs.size + other.needs.size > paper.positions { return false }
   if @days.overlap(other.days).is_empty() { return false }
 
+  spec both = @needs + other.needs
+  spec shortest = layout.least_length(both, paper.positions)
+  prove tariff.needs_of(@jobs + other.jobs) == both
+  proof compared_by_length(self, other, shortest, paper, setup)
   longest = longest_that_saves(@length + other.length, paper, setup) else return false
-  @needs.sum(need => positions_for(need, longest))
-      + other.needs.sum(need => positions_for(need, longest))
-    <= paper.positions
+  proof fits_from_shortest(both, longest, paper.positions)
+  taken = layout.total_positions(@needs, longest) + layout.total_positions(other.needs, longest)
+  prove taken == layout.positions_taken(both, longest)
+  taken <= paper.positions
 }
 
 // The most impressions with which one run costs less than two that have these between them.
 fn longest_that_saves(apart: Positive, paper: Paper, setup: Setup) -> Positive? {
+  claim every length: Positive {
+    (result is some(longest) and length <= longest)
+      == (tariff.exact_price(1, length + setup.sheets, paper, setup)
+        < tariff.exact_price(2, apart + 2 * setup.sheets, paper, setup))
+  }
+
   price = paper.price_per_1000.units
   if price == 0 {
     return if setup.cost > 0 { Int.max_value() } else { none }

@@ -297,6 +297,7 @@ pub fn Search.ample_choice(self) -> Choice? {
     and (@jobs.size > most_to_merge or merging.are_merged(choice.groups, @paper, @setup))
 
   choice = try @cheapest(Int.max_value())
+  proof counting.sum_by_parts(choice.groups, @jobs, _ => 1)
   if choice.groups.sum(group => group.size) > most_to_merge { return choice }
 
   groups = merging.merge_all(choice.groups, @paper, @setup)

@@ -1,16 +1,19 @@
 // Turns an order into a plan. It uses no files, clock or randomness.
-part proofs/planner, proofs/restock, proofs/waiting
+part proofs/planner, proofs/restock, proofs/waiting, proofs/apart, proofs/price
 
 import ./audit
+import ./calendar
 import ./costs { cost_alone, sheets_alone }
 import ./impossible { impossible }
 import ./layout
+import ./merging { are_merged }
 import ./orders { Count, Job, Money, Order, Paper, Problem, Setup }
 import ./packing { Search }
 import ./plans { Plan, Postponed, Reason }
 import ./promises {
-  goes_before, has_run_out_for, is_rival, jobs_in, jobs_on, on_time, postponed_on, runs_on,
-  printable, prints, serves, times_postponed, times_printed, total_cents, total_sheets,
+  goes_before, has_run_out_for, is_rival, jobs_in, jobs_on, leaves_none_apart, on_time,
+  postponed_on, runs_on, printable, prints, serves, times_postponed, times_printed, total_cents,
+  total_sheets,
 }
 import ./proofs/counting
 import ./runs { Run, can_share }
@@ -94,7 +97,16 @@ pub proof fn no_two_runs_are_cheaper_as_one(order: Order, paper: Paper) {
   require paper.stock >= tariff.ample_stock(jobs, order.setup)
 
   claim if plan(order) returns found {
-    promises.leaves_none_apart(runs_on(found.runs, paper), paper, order.setup)
+    leaves_none_apart(runs_on(found.runs, paper), paper, order.setup)
+  }
+
+  if plan(order) returns found {
+    ample_runs_are_merged(
+      jobs_on(order.jobs, paper),
+      runs_on(found.runs, paper),
+      paper,
+      order.setup,
+    )
   }
 }
 
@@ -108,6 +120,16 @@ pub proof fn price_makes_no_job_wait(order: Order, free: Order, paper: Paper) {
       times_postponed(postponed_on(priced.postponed, paper), job)
         <= times_postponed(postponed_on(unpriced.postponed, paper), job)
     }
+  }
+
+  if plan(order) returns priced and plan(free) returns unpriced {
+    free_setups_print_no_more(
+      jobs_on(order.jobs, paper),
+      runs_on(priced.runs, paper),
+      runs_on(unpriced.runs, paper),
+      paper,
+      order.setup,
+    )
   }
 }
 
@@ -232,6 +254,8 @@ fn best_runs(queue: [Job], paper: Paper, setup: Setup) -> List<Run> {
     setup,
   )
 
+  claim if is_ample_and_few(queue, paper, setup) { leaves_none_apart(result, paper, setup) }
+
   planned = runs_at_price(queue, paper, setup)
   if job_count(planned) == queue.size
       or setup.cost == 0
@@ -243,7 +267,9 @@ fn best_runs(queue: [Job], paper: Paper, setup: Setup) -> List<Run> {
   // With free setups it only saves paper. That's dearer, so it has to print more to be chosen.
   thrifty = runs_at_price(queue, paper, setup.free())
   if job_count(thrifty) <= job_count(planned) { return planned }
-  thrifty.map(run => repriced(run, setup))
+  charged = repriced(thrifty, setup)
+  proof repricing_serves_the_same(thrifty, charged, queue, paper, setup)
+  charged
 }
 
 // The same as `best_runs`, from searches that all go by this setup's price.
@@ -259,21 +285,35 @@ fn runs_at_price(queue: [Job], paper: Paper, setup: Setup) -> List<Run> {
     setup,
   )
 
+  claim if is_ample_and_few(queue, paper, setup) { leaves_none_apart(result, paper, setup) }
+
   front = contenders(queue, paper, setup)
   planned = best_of(options(front, Search.new(front, unlimited(paper), setup), paper, setup))
   proof rest_would_wait(planned, front, queue, paper, setup)
   planned
 }
 
-// A run that was planned with free setups, at their real price.
-fn repriced(run: Run, setup: Setup) -> Run {
-  proved require run.setup == setup.free()
-  claim result.paper == run.paper and result.setup == setup
-  claim jobs_in(result) == jobs_in(run) and result.sheets == run.sheets
+// Runs that were planned with free setups, at their real price.
+fn repriced(planned: [Run], setup: Setup) -> List<Run> {
+  proved require every run in planned { run.setup == setup.free() }
+  claim result.size == planned.size
+  claim every i in 0..planned.size { is_repriced(result[i], planned[i], setup) }
 
-  runs.lay_out(run.jobs(), run.paper, setup) catch _ {
-    impossible("a dearer setup only makes sharing save more")
+  var charged = List<Run>()
+  for i, run in planned {
+    invariant charged.size == i
+    invariant every k in 0..i { is_repriced(charged[k], planned[k], setup) }
+
+    proof price_is_ignored(jobs_in(run), run.paper, setup)
+    proof sharing_still_saves(run, setup)
+    same = runs.lay_out(run.jobs(), run.paper, setup) catch _ {
+      impossible("a dearer setup only makes sharing save more")
+    }
+
+    charged.push(same)
   }
+
+  charged
 }
 
 // The option that prints the most jobs, for the least money, and then from the least paper.
@@ -314,23 +354,22 @@ fn options(queue: [Job], take search: Search, paper: Paper, setup: Setup) -> Lis
   claim result.size > 0
   claim every planned in result { serves_front(planned, queue, paper, setup) }
   claim offers_ample_choice(result, (old search).ample_choice(), queue, paper, setup)
+  claim if is_ample_and_few(queue, paper, setup)
+      and tariff.floor_sheets(queue, paper, setup) <= paper.stock {
+    every planned in result { leaves_none_apart(planned, paper, setup) }
+  }
+
   claim if 0 < queue.size <= most_to_step_through and none_is_whole(result, queue) {
     options_without_last(queue, old search, paper, setup) == some(result)
   }
 
   var as_if_ample = List<List<Run>>()
+  if ample_runs(queue, search, paper, setup) is some((ample, stock_asked)) {
+    if stock_asked <= paper.stock { return [ample] }
 
-  // This test only saves a search for runs that couldn't fit.
-  if packing.sheets_at_least(queue, paper, setup) <= paper.stock {
-    choice = search.ample_choice() else impossible("any jobs fit an ample stock")
-    if choice.groups.sum(group => sheets_to_print(group, paper, setup)) <= paper.stock {
-      ample = runs_for_each(choice.groups, proof_only(queue), paper, setup)
-      if choice.stock_asked <= paper.stock { return [ample] }
-
-      // A search within this stock passes over that choice, though its finished runs fit. What it
-      // finds instead may be better or worse.
-      as_if_ample.push(ample)
-    }
+    // A search within this stock passes over that choice, though its finished runs fit. What it
+    // finds instead may be better or worse.
+    as_if_ample.push(ample)
   }
 
   if search.fits(paper.stock) or queue.size > most_to_step_through {
@@ -341,6 +380,39 @@ fn options(queue: [Job], take search: Search, paper: Paper, setup: Setup) -> Lis
   others = queue[..queue.size - 1]
   search = Search.reusing(others, search, search)
   with_last(options(others, search, paper, setup), queue, paper, setup) + as_if_ample
+}
+
+// The runs that ample stock would get, if they fit this one, and the stock that their search asked
+// for.
+fn ample_runs(queue: [Job], search: Search, paper: Paper, setup: Setup) -> (List<Run>, Int)? {
+  proved require is_search_of(search, queue, paper, setup)
+  proved require can_queue(queue, paper)
+  claim if result is some((planned, _)) {
+    serves_front(planned, queue, paper, setup)
+      and title_count(planned) == queue.size
+      and (queue.size > packing.most_to_merge or leaves_none_apart(planned, paper, setup))
+  }
+
+  claim offers_ample_choice(
+    if result is some((planned, _)) { [planned] } else { [] },
+    search.ample_choice(),
+    queue,
+    paper,
+    setup,
+  )
+
+  claim if result is some((_, stock_asked)) { stock_asked <= tariff.ample_stock(queue, setup) }
+
+  // This test only saves a search for runs that couldn't fit.
+  if packing.sheets_at_least(queue, paper, setup) > paper.stock { return none }
+
+  choice = search.ample_choice() else impossible("any jobs fit an ample stock")
+  proof printing_takes_no_more(choice.groups, unlimited(paper), setup)
+  if choice.groups.sum(group => sheets_to_print(group, paper, setup)) > paper.stock { return none }
+
+  planned = runs_for_each(choice.groups, proof_only(queue), paper, setup)
+  proof merged_groups_leave_none_apart(choice.groups, planned, paper, setup)
+  (planned, choice.stock_asked)
 }
 
 // Adds the last job to each option that prints all the others, and has room for it.
@@ -497,6 +569,7 @@ fn runs_for_each(
   claim total_sheets(result) <= groups.sum(group => tariff.shared_sheets(group, paper, setup))
   claim total_sheets(result) == groups.sum(group => sheets_for(group, unlimited(paper), setup))
   claim total_cents(result) == groups.sum(group => cents_for(group, unlimited(paper), setup))
+  claim has_a_run_for_each(result, groups, paper, setup)
 
   proof counting.parts_have_no_others(groups, jobs)
   proof counting.sum_by_parts(groups, jobs, _ => 1)
@@ -513,6 +586,7 @@ fn runs_for_each(
       == groups[..i].sum(done => sheets_for(done, unlimited(paper), setup))
     invariant total_cents(planned)
       == groups[..i].sum(done => cents_for(done, unlimited(paper), setup))
+    invariant has_a_run_for_each(planned, groups[..i], paper, setup)
 
     proof stock_is_ignored(group, paper, setup)
     planned.append(runs_for(group, paper, setup))
@@ -529,6 +603,9 @@ fn runs_for(group: [Job], paper: Paper, setup: Setup) -> List<Run> {
   claim total_sheets(result) <= tariff.shared_sheets(group, paper, setup)
   claim total_sheets(result) == sheets_for(group, paper, setup)
   claim total_cents(result) == cents_for(group, paper, setup)
+  claim if not tariff.is_dearer_shared(group, paper, setup) {
+    result.size == 1 and is_permutation(jobs_in(result[0]), group)
+  }
 
   jobs = by_urgency(group)
   proof runs.reordering_changes_nothing(jobs, group, paper, setup)
@@ -573,7 +650,7 @@ fn run_alone(job: Job, paper: Paper, setup: Setup) -> Run {
   claim result.paper == paper and result.setup == setup and jobs_in(result) == [job]
   claim result.titles.size == 1 and result.sheets == tariff.lone_sheets(job, paper, setup)
 
-  proof alone_is_shortest(job, paper, setup)
+  proof tariff.alone_is_shortest(job, paper, setup)
   runs.lay_out([job], paper, setup) catch _ { impossible("any job can run alone") }
 }
 

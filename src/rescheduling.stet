@@ -52,7 +52,11 @@ fn rescheduled(
   claim sheets_of(result, paper, setup) + spare <= sheets_of(groups, paper, setup) + old spare
 
   early = exchanged(merged(groups, edit spare, paper, setup), paper, setup)
-  filled = filling.fill_sheets(groups.flat_map(group => group), paper, setup)
+  jobs = groups.flat_map(group => group)
+  proof flattening_keeps_jobs(groups, jobs, paper, setup)
+  filled = filling.fill_sheets(jobs, paper, setup)
+  proof counting.parts_have_no_others(filled, jobs)
+  prove have_same_jobs(filled, groups) and are_alike(filled)
 
   // Exchanges are slow, so these only get them if they're ahead already.
   (to_beat, before) = (Bill.of(early, paper, setup), Bill.of(filled, paper, setup))

@@ -34,6 +34,16 @@ pub spec fn shared_sheets(jobs: [Job], paper: Paper, setup: Setup) -> Int {
   setup.sheets + layout.least_length(needs_of(jobs), paper.positions)
 }
 
+pub proof fn alone_is_shortest(job: Job, paper: Paper, setup: Setup) {
+  claim shared_sheets([job], paper, setup) == lone_sheets(job, paper, setup)
+
+  need = job.exact_need()
+  length = need.ceil_div(paper.positions)
+  least = layout.least_length([need], paper.positions)
+  prove layout.positions_taken([need], length) <= paper.positions
+  prove least * paper.positions >= need
+}
+
 pub spec fn is_dearer_shared(jobs: [Job], paper: Paper, setup: Setup) -> Bool {
   run_cents(shared_sheets(jobs, paper, setup), paper, setup)
     > jobs.sum(job => lone_cents(job, paper, setup))

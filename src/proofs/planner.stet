@@ -20,16 +20,6 @@ spec fn is_search_of(search: Search, queue: [Job], paper: Paper, setup: Setup) -
   search.jobs == queue and search.paper == unlimited(paper) and search.setup == setup
 }
 
-proof fn alone_is_shortest(job: Job, paper: Paper, setup: Setup) {
-  claim tariff.shared_sheets([job], paper, setup) == tariff.lone_sheets(job, paper, setup)
-
-  need = job.exact_need()
-  length = need.ceil_div(paper.positions)
-  least = layout.least_length([need], paper.positions)
-  prove layout.positions_taken([need], length) <= paper.positions
-  prove least * paper.positions >= need
-}
-
 // One run has one setup, and is rounded up once, so it's only dearer if it takes more sheets.
 proof fn dearer_takes_more_paper(jobs: [Job], paper: Paper, setup: Setup) {
   require jobs.size > 0, tariff.is_dearer_shared(jobs, paper, setup)

@@ -88,3 +88,16 @@ proof fn regrouping_is_no_worse(
   packing.looked_up(before, indexes_before, jobs, paper, setup)
   packing.looked_up(now, indexes, jobs, paper, setup)
 }
+
+proof fn flattening_keeps_jobs(groups: [List<Job>], jobs: [Job], paper: Paper, setup: Setup) {
+  require fit_sheets(groups, paper, setup),
+    are_alike(groups),
+    jobs == groups.flat_map(group => group)
+  claim counting.shares_out(groups, jobs) and has_one_finish(jobs) and packing.none_is_late(jobs)
+
+  prove every job: Job { jobs.count_of(job) == times_in(groups, job) } by {
+    counting.flat_count(groups, job)
+  }
+
+  prove every group in groups { packing.none_is_late(group) }
+}

@@ -302,3 +302,15 @@ proof fn printed_job_is_covered(job: Job, planned: [Run], paper: Paper, setup: S
     prove title.positions <= run.titles.sum(other => other.positions)
   }
 }
+
+proof fn printing_takes_no_more(groups: [List<Job>], paper: Paper, setup: Setup) {
+  require every group in groups { group.size > 0 }
+  claim groups.sum(group => sheets_for(group, paper, setup))
+    <= groups.sum(group => tariff.shared_sheets(group, paper, setup))
+
+  prove every group in groups {
+    sheets_for(group, paper, setup) <= tariff.shared_sheets(group, paper, setup)
+  } by {
+    if tariff.is_dearer_shared(group, paper, setup) { dearer_takes_more_paper(group, paper, setup) }
+  }
+}

@@ -66,16 +66,21 @@ proof fn options_agree(
   }
 }
 
-proof fn last_job_changes_nothing(others: List<Job>, queue: List<Job>, paper: Paper, setup: Setup) {
+proof fn last_job_changes_no_search(
+  others: List<Job>,
+  queue: List<Job>,
+  paper: Paper,
+  setup: Setup,
+) {
   require 0 < queue.size <= most_to_step_through, others == queue[..queue.size - 1]
   require can_queue(queue, paper)
-  claim if best_runs(others, paper, setup) returns before
-      and best_runs(queue, paper, setup) returns after {
+  claim if runs_at_price(others, paper, setup) returns before
+      and runs_at_price(queue, paper, setup) returns after {
     title_count(after) == queue.size or after == before
   }
 
-  if best_runs(others, paper, setup) returns before
-      and best_runs(queue, paper, setup) returns after {
+  if runs_at_price(others, paper, setup) returns before
+      and runs_at_price(queue, paper, setup) returns after {
     if contenders(queue, paper, setup).size < queue.size {
       // Both queues are cut short at the same job.
       prove contenders(others, paper, setup) == contenders(queue, paper, setup)
@@ -85,6 +90,18 @@ proof fn last_job_changes_nothing(others: List<Job>, queue: List<Job>, paper: Pa
       options_agree(others, fewer, queue, Search.new(queue, unlimited(paper), setup), paper, setup)
     }
   }
+}
+
+proof fn last_job_changes_nothing(others: List<Job>, queue: List<Job>, paper: Paper, setup: Setup) {
+  require 0 < queue.size <= most_to_step_through, others == queue[..queue.size - 1]
+  require can_queue(queue, paper)
+  claim if best_runs(others, paper, setup) returns before
+      and best_runs(queue, paper, setup) returns after {
+    title_count(after) == queue.size or after == before
+  }
+
+  last_job_changes_no_search(others, queue, paper, setup)
+  last_job_changes_no_search(others, queue, paper, setup.free())
 }
 
 proof fn queues_agree(
