@@ -53,3 +53,12 @@ test "with ample stock, no two runs would be cheaper as one" (seed: u32) {
     }
   }
 }
+
+test "a stock that's too small for the merged runs still prints them apart" {
+  quantities = [9, 6, 2, 9, 6, 2, 1, 3, 6, 9, 7, 3, 9, 10]
+  jobs = List.filled_by(14, i => cover("{i}", 1000 * quantities[i], i + 1, paper: "Silk"))
+  expect plan_on_silk(jobs, 1_000_000).sheets_used(silk(1_000_000)) == 11_750
+
+  short = plan_on_silk(jobs, 11_375)
+  expect waiting(short) == "" and short.cost() == 3165.63
+}

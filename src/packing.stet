@@ -245,18 +245,19 @@ pub spec fn fits_a_sheet(group: [Job], paper: Paper, setup: Setup) -> Bool {
   1 <= group.size <= paper.positions and has_one_finish(group) and share_a_day(group, setup)
 }
 
+// The groups hold the search's jobs, and take no more than the stock that was asked for.
+pub spec fn Search.allows(self, choice: Choice) -> Bool {
+  shares_out(choice.groups, @jobs)
+    and (every group in choice.groups { fits_a_sheet(group, @paper, @setup) })
+    and choice.groups.sum(group => tariff.shared_sheets(group, @paper, @setup))
+      <= choice.stock_asked
+    and choice.stock_asked <= tariff.ample_stock(@jobs, @setup)
+}
+
 // The cheapest grouping that was found within the stock. Of two that cost the same, it's
 // the one that takes less paper.
 pub fn Search.cheapest(self, stock: Count) -> Choice? {
-  claim if result is some(choice) {
-    shares_out(choice.groups, @jobs)
-      and (every group in choice.groups { fits_a_sheet(group, @paper, @setup) })
-      and choice.groups.sum(group => tariff.shared_sheets(group, @paper, @setup))
-        <= choice.stock_asked
-      and choice.stock_asked <= stock
-      and choice.stock_asked <= tariff.ample_stock(@jobs, @setup)
-  }
-
+  claim if result is some(choice) { @allows(choice) and choice.stock_asked <= stock }
   claim if @jobs.is_empty() or stock == Int.max_value() { result is not none }
   claim if @least_stock() <= stock { result is not none }
 
@@ -280,30 +281,46 @@ pub fn Search.cheapest(self, stock: Count) -> Choice? {
     groups.append(@batches[i].groups(step, @paper, @setup))
   }
 
-  groups = rescheduling.improve(groups, stock - best.sheets, @paper, @setup)
-  proof groups_fit_ample_stock(groups, @jobs, @paper, @setup)
-  taken = groups.sum(group => sheets_shared(group, @paper, @setup))
-  Choice { groups, stock_asked: max(best.sheets, taken) }
+  @choose(rescheduling.improve(groups, :exchange, stock - best.sheets, @paper, @setup), best.sheets)
 }
 
-// The grouping for a stock that's no limit.
-pub fn Search.ample_choice(self) -> Choice? {
-  claim result is some(choice)
-    and shares_out(choice.groups, @jobs)
-    and (every group in choice.groups { fits_a_sheet(group, @paper, @setup) })
-    and choice.groups.sum(group => tariff.shared_sheets(group, @paper, @setup))
-      <= choice.stock_asked
-    and choice.stock_asked <= tariff.ample_stock(@jobs, @setup)
-    and (@jobs.size > most_to_merge or merging.are_merged(choice.groups, @paper, @setup))
+// The same choice, or a cheaper one within the stock that holds some covers back for later days.
+pub fn Search.held_back(self, choice: Choice, stock: Count) -> Choice {
+  proved require @allows(choice) and choice.stock_asked <= stock
+  claim @allows(result) and result.stock_asked <= stock
 
-  choice = try @cheapest(Int.max_value())
-  proof counting.sum_by_parts(choice.groups, @jobs, _ => 1)
-  if choice.groups.sum(group => group.size) > most_to_merge { return choice }
+  spare = stock - choice.stock_asked
+  @choose(
+    rescheduling.improve(choice.groups, :hold_back, spare, @paper, @setup),
+    choice.stock_asked,
+  )
+}
 
-  groups = merging.merge_all(choice.groups, @paper, @setup)
+// The same choice, made as cheap as it can be with a stock that's no limit.
+pub fn Search.with_ample_stock(self, choice: Choice) -> Choice {
+  proved require @allows(choice)
+  claim @allows(result)
+  claim @jobs.size > most_to_merge or merging.are_merged(result.groups, @paper, @setup)
+
+  later = @held_back(choice, Int.max_value())
+  proof counting.sum_by_parts(later.groups, @jobs, _ => 1)
+  if later.groups.sum(group => group.size) > most_to_merge { return later }
+  @choose(merging.merge_all(later.groups, @paper, @setup), later.stock_asked)
+}
+
+// The grouping that ample stock gets.
+pub fn Search.ample_choice(self) -> Choice? { @with_ample_stock(try @cheapest(Int.max_value())) }
+
+// These groups, which were reached by way of others that asked for this stock.
+fn Search.choose(self, take groups: List<List<Job>>, asked: Int) -> Choice {
+  proved require shares_out(groups, @jobs) and asked <= tariff.ample_stock(@jobs, @setup)
+  proved require every group in groups { fits_a_sheet(group, @paper, @setup) }
+  claim @allows(result) and result.groups == old groups
+  claim result.stock_asked == max(asked, rescheduling.sheets_of(result.groups, @paper, @setup))
+
   proof groups_fit_ample_stock(groups, @jobs, @paper, @setup)
   taken = groups.sum(group => sheets_shared(group, @paper, @setup))
-  Choice { groups, stock_asked: max(choice.stock_asked, taken) }
+  Choice { groups, stock_asked: max(asked, taken) }
 }
 
 // The cheapest way to choose a grouping for every batch, within the stock.

@@ -382,15 +382,16 @@ fn options(queue: [Job], take search: Search, paper: Paper, setup: Setup) -> Lis
   with_last(options(others, search, paper, setup), queue, paper, setup) + as_if_ample
 }
 
-// The runs that ample stock would get, if they fit this one, and the stock that their search asked
-// for.
+// The runs that ample stock would get, or else those that it starts from, if they fit this stock.
+// With them comes the stock that the search asked for.
 fn ample_runs(queue: [Job], search: Search, paper: Paper, setup: Setup) -> (List<Run>, Int)? {
   proved require is_search_of(search, queue, paper, setup)
   proved require can_queue(queue, paper)
-  claim if result is some((planned, _)) {
+  claim if result is some((planned, stock_asked)) {
     serves_front(planned, queue, paper, setup)
       and title_count(planned) == queue.size
-      and (queue.size > packing.most_to_merge or leaves_none_apart(planned, paper, setup))
+      and stock_asked <= tariff.ample_stock(queue, setup)
+      and (not is_ample_and_few(queue, paper, setup) or leaves_none_apart(planned, paper, setup))
   }
 
   claim offers_ample_choice(
@@ -401,18 +402,21 @@ fn ample_runs(queue: [Job], search: Search, paper: Paper, setup: Setup) -> (List
     setup,
   )
 
-  claim if result is some((_, stock_asked)) { stock_asked <= tariff.ample_stock(queue, setup) }
-
   // This test only saves a search for runs that couldn't fit.
   if packing.sheets_at_least(queue, paper, setup) > paper.stock { return none }
 
-  choice = search.ample_choice() else impossible("any jobs fit an ample stock")
+  first = search.cheapest(Int.max_value()) else impossible("any jobs fit an ample stock")
+  choice = search.with_ample_stock(first)
   proof printing_takes_no_more(choice.groups, unlimited(paper), setup)
-  if choice.groups.sum(group => sheets_to_print(group, paper, setup)) > paper.stock { return none }
+  if sheets_to_print(choice.groups, paper, setup) <= paper.stock {
+    planned = runs_for_each(choice.groups, proof_only(queue), paper, setup)
+    proof merged_groups_leave_none_apart(choice.groups, planned, paper, setup)
+    return (planned, choice.stock_asked)
+  }
 
-  planned = runs_for_each(choice.groups, proof_only(queue), paper, setup)
-  proof merged_groups_leave_none_apart(choice.groups, planned, paper, setup)
-  (planned, choice.stock_asked)
+  // The last savings may have taken more paper.
+  if sheets_to_print(first.groups, paper, setup) > paper.stock { return none }
+  (runs_for_each(first.groups, proof_only(queue), paper, setup), choice.stock_asked)
 }
 
 // Adds the last job to each option that prints all the others, and has room for it.
@@ -457,7 +461,8 @@ fn rationed_runs(queue: [Job], take whole: Search, paper: Paper, setup: Setup) -
   claim if (old whole).least_stock() <= paper.stock { title_count(result) == queue.size }
 
   (fitting, search) = most_that_fit(queue, whole, paper.stock)
-  choice = search.cheapest(paper.stock) else impossible("these jobs fit the stock")
+  first = search.cheapest(paper.stock) else impossible("these jobs fit the stock")
+  choice = search.held_back(first, paper.stock)
   var accepted = fitting
   var planned = runs_for_each(choice.groups, proof_only(queue[..accepted]), paper, setup)
 
@@ -618,8 +623,14 @@ fn runs_for(group: [Job], paper: Paper, setup: Setup) -> List<Run> {
   [run]
 }
 
-// The sheets of those runs, which is much quicker than making them.
-fn sheets_to_print(group: [Job], paper: Paper, setup: Setup) -> Int {
+// The sheets that `runs_for` would take for each, which is much quicker than making the runs.
+fn sheets_to_print(groups: [List<Job>], paper: Paper, setup: Setup) -> Int {
+  claim result == groups.sum(group => sheets_for(group, unlimited(paper), setup))
+
+  groups.sum(group => group_sheets(group, paper, setup))
+}
+
+fn group_sheets(group: [Job], paper: Paper, setup: Setup) -> Int {
   claim result == sheets_for(group, unlimited(paper), setup)
 
   shared = costs.sheets_shared(group, paper, setup)

@@ -11,9 +11,19 @@ import ./packing { fits_a_sheet, has_one_finish }
 import ./proofs/counting
 import ./tariff
 
-// Each group is the jobs of one run, and those of a finish are in order of their days. The new runs
-// may take up to `spare` more sheets in all, if that saves money.
-pub fn improve(groups: [List<Job>], spare: Count, paper: Paper, setup: Setup) -> List<List<Job>> {
+// The ways to improve the runs of a finish. They're meant to be tried in this order.
+pub type Move = exchange | hold_back
+
+// Each group is the jobs of one run, and those of a finish are together. For the exchanges, they're
+// in order of their days. The new runs may take up to `spare` more sheets in all, if that saves
+// money.
+pub fn improve(
+  groups: [List<Job>],
+  move: Move,
+  spare: Count,
+  paper: Paper,
+  setup: Setup,
+) -> List<List<Job>> {
   proved require fit_sheets(groups, paper, setup)
   claim fit_sheets(result, paper, setup) and have_same_jobs(result, groups)
   claim sheets_of(result, paper, setup) <= sheets_of(groups, paper, setup) + spare
@@ -29,8 +39,12 @@ pub fn improve(groups: [List<Job>], spare: Count, paper: Paper, setup: Setup) ->
     invariant sheets_of(all, paper, setup) + left
       <= by_finish[..i].sum(done => sheets_of(done, paper, setup)) + spare
 
-    if is_cut_by_day(alike.flat_map(group => group), setup) {
-      all.append(rescheduled(alike, edit left, paper, setup))
+    if not was_cut_by_day(alike, setup) {
+      all.extend(alike)
+    } else if move is :exchange {
+      all.append(exchanged(merged(alike, edit left, paper, setup), paper, setup))
+    } else if held_back(alike, edit left, paper, setup) is some(cheaper) {
+      all.append(cheaper)
     } else {
       all.extend(alike)
     }
@@ -39,36 +53,40 @@ pub fn improve(groups: [List<Job>], spare: Count, paper: Paper, setup: Setup) ->
   all
 }
 
-// The runs so far print each cover on the first day that they can, which may leave the covers with
-// few days to print alone. Exchanges seldom mend that, so it also tries holding covers back.
-fn rescheduled(
+// The search prints each cover on the first day that it can, which may leave the covers with few
+// days to print alone. Exchanges seldom mend that, so this starts afresh. It's none if that's no
+// cheaper.
+fn held_back(
   groups: [List<Job>],
   edit spare: Count,
   paper: Paper,
   setup: Setup,
-) -> List<List<Job>> {
+) -> List<List<Job>>? {
   proved require fit_sheets(groups, paper, setup) and are_alike(groups)
-  claim fit_sheets(result, paper, setup) and have_same_jobs(result, groups)
-  claim sheets_of(result, paper, setup) + spare <= sheets_of(groups, paper, setup) + old spare
+  claim if result is none { spare == old spare }
+  claim if result is some(cheaper) {
+    fit_sheets(cheaper, paper, setup)
+      and have_same_jobs(cheaper, groups)
+      and sheets_of(cheaper, paper, setup) + spare <= sheets_of(groups, paper, setup) + old spare
+  }
 
-  early = exchanged(merged(groups, edit spare, paper, setup), paper, setup)
   jobs = groups.flat_map(group => group)
   proof flattening_keeps_jobs(groups, jobs, paper, setup)
   filled = filling.fill_sheets(jobs, paper, setup)
   proof counting.parts_have_no_others(filled, jobs)
   prove have_same_jobs(filled, groups) and are_alike(filled)
 
-  // Exchanges are slow, so these only get them if they're ahead already.
-  (to_beat, before) = (Bill.of(early, paper, setup), Bill.of(filled, paper, setup))
-  if before.cost >= to_beat.cost { return early }
+  // Exchanges are slow, so the new runs only get them if they're ahead already.
+  to_beat = Bill.of(groups, paper, setup)
+  if Bill.of(filled, paper, setup).cost >= to_beat.cost { return none }
 
-  late = exchanged(filled, paper, setup)
-  after = Bill.of(late, paper, setup)
-  added = after.sheets - to_beat.sheets
-  if after.cost >= to_beat.cost or added > spare { return early }
+  improved = exchanged(filled, paper, setup)
+  bill = Bill.of(improved, paper, setup)
+  added = bill.sheets - to_beat.sheets
+  if bill.cost >= to_beat.cost or added > spare { return none }
 
   spare -= max(added, 0)
-  late
+  improved
 }
 
 // What some groups take. The cost allows for printing a group apart, if that's cheaper.
@@ -207,4 +225,13 @@ fn numbered(groups: [List<Job>], paper: ProofOnly<Paper>) -> (List<Job>, List<Li
 // about dates, so the quicker one needs jobs that one day suits.
 pub fn is_cut_by_day(jobs: [Job], setup: Setup) -> Bool {
   jobs.size > grouping.most_for_exact_search and not calendar.one_day_suits(jobs, setup)
+}
+
+// The same for their groups, without copying the jobs into one list.
+fn was_cut_by_day(groups: [List<Job>], setup: Setup) -> Bool {
+  if groups.sum(group => group.size) <= grouping.most_for_exact_search { return false }
+
+  var common = calendar.any_day
+  for group in groups { common = common.overlap(calendar.common_days(group, setup)) }
+  common.is_empty()
 }
