@@ -35,7 +35,8 @@ seconds_for() {
   seconds_to_plan
 }
 
-plain=$(seconds_for 6 1 100000000)
+# With ample stock, this order is too quick to measure against.
+plain=$(seconds_for 6 1 7000000)
 
 # The slowest of these takes about 8 times as long as the plain order.
 expect_quick() {
@@ -138,3 +139,39 @@ done
 # These are the slowest kind of order of 500 covers again, with dates.
 expect_quick_dates 25 500 1 1 21 56 100 150
 expect_quick_dates 25 500 1 1 0 300 100 150
+
+# One cover in eight is a new title with a day of its own, and the rest are reprints that can wait
+# for any of those days. The arguments are the limit, the covers, and the stock as a percentage of
+# what they'd take with no waste.
+expect_quick_reprints() {
+  awk -v count="$2" -v percent="$3" '
+    function below(n) { seed = seed * 16807 % 2147483647; return seed % n }
+
+    function date(n) {
+      return sprintf("%d-%02d-%02d", 2027 + n / 336, 1 + n % 336 / 28, 1 + n % 28)
+    }
+
+    BEGIN {
+      seed = 1
+      print "{\"setup\": {\"cost\": 180, \"sheets\": 250}, \"jobs\": ["
+      for (i = 0; i < count; i++) {
+        quantity = 200 + below(1301)
+        sheets += (quantity + 250) / 8
+        printf "%s{\"title\": \"t%d\", \"paper\": \"p\", ", (i ? "," : ""), i
+        printf "\"finish\": \"gloss\", \"quantity\": %d, ", quantity
+        if (i < count / 8) printf "\"ready\": \"%s\", ", date(i)
+        printf "\"deadline\": \"%s\"}\n", date(i < count / 8 ? i : int(count / 8))
+      }
+      printf "], \"papers\": [{\"name\": \"p\", \"positions\": 8, \"price_per_1000\": 215, "
+      printf "\"stock\": %d}]}\n", sheets * percent / 100
+    }' > order.json
+
+  seconds=$(seconds_to_plan)
+  echo "with reprints, $2 $3: $seconds s, against $plain s"
+  awk "BEGIN { exit $seconds > $1 * $plain }"
+}
+
+for percent in 1000 100; do
+  expect_quick_reprints 8 500 "$percent"
+  expect_quick_reprints 8 10000 "$percent"
+done
