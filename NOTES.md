@@ -35,6 +35,6 @@
 - A title's cost alone ignores the stock. A postponed job shows its cost alone, but is charged nothing and is left out of the totals.
 - Runs, the titles in a run, and postponed jobs are listed by deadline.
 - `Run.of` prints and charges a job twice if it's passed twice.
-- Of two titles with the same right to an odd cent, the more urgent pays it.
+- If two titles' shares lose the same by rounding down, the more urgent pays the odd cent.
 - Names are compared exactly, so "Gloss" and "gloss" don't share a sheet.
 - An order is refused whole if it has a repeated title or paper, a job on an unlisted paper, a blank name, an unknown field, a quantity or positions below 1, a negative number, a price with a part of a cent, or sums too large for 64 bits. Jobs with late artwork are checked like the others.
