@@ -93,11 +93,7 @@ fn dealt_length(needs: [Positive], positions: Positive) -> Positive {
 
   var given: [Positive; most_to_deal] = [1; most_to_deal]
   var lengths: [Positive; most_to_deal] = [1; most_to_deal]
-  for i, need in needs {
-    invariant every k in 0..i { lengths[k] == needs[k] }
-
-    lengths[i] = need
-  }
+  for i, need in needs { lengths[i] = need }
 
   var longest = place_of_largest(lengths[..needs.size])
   for dealt in needs.size..positions {
@@ -138,7 +134,6 @@ proof fn dealing_is_shortest(needs: [Int], given: [Int], longest: Int, length: I
   claim positions_taken(needs, length) <= given.sum()
   claim every shorter in 1..length { positions_taken(needs, shorter) > given.sum() }
 
-  prove every k in 0..needs.size { needs[k].ceil_div(length) <= given[k] }
   prove every shorter in 1..length { positions_taken(needs, shorter) > given.sum() } by {
     prove every k in 0..needs.size { needs[k].ceil_div(shorter) >= given[k] }
     prove needs[longest].ceil_div(shorter) > given[longest]

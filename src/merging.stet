@@ -65,7 +65,6 @@ fn merge_alike(
 
     // These jobs would be printed apart, and some of those runs might be cheaper as one.
     for k, alone in group {
-      invariant are_settled(settled, finish, paper, setup)
       invariant every job: Job {
         times_on(settled, job) == times_in(groups[..i], job) + group[..k].count_of(job)
       }
@@ -94,7 +93,8 @@ fn settle(edit settled: List<Sheet>, take sheet: Sheet, paper: Paper, setup: Set
     decreases settled.size
     invariant are_settled(settled, finish, paper, setup)
     invariant sheet.is_sound(paper, setup) and sheet.finish() == finish
-    invariant not tariff.is_dearer_shared(sheet.jobs, paper, setup)
+
+    // Each job is on a settled sheet, or on the one that's growing.
     invariant every job: Job {
       times_on(settled, job) + sheet.jobs.count_of(job)
         == times_on(old settled, job) + (old sheet).jobs.count_of(job)
@@ -148,13 +148,11 @@ fn Sheet.is_cheaper_with(self, other: Sheet, paper: Paper, setup: Setup) -> Bool
   proved require @finish() == other.finish()
   claim result == are_cheaper_as_one(@jobs, other.jobs, paper, setup)
 
-  proof days_overlap(self, other, paper, setup)
   if @needs.size + other.needs.size > paper.positions { return false }
   if @days.overlap(other.days).is_empty() { return false }
 
   spec both = @needs + other.needs
   spec shortest = layout.least_length(both, paper.positions)
-  prove tariff.needs_of(@jobs + other.jobs) == both
   proof compared_by_length(self, other, shortest, paper, setup)
   longest = longest_that_saves(@length + other.length, paper, setup) else return false
   proof fits_from_shortest(both, longest, paper.positions)

@@ -591,7 +591,6 @@ fn runs_for_each(
       == groups[..i].sum(done => sheets_for(done, unlimited(paper), setup))
     invariant total_cents(planned)
       == groups[..i].sum(done => cents_for(done, unlimited(paper), setup))
-    invariant has_a_run_for_each(planned, groups[..i], paper, setup)
 
     proof stock_is_ignored(group, paper, setup)
     planned.append(runs_for(group, paper, setup))

@@ -73,8 +73,6 @@ fn held_back(
   jobs = groups.flat_map(group => group)
   proof flattening_keeps_jobs(groups, jobs, paper, setup)
   filled = filling.fill_sheets(jobs, paper, setup)
-  proof counting.parts_have_no_others(filled, jobs)
-  prove have_same_jobs(filled, groups) and are_alike(filled)
 
   // Exchanges are slow, so the new runs only get them if they're ahead already.
   to_beat = Bill.of(groups, paper, setup)

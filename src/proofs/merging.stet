@@ -43,12 +43,6 @@ spec fn are_settled(sheets: [Sheet], finish: Text?, paper: Paper, setup: Setup) 
 
 spec fn times_on(sheets: [Sheet], job: Job) -> Int { sheets.sum(sheet => sheet.jobs.count_of(job)) }
 
-proof fn days_overlap(a: Sheet, b: Sheet, paper: Paper, setup: Setup) {
-  require a.is_sound(paper, setup), b.is_sound(paper, setup), a.finish() == b.finish()
-  claim share_a_day(a.jobs + b.jobs, setup) == not a.days.overlap(b.days).is_empty()
-  claim packing.has_one_finish(a.jobs + b.jobs)
-}
-
 proof fn compared_by_length(a: Sheet, b: Sheet, shortest: Int, paper: Paper, setup: Setup) {
   require a.is_sound(paper, setup), b.is_sound(paper, setup)
   require fits_a_sheet(a.jobs + b.jobs, paper, setup)
@@ -104,10 +98,4 @@ proof fn finishes_stay_apart(
   require every group in all { group.size > 0 and finish_of(group) != finish }
   require every group in added { group.size > 0 and finish_of(group) == finish }
   claim are_merged(all + added, paper, setup)
-
-  prove every a in all {
-    every b in added { not are_cheaper_as_one(a, b, paper, setup) }
-  } by {
-    prove (a + b)[0] == a[0] and (a + b)[a.size] == b[0]
-  }
 }

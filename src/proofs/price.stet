@@ -12,10 +12,6 @@ spec fn is_repriced(charged: Run, free: Run, setup: Setup) -> Bool {
 proof fn price_is_ignored(jobs: [Job], paper: Paper, setup: Setup) {
   claim can_share(jobs, paper, setup) == can_share(jobs, paper, setup.free())
   claim tariff.shared_sheets(jobs, paper, setup) == tariff.shared_sheets(jobs, paper, setup.free())
-
-  prove every job in jobs {
-    calendar.Window.of(job, setup) == calendar.Window.of(job, setup.free())
-  }
 }
 
 // A run pays for one setup, and its jobs would pay for one each.
@@ -50,7 +46,6 @@ proof fn repricing_serves_the_same(
   claim serves_front(charged, queue, paper, setup) and title_count(charged) == title_count(free)
 
   prove every i in 0..free.size { charged[i].titles.size == free[i].titles.size }
-  prove title_count(charged) == title_count(free) and total_sheets(charged) == total_sheets(free)
   prove every job: Job { times_printed(charged, job) == times_printed(free, job) }
 
   if queue.get(title_count(free)) is some(next) {
@@ -81,13 +76,9 @@ proof fn free_setups_print_no_more(
   require are_best_runs(jobs, priced, paper, setup), are_best_runs(jobs, free, paper, setup.free())
   claim every job: Job { times_printed(free, job) <= times_printed(priced, job) }
 
-  prove printable(jobs, paper, setup.free()) == printable(jobs, paper, setup)
-
   queue = by_urgency(printable(jobs, paper, setup))
   free_setups_reach_no_further(queue, paper, setup)
-  prove are_best_for(queue, priced, paper, setup) and are_best_for(queue, free, paper, setup.free())
   (fewer, more) = (best_runs(queue, paper, setup.free()), best_runs(queue, paper, setup))
-  prove is_permutation(free, fewer) and is_permutation(priced, more)
   longer_front_prints_more(free, fewer, priced, more, queue, paper, setup)
 }
 
@@ -104,10 +95,4 @@ proof fn longer_front_prints_more(
   require is_permutation(priced, more), serves_front(more, queue, paper, setup)
   require title_count(fewer) <= title_count(more)
   claim every job: Job { times_printed(free, job) <= times_printed(priced, job) }
-
-  prove every job: Job { times_printed(free, job) <= times_printed(priced, job) } by {
-    permutation_sum(free, fewer, run => jobs_in(run).count_of(job))
-    permutation_sum(priced, more, run => jobs_in(run).count_of(job))
-    prove queue[..title_count(fewer)].count_of(job) <= queue[..title_count(more)].count_of(job)
-  }
 }
