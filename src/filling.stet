@@ -1,7 +1,7 @@
 // Groups covers as you would by hand, where some have few days and others can wait. Each day prints
 // the covers that can't wait for the next, and fills its last sheet with others of like size.
 import time { DayNumber }
-import ./calendar { Window, share_a_day }
+import ./calendar { Window }
 import ./orders { Job, Paper, Positive, Setup }
 import ./packing { fits_a_sheet, has_one_finish, none_is_late }
 import ./proofs/counting { shares_out }

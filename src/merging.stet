@@ -2,7 +2,7 @@
 // the square of the runs of a finish.
 part proofs/merging
 
-import ./calendar { Window, share_a_day }
+import ./calendar { Window }
 import ./costs { cost_apart, run_cost }
 import ./layout
 import ./orders { Job, Paper, Positive, Setup }

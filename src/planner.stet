@@ -2,7 +2,6 @@
 part proofs/planner, proofs/restock, proofs/waiting, proofs/apart, proofs/price
 
 import ./audit
-import ./calendar
 import ./costs { cost_alone, sheets_alone }
 import ./impossible { impossible }
 import ./layout
