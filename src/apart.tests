@@ -3,8 +3,8 @@ import random
 import ./model { Usage, price, shared_run, with_dates }
 import ./orders { Job, Money, Order, Paper, Setup }
 import ./planner
-import ./restock { drawn_jobs, lettered, plan_on_silk, silk, waiting }
-import ./samples { cover }
+import ./restock { drawn_jobs }
+import ./samples { ample, cover, lettered, plan_on_silk, silk, waiting }
 
 test "two runs that are due on the same day become one, if the stock allows" {
   due_later =
@@ -14,8 +14,8 @@ test "two runs that are due on the same day become one, if the stock allows" {
     Job { ..due_later[0], ready: due_later[0].deadline },
   ] + due_later[1..]
 
-  plan = plan_on_silk(jobs, 1_000_000)
-  expect (plan.runs.size, plan.sheets_used(silk(1_000_000)), plan.cost()) == (2, 3500, 1112.50)
+  plan = plan_on_silk(jobs, ample)
+  expect (plan.runs.size, plan.sheets_used(silk(ample)), plan.cost()) == (2, 3500, 1112.50)
 
   short = plan_on_silk(jobs, 3250)
   expect waiting(short) == "" and short.cost() == 1238.75
@@ -23,7 +23,7 @@ test "two runs that are due on the same day become one, if the stock allows" {
 
 test "so do two runs of covers that have no first days" {
   jobs = lettered([2000, 3000, 4000, 5000, 5000, 5000, 6000, 6000, 6000, 6000, 9000, 9000, 10_000])
-  plan = plan_on_silk(jobs, 1_000_000)
+  plan = plan_on_silk(jobs, ample)
   expect waiting(plan) == "" and plan.cost() <= 2832.50
 }
 
@@ -36,7 +36,7 @@ test "with ample stock, no two runs would be cheaper as one" (seed: u32) {
       Paper {
         name: "board",
         positions: 2 + rng.below(9),
-        stock: 1_000_000_000,
+        stock: ample,
         price_per_1000: Money.units(rng.below(40_000) * min(rng.below(16), 1)),
       },
     ],
@@ -57,7 +57,7 @@ test "with ample stock, no two runs would be cheaper as one" (seed: u32) {
 test "a stock that's too small for the merged runs still prints them apart" {
   quantities = [9, 6, 2, 9, 6, 2, 1, 3, 6, 9, 7, 3, 9, 10]
   jobs = List.filled_by(14, i => cover("{i}", 1000 * quantities[i], i + 1, paper: "Silk"))
-  expect plan_on_silk(jobs, 1_000_000).sheets_used(silk(1_000_000)) == 11_750
+  expect plan_on_silk(jobs, ample).sheets_used(silk(ample)) == 11_750
 
   short = plan_on_silk(jobs, 11_375)
   expect waiting(short) == "" and short.cost() == 3165.63

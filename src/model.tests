@@ -4,7 +4,7 @@ import random
 import time
 import ./orders { Job, Money, Order, Paper, Setup }
 import ./planner
-import ./samples { cover, date }
+import ./samples { ample, cover, date }
 
 // What some runs take, not counting their price.
 pub data Usage { runs: Int, sheets: Int }
@@ -252,17 +252,17 @@ fn expect_models_plans(edit rng: random.Rng, has_dates: Bool) {
   }
 
   rng.shuffle(edit jobs)
-  ample = Paper {
+  roomy = Paper {
     name: "board",
     positions,
-    stock: 1_000_000,
+    stock: ample,
     price_per_1000: Money.units(rng.below(40_000)),
   }
 
   // With a sheet less than the cheapest plan takes, it has to add a setup or postpone a job.
-  used = expect_models_plan(jobs, ample, setup)
-  expect_models_plan(jobs, Paper { ..ample, stock: used - 1 }, setup)
-  expect_models_plan(jobs, Paper { ..ample, stock: rng.below(used) }, setup)
+  used = expect_models_plan(jobs, roomy, setup)
+  expect_models_plan(jobs, Paper { ..roomy, stock: used - 1 }, setup)
+  expect_models_plan(jobs, Paper { ..roomy, stock: rng.below(used) }, setup)
 }
 
 // Returns the sheets that the plan uses.

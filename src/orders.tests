@@ -34,13 +34,15 @@ const written = """
              "deadline": "2027-03-01"}]}
   """
 
-expect json.decode_strict<Order>(written) == order_of([cover("A", 7)])
+const as_written: Order = order_of([cover("A", 7)], [board(4, 1_000_000)])
+
+expect json.decode_strict<Order>(written) == as_written
 
 test "a `ready` or a `days_early` that's null is left out" {
   with_nulls = written
     .replace(`"sheets": 50`, `"sheets": 50, "days_early": null`)
     .replace(`"quantity": 7`, `"quantity": 7, "ready": null`)
-  expect json.decode_strict<Order>(with_nulls) == order_of([cover("A", 7)])
+  expect json.decode_strict<Order>(with_nulls) == as_written
 }
 
 test "a value that's out of range is refused as it's read" {

@@ -1,5 +1,5 @@
 import random
-import ./samples { board, cover, usual_setup }
+import ./samples { board, cover, silk_setup, usual_setup }
 
 // The runs and then the postponed jobs, as in "A+B C | D:paper_ran_out".
 fn outline(jobs: List<Job>, papers: List<Paper>) -> Text {
@@ -105,15 +105,14 @@ test "paper that the exchanges save goes to the next job" {
 test "over many lists, stepping through the queue prints no fewer jobs than halving it" {
   set_time_limit(120s)
   var rng = random.new(1), stepped = 0, halved = 0
-  setup = Setup { cost: 180, sheets: 250 }
   positions = each(4, 8)
   for _ in 0..100 {
     queue = List.filled_by(14 + rng.below(20), i => cover("{i}", 500 * (1 + rng.below(20))))
-    used = sheets(best_runs(queue, board(positions), setup))
+    used = sheets(best_runs(queue, board(positions), silk_setup))
     paper = board(positions, used * (70 + rng.below(30)) / 100)
-    search = Search.new(queue, unlimited(paper), setup)
-    stepped += job_count(best_runs(queue, paper, setup))
-    halved += job_count(rationed_runs(queue, search, paper, setup))
+    search = Search.new(queue, unlimited(paper), silk_setup)
+    stepped += job_count(best_runs(queue, paper, silk_setup))
+    halved += job_count(rationed_runs(queue, search, paper, silk_setup))
   }
 
   expect stepped >= halved

@@ -3,16 +3,10 @@ import random
 import ./model { Usage, best_ways, price }
 import ./orders { Job, Money, Order, Paper, Positive, Setup }
 import ./planner
-import ./samples { cover }
-
-const silk_setup: Setup = Setup { cost: 180, sheets: 250 }
-
-fn ample(positions: Positive, price_per_1000: Money = 215) -> Paper {
-  Paper { name: "board", positions, stock: 1_000_000_000, price_per_1000 }
-}
+import ./samples { ample, board, cover, silk, silk_setup }
 
 fn drawn_covers(edit rng: random.Rng, count: Size) -> List<Job> {
-  List.filled_by(count, i => cover("{i}", 500 + rng.below(9501)))
+  List.filled_by(count, i => cover("{i}", 500 + rng.below(9501), paper: "Silk"))
 }
 
 // In thousandths of a cent.
@@ -36,7 +30,7 @@ fn excess(paid: Int, least: Int) -> Int { ((paid - least) * 10_000).ceil_div(lea
 test "thirteen covers cost a few percent more than the best grouping" {
   set_time_limit(120s)
   (positions, on_average, at_worst) = each((2, 0, 0), (4, 150, 500), (8, 275, 800), (16, 225, 600))
-  paper = ample(positions)
+  paper = Paper { ..silk(ample), positions }
   var rng = random.new(1)
   excesses = List.filled_by(40, _ => {
     jobs = drawn_covers(edit rng, 13)
@@ -54,7 +48,7 @@ test "a long list comes closer to the floor, the longer it is" {
   (count, at_worst) = each((40, 1250), (200, 300), (1000, 60))
   var rng = random.new(each(1, 2, 3))
   jobs = drawn_covers(edit rng, count)
-  paper = ample(each(4, 8))
+  paper = Paper { ..silk(ample), positions: each(4, 8) }
   expect excess(planned_price(jobs, paper, silk_setup), floor_price(jobs, paper, silk_setup))
     <= at_worst
 }
@@ -66,7 +60,7 @@ test "each 256 jobs cost at most one run of the largest more than the floor" (se
   set_time_limit(120s)
   var rng = random.new(seed)
   setup = Setup { cost: Money.units(rng.below(30_000)), sheets: rng.below(300) }
-  paper = ample(1 + rng.below(10), Money.units(rng.below(40_000)))
+  paper = Paper { ..board(1 + rng.below(10)), price_per_1000: Money.units(rng.below(40_000)) }
 
   // The needs may be all the same, close together or far apart.
   (least, spread) = (1 + rng.below(5000), 1 << rng.below(17))

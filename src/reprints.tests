@@ -1,9 +1,7 @@
 // Plans seasons of new titles, which have a few days each, and reprints, which can print on any.
 import random
 import ./orders { Job, Money, Positive }
-import ./restock { plan_on_silk, silk, waiting }
-import ./samples { cover }
-import ./seasons { days_on }
+import ./samples { ample, cover, days_on, plan_on_silk, silk, waiting }
 
 // The first ten are new titles, due weekly and ready three days before. The rest are reprints, due
 // with the last of those.
@@ -16,7 +14,7 @@ fn season(quantities: [Positive]) -> List<Job> {
 }
 
 test "each new title shares its sheet with seven reprints" {
-  stock = each(1_000_000, 12_500)
+  stock = each(ample, 12_500)
   plan = plan_on_silk(season(List.filled(80, 1000)), stock)
   expect waiting(plan) == ""
   expect (plan.runs.size, plan.sheets_used(silk(stock)), plan.cost()) == (10, 12_500, 4487.50)
@@ -24,7 +22,7 @@ test "each new title shares its sheet with seven reprints" {
 }
 
 test "those are reprints of its own size" {
-  plan = plan_on_silk(season(List.filled_by(80, i => 300 + 100 * (i % 10))), 1_000_000)
+  plan = plan_on_silk(season(List.filled_by(80, i => 300 + 100 * (i % 10))), ample)
   expect waiting(plan) == "" and plan.cost() <= 4100
 }
 
@@ -52,7 +50,7 @@ test "no season costs more than by hand" (seed: u32) {
   limit = cost_by_hand(jobs[..10], jobs[10..])
 
   rng.shuffle(edit jobs)
-  plan = plan_on_silk(jobs, 1_000_000)
+  plan = plan_on_silk(jobs, ample)
   expect waiting(plan) == "" and plan.cost() <= limit
 }
 
@@ -76,5 +74,5 @@ test "equal covers fill every sheet, if reprints can make up each day's number" 
   }
 
   rng.shuffle(edit jobs)
-  expect plan_on_silk(jobs, 1_000_000).cost().units == jobs.size / 8 * 44_875
+  expect plan_on_silk(jobs, ample).cost().units == jobs.size / 8 * 44_875
 }

@@ -1,4 +1,4 @@
-import ./samples { board, cover }
+import ./samples { ample, board, cover }
 
 // A run takes a setup of 100.00 and no sheets, and may be printed a day early.
 const setup: Setup = Setup { cost: 100, days_early: 1 }
@@ -15,7 +15,7 @@ fn improved(jobs: [Job], spare: Count) -> Text {
 test "two runs become one if a day suits them, and that's cheaper" {
   expect improved([cover("A", 1000, day: 1), cover("B", 1000, day: 2)], 0) == "A+B"
   expect improved([cover("A", 1000, day: 1), cover("B", 1000, day: 3)], 0) == "A B"
-  expect improved([cover("A", 9000, day: 1), cover("B", 1000, day: 2)], 1_000_000) == "A B"
+  expect improved([cover("A", 9000, day: 1), cover("B", 1000, day: 2)], ample) == "A B"
 }
 
 test "the runs that are merged share the spare sheets" {

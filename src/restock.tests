@@ -1,47 +1,19 @@
-// Plans a list with plenty of stock, and again with about as much as that plan used.
+// Plans a list with ample stock, and again with about as much as that plan used.
 import random
 import ./model { with_dates }
 import ./orders { Count, Job, Money, Order, Paper, Positive, Setup }
 import ./planner
-import ./plans { Plan }
-import ./samples { cover }
-
-pub const silk_setup: Setup = Setup { cost: 180, sheets: 250 }
-
-pub const thirteen: List<Positive> = [
-  1000, 1500, 2000, 2000, 3000, 3000, 3500, 4000, 4000, 7000, 7000, 7500, 9500,
-]
-
-pub fn silk(stock: Count) -> Paper {
-  Paper { name: "Silk", positions: 8, stock, price_per_1000: 215 }
-}
-
-// The covers A, B and so on, each due a day after the one before.
-pub fn lettered(quantities: [Positive]) -> List<Job> {
-  List.filled_by(
-    quantities.size,
-    i => cover("ABCDEFGHIJKLM"[i..i + 1], quantities[i], i + 1, paper: "Silk"),
-  )
-}
-
-pub fn plan_on_silk(jobs: List<Job>, stock: Count) -> Plan {
-  planner.plan(Order { setup: silk_setup, papers: [silk(stock)], jobs })
-}
-
-// The postponed jobs, as in "M:paper_ran_out".
-pub fn waiting(plan: Plan) -> Text {
-  plan.postponed.map(one => "{one.job.title}:{one.reason.name}").join(" ")
-}
+import ./samples { ample, cover, lettered, plan_on_silk, silk, silk_setup, thirteen, waiting }
 
 test "thirteen covers are all printed from the sheets that their plan asked for" {
-  plan = plan_on_silk(lettered(thirteen), each(8125, 8500, 100_000))
+  plan = plan_on_silk(lettered(thirteen), each(8125, 8500, ample))
   expect waiting(plan) == ""
   expect plan.cost() <= 2286.88
 }
 
 test "buying just the sheets that a plan asked for doesn't raise its price" {
   jobs = lettered([500, 1000, 3000, 3000, 5000, 6000, 6500, 8000, 8000, 8500, 9500, 9500, 10_000])
-  plan = plan_on_silk(jobs, each(11_667, 100_000))
+  plan = plan_on_silk(jobs, each(11_667, ample))
   expect waiting(plan) == ""
   expect plan.cost() <= 3048.41
 }
@@ -98,7 +70,7 @@ test "a job that's too large for the stock doesn't cost the others their plan" {
 test "a tight stock keeps a grouping that's cheaper than the one for ample stock" {
   // With ample stock, these take 11,250 sheets and cost 2,778.75.
   jobs = lettered([1000, 2000, 2000, 2500, 3500, 4000, 5000, 5500, 6000, 6500, 8500, 8500, 10_000])
-  expect plan_on_silk(jobs, 100_000).cost() <= 2778.75
+  expect plan_on_silk(jobs, ample).cost() <= 2778.75
 
   plan = plan_on_silk(jobs, 11_250)
   expect waiting(plan) == ""
@@ -132,14 +104,14 @@ pub fn drawn_jobs(edit rng: random.Rng, paper: Str) -> List<Job> {
 pub fn drawn_dated_order(edit rng: random.Rng) -> Order {
   setup = Setup { cost: Money.units(rng.below(30_000)), sheets: rng.below(300) }
   jobs = drawn_jobs(edit rng, "board")
-  ample = Paper {
+  roomy = Paper {
     name: "board",
     positions: 1 + rng.below(10),
-    stock: 1_000_000_000,
+    stock: ample,
     price_per_1000: Money.units(rng.below(40_000)),
   }
 
-  with_dates(edit rng, Order { setup, papers: [ample], jobs })
+  with_dates(edit rng, Order { setup, papers: [roomy], jobs })
 }
 
 test "with dates, a stock that covers the plan prints every job that isn't late, for no more" (
@@ -166,21 +138,21 @@ test "a stock that covers the plan with ample stock prints every job, for no mor
   var rng = random.new(seed)
   setup = Setup { cost: Money.units(rng.below(30_000)), sheets: rng.below(300) }
   jobs = drawn_jobs(edit rng, "board")
-  ample = Paper {
+  roomy = Paper {
     name: "board",
     positions: 1 + rng.below(10),
     stock: jobs.sum(job => job.quantity + job.spoilage + setup.sheets),
     price_per_1000: Money.units(rng.below(40_000)),
   }
 
-  first = planner.plan(Order { setup, papers: [ample], jobs })
+  first = planner.plan(Order { setup, papers: [roomy], jobs })
   expect waiting(first) == ""
 
   // The second order also has a paper that may run out.
   other = silk(rng.below(3000))
   var with_others = jobs + lettered(thirteen[..4])
   for spare in [0, rng.below(1000)] {
-    bought = Paper { ..ample, stock: first.sheets_used(ample) + spare }
+    bought = Paper { ..roomy, stock: first.sheets_used(roomy) + spare }
     second = planner.plan(Order { setup, papers: [other, bought], jobs: with_others })
     expect second.postponed.all(one => one.job.paper == other.name)
     expect second.runs.filter(run => run.paper == bought).sum(run => run.cost) <= first.cost()
@@ -190,6 +162,6 @@ test "a stock that covers the plan with ample stock prints every job, for no mor
     rng.shuffle(edit with_others)
   }
 
-  short = Paper { ..ample, stock: first.sheets_used(ample) - 1 }
+  short = Paper { ..roomy, stock: first.sheets_used(roomy) - 1 }
   expect planner.plan(Order { setup, papers: [short], jobs }).sheets_used(short) <= short.stock
 }

@@ -1,9 +1,7 @@
 import random
 import ./orders { Order }
 import ./planner
-import ./restock { plan_on_silk, silk, silk_setup }
-import ./samples { board, cover, date, usual_setup }
-import ./seasons { charges }
+import ./samples { ample, board, charges, cover, date, plan_on_silk, silk, silk_setup, usual_setup }
 
 test "two covers share a sheet" {
   jobs = [cover("A", 2900, day: 9, spoilage: 100), cover("B", 800, day: 5)]
@@ -122,9 +120,9 @@ test "a sheet is refused as too large just when an order of its jobs would be" (
 test "the odd cent goes where it does in a plan, and the titles come back as they were listed" {
   a = cover("A", 4000, day: 1, paper: "Silk")
   b = cover("B", 4000, day: 8, paper: "Silk")
-  expect charges(plan_on_silk([b, a], 1_000_000)) == ["A 224.38, B 224.37"]
+  expect charges(plan_on_silk([b, a], ample)) == ["A 224.38, B 224.37"]
 
-  run = Run.of([b, a], silk(1_000_000), silk_setup)
+  run = Run.of([b, a], silk(ample), silk_setup)
   expect run.titles.map(title => (title.job, title.charge)) == [(b, 224.37), (a, 224.38)]
 }
 

@@ -1,15 +1,16 @@
 // Plans orders whose covers have first days.
 import random
-import time
+import ./json_report
 import ./model { may_print }
 import ./orders { Count, DaysEarly, Job, Money, Order, Positive, Setup }
 import ./planner
 import ./plans { Plan }
 import ./report
-import ./json_report
-import ./restock { drawn_jobs, lettered, plan_on_silk, silk, silk_setup, thirteen, waiting }
+import ./restock { drawn_jobs }
 import ./runs { Run }
-import ./samples { cover, date }
+import ./samples {
+  ample, charges, cover, date, days_on, lettered, plan_on_silk, silk, silk_setup, thirteen, waiting,
+}
 
 // A cover on Silk, whose dates are months and days in 2027.
 fn dated(title: Str, quantity: Positive, ready: Str?, due: Str) -> Job {
@@ -22,7 +23,7 @@ fn dated(title: Str, quantity: Positive, ready: Str?, due: Str) -> Job {
 
 const cover_a: Job = dated("A", 3000, "02-01", "03-01")
 
-fn plan_within(days_early: DaysEarly, jobs: List<Job>, stock: Count = 1_000_000) -> Plan {
+fn plan_within(days_early: DaysEarly, jobs: List<Job>, stock: Count = ample) -> Plan {
   planner.plan(Order { setup: Setup { ..silk_setup, days_early }, papers: [silk(stock)], jobs })
 }
 
@@ -36,14 +37,14 @@ fn outline(plan: Plan) -> List<Text> {
 }
 
 test "two covers share a run if one is ready on the other's deadline, and not a day later" {
-  shared = plan_on_silk([cover_a, dated("B", 1000, "03-01", "03-20")], 1_000_000)
+  shared = plan_on_silk([cover_a, dated("B", 1000, "03-01", "03-20")], ample)
   expect outline(shared) == ["A+B from 2027-03-01 for 341.25"]
   expect charges(shared) == ["A 197.50, B 143.75"] and shared.runs[0].sheets == 750
 
   jobs: List<Job> = [cover_a, dated("B", 1000, "03-02", "03-20")]
-  expect outline(plan_on_silk(jobs, 1_000_000))
+  expect outline(plan_on_silk(jobs, ample))
     == ["A from 2027-02-01 for 314.38", "B from 2027-03-02 for 260.63"]
-  expect Run.of(jobs, silk(1_000_000), silk_setup) fails :no_common_day
+  expect Run.of(jobs, silk(ample), silk_setup) fails :no_common_day
 }
 
 test "a cover that could share with either of two others gets the cheaper run" {
@@ -53,7 +54,7 @@ test "a cover that could share with either of two others gets the cheaper run" {
     dated("C", 3500, "03-10", "04-10"),
   ]
 
-  plan = plan_on_silk(jobs, 1_000_000)
+  plan = plan_on_silk(jobs, ample)
   expect outline(plan) == ["A from 2027-02-01 for 448.75", "B+C from 2027-03-10 for 341.25"]
   expect (plan.runs[1].due(), plan.runs[1].sheets, plan.cost()) == (date("2027-03-20"), 750, 790)
 }
@@ -86,10 +87,10 @@ test "no cover is printed more than `days_early` before its deadline" {
 }
 
 test "covers that one day suits get the runs and charges that they get with no dates" {
-  undated = plan_on_silk(lettered(thirteen), 1_000_000)
+  undated = plan_on_silk(lettered(thirteen), ample)
   jobs = lettered(thirteen).map(job => Job { ..job, ready: date("2027-02-01") })
-  plan = plan_on_silk(jobs, 1_000_000)
-  expect (plan.runs.size, plan.sheets_used(silk(1_000_000)), plan.cost()) == (3, 8125, 2286.88)
+  plan = plan_on_silk(jobs, ample)
+  expect (plan.runs.size, plan.sheets_used(silk(ample)), plan.cost()) == (3, 8125, 2286.88)
   expect charges(plan) == charges(undated)
   expect plan.runs.all(run => run.from() == date("2027-02-01"))
 
@@ -112,7 +113,7 @@ test "so do those of any long list, with any stock" (seed: u32) {
 test "a cover whose artwork is late is postponed whatever the stock, and holds up nobody" {
   others: List<Job> = [cover_a, dated("B", 1000, none, "03-20")]
   late: List<Job> = [dated("L", 2000, "02-11", "02-10"), dated("Z", 70_000, "02-20", "02-15")]
-  stock = each(750, 1_000_000)
+  stock = each(750, ample)
   plan = plan_on_silk(others + late, stock)
   expect waiting(plan) == "L:artwork_late Z:artwork_late"
   expect plan.postponed.map(one => (one.sheets_alone, one.cost_alone))
@@ -141,12 +142,8 @@ test "half a year of weekly covers costs less than by hand, and fits the sheets 
   expect cost_by_hand(jobs, Setup { ..silk_setup, days_early: 28 }) == 5165
   expect plan.cost() == 4896.25
 
-  bought = plan_within(28, jobs, plan.sheets_used(silk(1_000_000)))
+  bought = plan_within(28, jobs, plan.sheets_used(silk(ample)))
   expect waiting(bought) == "" and bought.cost() <= plan.cost()
-}
-
-pub fn days_on(days: Int) -> time.Date {
-  date("2027-03-01").plus_days(days) else panic("that's a date")
 }
 
 // Covers that are due over this many days, with artwork ready three to eight weeks before.
@@ -160,8 +157,6 @@ fn drawn_season(edit rng: random.Rng, count: Size, days: Int) -> List<Job> {
     }
   })
 }
-
-const ample = 1_000_000_000
 
 // Takes the earliest deadline, plans together every cover that may be printed that day, and repeats
 // with the rest.
@@ -199,9 +194,4 @@ test "drawn seasons cost less than by hand" {
   }
 
   expect (by_hand - planned) * 10_000 >= saving * by_hand
-}
-
-// Each run's titles and their charges, as in "A 197.50, B 143.75".
-pub fn charges(plan: Plan) -> List<Text> {
-  plan.runs.map(run => run.titles.map(title => "{title.job.title} {title.charge}").join(", "))
 }

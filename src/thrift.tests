@@ -1,7 +1,8 @@
 // Plans lists whose stock is only enough if setups are added to save paper.
 import random
 import ./planner
-import ./restock { drawn_dated_order, lettered, plan_on_silk, waiting }
+import ./restock { drawn_dated_order }
+import ./samples { lettered, plan_on_silk, waiting }
 
 test "a little more paper doesn't postpone the last of thirteen covers" {
   jobs = lettered([1000, 5000, 4000, 4000, 3000, 2000, 9000, 2000, 10_000, 7000, 1000, 1000, 2000])

@@ -1,12 +1,9 @@
 // Plans a list, and again with less urgent covers that the paper won't stretch to.
 import random
-import time
 import ./orders { Job, Money, Order, Paper, Positive, Setup }
 import ./planner
-import ./restock {
-  drawn_dated_order, drawn_jobs, lettered, plan_on_silk, silk, silk_setup, thirteen, waiting,
-}
-import ./samples { cover }
+import ./restock { drawn_dated_order, drawn_jobs }
+import ./samples { ample, cover, date, lettered, plan_on_silk, silk, silk_setup, thirteen, waiting }
 
 fn later(title: Str = "N", quantity: Positive = 5000, day: Int = 20) -> Job {
   cover(title, quantity, day, paper: "Silk")
@@ -52,10 +49,7 @@ test "hundreds of covers that wait change nothing, and nor do thousands" {
 
 test "a cover that waits changes nothing beside one that's too large, and another paper" {
   laid = Paper { name: "Laid", positions: 4, stock: 600, price_per_1000: 342.50 }
-  huge = Job {
-    ..cover("Z", 70_000, paper: "Silk"),
-    deadline: time.Date.of(2027, 2, 20) else panic("that's a date"),
-  }
+  huge = Job { ..cover("Z", 70_000, paper: "Silk"), deadline: date("2027-02-20") }
 
   plan = planner.plan(Order {
     setup: silk_setup,
@@ -111,19 +105,19 @@ test "the least urgent job, if it waits, changes nothing for the others" (seed: 
   var rng = random.new(seed)
   setup = Setup { cost: Money.units(rng.below(30_000)), sheets: rng.below(300) }
   jobs = drawn_jobs(edit rng, "board")
-  ample = Paper {
+  roomy = Paper {
     name: "board",
     positions: 1 + rng.below(10),
-    stock: 1_000_000_000,
+    stock: ample,
     price_per_1000: Money.units(rng.below(40_000)),
   }
 
   // The stock is just what the most urgent jobs take, or is near that.
   var urgent = copy jobs
   for _ in 0..=rng.below(5) { urgent = without_least_urgent(urgent).0 }
-  used = planner.plan(Order { setup, papers: [ample], jobs: urgent }).sheets_used(ample)
+  used = planner.plan(Order { setup, papers: [roomy], jobs: urgent }).sheets_used(roomy)
   for stock in [used, used * (90 + rng.below(20)) / 100] {
-    expect_waiting_changes_nothing(Order { setup, papers: [Paper { ..ample, stock }], jobs })
+    expect_waiting_changes_nothing(Order { setup, papers: [Paper { ..roomy, stock }], jobs })
   }
 }
 
