@@ -1,9 +1,9 @@
 // Looks for two runs of a plan that would be cheaper as one.
 import random
-import ./model { Usage, price, shared_run, with_dates }
+import ./draws { drawn_jobs, with_dates }
+import ./model { Usage, price, shared_run }
 import ./orders { Job, Money, Order, Paper, Setup }
 import ./planner
-import ./restock { drawn_jobs }
 import ./samples { ample, cover, lettered, plan_on_silk, silk, waiting }
 
 test "two runs that are due on the same day become one, if the stock allows" {

@@ -2,9 +2,10 @@
 // positions, and on larger orders with a quicker one. The models call nothing of the planner's.
 import random
 import time
+import ./draws { drawn_board, drawn_setup, with_dates }
 import ./orders { Job, Money, Order, Paper, Setup }
 import ./planner
-import ./samples { ample, cover, date }
+import ./samples { board, cover, date }
 
 // What some runs take, not counting their price.
 pub data Usage { runs: Int, sheets: Int }
@@ -193,24 +194,11 @@ test "a small order gets the model's jobs, at the model's lowest cost" (
   expect_models_plan(jobs, paper, setup)
 }
 
-// Gives the jobs new deadlines in March, and first days of either kind or both. A few are late.
-pub fn with_dates(edit rng: random.Rng, take order: Order) -> Order {
-  (days, longest) = (1 + rng.below(31), 1 + rng.below(20))
-  if rng.below(2) == 0 { order.setup.days_early = rng.below(longest) }
-  for edit job in order.jobs {
-    job.deadline = march[rng.below(days)]
-    if rng.below(4) > 0 { job.ready = job.deadline.plus_days(-rng.below(longest)) }
-    if rng.below(16) == 0 { job.ready = job.deadline.plus_days(1) }
-  }
-
-  order
-}
-
 test "so does a small order with dates" (seed: u32) {
   var rng = random.new(seed)
   Order { setup, papers, jobs } = with_dates(edit rng, Order {
-    setup: Setup { cost: Money.units(rng.below(30_000)), sheets: rng.below(300) },
-    papers: [samples.board(1 + rng.below(6), rng.below(4000))],
+    setup: drawn_setup(edit rng),
+    papers: [board(1 + rng.below(6), rng.below(4000))],
     jobs: List.filled_by(rng.below(7), i => cover("{i}", 1 + rng.below(2000))),
   })
 
@@ -231,7 +219,7 @@ test "and so does one with dates, where late jobs don't count towards the twelve
 }
 
 fn expect_models_plans(edit rng: random.Rng, has_dates: Bool) {
-  var setup = Setup { cost: Money.units(rng.below(30_000)), sheets: rng.below(300) }
+  var setup = drawn_setup(edit rng)
   positions = 2 + rng.below(12)
 
   // Round quantities are the likeliest to tie, and to fill a sheet exactly.
@@ -252,12 +240,7 @@ fn expect_models_plans(edit rng: random.Rng, has_dates: Bool) {
   }
 
   rng.shuffle(edit jobs)
-  roomy = Paper {
-    name: "board",
-    positions,
-    stock: ample,
-    price_per_1000: Money.units(rng.below(40_000)),
-  }
+  roomy = drawn_board(edit rng, positions)
 
   // With a sheet less than the cheapest plan takes, it has to add a setup or postpone a job.
   used = expect_models_plan(jobs, roomy, setup)

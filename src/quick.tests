@@ -1,9 +1,10 @@
 // Limits what the quicker search, for more than twelve jobs to a finish, may cost above the best.
 import random
+import ./draws { drawn_paper, drawn_setup }
 import ./model { Usage, best_ways, price }
 import ./orders { Job, Money, Order, Paper, Positive, Setup }
 import ./planner
-import ./samples { ample, board, cover, silk, silk_setup }
+import ./samples { ample, cover, silk, silk_setup }
 
 fn drawn_covers(edit rng: random.Rng, count: Size) -> List<Job> {
   List.filled_by(count, i => cover("{i}", 500 + rng.below(9501), paper: "Silk"))
@@ -59,8 +60,8 @@ test "a long list comes closer to the floor, the longer it is" {
 test "each 256 jobs cost at most one run of the largest more than the floor" (seed: u32) {
   set_time_limit(120s)
   var rng = random.new(seed)
-  setup = Setup { cost: Money.units(rng.below(30_000)), sheets: rng.below(300) }
-  paper = Paper { ..board(1 + rng.below(10)), price_per_1000: Money.units(rng.below(40_000)) }
+  setup = drawn_setup(edit rng)
+  paper = drawn_paper(edit rng)
 
   // The needs may be all the same, close together or far apart.
   (least, spread) = (1 + rng.below(5000), 1 << rng.below(17))

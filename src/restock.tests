@@ -1,6 +1,6 @@
 // Plans a list with ample stock, and again with about as much as that plan used.
 import random
-import ./model { with_dates }
+import ./draws { drawn_dated_order, drawn_jobs, drawn_paper, drawn_setup }
 import ./orders { Count, Job, Money, Order, Paper, Positive, Setup }
 import ./planner
 import ./samples { ample, cover, lettered, plan_on_silk, silk, silk_setup, thirteen, waiting }
@@ -77,43 +77,6 @@ test "a tight stock keeps a grouping that's cheaper than the one for ample stock
   expect plan.cost() <= 2672.16
 }
 
-// Up to three finishes on one paper. The first is too long for the exact search, and the others
-// may be. Round quantities are the likeliest to fill a sheet exactly.
-pub fn drawn_jobs(edit rng: random.Rng, paper: Str) -> List<Job> {
-  step = [1, 500][rng.below(2)]
-  var jobs = List<Job>()
-  for finish in 0..=rng.below(3) {
-    count = if finish == 0 or rng.below(2) == 0 { 13 + rng.below(12) } else { 1 + rng.below(6) }
-    for _ in 0..count {
-      jobs.push(
-        cover(
-          "{paper} {jobs.size}",
-          quantity: step * (1 + rng.below(10_000 / step)),
-          day: 1 + rng.below(28),
-          spoilage: 50 * rng.below(2),
-          paper: paper,
-          finish: "{finish}",
-        )
-      )
-    }
-  }
-
-  jobs
-}
-
-pub fn drawn_dated_order(edit rng: random.Rng) -> Order {
-  setup = Setup { cost: Money.units(rng.below(30_000)), sheets: rng.below(300) }
-  jobs = drawn_jobs(edit rng, "board")
-  roomy = Paper {
-    name: "board",
-    positions: 1 + rng.below(10),
-    stock: ample,
-    price_per_1000: Money.units(rng.below(40_000)),
-  }
-
-  with_dates(edit rng, Order { setup, papers: [roomy], jobs })
-}
-
 test "with dates, a stock that covers the plan prints every job that isn't late, for no more" (
   seed: u32,
 ) {
@@ -136,14 +99,12 @@ test "with dates, a stock that covers the plan prints every job that isn't late,
 test "a stock that covers the plan with ample stock prints every job, for no more" (seed: u32) {
   set_time_limit(120s)
   var rng = random.new(seed)
-  setup = Setup { cost: Money.units(rng.below(30_000)), sheets: rng.below(300) }
+  setup = drawn_setup(edit rng)
   jobs = drawn_jobs(edit rng, "board")
-  roomy = Paper {
-    name: "board",
-    positions: 1 + rng.below(10),
-    stock: jobs.sum(job => job.quantity + job.spoilage + setup.sheets),
-    price_per_1000: Money.units(rng.below(40_000)),
-  }
+
+  // This is the least stock that counts as ample.
+  stock = jobs.sum(job => job.quantity + job.spoilage + setup.sheets)
+  roomy = Paper { ..drawn_paper(edit rng), stock }
 
   first = planner.plan(Order { setup, papers: [roomy], jobs })
   expect waiting(first) == ""

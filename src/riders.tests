@@ -1,11 +1,11 @@
 // Plans orders in which some covers ride along.
 import random
+import ./draws { drawn_dated_order }
 import ./json_report
 import ./orders { Count, Job, Money, Order, Positive }
 import ./planner
 import ./plans { Postponed }
 import ./report
-import ./restock { drawn_dated_order }
 import ./runs { Run, Title }
 import ./samples { ample, charges, cover, date, plan_on_silk, riding, silk, silk_setup, waiting }
 

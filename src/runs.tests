@@ -1,4 +1,5 @@
 import random
+import ./draws { drawn_board, drawn_setup }
 import ./orders { Order }
 import ./planner
 import ./samples { ample, board, charges, cover, date, plan_on_silk, silk, silk_setup, usual_setup }
@@ -135,8 +136,9 @@ test "a sheet of a plan, listed in any order, gives each title what the plan doe
     rides_along: rng.below(4) == 0,
   })
 
-  setup = Setup { cost: Money.units(rng.below(30_000)), sheets: rng.below(300) }
-  paper = Paper { ..board(2 + rng.below(9)), price_per_1000: Money.units(rng.below(40_000)) }
+  setup = drawn_setup(edit rng)
+  positions = 2 + rng.below(9)
+  paper = drawn_board(edit rng, positions)
   for run in planner.plan(Order { setup, papers: [paper], jobs }).runs {
     var listed = copy run.titles
     rng.shuffle(edit listed)

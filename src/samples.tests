@@ -1,4 +1,4 @@
-// Short ways to write orders in tests, and to read their plans.
+// Short ways to write orders in tests, and to read their plans. draws.tests has the random ones.
 import time
 import ./orders { Count, Job, Order, Paper, Positive, Setup }
 import ./planner

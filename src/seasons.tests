@@ -1,12 +1,12 @@
 // Plans orders whose covers have first days.
 import random
+import ./draws { drawn_jobs }
 import ./json_report
 import ./model { may_print }
 import ./orders { Count, DaysEarly, Job, Money, Order, Positive, Setup }
 import ./planner
 import ./plans { Plan }
 import ./report
-import ./restock { drawn_jobs }
 import ./runs { Run }
 import ./samples {
   ample, charges, cover, date, days_on, lettered, plan_on_silk, silk, silk_setup, thirteen, waiting,

@@ -1,7 +1,7 @@
 // Plans lists whose stock is only enough if setups are added to save paper.
 import random
+import ./draws { drawn_dated_order }
 import ./planner
-import ./restock { drawn_dated_order }
 import ./samples { lettered, plan_on_silk, waiting }
 
 test "a little more paper doesn't postpone the last of thirteen covers" {

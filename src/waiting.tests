@@ -1,9 +1,9 @@
 // Plans a list, and again with less urgent covers that the paper won't stretch to.
 import random
+import ./draws { drawn_dated_order, drawn_jobs, drawn_paper, drawn_setup }
 import ./orders { Job, Money, Order, Paper, Positive, Setup }
 import ./planner
-import ./restock { drawn_dated_order, drawn_jobs }
-import ./samples { ample, cover, date, lettered, plan_on_silk, silk, silk_setup, thirteen, waiting }
+import ./samples { cover, date, lettered, plan_on_silk, silk, silk_setup, thirteen, waiting }
 
 fn later(title: Str = "N", quantity: Positive = 5000, day: Int = 20) -> Job {
   cover(title, quantity, day, paper: "Silk")
@@ -103,14 +103,9 @@ fn expect_waiting_changes_nothing(take order: Order) {
 test "the least urgent job, if it waits, changes nothing for the others" (seed: u32) {
   set_time_limit(120s)
   var rng = random.new(seed)
-  setup = Setup { cost: Money.units(rng.below(30_000)), sheets: rng.below(300) }
+  setup = drawn_setup(edit rng)
   jobs = drawn_jobs(edit rng, "board")
-  roomy = Paper {
-    name: "board",
-    positions: 1 + rng.below(10),
-    stock: ample,
-    price_per_1000: Money.units(rng.below(40_000)),
-  }
+  roomy = drawn_paper(edit rng)
 
   // The stock is just what the most urgent jobs take, or is near that.
   var urgent = copy jobs
