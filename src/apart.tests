@@ -21,7 +21,7 @@ test "two runs that are due on the same day become one, if the stock allows" {
   expect waiting(short) == "" and short.cost() == 1238.75
 }
 
-test "so do two runs of covers that have no first days" {
+test "two runs of covers with no first days become one, if that's cheaper" {
   jobs = lettered([2000, 3000, 4000, 5000, 5000, 5000, 6000, 6000, 6000, 6000, 9000, 9000, 10_000])
   plan = plan_on_silk(jobs, ample)
   expect waiting(plan) == "" and plan.cost() <= 2832.50

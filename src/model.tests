@@ -194,7 +194,7 @@ test "a small order gets the model's jobs, at the model's lowest cost" (
   expect_models_plan(jobs, paper, setup)
 }
 
-test "so does a small order with dates" (seed: u32) {
+test "a small order with dates gets the model's jobs, at the model's lowest cost" (seed: u32) {
   var rng = random.new(seed)
   Order { setup, papers, jobs } = with_dates(edit rng, Order {
     setup: drawn_setup(edit rng),
@@ -206,13 +206,15 @@ test "so does a small order with dates" (seed: u32) {
   expect_models_plan(jobs, papers[0], setup)
 }
 
-test "so does an order with up to twelve jobs to each finish" (seed: u32) {
+test "up to twelve jobs to each finish are planned as well as the model plans them" (seed: u32) {
   set_time_limit(120s)
   var rng = random.new(seed)
   expect_models_plans(edit rng, has_dates: false)
 }
 
-test "and so does one with dates, where late jobs don't count towards the twelve" (seed: u32) {
+test "up to twelve dated jobs to each finish, besides late ones, are planned as the model does" (
+  seed: u32,
+) {
   set_time_limit(120s)
   var rng = random.new(seed)
   expect_models_plans(edit rng, has_dates: true)

@@ -49,7 +49,7 @@ test "the bound on sheets is met by full sheets, and no grouping goes below it" 
   }
 }
 
-test "when everything is free, it saves paper" {
+test "when setups and paper are free, the search saves paper" {
   free = Paper { ..board(), price_per_1000: 0 }
   expect chosen([cover("A", 4000), cover("B", 4)], free, Setup { cost: 0 }) == "A B"
 }

@@ -25,9 +25,9 @@ test "papers and finishes are kept apart, and runs are in order of deadline" {
 }
 
 test "the least urgent job is postponed, as soon as one sheet is missing" {
-  jobs = [cover("late", 1000, day: 20), cover("soon", 3000, day: 2)]
-  expect outline(jobs, [board(4, 1050)]) == "soon+late |"
-  expect outline(jobs, [board(4, 1049)]) == "soon | late:paper_ran_out"
+  jobs = [cover("later", 1000, day: 20), cover("soon", 3000, day: 2)]
+  expect outline(jobs, [board(4, 1050)]) == "soon+later |"
+  expect outline(jobs, [board(4, 1049)]) == "soon | later:paper_ran_out"
 }
 
 test "a small job doesn't overtake a more urgent one that's waiting" {
@@ -92,7 +92,7 @@ test "an order that's too long for the exact search is planned" (seed: u32) {
 test "paper that the exchanges save goes to the next job" {
   hundreds = [6, 8, 9, 11, 16, 20, 22, 23, 25, 27, 27, 29, 30]
   var jobs = List.filled_by(hundreds.size, i => cover("{i}", hundreds[i] * 100))
-  jobs.push(cover("late", 4, day: 2, finish: "matte"))
+  jobs.push(cover("later", 4, day: 2, finish: "matte"))
   paper = board(4, 6875)
 
   search = Search.new(jobs, unlimited(paper), usual_setup)

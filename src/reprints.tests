@@ -21,7 +21,7 @@ test "each new title shares its sheet with seven reprints" {
   expect plan_on_silk(season(List.filled(80, 250)), stock).cost() == 2875
 }
 
-test "those are reprints of its own size" {
+test "each new title shares its sheet with reprints of its own size" {
   plan = plan_on_silk(season(List.filled_by(80, i => 300 + 100 * (i % 10))), ample)
   expect waiting(plan) == "" and plan.cost() <= 4100
 }

@@ -22,7 +22,7 @@ test "a cover that rides along pays for its paper, in a plan or on a sheet that'
   expect plan.runs == [Run.of(jobs, silk(ample), silk_setup)]
 }
 
-test "its paper includes its spoilage, and not its surplus" {
+test "a cover that rides along pays for the paper under its spoilage, and not its surplus" {
   jobs: List<Job> = [weekly("A", 4000), weekly("B", 3000), riding(weekly("C", 500, spoilage: 100))]
   plan = plan_on_silk(jobs, ample)
   expect charges(plan) == ["A 229.75, B 202.88, C 16.12"]
@@ -83,7 +83,8 @@ fn deal(edit cents: List<Int>, amount: Int, titles: [Title], riders: Bool) {
   }
 }
 
-// The charges as the ticket words them, and then mended if a title would pay more than alone.
+// Each title pays for its own paper, and those that don't ride along split the rest. If that's more
+// than they'd pay alone, they pay just that, and the riders split what's left.
 fn model_charges(run: Run) -> List<Money> {
   var cents = run.titles.map(title => title.own_paper.units)
   all_ride = run.titles.all(title => title.job.rides_along)

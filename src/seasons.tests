@@ -99,7 +99,7 @@ test "covers that one day suits get the runs and charges that they get with no d
   expect not json_report.text(undated, []).contains("from")
 }
 
-test "so do those of any long list, with any stock" (seed: u32) {
+test "dates change no charge in a long list that one day suits, with any stock" (seed: u32) {
   set_time_limit(120s)
   var rng = random.new(seed)
   jobs = drawn_jobs(edit rng, "Silk")

@@ -9,7 +9,7 @@ test "a little more paper doesn't postpone the last of thirteen covers" {
   expect waiting(plan_on_silk(jobs, each(7750, 7800, 7850, 7999))) == ""
 }
 
-test "nor does buying just the sheets that these thirteen took from a short stock" {
+test "thirteen covers are all printed from just the sheets that they took from a short stock" {
   jobs = lettered([2000, 5000, 3000, 2000, 6000, 8000, 1000, 8000, 8000, 3000, 1000, 1000, 10_000])
   expect waiting(plan_on_silk(jobs, each(8800, 8667))) == ""
 }

@@ -216,7 +216,7 @@ pub proof fn changes_add_up<T: Exact>(
   }
 }
 
-test "it keeps the best route for each number of runs, if the extra runs save paper" {
+test "the best route for each number of runs is kept, if the extra runs save paper" {
   var tradeoffs = Tradeoffs.new(2)
   first = Step { from: 0, to: 1, runs: 1, sheets: 30 }
   second = Step { from: 1, to: 2, runs: 1, sheets: 40 }

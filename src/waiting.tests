@@ -24,7 +24,7 @@ test "a cover that waits doesn't make the others dearer" {
   expect plan.cost() <= 2636.25
 }
 
-test "nor does a fifteenth" {
+test "a fifteenth cover that waits doesn't make the other fourteen dearer" {
   jobs = lettered(thirteen) + [later()]
   plan = plan_on_silk(jobs + [later("O", 9000, day: 21)], 9250)
   expect waiting(plan) == "O:paper_ran_out"
@@ -32,7 +32,7 @@ test "nor does a fifteenth" {
   expect plan.cost() <= 2528.75
 }
 
-test "a cover changes nothing if it's listed first, and only less urgent for being larger" {
+test "a cover that waits changes nothing, though it's listed first and only less urgent by size" {
   matte = cover("N", 10_000, day: 13, paper: "Silk", finish: "matte")
   plan = plan_on_silk([matte] + lettered(thirteen), 8125)
   expect waiting(plan) == "N:paper_ran_out"
@@ -61,7 +61,7 @@ test "a cover that waits changes nothing beside one that's too large, and anothe
   expect plan.cost() <= 2638.13
 }
 
-test "a cover that waits without the later one still waits with it" {
+test "a cover that waits still waits when a less urgent one is added" {
   plan = plan_on_silk(lettered(thirteen) + [later()], 7999)
   expect waiting(plan) == "M:paper_ran_out N:paper_ran_out"
   expect plan.sheets_used(silk(7999)) == 7500
@@ -116,7 +116,9 @@ test "the least urgent job, if it waits, changes nothing for the others" (seed: 
   }
 }
 
-test "with dates, neither does it, and nor do the jobs whose artwork is late" (seed: u32) {
+test "with dates, neither a late job nor a least urgent one that waits changes the others" (
+  seed: u32,
+) {
   set_time_limit(120s)
   var rng = random.new(seed)
   var order = drawn_dated_order(edit rng)
