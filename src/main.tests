@@ -31,6 +31,35 @@ test "an empty order costs nothing" with scenarios {
   })
 }
 
+// An order on Silk, with these jobs.
+fn on_silk(jobs: Str) -> Text {
+  """
+    \{"setup": \{"cost": 180, "sheets": 250},
+     "papers": [\{"name": "Silk", "positions": 8, "stock": 1000000, "price_per_1000": 215}],
+     "jobs": [{jobs}]}
+    """
+}
+
+test "an order with a paper and no covers shows the stock, and costs nothing" with scenarios {
+  with_tool(() => {
+    lines = [
+      "Paper      Stock  Used       Left",
+      "Silk   1,000,000     0  1,000,000",
+      "",
+      "Total 0.00, against 0.00 alone: 0.00 saved",
+    ]
+
+    expect run_command("", input: on_silk("")) == CommandResult { stdout: lines.join("\n") + "\n" }
+  })
+}
+
+test "an unknown option exits with 2, and prints no plan" with scenarios {
+  with_tool(() => {
+    result = run_command("--colour", input: on_silk(""))
+    expect result.exit_code == 2 and result.stdout == ""
+  })
+}
+
 test "a mistake in the order exits with 1, and a missing file with 2" with scenarios {
   with_tool(() => {
     expect run_command("", input: example().replace("Low Tide", "Winter Bees"))
@@ -109,17 +138,12 @@ test "a bad `ready` or `days_early` is a mistake that names the field" with scen
 // An order in which C has this value for `rides_along`, or none.
 fn three_covers(rides_along: Str?) -> Text {
   field = rides_along.map(value => `, "rides_along": ` + value) else ""
-  """
-    \{"setup": \{"cost": 180, "sheets": 250},
-     "papers": [\{"name": "Silk", "positions": 8, "stock": 1000000, "price_per_1000": 215}],
-     "jobs": [
-      \{"title": "A", "paper": "Silk", "finish": "gloss", "quantity": 4000,
-       "deadline": "2027-03-01"},
-      \{"title": "B", "paper": "Silk", "finish": "gloss", "quantity": 3000,
-       "deadline": "2027-03-08"},
-      \{"title": "C", "paper": "Silk", "finish": "gloss", "quantity": 1000,
-       "deadline": "2027-03-15"{field}}]}
-    """
+  on_silk("""
+    \{"title": "A", "paper": "Silk", "finish": "gloss", "quantity": 4000, "deadline": "2027-03-01"},
+    \{"title": "B", "paper": "Silk", "finish": "gloss", "quantity": 3000, "deadline": "2027-03-08"},
+    \{"title": "C", "paper": "Silk", "finish": "gloss", "quantity": 1000,
+     "deadline": "2027-03-15"{field}}
+    """)
 }
 
 test "a run's table says which title rides along" with scenarios {
@@ -128,6 +152,26 @@ test "a run's table says which title rides along" with scenarios {
     row = printed.lines().first_where(line => line.starts_with("C (rides along)  2027-03-15"))
     expect row?.words().list().last_items(4).join(" ") == "26.87 0.00 26.87 260.63"
     expect printed.count("rides along") == 1
+  })
+}
+
+test "a postponed cover is marked as riding along in the JSON, and not in the text" with scenarios {
+  with_tool(() => {
+    input = on_silk("""
+      \{"title": "A", "paper": "Silk", "finish": "gloss", "quantity": 4000,
+       "deadline": "2027-03-01"},
+      \{"title": "B", "paper": "Silk", "finish": "gloss", "quantity": 1000,
+       "deadline": "2027-03-02", "ready": "2027-03-03", "rides_along": true}
+      """)
+
+    printed = run_command("", input: input).stdout.words().list().join(" ")
+    expect printed.contains("B 2027-03-02 Silk the artwork is late 375 260.63")
+    expect printed.contains("Total 341.25, against 341.25 alone")
+    expect not printed.contains("rides along")
+
+    document = run_command("--json", input: input).stdout.words().list().join("")
+    expect document.contains(`"postponed":[{"title":"B","rides_along":true,`)
+    expect document.contains(`"reason":"artwork_late","sheets_alone":375,"cost_alone":260.63}`)
   })
 }
 

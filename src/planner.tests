@@ -1,5 +1,7 @@
 import random
-import ./samples { board, cover, silk_setup, usual_setup }
+import ./samples {
+  ample, board, charges, cover, lettered, plan_on_silk, silk, silk_setup, usual_setup, waiting,
+}
 
 // The runs and then the postponed jobs, as in "A+B C | D:paper_ran_out".
 fn outline(jobs: List<Job>, papers: List<Paper>) -> Text {
@@ -22,6 +24,38 @@ test "papers and finishes are kept apart, and runs are in order of deadline" {
   ]
 
   expect outline(jobs, [board(), laid]) == "B C D+A |"
+}
+
+test "finishes that differ only by a capital letter don't share a sheet" {
+  var jobs = lettered([4000, 4000])
+  jobs[1].finish = "Gloss"
+  found = plan_on_silk(jobs, ample)
+  expect charges(found) == ["A 341.25", "B 341.25"]
+  expect found.runs.map(run => run.sheets) == [750, 750] and found.cost() == 682.50
+}
+
+test "one more sheet can bring a large cover into the queue, where it holds up a small one" {
+  jobs = lettered([1000, 8000, 1000])
+  set_aside = plan_on_silk(jobs, 1249)
+  expect charges(set_aside) == ["A 143.75, C 143.75"] and set_aside.runs[0].sheets == 500
+  expect waiting(set_aside) == "B:exceeds_stock"
+
+  queued = plan_on_silk(jobs, 1250)
+  expect charges(queued) == ["A 260.63"] and queued.runs[0].sheets == 375
+  expect waiting(queued) == "B:paper_ran_out C:paper_ran_out"
+}
+
+// A run's length is found in one way for up to 16 positions, and in another for more.
+test "three covers get the shortest run at 16 to a sheet, and at 17" {
+  (positions, length, total, given, paid) = each(
+    (16, 850, Money.units(36_275), [9, 5, 2], "A 147.79, B 120.92, C 94.04"),
+    (17, 806, Money.units(35_329), [9, 6, 2], "A 143.08, B 117.77, C 92.44"),
+  )
+
+  paper = Paper { ..silk(ample), positions }
+  found = plan(Order { setup: silk_setup, papers: [paper], jobs: lettered([5000, 3000, 1000]) })
+  expect charges(found) == [paid] and found.runs[0].sheets == length and found.cost() == total
+  expect found.runs[0].titles.map(title => Int(title.positions)) == given
 }
 
 test "the least urgent job is postponed, as soon as one sheet is missing" {

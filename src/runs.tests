@@ -2,7 +2,9 @@ import random
 import ./draws { drawn_board, drawn_setup }
 import ./orders { Order }
 import ./planner
-import ./samples { ample, board, charges, cover, date, plan_on_silk, silk, silk_setup, usual_setup }
+import ./samples {
+  ample, board, charges, cover, date, lettered, plan_on_silk, silk, silk_setup, usual_setup,
+}
 
 test "two covers share a sheet" {
   jobs = [cover("A", 2900, day: 9, spoilage: 100), cover("B", 800, day: 5)]
@@ -125,6 +127,14 @@ test "the odd cent goes where it does in a plan, and the titles come back as the
 
   run = Run.of([b, a], silk(ample), silk_setup)
   expect run.titles.map(title => (title.job, title.charge)) == [(b, 224.37), (a, 224.38)]
+}
+
+test "a job that's passed twice is printed and charged twice, whatever the stock" {
+  [a, b] = lettered([4000, 2000]) else panic("there are two")
+  run = Run.of([a, b, a], silk(0), silk_setup)
+  expect (run.sheets, run.cost) == (1584, 520.56)
+  expect run.titles.map(title => (title.job, title.positions, title.charge))
+    == [(a, 3, 191.44), (b, 2, 137.68), (a, 3, 191.44)]
 }
 
 // The quantities are few, so that shares often tie for an odd cent. No two deadlines are the same,

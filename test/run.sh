@@ -37,3 +37,14 @@ expect_text err 'no such file or folder'
 
 expect_exit 0 "$PROGRAM" --help
 expect_text out usage
+
+# Output that's lost exits with 3. Not every system has a device that's always full.
+cat > empty.json <<'END'
+{"setup": {"cost": 180, "sheets": 250}, "jobs": [],
+ "papers": [{"name": "Silk", "positions": 8, "stock": 1000000, "price_per_1000": 215}]}
+END
+to_full_device() { "$@" > /dev/full; }
+if [ -c /dev/full ]; then
+  expect_exit 3 to_full_device "$PROGRAM" empty.json
+  expect_text err 'the output is incomplete'
+fi
