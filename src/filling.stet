@@ -2,9 +2,10 @@
 // the covers that can't wait for the next, and fills its last sheet with others of like size.
 import time { DayNumber }
 import ./calendar { Window }
+import ./cutting
 import ./orders { Job, Paper, Positive, Setup }
-import ./packing { fits_a_sheet, has_one_finish, none_is_late }
 import ./proofs/counting { shares_out }
+import ./sharing { fits_a_sheet, has_one_finish, none_is_late }
 
 // Each group is the jobs of one run.
 pub fn fill_sheets(jobs: [Job], paper: Paper, setup: Setup) -> List<List<Job>> {
@@ -35,7 +36,7 @@ pub fn fill_sheets(jobs: [Job], paper: Paper, setup: Setup) -> List<List<Job>> {
       jobs.has(job) and Window.of(job, setup).first <= days[i] <= Window.of(job, setup).last
     }
 
-    groups.append(packing.cut_by_size(today, paper.positions))
+    groups.append(cutting.cut_by_size(today, paper.positions))
   }
 
   groups

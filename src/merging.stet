@@ -6,9 +6,7 @@ import ./calendar { Window }
 import ./costs { cost_apart, run_cost }
 import ./layout
 import ./orders { Job, Paper, Positive, Setup }
-import ./packing { fits_a_sheet }
-import ./promises { are_cheaper_as_one }
-import ./rescheduling { fit_sheets, have_same_jobs, times_in }
+import ./sharing { are_cheaper_as_one, fit_sheets, fits_a_sheet, have_same_jobs, times_in }
 import ./tariff
 
 // Each group is the jobs of one run.

@@ -4,6 +4,7 @@ part proofs/packing
 
 import ./calendar { Window, share_a_day }
 import ./costs { exact_cost, sheets_shared }
+import ./cutting { cut_by_size, is_cut_by_day }
 import ./exchanges
 import ./grouping { Grouping }
 import ./impossible { impossible }
@@ -11,6 +12,7 @@ import ./merging
 import ./orders { Count, Job, Paper, Positive, Setup }
 import ./proofs/counting { shares_out }
 import ./rescheduling
+import ./sharing { fits_a_sheet, has_one_finish, none_is_late, windows_of }
 import ./tariff
 import ./tradeoffs { Route, Step, Tradeoffs }
 
@@ -108,7 +110,7 @@ fn cut_up_one_finish(jobs: [Job], setup: Setup) -> List<List<Job>> {
   proved require has_one_finish(jobs) and none_is_late(jobs)
   claim shares_out(result, jobs) and every part in result { fits_a_batch(part, setup) }
 
-  if not rescheduling.is_cut_by_day(jobs, setup) { return cut_by_size(jobs, most_in_batch) }
+  if not is_cut_by_day(jobs, setup) { return cut_by_size(jobs, most_in_batch) }
 
   var all = List<List<Job>>()
   days = calendar.cut_by_day(jobs, setup)
@@ -119,34 +121,6 @@ fn cut_up_one_finish(jobs: [Job], setup: Setup) -> List<List<Job>> {
     }
 
     all.append(cut_by_size(day, most_in_batch))
-  }
-
-  all
-}
-
-// Lists of this many jobs each, from the smallest up. The last may be shorter.
-pub fn cut_by_size(jobs: [Job], most: Positive) -> List<List<Job>> {
-  claim shares_out(result, jobs)
-  claim every part in result {
-    0 < part.size <= min(most, jobs.size) and every job in part { jobs.has(job) }
-  }
-
-  by_size = jobs.sorted_by(job => job.need())
-  prove every job: Job {
-    by_size.chunks(most).remaining().sum(later => later.count_of(job)) == by_size.count_of(job)
-  } by {
-    counting.flat_count(by_size.chunks(most).remaining(), job)
-  }
-
-  var all = List<List<Job>>()
-  for part in by_size.chunks(most) {
-    invariant every job: Job {
-      all.sum(done => done.count_of(job)) + _rest.remaining().sum(later => later.count_of(job))
-        == jobs.count_of(job)
-    }
-
-    prove every job in part { jobs.has(job) }
-    all.push(part)
   }
 
   all
@@ -196,7 +170,7 @@ fn Batch.groups(self, step: Step, paper: Paper, setup: Setup) -> List<List<Job>>
   }
 
   groups: List<List<Job>> = indexes.map(group => group.map(i => @jobs[i]))
-  proof looked_up(groups, indexes, @jobs, paper, setup)
+  proof sharing.looked_up(groups, indexes, @jobs, paper, setup)
   prove indexes.sum(group => grouping.length_of(group, @needs, paper.positions) + setup.sheets)
     <= chosen.sheets
   groups
@@ -231,18 +205,6 @@ pub data Choice {
   // The stock that the search counted on for this choice. The exchanges come after that, so the
   // groups may take fewer sheets.
   stock_asked: Int,
-}
-
-pub spec fn none_is_late(jobs: [Job]) -> Bool {
-  every job in jobs { not job.is_late() }
-}
-
-pub spec fn has_one_finish(jobs: [Job]) -> Bool {
-  every job in jobs { job.finish == jobs[0].finish }
-}
-
-pub spec fn fits_a_sheet(group: [Job], paper: Paper, setup: Setup) -> Bool {
-  1 <= group.size <= paper.positions and has_one_finish(group) and share_a_day(group, setup)
 }
 
 // The groups hold the search's jobs, and take no more than the stock that was asked for.
@@ -316,7 +278,7 @@ fn Search.choose(self, take groups: List<List<Job>>, asked: Int) -> Choice {
   proved require shares_out(groups, @jobs) and asked <= tariff.ample_stock(@jobs, @setup)
   proved require every group in groups { fits_a_sheet(group, @paper, @setup) }
   claim @allows(result) and result.groups == old groups
-  claim result.stock_asked == max(asked, rescheduling.sheets_of(result.groups, @paper, @setup))
+  claim result.stock_asked == max(asked, sharing.sheets_of(result.groups, @paper, @setup))
 
   proof groups_fit_ample_stock(groups, @jobs, @paper, @setup)
   taken = groups.sum(group => sheets_shared(group, @paper, @setup))

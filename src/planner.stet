@@ -16,6 +16,7 @@ import ./promises {
 }
 import ./proofs/counting
 import ./runs { Run, can_share }
+import ./sharing
 import ./tariff
 
 // A queue that doesn't fit is shortened one job at a time, which takes a search for each. This many
@@ -535,7 +536,7 @@ fn by_urgency(jobs: [Job]) -> List<Job> {
 
 // How many jobs from the front of the queue the stock is enough for, and the search for those.
 fn most_that_fit(queue: [Job], take whole: Search, stock: Count) -> (Int, Search) {
-  proved require whole.jobs == queue and packing.none_is_late(queue)
+  proved require whole.jobs == queue and sharing.none_is_late(queue)
   claim 0 <= result.0 <= queue.size and result.1.jobs == queue[..result.0]
   claim result.1.paper == (old whole).paper and result.1.setup == (old whole).setup
   claim result.0 == 0 or result.1.least_stock() <= stock
@@ -567,7 +568,7 @@ fn runs_for_each(
   setup: Setup,
 ) -> List<Run> {
   proved require counting.shares_out(groups, jobs)
-  proved require every group in groups { packing.fits_a_sheet(group, paper, setup) }
+  proved require every group in groups { sharing.fits_a_sheet(group, paper, setup) }
   proved require can_queue(jobs, paper)
   claim prints(result, jobs, paper, setup) and title_count(result) == jobs.size
   claim total_sheets(result) <= groups.sum(group => tariff.shared_sheets(group, paper, setup))

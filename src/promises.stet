@@ -1,8 +1,8 @@
 // The rules about a whole plan, in the words that the planner's claims use. None of this runs.
 import ./orders { Job, Order, Paper, Setup }
-import ./packing { fits_a_sheet }
 import ./plans { Plan, Postponed }
 import ./runs { Run }
+import ./sharing { are_cheaper_as_one }
 import ./tariff { lone_cents, lone_sheets }
 
 // All that a plan promises, beside what each Run does.
@@ -174,14 +174,4 @@ pub spec fn leaves_none_apart(runs: [Run], paper: Paper, setup: Setup) -> Bool {
       a == b or not are_cheaper_as_one(jobs_in(a), jobs_in(b), paper, setup)
     }
   }
-}
-
-// The jobs of two runs could share a sheet on some day, and would cost less, before rounding.
-pub spec fn are_cheaper_as_one(a: [Job], b: [Job], paper: Paper, setup: Setup) -> Bool {
-  opaque
-
-  apart = tariff.shared_sheets(a, paper, setup) + tariff.shared_sheets(b, paper, setup)
-  fits_a_sheet(a + b, paper, setup)
-    and tariff.exact_price(1, tariff.shared_sheets(a + b, paper, setup), paper, setup)
-      < tariff.exact_price(2, apart, paper, setup)
 }

@@ -7,8 +7,8 @@ import ./exchanges { is_no_worse }
 import ./filling
 import ./grouping { divides, have_days }
 import ./orders { Count, Job, Money, Paper, Positive, Setup }
-import ./packing { fits_a_sheet, has_one_finish }
 import ./proofs/counting
+import ./sharing { fit_sheets, has_one_finish, have_same_jobs, sheets_of, times_in }
 import ./tariff
 
 // The ways to improve the runs of a finish. They're meant to be tried in this order.
@@ -178,7 +178,7 @@ fn exchanged(groups: [List<Job>], paper: Paper, setup: Setup) -> List<List<Job>>
   needs: List<Positive> = jobs.map(job => job.need())
   windows = jobs.map(job => Window.of(job, setup))
   spec before = indexes
-  prove needs == tariff.needs_of(jobs) and windows == packing.windows_of(jobs, setup)
+  prove needs == tariff.needs_of(jobs) and windows == sharing.windows_of(jobs, setup)
   proof indexes_have_days(groups, indexes, jobs, paper, setup)
   exchange_by_date_and_length(edit indexes, needs, windows, paper.positions)
 
@@ -219,13 +219,7 @@ fn numbered(groups: [List<Job>], paper: ProofOnly<Paper>) -> (List<Job>, List<Li
   (jobs, indexes)
 }
 
-// Whether the jobs of a finish have to be planned a day at a time. Only the exact search knows
-// about dates, so the quicker one needs jobs that one day suits.
-pub fn is_cut_by_day(jobs: [Job], setup: Setup) -> Bool {
-  jobs.size > grouping.most_for_exact_search and not calendar.one_day_suits(jobs, setup)
-}
-
-// The same for their groups, without copying the jobs into one list.
+// The same as `cutting.is_cut_by_day` for their groups, without copying the jobs into one list.
 fn was_cut_by_day(groups: [List<Job>], setup: Setup) -> Bool {
   if groups.sum(group => group.size) <= grouping.most_for_exact_search { return false }
 

@@ -19,7 +19,7 @@ spec fn has_a_run_for_each(
 
 proof fn sheet_ignores_order(a: [Job], b: [Job], paper: Paper, setup: Setup) {
   require is_permutation(a, b)
-  claim packing.fits_a_sheet(a, paper, setup) == packing.fits_a_sheet(b, unlimited(paper), setup)
+  claim sharing.fits_a_sheet(a, paper, setup) == sharing.fits_a_sheet(b, unlimited(paper), setup)
   claim tariff.shared_sheets(a, paper, setup) == tariff.shared_sheets(b, unlimited(paper), setup)
 
   layout.order_is_ignored(tariff.needs_of(a), tariff.needs_of(b), paper.positions)
@@ -27,9 +27,9 @@ proof fn sheet_ignores_order(a: [Job], b: [Job], paper: Paper, setup: Setup) {
 
 proof fn pair_ignores_order(a: [Job], b: [Job], c: [Job], d: [Job], paper: Paper, setup: Setup) {
   require is_permutation(a, c), is_permutation(b, d)
-  require not promises.are_cheaper_as_one(c, d, unlimited(paper), setup)
-  claim not promises.are_cheaper_as_one(a, b, paper, setup)
-  claim not promises.are_cheaper_as_one(b, a, paper, setup)
+  require not sharing.are_cheaper_as_one(c, d, unlimited(paper), setup)
+  claim not sharing.are_cheaper_as_one(a, b, paper, setup)
+  claim not sharing.are_cheaper_as_one(b, a, paper, setup)
 
   sheet_ignores_order(a, c, paper, setup)
   sheet_ignores_order(b, d, paper, setup)
@@ -50,13 +50,8 @@ proof fn merged_groups_leave_none_apart(
     prove every group in groups { not tariff.is_dearer_shared(group, paper, setup) }
     prove every j in 0..planned.size {
       every i in 0..j {
-        not promises.are_cheaper_as_one(jobs_in(planned[i]), jobs_in(planned[j]), paper, setup)
-          and not promises.are_cheaper_as_one(
-            jobs_in(planned[j]),
-            jobs_in(planned[i]),
-            paper,
-            setup,
-          )
+        not sharing.are_cheaper_as_one(jobs_in(planned[i]), jobs_in(planned[j]), paper, setup)
+          and not sharing.are_cheaper_as_one(jobs_in(planned[j]), jobs_in(planned[i]), paper, setup)
       }
     } by {
       pair_ignores_order(

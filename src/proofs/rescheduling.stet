@@ -1,22 +1,6 @@
 // Why rescheduling keeps every job, in runs that a day suits.
 part of rescheduling
 
-pub spec fn fit_sheets(groups: [List<Job>], paper: Paper, setup: Setup) -> Bool {
-  every group in groups { fits_a_sheet(group, paper, setup) }
-}
-
-pub spec fn sheets_of(groups: [List<Job>], paper: Paper, setup: Setup) -> Int {
-  groups.sum(group => tariff.shared_sheets(group, paper, setup))
-}
-
-pub spec fn times_in(groups: [List<Job>], job: Job) -> Int {
-  groups.sum(group => group.count_of(job))
-}
-
-pub spec fn have_same_jobs(a: [List<Job>], b: [List<Job>]) -> Bool {
-  every job: Job { times_in(a, job) == times_in(b, job) }
-}
-
 spec fn are_alike(groups: [List<Job>]) -> Bool {
   every group in groups {
     every job in group { groups[0].size > 0 and job.finish == groups[0][0].finish }
@@ -48,7 +32,7 @@ proof fn indexes_have_days(
   setup: Setup,
 ) {
   require are_numbered(groups, indexes, jobs, paper.positions), fit_sheets(groups, paper, setup)
-  claim have_days(indexes, packing.windows_of(jobs, setup))
+  claim have_days(indexes, sharing.windows_of(jobs, setup))
 }
 
 proof fn chunks_add_up(groups: [List<Job>], chunks: [List<List<Job>>], paper: Paper, setup: Setup) {
@@ -80,24 +64,24 @@ proof fn regrouping_is_no_worse(
   require are_numbered(before, indexes_before, jobs, paper.positions), jobs.size <= 1 << 48
   require fit_sheets(before, paper, setup), are_alike(before)
   require is_no_worse(indexes, indexes_before, tariff.needs_of(jobs), paper.positions)
-  require have_days(indexes, packing.windows_of(jobs, setup)), now.size == indexes.size
+  require have_days(indexes, sharing.windows_of(jobs, setup)), now.size == indexes.size
   require every k in 0..now.size { now[k] == indexes[k].map(i => jobs[i]) }
   claim fit_sheets(now, paper, setup) and have_same_jobs(now, before)
   claim sheets_of(now, paper, setup) <= sheets_of(before, paper, setup)
 
-  packing.looked_up(before, indexes_before, jobs, paper, setup)
-  packing.looked_up(now, indexes, jobs, paper, setup)
+  sharing.looked_up(before, indexes_before, jobs, paper, setup)
+  sharing.looked_up(now, indexes, jobs, paper, setup)
 }
 
 proof fn flattening_keeps_jobs(groups: [List<Job>], jobs: [Job], paper: Paper, setup: Setup) {
   require fit_sheets(groups, paper, setup),
     are_alike(groups),
     jobs == groups.flat_map(group => group)
-  claim counting.shares_out(groups, jobs) and has_one_finish(jobs) and packing.none_is_late(jobs)
+  claim counting.shares_out(groups, jobs) and has_one_finish(jobs) and sharing.none_is_late(jobs)
 
   prove every job: Job { jobs.count_of(job) == times_in(groups, job) } by {
     counting.flat_count(groups, job)
   }
 
-  prove every group in groups { packing.none_is_late(group) }
+  prove every group in groups { sharing.none_is_late(group) }
 }

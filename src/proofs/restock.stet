@@ -63,7 +63,7 @@ spec fn follows_ample_choice(
   is_ample = paper.stock >= tariff.ample_stock(queue, setup)
   floor = tariff.floor_sheets(queue, paper, setup)
   if paper.stock < floor { return not is_ample }
-  if not packing.none_is_late(queue) { return false }
+  if not sharing.none_is_late(queue) { return false }
 
   choice = Search.new(queue, unlimited(paper), setup).ample_choice() else return not is_ample
   ample_sheets = choice.groups.sum(group => sheets_for(group, unlimited(paper), setup))
@@ -135,7 +135,7 @@ proof fn floor_is_below_runs(planned: [Run], jobs: [Job], paper: Paper, setup: S
 
 proof fn floor_is_below_groups(groups: [List<Job>], jobs: [Job], paper: Paper, setup: Setup) {
   require counting.shares_out(groups, jobs),
-    every group in groups { packing.fits_a_sheet(group, paper, setup) }
+    every group in groups { sharing.fits_a_sheet(group, paper, setup) }
   claim tariff.floor_sheets(jobs, paper, setup)
     <= groups.sum(group => sheets_for(group, paper, setup))
 
@@ -147,7 +147,7 @@ proof fn floor_is_below_groups(groups: [List<Job>], jobs: [Job], paper: Paper, s
 }
 
 proof fn groups_hold_their_copies(groups: [List<Job>], paper: Paper, setup: Setup) {
-  require every group in groups { packing.fits_a_sheet(group, paper, setup) }
+  require every group in groups { sharing.fits_a_sheet(group, paper, setup) }
   claim groups.sum(group => group.sum(_ => 1)) <= groups.size * paper.positions
   claim groups.sum(group => group.sum(job => job.exact_need()))
     <= (groups.sum(group => sheets_for(group, paper, setup)) - groups.size * setup.sheets)
@@ -160,7 +160,7 @@ proof fn groups_hold_their_copies(groups: [List<Job>], paper: Paper, setup: Setu
 }
 
 proof fn group_holds_its_copies(group: [Job], paper: Paper, setup: Setup) {
-  require packing.fits_a_sheet(group, paper, setup)
+  require sharing.fits_a_sheet(group, paper, setup)
   claim group.sum(job => job.exact_need())
     <= (sheets_for(group, paper, setup) - setup.sheets) * paper.positions
 
