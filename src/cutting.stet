@@ -1,13 +1,14 @@
 // Cuts a long list of jobs into shorter ones.
-import ./calendar
+import ./calendar { Window }
 import ./grouping
-import ./orders { Job, Positive, Setup }
+import ./orders { Job, Positive }
 import ./proofs/counting { shares_out }
 
-// Whether the jobs of a finish have to be planned a day at a time. Only the exact search knows
-// about dates, so the quicker one needs jobs that one day suits.
-pub fn is_cut_by_day(jobs: [Job], setup: Setup) -> Bool {
-  jobs.size > grouping.most_for_exact_search and not calendar.one_day_suits(jobs, setup)
+// Whether a finish has to be planned a day at a time, given how many jobs it has and the days that
+// suit them all. Only the exact search knows about dates, so the quicker one needs jobs that one
+// day suits.
+pub fn is_cut_by_day(job_count: Int, common_days: Window) -> Bool {
+  job_count > grouping.most_for_exact_search and common_days.is_empty()
 }
 
 // Lists of this many jobs each, from the smallest up. The last may be shorter.

@@ -3,6 +3,7 @@ part proofs/rescheduling
 
 import ./calendar { Window, share_a_day }
 import ./costs { cost_apart, run_cost, sheets_shared }
+import ./cutting { is_cut_by_day }
 import ./exchanges { is_no_worse }
 import ./filling
 import ./grouping { divides, have_days }
@@ -39,7 +40,7 @@ pub fn improve(
     invariant sheets_of(all, paper, setup) + left
       <= by_finish[..i].sum(done => sheets_of(done, paper, setup)) + spare
 
-    if not was_cut_by_day(alike, setup) {
+    if not is_cut_by_day(job_count(alike), common_days(alike, setup)) {
       all.extend(alike)
     } else if move is :exchange {
       all.append(exchanged(merged(alike, edit left, paper, setup), paper, setup))
@@ -219,11 +220,11 @@ fn numbered(groups: [List<Job>], paper: ProofOnly<Paper>) -> (List<Job>, List<Li
   (jobs, indexes)
 }
 
-// The same as `cutting.is_cut_by_day` for their groups, without copying the jobs into one list.
-fn was_cut_by_day(groups: [List<Job>], setup: Setup) -> Bool {
-  if groups.sum(group => group.size) <= grouping.most_for_exact_search { return false }
+fn job_count(groups: [List<Job>]) -> Int { groups.sum(group => group.size) }
 
+// The days that suit every job in these groups.
+fn common_days(groups: [List<Job>], setup: Setup) -> Window {
   var common = calendar.any_day
   for group in groups { common = common.overlap(calendar.common_days(group, setup)) }
-  common.is_empty()
+  common
 }
