@@ -245,7 +245,8 @@ pub fn Search.cheapest(self, stock: Count) -> Choice? {
     groups.append(@batches[i].groups(step, @paper, @setup))
   }
 
-  @choose(rescheduling.improve(groups, :exchange, stock - best.sheets, @paper, @setup), best.sheets)
+  spare = stock - best.sheets
+  @choose(rescheduling.merge_and_exchange(groups, spare, @paper, @setup), best.sheets)
 }
 
 // The same choice, or a cheaper one within the stock that holds some covers back for later days.
@@ -254,10 +255,7 @@ pub fn Search.held_back(self, choice: Choice, stock: Count) -> Choice {
   claim @allows(result) and result.stock_asked <= stock
 
   spare = stock - choice.stock_asked
-  @choose(
-    rescheduling.improve(choice.groups, :hold_back, spare, @paper, @setup),
-    choice.stock_asked,
-  )
+  @choose(rescheduling.hold_back(choice.groups, spare, @paper, @setup), choice.stock_asked)
 }
 
 // The same choice, made as cheap as it can be with a stock that's no limit.

@@ -1,4 +1,7 @@
 // Improves runs that were chosen one day at a time, by moving covers to other days that suit them.
+//
+// Each group is the jobs of one run, and those of a finish are together. A step may take up to
+// `spare` more sheets in all, if that saves money.
 part proofs/rescheduling
 
 import ./calendar { Window, share_a_day }
@@ -12,15 +15,10 @@ import ./proofs/counting
 import ./sharing { fit_sheets, has_one_finish, have_same_jobs, sheets_of, times_in }
 import ./tariff
 
-// The ways to improve the runs of a finish. They're meant to be tried in this order.
-pub type Move = exchange | hold_back
-
-// Each group is the jobs of one run, and those of a finish are together. For the exchanges, they're
-// in order of their days. The new runs may take up to `spare` more sheets in all, if that saves
-// money.
-pub fn improve(
+// Merges nearby runs, and then passes covers between them. The runs of a finish have to be in order
+// of their days.
+pub fn merge_and_exchange(
   groups: [List<Job>],
-  move: Move,
   spare: Count,
   paper: Paper,
   setup: Setup,
@@ -33,18 +31,32 @@ pub fn improve(
   by_finish = groups.chunks_by(group => group[0].finish[..])
   proof chunks_add_up(groups, by_finish, paper, setup)
   for i, alike in by_finish {
-    invariant every job: Job {
-      times_in(all, job) == by_finish[..i].sum(done => times_in(done, job))
-    }
+    invariant stand_in_for(all, by_finish[..i], spare - left, paper, setup)
 
-    invariant sheets_of(all, paper, setup) + left
-      <= by_finish[..i].sum(done => sheets_of(done, paper, setup)) + spare
-
-    if not is_cut_by_day(job_count(alike), common_days(alike, setup)) {
+    if is_cut_by_day(job_count(alike), common_days(alike, setup)) {
+      all.append(after_exchanges(merged(alike, edit left, paper, setup), paper, setup))
+    } else {
       all.extend(alike)
-    } else if move is :exchange {
-      all.append(exchanged(merged(alike, edit left, paper, setup), paper, setup))
-    } else if held_back(alike, edit left, paper, setup) is some(cheaper) {
+    }
+  }
+
+  all
+}
+
+// Holds some covers back for later days, in each finish where that's cheaper.
+pub fn hold_back(groups: [List<Job>], spare: Count, paper: Paper, setup: Setup) -> List<List<Job>> {
+  proved require fit_sheets(groups, paper, setup)
+  claim fit_sheets(result, paper, setup) and have_same_jobs(result, groups)
+  claim sheets_of(result, paper, setup) <= sheets_of(groups, paper, setup) + spare
+
+  var all = List<List<Job>>(), left: Count = spare
+  by_finish = groups.chunks_by(group => group[0].finish[..])
+  proof chunks_add_up(groups, by_finish, paper, setup)
+  for i, alike in by_finish {
+    invariant stand_in_for(all, by_finish[..i], spare - left, paper, setup)
+
+    if is_cut_by_day(job_count(alike), common_days(alike, setup))
+        and refilled(alike, edit left, paper, setup) is some(cheaper) {
       all.append(cheaper)
     } else {
       all.extend(alike)
@@ -57,7 +69,7 @@ pub fn improve(
 // The search prints each cover on the first day that it can, which may leave the covers with few
 // days to print alone. Exchanges seldom mend that, so this starts afresh. It's none if that's no
 // cheaper.
-fn held_back(
+fn refilled(
   groups: [List<Job>],
   edit spare: Count,
   paper: Paper,
@@ -79,7 +91,7 @@ fn held_back(
   to_beat = Bill.of(groups, paper, setup)
   if Bill.of(filled, paper, setup).cost >= to_beat.cost { return none }
 
-  improved = exchanged(filled, paper, setup)
+  improved = after_exchanges(filled, paper, setup)
   bill = Bill.of(improved, paper, setup)
   added = bill.sheets - to_beat.sheets
   if bill.cost >= to_beat.cost or added > spare { return none }
@@ -170,7 +182,7 @@ fn sheets_to_merge(a: [Job], b: [Job], paper: Paper, setup: Setup) -> Int? {
   for_both - for_a - for_b
 }
 
-fn exchanged(groups: [List<Job>], paper: Paper, setup: Setup) -> List<List<Job>> {
+fn after_exchanges(groups: [List<Job>], paper: Paper, setup: Setup) -> List<List<Job>> {
   proved require fit_sheets(groups, paper, setup) and are_alike(groups)
   claim fit_sheets(result, paper, setup) and have_same_jobs(result, groups)
   claim sheets_of(result, paper, setup) <= sheets_of(groups, paper, setup)

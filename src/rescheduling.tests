@@ -7,7 +7,7 @@ const setup: Setup = Setup { cost: 100, days_early: 1 }
 fn improved(jobs: [Job], spare: Count) -> Text {
   full = List.filled_by(6, _ => List.filled(2, cover("later", 1000, day: 31)))
   groups: List<List<Job>> = jobs.map(job => [job])
-  outline = improve(groups + full, :exchange, spare, board(2), setup)
+  outline = merge_and_exchange(groups + full, spare, board(2), setup)
     .map(group => group.map(job => job.title).sorted().join("+"))
   outline.filter(titles => titles != "later+later").sorted().join(" ")
 }

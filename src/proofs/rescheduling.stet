@@ -7,6 +7,21 @@ spec fn are_alike(groups: [List<Job>]) -> Bool {
   }
 }
 
+// The groups hold just the jobs of these finishes, and take at most this many more sheets.
+spec fn stand_in_for(
+  groups: [List<Job>],
+  finishes: [List<List<Job>>],
+  added: Int,
+  paper: Paper,
+  setup: Setup,
+) -> Bool {
+  (every job: Job {
+    times_in(groups, job) == finishes.sum(alike => times_in(alike, job))
+  })
+    and sheets_of(groups, paper, setup)
+      <= finishes.sum(alike => sheets_of(alike, paper, setup)) + added
+}
+
 spec fn are_numbered(
   groups: [List<Job>],
   indexes: [List<Size>],
