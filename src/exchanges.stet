@@ -6,7 +6,7 @@ import ./orders { Positive }
 
 // The quick search lists its runs in order of their covers' sizes, and covers of very different
 // sizes seldom gain by an exchange. Looking only this far back keeps a pass linear.
-pub const reach = 8
+const reach = 8
 
 // Swaps and moves covers for as long as that saves sheets. Each group holds indexes into `needs`
 // and `windows`. The number of runs stays the same, so the grouping gets no dearer and still fits

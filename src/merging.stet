@@ -1,15 +1,99 @@
-// Merges runs until no two would be cheaper as one. It takes whatever paper that needs, and time by
-// the square of the runs of a finish.
+// Makes one run of two, where that's cheaper. Each group is the jobs of one run. There are two
+// passes, which weigh a pair differently:
+// - `merge_nearby` may spend the last of a short stock, so it wants a saving that shows on the
+//   bill. It compares the runs' costs once each is rounded up to a cent.
+// - `merge_all` keeps the promise that no two runs would be cheaper as one. That promise is about
+//   costs before rounding, so it compares those.
+// They only disagree where a cent is at stake, but using either test for both would change plans.
 part proofs/merging
 
-import ./calendar { Window }
-import ./costs { cost_apart, run_cost }
+import ./calendar { Window, share_a_day }
+import ./costs { cost_apart, run_cost, sheets_shared }
 import ./layout
-import ./orders { Job, Paper, Positive, Setup }
-import ./sharing { are_cheaper_as_one, fit_sheets, fits_a_sheet, have_same_jobs, times_in }
+import ./orders { Count, Job, Paper, Positive, Setup }
+import ./sharing {
+  are_alike, are_cheaper_as_one, fit_sheets, fits_a_sheet, have_same_jobs, sheets_of, times_in,
+}
 import ./tariff
 
-// Each group is the jobs of one run.
+// Runs that are far apart in date seldom share a day. Looking only this far back keeps
+// `merge_nearby` linear.
+const most_runs_back = 8
+
+// Adds each run's jobs to an earlier run nearby, if that's cheaper. The runs are of one finish, and
+// in order of their days. Any more sheets that they take come out of `spare`.
+pub fn merge_nearby(
+  groups: [List<Job>],
+  edit spare: Count,
+  paper: Paper,
+  setup: Setup,
+) -> List<List<Job>> {
+  proved require fit_sheets(groups, paper, setup) and are_alike(groups)
+  claim fit_sheets(result, paper, setup) and have_same_jobs(result, groups) and are_alike(result)
+  claim sheets_of(result, paper, setup) + spare <= sheets_of(groups, paper, setup) + old spare
+
+  var all = List<List<Job>>()
+  for i, group in groups {
+    // The merged runs hold just the jobs of the groups so far.
+    invariant fit_sheets(all, paper, setup) and have_same_jobs(all, groups[..i])
+    invariant every done in all {
+      every job in done { job.finish == groups[0][0].finish }
+    }
+
+    invariant sheets_of(all, paper, setup) + spare
+      <= sheets_of(groups[..i], paper, setup) + old spare
+
+    if not join_earlier(edit all, group, edit spare, paper, setup) { all.push(group) }
+  }
+
+  all
+}
+
+fn join_earlier(
+  edit earlier: [List<Job>],
+  group: [Job],
+  edit spare: Count,
+  paper: Paper,
+  setup: Setup,
+) -> Bool {
+  for at in max(earlier.size - most_runs_back, 0)..earlier.size {
+    added = sheets_to_merge(earlier[at], group, paper, setup) else continue
+    if added > spare { continue }
+
+    earlier[at].extend(group)
+    spare -= max(added, 0)
+    return true
+  }
+
+  false
+}
+
+// How many more sheets two runs would take as one, which may be negative. It's none if they can't
+// share a sheet, or wouldn't save a cent.
+fn sheets_to_merge(a: [Job], b: [Job], paper: Paper, setup: Setup) -> Int? {
+  claim if result is some(added) {
+    a.size + b.size <= paper.positions
+      and share_a_day(a + b, setup)
+      and added
+        == tariff.shared_sheets(a + b, paper, setup)
+          - tariff.shared_sheets(a, paper, setup)
+          - tariff.shared_sheets(b, paper, setup)
+  }
+
+  if a.size + b.size > paper.positions
+      or calendar.common_days(a, setup).overlap(calendar.common_days(b, setup)).is_empty() {
+    return none
+  }
+
+  (for_a, for_b) = (sheets_shared(a, paper, setup), sheets_shared(b, paper, setup))
+  for_both = sheets_shared(a + b, paper, setup)
+  apart = run_cost(for_a, paper, setup) + run_cost(for_b, paper, setup)
+  if run_cost(for_both, paper, setup) >= apart { return none }
+  for_both - for_a - for_b
+}
+
+// Merges runs until no two would be cheaper as one. It takes whatever paper that needs, and time by
+// the square of the runs of a finish.
 pub fn merge_all(groups: [List<Job>], paper: Paper, setup: Setup) -> List<List<Job>> {
   proved require fit_sheets(groups, paper, setup)
   claim have_same_jobs(result, groups) and fit_sheets(result, paper, setup)

@@ -4,15 +4,16 @@
 // `spare` more sheets in all, if that saves money.
 part proofs/rescheduling
 
-import ./calendar { Window, share_a_day }
+import ./calendar { Window }
 import ./costs { cost_apart, run_cost, sheets_shared }
 import ./cutting { is_cut_by_day }
 import ./exchanges { is_no_worse }
 import ./filling
 import ./grouping { divides, have_days }
+import ./merging
 import ./orders { Count, Job, Money, Paper, Positive, Setup }
 import ./proofs/counting
-import ./sharing { fit_sheets, has_one_finish, have_same_jobs, sheets_of, times_in }
+import ./sharing { are_alike, fit_sheets, has_one_finish, have_same_jobs, sheets_of, times_in }
 import ./tariff
 
 // Merges nearby runs, and then passes covers between them. The runs of a finish have to be in order
@@ -34,7 +35,8 @@ pub fn merge_and_exchange(
     invariant stand_in_for(all, by_finish[..i], spare - left, paper, setup)
 
     if is_cut_by_day(job_count(alike), common_days(alike, setup)) {
-      all.append(after_exchanges(merged(alike, edit left, paper, setup), paper, setup))
+      merged = merging.merge_nearby(alike, edit left, paper, setup)
+      all.append(after_exchanges(merged, paper, setup))
     } else {
       all.extend(alike)
     }
@@ -114,72 +116,6 @@ fn Bill.of(groups: [List<Job>], paper: Paper, setup: Setup) -> Bill {
   }
 
   bill
-}
-
-// Adds each run's jobs to an earlier run nearby, if that's cheaper.
-fn merged(groups: [List<Job>], edit spare: Count, paper: Paper, setup: Setup) -> List<List<Job>> {
-  proved require fit_sheets(groups, paper, setup) and are_alike(groups)
-  claim fit_sheets(result, paper, setup) and have_same_jobs(result, groups) and are_alike(result)
-  claim sheets_of(result, paper, setup) + spare <= sheets_of(groups, paper, setup) + old spare
-
-  var all = List<List<Job>>()
-  for i, group in groups {
-    // The merged runs hold just the jobs of the groups so far.
-    invariant fit_sheets(all, paper, setup) and have_same_jobs(all, groups[..i])
-    invariant every done in all {
-      every job in done { job.finish == groups[0][0].finish }
-    }
-
-    invariant sheets_of(all, paper, setup) + spare
-      <= sheets_of(groups[..i], paper, setup) + old spare
-
-    if not join_earlier(edit all, group, edit spare, paper, setup) { all.push(group) }
-  }
-
-  all
-}
-
-fn join_earlier(
-  edit earlier: [List<Job>],
-  group: [Job],
-  edit spare: Count,
-  paper: Paper,
-  setup: Setup,
-) -> Bool {
-  for at in max(earlier.size - exchanges.reach, 0)..earlier.size {
-    added = sheets_to_merge(earlier[at], group, paper, setup) else continue
-    if added > spare { continue }
-
-    earlier[at].extend(group)
-    spare -= max(added, 0)
-    return true
-  }
-
-  false
-}
-
-// How many more sheets two runs would take as one, which may be negative. It's none if they can't
-// share a sheet, or would save nothing.
-fn sheets_to_merge(a: [Job], b: [Job], paper: Paper, setup: Setup) -> Int? {
-  claim if result is some(added) {
-    a.size + b.size <= paper.positions
-      and share_a_day(a + b, setup)
-      and added
-        == tariff.shared_sheets(a + b, paper, setup)
-          - tariff.shared_sheets(a, paper, setup)
-          - tariff.shared_sheets(b, paper, setup)
-  }
-
-  if a.size + b.size > paper.positions
-      or calendar.common_days(a, setup).overlap(calendar.common_days(b, setup)).is_empty() {
-    return none
-  }
-
-  (for_a, for_b) = (sheets_shared(a, paper, setup), sheets_shared(b, paper, setup))
-  for_both = sheets_shared(a + b, paper, setup)
-  apart = run_cost(for_a, paper, setup) + run_cost(for_b, paper, setup)
-  if run_cost(for_both, paper, setup) >= apart { return none }
-  for_both - for_a - for_b
 }
 
 fn after_exchanges(groups: [List<Job>], paper: Paper, setup: Setup) -> List<List<Job>> {

@@ -24,6 +24,13 @@ pub spec fn fit_sheets(groups: [List<Job>], paper: Paper, setup: Setup) -> Bool 
   every group in groups { fits_a_sheet(group, paper, setup) }
 }
 
+// They all have the same finish.
+pub spec fn are_alike(groups: [List<Job>]) -> Bool {
+  every group in groups {
+    every job in group { groups[0].size > 0 and job.finish == groups[0][0].finish }
+  }
+}
+
 pub spec fn sheets_of(groups: [List<Job>], paper: Paper, setup: Setup) -> Int {
   groups.sum(group => tariff.shared_sheets(group, paper, setup))
 }

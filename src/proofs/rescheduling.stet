@@ -1,12 +1,6 @@
 // Why rescheduling keeps every job, in runs that a day suits.
 part of rescheduling
 
-spec fn are_alike(groups: [List<Job>]) -> Bool {
-  every group in groups {
-    every job in group { groups[0].size > 0 and job.finish == groups[0][0].finish }
-  }
-}
-
 // The groups hold just the jobs of these finishes, and take at most this many more sheets.
 spec fn stand_in_for(
   groups: [List<Job>],
