@@ -41,10 +41,30 @@ pub fn cost_alone(job: Job, paper: Paper, setup: Setup) -> Money {
 }
 
 // What some jobs cost with a run each.
-pub fn cost_apart(jobs: [Job], paper: Paper, setup: Setup) -> Money {
+fn cost_apart(jobs: [Job], paper: Paper, setup: Setup) -> Money {
   claim result.units == jobs.sum(job => tariff.lone_cents(job, paper, setup))
 
   jobs.sum(job => cost_alone(job, paper, setup))
+}
+
+// What it takes to print a group of jobs. They share one run, unless that would cost more than a
+// run each, and then they're printed apart.
+pub data Quote { is_apart: Bool, sheets: Int, cost: Money }
+
+// `shared` is the sheets that they'd take in one run, which most callers have worked out already.
+pub fn Quote.of(jobs: [Job], shared: Int, paper: Paper, setup: Setup) -> Quote {
+  proved require shared == tariff.shared_sheets(jobs, paper, setup)
+  claim result.is_apart == tariff.is_dearer_shared(jobs, paper, setup)
+  claim result.sheets
+    == if result.is_apart { jobs.sum(job => tariff.lone_sheets(job, paper, setup)) } else { shared }
+
+  together = run_cost(shared, paper, setup)
+  apart = cost_apart(jobs, paper, setup)
+  if together <= apart {
+    return Quote { is_apart: false, sheets: shared, cost: together }
+  }
+
+  Quote { is_apart: true, sheets: jobs.sum(job => sheets_alone(job, paper, setup)), cost: apart }
 }
 
 // The price of the paper under the copies that a job needs, rounded down to a cent. The rest of a

@@ -11,6 +11,18 @@ test "a part of a cent is rounded up for a run, and down for a title's own paper
   expect own_paper_cost(cover("A", 12), paper) == 0.25
 }
 
+test "a group is quoted as one run, unless that's dearer than a run each" {
+  // Together, A has one position and not two. At 1,102 copies that wastes just what a setup costs.
+  (quantity, expected) = each(
+    (1102, Quote { is_apart: false, sheets: 1152, cost: 330.40 }),
+    (1104, Quote { is_apart: true, sheets: 653, cost: 330.60 }),
+  )
+
+  jobs = [cover("A", quantity), cover("B", 2)]
+  shared = sheets_shared(jobs, board(2), usual_setup)
+  expect Quote.of(jobs, shared, board(2), usual_setup) == expected
+}
+
 fn between(own_paper: Money, alone: Money, rides_along: Bool = false) -> Bounds {
   Bounds { own_paper, alone, rides_along }
 }

@@ -8,7 +8,7 @@
 part proofs/merging
 
 import ./calendar { Window, share_a_day }
-import ./costs { cost_apart, run_cost, sheets_shared }
+import ./costs { Quote, run_cost, sheets_shared }
 import ./layout
 import ./orders { Count, Job, Paper, Positive, Setup }
 import ./sharing {
@@ -140,7 +140,7 @@ fn merge_alike(
     invariant every job: Job { times_on(settled, job) == times_in(groups[..i], job) }
 
     sheet = Sheet.of(group, paper, setup)
-    if run_cost(sheet.length + setup.sheets, paper, setup) <= cost_apart(group, paper, setup) {
+    if not Quote.of(group, sheet.length + setup.sheets, paper, setup).is_apart {
       settle(edit settled, sheet, paper, setup)
       continue
     }

@@ -632,9 +632,7 @@ fn sheets_to_print(groups: [List<Job>], paper: Paper, setup: Setup) -> Int {
 fn group_sheets(group: [Job], paper: Paper, setup: Setup) -> Int {
   claim result == sheets_for(group, unlimited(paper), setup)
 
-  shared = costs.sheets_shared(group, paper, setup)
-  if costs.run_cost(shared, paper, setup) <= costs.cost_apart(group, paper, setup) { return shared }
-  group.sum(job => sheets_alone(job, paper, setup))
+  costs.Quote.of(group, costs.sheets_shared(group, paper, setup), paper, setup).sheets
 }
 
 fn runs_apart(jobs: [Job], paper: Paper, setup: Setup) -> List<Run> {

@@ -5,7 +5,7 @@
 part proofs/rescheduling
 
 import ./calendar { Window }
-import ./costs { cost_apart, run_cost, sheets_shared }
+import ./costs { Quote, sheets_shared }
 import ./cutting { is_cut_by_day }
 import ./exchanges { is_no_worse }
 import ./filling
@@ -102,7 +102,8 @@ fn refilled(
   improved
 }
 
-// What some groups take. The cost allows for printing a group apart, if that's cheaper.
+// What some groups cost to print, and the sheets that a search sets aside for them. Those are for
+// one run each, which is more than a group takes if it's printed apart.
 data Bill { sheets: Int, cost: Money }
 
 fn Bill.of(groups: [List<Job>], paper: Paper, setup: Setup) -> Bill {
@@ -112,7 +113,7 @@ fn Bill.of(groups: [List<Job>], paper: Paper, setup: Setup) -> Bill {
   for group in groups {
     sheets = sheets_shared(group, paper, setup)
     bill.sheets += sheets
-    bill.cost += min(run_cost(sheets, paper, setup), cost_apart(group, paper, setup))
+    bill.cost += Quote.of(group, sheets, paper, setup).cost
   }
 
   bill
