@@ -6,9 +6,9 @@ import ./proofs/counting { shares_out }
 
 // Whether a finish has to be planned a day at a time, given how many jobs it has and the days that
 // suit them all. Only the exact search knows about dates, so the quicker one needs jobs that one
-// day suits.
-pub fn is_cut_by_day(job_count: Int, common_days: Window) -> Bool {
-  job_count > grouping.most_for_exact_search and common_days.is_empty()
+// day suits. Most finishes are short, and then their days aren't worked out.
+pub fn is_cut_by_day(job_count: Int, common_days: pure fn() -> Window) -> Bool {
+  job_count > grouping.most_for_exact_search and common_days().is_empty()
 }
 
 // Lists of this many jobs each, from the smallest up. The last may be shorter.

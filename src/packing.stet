@@ -110,7 +110,7 @@ fn cut_up_one_finish(jobs: [Job], setup: Setup) -> List<List<Job>> {
   proved require has_one_finish(jobs) and none_is_late(jobs)
   claim shares_out(result, jobs) and every part in result { fits_a_batch(part, setup) }
 
-  if not is_cut_by_day(jobs.size, calendar.common_days(jobs, setup)) {
+  if not is_cut_by_day(jobs.size, () => calendar.common_days(jobs, setup)) {
     return cut_by_size(jobs, most_in_batch)
   }
 

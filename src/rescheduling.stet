@@ -34,7 +34,7 @@ pub fn merge_and_exchange(
   for i, alike in by_finish {
     invariant stand_in_for(all, by_finish[..i], spare - left, paper, setup)
 
-    if is_cut_by_day(job_count(alike), common_days(alike, setup)) {
+    if is_cut_by_day(job_count(alike), () => common_days(alike, setup)) {
       merged = merging.merge_nearby(alike, edit left, paper, setup)
       all.append(after_exchanges(merged, paper, setup))
     } else {
@@ -57,7 +57,7 @@ pub fn hold_back(groups: [List<Job>], spare: Count, paper: Paper, setup: Setup) 
   for i, alike in by_finish {
     invariant stand_in_for(all, by_finish[..i], spare - left, paper, setup)
 
-    if is_cut_by_day(job_count(alike), common_days(alike, setup))
+    if is_cut_by_day(job_count(alike), () => common_days(alike, setup))
         and refilled(alike, edit left, paper, setup) is some(cheaper) {
       all.append(cheaper)
     } else {
