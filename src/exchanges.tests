@@ -60,7 +60,7 @@ fn plain_better_pair(
   now = length(a, needs, positions) + length(b, needs, positions)
   for i in 0..=a.size {
     for j in 0..=b.size {
-      pair = [exchanged(a, i, b.get(j)), exchanged(b, j, a.get(i))]
+      pair = [plain_trade(a, i, b.get(j)), plain_trade(b, j, a.get(i))]
       if pair.any(group => group.is_empty() or group.size > positions) { continue }
       if pair.any(group => grouping.common_days(group, windows).is_empty()) { continue }
       if pair.sum(group => length(group, needs, positions)) < now { return (pair[0], pair[1]) }
@@ -68,6 +68,12 @@ fn plain_better_pair(
   }
 
   none
+}
+
+// A place just past the end of the run means that it gives up no cover.
+fn plain_trade(group: [Size], place: Size, arriving: Size?) -> List<Size> {
+  kept = group[..place] + group[min(place + 1, group.size)..]
+  if arriving is some(cover) { kept + [cover] } else { kept }
 }
 
 test "the shortcuts skip no exchange that would help" (seed: u32) {
