@@ -15,6 +15,7 @@ import ./promises {
   total_sheets,
 }
 import ./proofs/counting
+import ./queues { Lineup, by_urgency, can_queue, is_in_line }
 import ./runs { Run, can_share }
 import ./sharing
 import ./tariff
@@ -79,34 +80,14 @@ fn plan_paper(jobs: [Job], paper: Paper, setup: Setup) -> Plan {
   claim follows_ample_plan(jobs, result.runs, result.postponed, paper, setup)
   claim are_best_runs(jobs, result.runs, paper, setup)
 
-  // A late job can't be printed at all, and nor can one that's too large alone, since sharing never
-  // shortens a run. They're kept out of the queue, where they'd hold up the others for nothing.
-  late = by_urgency(jobs.filter(job => job.is_late()))
-  in_time = jobs.filter(job => not job.is_late())
-  too_large = by_urgency(in_time.filter(job => sheets_alone(job, paper, setup) > paper.stock))
-  listed = in_time.filter(job => sheets_alone(job, paper, setup) <= paper.stock)
-  prove listed == printable(jobs, paper, setup)
-  queue = by_urgency(listed)
-
+  spec listed = printable(jobs, paper, setup)
+  Lineup { queue, late, too_large } = Lineup.of(jobs, paper, setup)
   planned = best_runs(queue, paper, setup)
   set_aside =
     postpone(late, :artwork_late, paper, setup) + postpone(too_large, :exceeds_stock, paper, setup)
   ran_out = postpone(queue[job_count(planned)..], :paper_ran_out, paper, setup)
   proof front_is_fair(planned, set_aside, ran_out, queue, listed, paper, setup)
   proof none_is_lost(planned, set_aside, ran_out, queue, late + too_large, jobs, paper, setup)
-  prove every job in late { job.paper == paper.name and job.is_late() }
-  prove every job in too_large {
-    job.paper == paper.name
-      and not job.is_late()
-      and tariff.lone_sheets(job, paper, setup) > paper.stock
-  }
-
-  prove every job in queue {
-    job.paper == paper.name
-      and not job.is_late()
-      and tariff.lone_sheets(job, paper, setup) <= paper.stock
-  }
-
   prove every waiting in set_aside + ran_out { promises.is_explained(waiting, paper, setup) }
 
   // This links `follows_ample_plan` to what `best_runs` claims.
@@ -400,12 +381,6 @@ fn run_to_join(planned: [Run], job: Job, left: Count) -> Size? {
   }
 
   best
-}
-
-fn by_urgency(jobs: [Job]) -> List<Job> {
-  claim is_permutation(result, jobs) and is_in_line(result, jobs)
-
-  jobs.sorted_by(job => job.urgency())
 }
 
 // How many jobs from the front of the queue the stock is enough for, and the search for those.

@@ -3,10 +3,6 @@ part of planner
 
 spec fn title_count(planned: [Run]) -> Int { planned.sum(run => run.titles.size) }
 
-spec fn can_queue(jobs: [Job], paper: Paper) -> Bool {
-  every job in jobs { job.paper == paper.name and not job.is_late() }
-}
-
 // The runs print the front of the queue from the stock, which has run out for the job after that.
 spec fn serves_front(planned: [Run], queue: [Job], paper: Paper, setup: Setup) -> Bool {
   count = title_count(planned)
@@ -38,12 +34,6 @@ proof fn apart_costs_at_least(jobs: [Job], paper: Paper, setup: Setup) {
   )
 
   if jobs.size > 0 { apart_costs_at_least(jobs[..jobs.size - 1], paper, setup) }
-}
-
-spec fn is_in_line(queue: [Job], listed: [Job]) -> Bool {
-  every j in 0..queue.size {
-    every i in 0..j { goes_before(queue[i], queue[j], listed) }
-  }
 }
 
 proof fn printed_is_counted(planned: [Run], run: Run, job: Job) {
