@@ -2,7 +2,7 @@
 // promises.stet, and this is written apart from that so that one slip can't change both.
 import time
 import ./costs { sheets_alone }
-import ./orders { Job, Order, Paper, Setup }
+import ./orders { Job, Order, Setup }
 import ./plans { Plan }
 import ./runs { Run }
 

@@ -5,10 +5,14 @@ import ./audit
 import ./costs { cost_alone, sheets_alone }
 import ./impossible { impossible }
 import ./layout
-import ./merging { are_merged }
 import ./orders { Count, Job, Money, Order, Paper, Problem, Setup }
 import ./packing { Search }
 import ./plans { Plan, Postponed, Reason }
+import ./printing {
+  add_if_room, cents_for, cost, dearer_takes_more_paper, is_repriced, job_count,
+  merged_groups_leave_none_apart, price_is_ignored, printing_takes_no_more, repriced, runs_for_each,
+  sheets, sheets_for, sheets_to_print, title_count, unlimited,
+}
 import ./promises {
   goes_before, has_run_out_for, is_rival, jobs_in, jobs_on, leaves_none_apart, on_time,
   postponed_on, runs_on, printable, prints, serves, times_postponed, times_printed, total_cents,
@@ -16,7 +20,7 @@ import ./promises {
 }
 import ./proofs/counting
 import ./queues { Lineup, by_urgency, can_queue, is_in_line }
-import ./runs { Run, can_share }
+import ./runs { Run }
 import ./sharing
 import ./tariff
 
@@ -146,29 +150,6 @@ fn runs_at_price(queue: [Job], paper: Paper, setup: Setup) -> List<Run> {
   planned = best_of(options(front, Search.new(front, unlimited(paper), setup), paper, setup))
   proof rest_would_wait(planned, front, queue, paper, setup)
   planned
-}
-
-// Runs that were planned with free setups, at their real price.
-fn repriced(planned: [Run], setup: Setup) -> List<Run> {
-  proved require every run in planned { run.setup == setup.free() }
-  claim result.size == planned.size
-  claim every i in 0..planned.size { is_repriced(result[i], planned[i], setup) }
-
-  var charged = List<Run>()
-  for i, run in planned {
-    invariant charged.size == i
-    invariant every k in 0..i { is_repriced(charged[k], planned[k], setup) }
-
-    proof price_is_ignored(jobs_in(run), run.paper, setup)
-    proof sharing_still_saves(run, setup)
-    same = runs.lay_out(run.jobs(), run.paper, setup) catch _ {
-      impossible("a dearer setup only makes sharing save more")
-    }
-
-    charged.push(same)
-  }
-
-  charged
 }
 
 // The option that prints the most jobs, for the least money, and then from the least paper.
@@ -302,12 +283,6 @@ fn with_last(
   found
 }
 
-fn unlimited(paper: Paper) -> Paper { Paper { ..paper, stock: Int.max_value() } }
-
-fn job_count(planned: [Run]) -> Int { planned.sum(run => run.titles.size) }
-fn sheets(planned: [Run]) -> Int { planned.sum(run => run.sheets) }
-fn cost(planned: [Run]) -> Money { planned.sum(run => run.cost) }
-
 // Runs for as many jobs from the front of the queue as a search within the stock finds room for.
 fn rationed_runs(queue: [Job], take whole: Search, paper: Paper, setup: Setup) -> List<Run> {
   proved require is_search_of(whole, queue, paper, setup)
@@ -336,53 +311,6 @@ fn rationed_runs(queue: [Job], take whole: Search, paper: Paper, setup: Setup) -
   planned
 }
 
-// Prints the job from the paper that's left, alone if that fits, or else in one of the runs.
-fn add_if_room(edit planned: List<Run>, job: Job, paper: Paper, setup: Setup) -> Bool {
-  proved require job.paper == paper.name
-    and not job.is_late()
-    and total_sheets(planned) <= paper.stock
-  proved require every run in planned { run.paper == paper and run.setup == setup }
-  claim total_sheets(planned) <= paper.stock
-  claim every run in planned { run.paper == paper and run.setup == setup }
-  claim title_count(planned) == title_count(old planned) + Int(result)
-  claim every other: Job {
-    times_printed(planned, other)
-      == times_printed(old planned, other) + Int(result and other == job)
-  }
-
-  claim if not result {
-    planned == old planned and has_run_out_for(job, planned, paper, setup)
-  }
-
-  left: Count = paper.stock - sheets(planned)
-  if sheets_alone(job, paper, setup) <= left {
-    planned.push(run_alone(job, paper, setup))
-    return true
-  }
-
-  at = run_to_join(planned, job, left) else return false
-  joined = planned.remove(at).jobs() + [job]
-  prove joined == jobs_in((old planned)[at]) + [job]
-  planned.append(runs_for(joined, paper, setup))
-  true
-}
-
-// Which run could print the job too, for the fewest more sheets.
-fn run_to_join(planned: [Run], job: Job, left: Count) -> Size? {
-  claim if result is some(at) { at < planned.size and planned[at].has_room_for(job, left) }
-  claim if result is none {
-    every run in planned { not run.has_room_for(job, left) }
-  }
-
-  var best: Size? = none, fewest = 0
-  for at, run in planned {
-    added = run.sheets_to_add(job, left) else continue
-    if best is none or added < fewest { (best, fewest) = (at, added) }
-  }
-
-  best
-}
-
 // How many jobs from the front of the queue the stock is enough for, and the search for those.
 fn most_that_fit(queue: [Job], take whole: Search, stock: Count) -> (Int, Search) {
   proved require whole.jobs == queue and sharing.none_is_late(queue)
@@ -407,108 +335,6 @@ fn most_that_fit(queue: [Job], take whole: Search, stock: Count) -> (Int, Search
   }
 
   (fitting, below)
-}
-
-// The runs for some groups, which hold these jobs between them.
-fn runs_for_each(
-  groups: [List<Job>],
-  jobs: ProofOnly<List<Job>>,
-  paper: Paper,
-  setup: Setup,
-) -> List<Run> {
-  proved require counting.shares_out(groups, jobs)
-  proved require every group in groups { sharing.fits_a_sheet(group, paper, setup) }
-  proved require can_queue(jobs, paper)
-  claim prints(result, jobs, paper, setup) and title_count(result) == jobs.size
-  claim total_sheets(result) <= groups.sum(group => tariff.shared_sheets(group, paper, setup))
-  claim total_sheets(result) == groups.sum(group => sheets_for(group, unlimited(paper), setup))
-  claim total_cents(result) == groups.sum(group => cents_for(group, unlimited(paper), setup))
-  claim has_a_run_for_each(result, groups, paper, setup)
-
-  proof counting.parts_have_no_others(groups, jobs)
-  proof counting.sum_by_parts(groups, jobs, _ => 1)
-  var planned = List<Run>()
-  for i, group in groups {
-    invariant every job: Job {
-      times_printed(planned, job) == groups[..i].sum(done => done.count_of(job))
-    }
-
-    invariant title_count(planned) == groups[..i].sum(done => done.sum(_ => 1))
-    invariant total_sheets(planned)
-      <= groups[..i].sum(done => tariff.shared_sheets(done, paper, setup))
-    invariant total_sheets(planned)
-      == groups[..i].sum(done => sheets_for(done, unlimited(paper), setup))
-    invariant total_cents(planned)
-      == groups[..i].sum(done => cents_for(done, unlimited(paper), setup))
-
-    proof stock_is_ignored(group, paper, setup)
-    planned.append(runs_for(group, paper, setup))
-  }
-
-  planned
-}
-
-// One shared run, or a run for each job if sharing would cost more. That only happens when the
-// shared run takes more paper too, so splitting it can't overdraw the stock.
-fn runs_for(group: [Job], paper: Paper, setup: Setup) -> List<Run> {
-  proved require can_share(group, paper, setup)
-  claim prints(result, group, paper, setup) and title_count(result) == group.size
-  claim total_sheets(result) <= tariff.shared_sheets(group, paper, setup)
-  claim total_sheets(result) == sheets_for(group, paper, setup)
-  claim total_cents(result) == cents_for(group, paper, setup)
-  claim if not tariff.is_dearer_shared(group, paper, setup) {
-    result.size == 1 and is_permutation(jobs_in(result[0]), group)
-  }
-
-  jobs = by_urgency(group)
-  proof runs.reordering_changes_nothing(jobs, group, paper, setup)
-  run = runs.lay_out(jobs, paper, setup) catch refusal {
-    if refusal is not :dearer_than_alone { impossible("the group can share a sheet") }
-    proof dearer_takes_more_paper(jobs, paper, setup)
-    return runs_apart(jobs, paper, setup)
-  }
-
-  [run]
-}
-
-// The sheets that `runs_for` would take for each, which is much quicker than making the runs.
-fn sheets_to_print(groups: [List<Job>], paper: Paper, setup: Setup) -> Int {
-  claim result == groups.sum(group => sheets_for(group, unlimited(paper), setup))
-
-  groups.sum(group => group_sheets(group, paper, setup))
-}
-
-fn group_sheets(group: [Job], paper: Paper, setup: Setup) -> Int {
-  claim result == sheets_for(group, unlimited(paper), setup)
-
-  costs.Quote.of(group, costs.sheets_shared(group, paper, setup), paper, setup).sheets
-}
-
-fn runs_apart(jobs: [Job], paper: Paper, setup: Setup) -> List<Run> {
-  proved require can_queue(jobs, paper)
-  claim prints(result, jobs, paper, setup) and title_count(result) == jobs.size
-  claim total_sheets(result) == jobs.sum(job => tariff.lone_sheets(job, paper, setup))
-  claim total_cents(result) == jobs.sum(job => tariff.lone_cents(job, paper, setup))
-
-  var planned = List<Run>()
-  for i, job in jobs {
-    invariant prints(planned, jobs[..i], paper, setup) and title_count(planned) == i
-    invariant total_sheets(planned) == jobs[..i].sum(done => tariff.lone_sheets(done, paper, setup))
-    invariant total_cents(planned) == jobs[..i].sum(done => tariff.lone_cents(done, paper, setup))
-
-    planned.push(run_alone(job, paper, setup))
-  }
-
-  planned
-}
-
-fn run_alone(job: Job, paper: Paper, setup: Setup) -> Run {
-  proved require job.paper == paper.name and not job.is_late()
-  claim result.paper == paper and result.setup == setup and jobs_in(result) == [job]
-  claim result.titles.size == 1 and result.sheets == tariff.lone_sheets(job, paper, setup)
-
-  proof tariff.alone_is_shortest(job, paper, setup)
-  runs.lay_out([job], paper, setup) catch _ { impossible("any job can run alone") }
 }
 
 fn postpone(jobs: [Job], reason: Reason, paper: Paper, setup: Setup) -> List<Postponed> {

@@ -102,11 +102,6 @@ test "the largest quantities that are accepted don't overflow" {
   expect found.postponed.is_empty() and found.cost() <= found.cost_alone()
 }
 
-test "a group that's dearer together is printed apart" {
-  apart = runs_for([cover("A", 90_000), cover("B", 100)], board(), usual_setup)
-  expect apart.map(run => run.sheets) == [75, 22_550]
-}
-
 // `plan` audits its own answer, so this also shows that the quick search keeps every rule.
 test "an order that's too long for the exact search is planned" (seed: u32) {
   var rng = random.new(seed)
@@ -150,15 +145,6 @@ test "over many lists, stepping through the queue prints no fewer jobs than halv
   }
 
   expect stepped >= halved
-}
-
-test "a job that can't run alone joins the run that it lengthens least" {
-  planned = [cover("A", 1200), cover("B", 900), cover("C", 1500)].map(
-    job => run_alone(job, board(), usual_setup)
-  )
-
-  expect run_to_join(planned, cover("D", 300), 1000) == 1
-  expect run_to_join(planned, cover("D", 300), 74) is none
 }
 
 test "postponed jobs and the titles in a run are listed by deadline, whatever their paper or reason" {

@@ -2,7 +2,7 @@
 import random
 import ./draws { drawn_paper, drawn_setup }
 import ./model { Usage, best_ways, price }
-import ./orders { Job, Money, Order, Paper, Positive, Setup }
+import ./orders { Job, Order, Paper, Setup }
 import ./planner
 import ./samples { ample, cover, silk, silk_setup }
 

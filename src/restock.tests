@@ -1,7 +1,7 @@
 // Plans a list with ample stock, and again with about as much as that plan used.
 import random
 import ./draws { drawn_dated_order, drawn_jobs, drawn_paper, drawn_setup }
-import ./orders { Count, Job, Money, Order, Paper, Positive, Setup }
+import ./orders { Order, Paper }
 import ./planner
 import ./samples { ample, cover, lettered, plan_on_silk, silk, silk_setup, thirteen, waiting }
 

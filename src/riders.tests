@@ -2,7 +2,7 @@
 import random
 import ./draws { drawn_dated_order }
 import ./json_report
-import ./orders { Count, Job, Money, Order, Positive }
+import ./orders { Count, Job, Money, Positive }
 import ./planner
 import ./plans { Postponed }
 import ./report

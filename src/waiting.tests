@@ -1,7 +1,7 @@
 // Plans a list, and again with less urgent covers that the paper won't stretch to.
 import random
 import ./draws { drawn_dated_order, drawn_jobs, drawn_paper, drawn_setup }
-import ./orders { Job, Money, Order, Paper, Positive, Setup }
+import ./orders { Job, Order, Paper, Positive }
 import ./planner
 import ./samples { cover, date, lettered, plan_on_silk, silk, silk_setup, thirteen, waiting }
 

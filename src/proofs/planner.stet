@@ -1,8 +1,6 @@
 // Why a plan keeps its promises.
 part of planner
 
-spec fn title_count(planned: [Run]) -> Int { planned.sum(run => run.titles.size) }
-
 // The runs print the front of the queue from the stock, which has run out for the job after that.
 spec fn serves_front(planned: [Run], queue: [Job], paper: Paper, setup: Setup) -> Bool {
   count = title_count(planned)
@@ -14,26 +12,6 @@ spec fn serves_front(planned: [Run], queue: [Job], paper: Paper, setup: Setup) -
 
 spec fn is_search_of(search: Search, queue: [Job], paper: Paper, setup: Setup) -> Bool {
   search.jobs == queue and search.paper == unlimited(paper) and search.setup == setup
-}
-
-// One run has one setup, and is rounded up once, so it's only dearer if it takes more sheets.
-proof fn dearer_takes_more_paper(jobs: [Job], paper: Paper, setup: Setup) {
-  require jobs.size > 0, tariff.is_dearer_shared(jobs, paper, setup)
-  claim jobs.sum(job => tariff.lone_sheets(job, paper, setup))
-    < tariff.shared_sheets(jobs, paper, setup)
-
-  apart_costs_at_least(jobs, paper, setup)
-}
-
-proof fn apart_costs_at_least(jobs: [Job], paper: Paper, setup: Setup) {
-  claim 1000 * jobs.sum(job => tariff.lone_cents(job, paper, setup)) >= tariff.exact_price(
-    jobs.size,
-    jobs.sum(job => tariff.lone_sheets(job, paper, setup)),
-    paper,
-    setup,
-  )
-
-  if jobs.size > 0 { apart_costs_at_least(jobs[..jobs.size - 1], paper, setup) }
 }
 
 proof fn printed_is_counted(planned: [Run], run: Run, job: Job) {

@@ -2,38 +2,6 @@
 // they serve the same jobs at any price.
 part of planner
 
-spec fn is_repriced(charged: Run, free: Run, setup: Setup) -> Bool {
-  charged.paper == free.paper
-    and charged.setup == setup
-    and jobs_in(charged) == jobs_in(free)
-    and charged.sheets == free.sheets
-}
-
-proof fn price_is_ignored(jobs: [Job], paper: Paper, setup: Setup) {
-  claim can_share(jobs, paper, setup) == can_share(jobs, paper, setup.free())
-  claim tariff.shared_sheets(jobs, paper, setup) == tariff.shared_sheets(jobs, paper, setup.free())
-}
-
-// A run pays for one setup, and its jobs would pay for one each.
-proof fn sharing_still_saves(run: Run, setup: Setup) {
-  spec jobs = jobs_in(run)
-
-  require run.setup == setup.free()
-
-  claim can_share(jobs, run.paper, run.setup)
-  claim not tariff.is_dearer_shared(jobs, run.paper, setup)
-
-  prove run.cost.units <= run.titles.sum(title => title.cost_alone.units)
-  prove not tariff.is_dearer_shared(jobs, run.paper, run.setup)
-  prove every job in jobs {
-    tariff.lone_cents(job, run.paper, setup)
-      == tariff.lone_cents(job, run.paper, run.setup) + setup.cost.units
-  }
-
-  prove jobs.sum(job => tariff.lone_cents(job, run.paper, setup))
-    == jobs.sum(job => tariff.lone_cents(job, run.paper, run.setup)) + jobs.size * setup.cost.units
-}
-
 proof fn repricing_serves_the_same(
   free: [Run],
   charged: [Run],

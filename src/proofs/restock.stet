@@ -2,26 +2,6 @@
 // compared with the groups that the search chooses when there's no limit on paper.
 part of planner
 
-// What `runs_for` makes of a group.
-spec fn sheets_for(group: [Job], paper: Paper, setup: Setup) -> Int {
-  opaque
-
-  if tariff.is_dearer_shared(group, paper, setup) {
-    return group.sum(job => tariff.lone_sheets(job, paper, setup))
-  }
-
-  tariff.shared_sheets(group, paper, setup)
-}
-
-spec fn cents_for(group: [Job], paper: Paper, setup: Setup) -> Int {
-  opaque
-
-  min(
-    tariff.run_cents(tariff.shared_sheets(group, paper, setup), paper, setup),
-    group.sum(job => tariff.lone_cents(job, paper, setup)),
-  )
-}
-
 spec fn none_ran_out(postponed: [Postponed]) -> Bool {
   every waiting in postponed { waiting.reason is not :paper_ran_out }
 }
@@ -93,11 +73,6 @@ spec fn offers_ample_choice(
   }
 
   (not is_ample or (is_offered and found.size == 1)) and (paper.stock < ample_sheets or is_offered)
-}
-
-proof fn stock_is_ignored(group: [Job], paper: Paper, setup: Setup) {
-  claim sheets_for(group, paper, setup) == sheets_for(group, unlimited(paper), setup)
-  claim cents_for(group, paper, setup) == cents_for(group, unlimited(paper), setup)
 }
 
 // A queue that `contenders` cuts short runs out within the front, and the stock doesn't cover it.
@@ -300,17 +275,5 @@ proof fn printed_job_is_covered(job: Job, planned: [Run], paper: Paper, setup: S
     every title in run.titles { tariff.lone_sheets(title.job, paper, setup) <= run.sheets }
   } by {
     prove title.positions <= run.titles.sum(other => other.positions)
-  }
-}
-
-proof fn printing_takes_no_more(groups: [List<Job>], paper: Paper, setup: Setup) {
-  require every group in groups { group.size > 0 }
-  claim groups.sum(group => sheets_for(group, paper, setup))
-    <= groups.sum(group => tariff.shared_sheets(group, paper, setup))
-
-  prove every group in groups {
-    sheets_for(group, paper, setup) <= tariff.shared_sheets(group, paper, setup)
-  } by {
-    if tariff.is_dearer_shared(group, paper, setup) { dearer_takes_more_paper(group, paper, setup) }
   }
 }
