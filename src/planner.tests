@@ -48,8 +48,8 @@ test "one more sheet can bring a large cover into the queue, where it holds up a
 // A run's length is found in one way for up to 16 positions, and in another for more.
 test "three covers get the shortest run at 16 to a sheet, and at 17" {
   (positions, length, total, given, paid) = each(
-    (16, 850, Money.units(36_275), [9, 5, 2], "A 147.79, B 120.92, C 94.04"),
-    (17, 806, Money.units(35_329), [9, 6, 2], "A 143.08, B 117.77, C 92.44"),
+    (16, 850, orders.Money.units(36_275), [9, 5, 2], "A 147.79, B 120.92, C 94.04"),
+    (17, 806, orders.Money.units(35_329), [9, 6, 2], "A 143.08, B 117.77, C 92.44"),
   )
 
   paper = Paper { ..silk(ample), positions }
@@ -118,35 +118,6 @@ test "an order that's too long for the exact search is planned" (seed: u32) {
   expect plan(Order { setup, papers: [short], jobs }).sheets_used(short) <= short.stock
 }
 
-test "paper that the exchanges save goes to the next job" {
-  hundreds = [6, 8, 9, 11, 16, 20, 22, 23, 25, 27, 27, 29, 30]
-  var jobs = List.filled_by(hundreds.size, i => cover("{i}", hundreds[i] * 100))
-  jobs.push(cover("later", 4, day: 2, finish: "matte"))
-  paper = board(4, 6875)
-
-  search = Search.new(jobs, unlimited(paper), usual_setup)
-  expect most_that_fit(jobs, search, paper.stock).0 == 13
-  expect job_count(rationed_runs(jobs, search, paper, usual_setup)) == 14
-  expect plan(Order { setup: usual_setup, papers: [paper], jobs }).postponed.is_empty()
-}
-
-// The lists are always the same ones, since this is a measurement and not a guarantee.
-test "over many lists, stepping through the queue prints no fewer jobs than halving it" {
-  set_time_limit(120s)
-  var rng = random.new(1), stepped = 0, halved = 0
-  positions = each(4, 8)
-  for _ in 0..100 {
-    queue = List.filled_by(14 + rng.below(20), i => cover("{i}", 500 * (1 + rng.below(20))))
-    used = sheets(best_runs(queue, board(positions), silk_setup))
-    paper = board(positions, used * (70 + rng.below(30)) / 100)
-    search = Search.new(queue, unlimited(paper), silk_setup)
-    stepped += job_count(best_runs(queue, paper, silk_setup))
-    halved += job_count(rationed_runs(queue, search, paper, silk_setup))
-  }
-
-  expect stepped >= halved
-}
-
 test "postponed jobs and the titles in a run are listed by deadline, whatever their paper or reason" {
   laid = Paper { ..board(4, 0), name: "laid" }
   jobs = [
@@ -169,13 +140,16 @@ test "an order that's only just small enough to be accepted gets a plan" (seed: 
   set_time_limit(120s)
   var rng = random.new(seed)
   var order = Order {
-    setup: Setup { cost: Money.units(any_size(edit rng, 48)), sheets: any_size(edit rng, 24) },
+    setup: Setup {
+      cost: orders.Money.units(any_size(edit rng, 48)),
+      sheets: any_size(edit rng, 24),
+    },
     papers: [
       Paper {
         name: "board",
         positions: [1 + rng.below(8), 1 + any_size(edit rng, 62), Int.max_value()][rng.below(3)],
         stock: Int.max_value(),
-        price_per_1000: Money.units(any_size(edit rng, 30)),
+        price_per_1000: orders.Money.units(any_size(edit rng, 30)),
       },
     ],
     jobs: List.filled_by(

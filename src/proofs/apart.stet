@@ -1,10 +1,6 @@
 // Why ample stock leaves no two runs that would be cheaper as one. Its runs are the merged groups.
 part of planner
 
-spec fn is_ample_and_few(queue: [Job], paper: Paper, setup: Setup) -> Bool {
-  paper.stock >= tariff.ample_stock(queue, setup) and queue.size <= packing.most_to_merge
-}
-
 proof fn ample_runs_are_merged(jobs: [Job], planned: [Run], paper: Paper, setup: Setup) {
   require are_best_runs(jobs, planned, paper, setup), is_ample_and_few(on_time(jobs), paper, setup)
   claim leaves_none_apart(planned, paper, setup)

@@ -1,19 +1,6 @@
 // Why a plan keeps its promises.
 part of planner
 
-// The runs print the front of the queue from the stock, which has run out for the job after that.
-spec fn serves_front(planned: [Run], queue: [Job], paper: Paper, setup: Setup) -> Bool {
-  count = title_count(planned)
-  0 <= count <= queue.size
-    and prints(planned, queue[..count], paper, setup)
-    and total_sheets(planned) <= paper.stock
-    and (count == queue.size or has_run_out_for(queue[count], planned, paper, setup))
-}
-
-spec fn is_search_of(search: Search, queue: [Job], paper: Paper, setup: Setup) -> Bool {
-  search.jobs == queue and search.paper == unlimited(paper) and search.setup == setup
-}
-
 proof fn printed_is_counted(planned: [Run], run: Run, job: Job) {
   require planned.has(run), jobs_in(run).has(job)
   claim times_printed(planned, job) > 0

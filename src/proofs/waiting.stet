@@ -1,5 +1,6 @@
 // Why the least urgent job changes nothing if it waits. It's last in its paper's queue, and
-// `options` finds the same for a queue as for one job fewer, unless some option prints that job.
+// `rationing.options` finds the same for a queue as for one job fewer, unless some option prints
+// that job.
 part of planner
 
 // The runs are those that `best_runs` makes for these jobs, in any order.
@@ -21,87 +22,8 @@ spec fn are_best_for(queue: List<Job>, planned: [Run], paper: Paper, setup: Setu
     and is_permutation(planned, best_runs(queue, paper, setup))
 }
 
-// A claim of `options` can only be used elsewhere if it calls `options` through another function.
-// To a proof, this is none if the call doesn't return.
-fn options_without_last(
-  queue: [Job],
-  search: Search,
-  paper: Paper,
-  setup: Setup,
-) -> List<List<Run>>? {
-  proved require queue.size > 0 and is_search_of(search, queue, paper, setup)
-  proved require can_queue(queue, paper)
-
-  others = queue[..queue.size - 1]
-  options(others, Search.reusing(others, search, search), paper, setup)
-}
-
-spec fn none_is_whole(found: [List<Run>], queue: [Job]) -> Bool {
-  every planned in found { title_count(planned) < queue.size }
-}
-
 spec fn has_no_repeats(jobs: [Job]) -> Bool {
   every job: Job { jobs.count_of(job) <= 1 }
-}
-
-proof fn options_agree(
-  others: List<Job>,
-  fewer: Search,
-  queue: List<Job>,
-  search: Search,
-  paper: Paper,
-  setup: Setup,
-) {
-  require 0 < queue.size <= most_to_step_through, others == queue[..queue.size - 1]
-  require can_queue(queue, paper)
-  require is_search_of(fewer, others, paper, setup), is_search_of(search, queue, paper, setup)
-  claim if options(others, fewer, paper, setup) returns before
-      and options(queue, search, paper, setup) returns after {
-    if none_is_whole(after, queue) { after == before }
-  }
-
-  if options(queue, search, paper, setup) returns after and none_is_whole(after, queue) {
-    reused = Search.reusing(queue[..queue.size - 1], search, search)
-    packing.searches_agree(reused, fewer)
-  }
-}
-
-proof fn last_job_changes_no_search(
-  others: List<Job>,
-  queue: List<Job>,
-  paper: Paper,
-  setup: Setup,
-) {
-  require 0 < queue.size <= most_to_step_through, others == queue[..queue.size - 1]
-  require can_queue(queue, paper)
-  claim if runs_at_price(others, paper, setup) returns before
-      and runs_at_price(queue, paper, setup) returns after {
-    title_count(after) == queue.size or after == before
-  }
-
-  if runs_at_price(others, paper, setup) returns before
-      and runs_at_price(queue, paper, setup) returns after {
-    if contenders(queue, paper, setup).size < queue.size {
-      // Both queues are cut short at the same job.
-      prove contenders(others, paper, setup) == contenders(queue, paper, setup)
-      prove after == before
-    } else if title_count(after) < queue.size {
-      fewer = Search.new(others, unlimited(paper), setup)
-      options_agree(others, fewer, queue, Search.new(queue, unlimited(paper), setup), paper, setup)
-    }
-  }
-}
-
-proof fn last_job_changes_nothing(others: List<Job>, queue: List<Job>, paper: Paper, setup: Setup) {
-  require 0 < queue.size <= most_to_step_through, others == queue[..queue.size - 1]
-  require can_queue(queue, paper)
-  claim if best_runs(others, paper, setup) returns before
-      and best_runs(queue, paper, setup) returns after {
-    title_count(after) == queue.size or after == before
-  }
-
-  last_job_changes_no_search(others, queue, paper, setup)
-  last_job_changes_no_search(others, queue, paper, setup.free())
 }
 
 proof fn queues_agree(
@@ -118,7 +40,7 @@ proof fn queues_agree(
   require times_printed(after, added) == 0
   claim is_permutation(after, before)
 
-  last_job_changes_nothing(others, queue, paper, setup)
+  rationing.last_job_changes_nothing(others, queue, paper, setup)
   best = best_runs(queue, paper, setup)
   prove times_printed(best, added) == 0
 }
