@@ -1,5 +1,12 @@
 // Chooses the runs for one paper's jobs. Each finish is grouped separately, but they all draw on
-// the same stock, so the choice among their groupings is made together.
+// the same stock, so the choice among their groupings is made together. These are the stages, in
+// order:
+// 1. `Search.new` cuts each finish into batches, and finds the ways to group each (grouping.stet).
+// 2. `Search.cheapest` picks a way for each batch, and improves it (exchanges.stet). Where a finish
+//    was cut by day, it then merges and exchanges across the days (rescheduling.stet).
+// 3. `Search.held_back` tries holding covers back to fill later days' sheets (filling.stet).
+// 4. If stock is no limit, `Search.with_ample_stock` follows stage 3 by merging any two runs that
+//    would be cheaper as one (merging.stet).
 part proofs/packing
 
 import ./calendar { Window, share_a_day }

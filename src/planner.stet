@@ -1,4 +1,11 @@
-// Turns an order into a plan. It uses no files, clock or randomness.
+// Turns an order into a plan. It uses no files, clock or randomness. These are the stages, in
+// order. The middle three are done for each paper by itself.
+// 1. `Order.check` refuses an order that can't be planned.
+// 2. queues.stet lines up the jobs by urgency, and sets aside those that are late or too large.
+// 3. rationing.stet chooses runs for the front of the queue, in stages that it lists. It has
+//    packing.stet search for groups of jobs, and printing.stet make their runs.
+// 4. `postpone` gives each job that's left its reason to wait.
+// 5. `draw_up` lists everything by deadline, and audit.stet checks the whole plan.
 part theorems, proofs/planner, proofs/restock, proofs/waiting, proofs/apart, proofs/price
 
 import ./audit

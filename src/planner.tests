@@ -1,4 +1,5 @@
 import random
+import ./orders { Money }
 import ./samples {
   ample, board, charges, cover, lettered, plan_on_silk, silk, silk_setup, usual_setup, waiting,
 }
@@ -48,8 +49,8 @@ test "one more sheet can bring a large cover into the queue, where it holds up a
 // A run's length is found in one way for up to 16 positions, and in another for more.
 test "three covers get the shortest run at 16 to a sheet, and at 17" {
   (positions, length, total, given, paid) = each(
-    (16, 850, orders.Money.units(36_275), [9, 5, 2], "A 147.79, B 120.92, C 94.04"),
-    (17, 806, orders.Money.units(35_329), [9, 6, 2], "A 143.08, B 117.77, C 92.44"),
+    (16, 850, Money.units(36_275), [9, 5, 2], "A 147.79, B 120.92, C 94.04"),
+    (17, 806, Money.units(35_329), [9, 6, 2], "A 143.08, B 117.77, C 92.44"),
   )
 
   paper = Paper { ..silk(ample), positions }
@@ -105,7 +106,7 @@ test "the largest quantities that are accepted don't overflow" {
 // `plan` audits its own answer, so this also shows that the quick search keeps every rule.
 test "an order that's too long for the exact search is planned" (seed: u32) {
   var rng = random.new(seed)
-  setup = Setup { cost: orders.Money.units(rng.below(20_000)), sheets: rng.below(100) }
+  setup = Setup { cost: Money.units(rng.below(20_000)), sheets: rng.below(100) }
   jobs = List.filled_by(
     13 + rng.below(12),
     i => cover("{i}", 1 + rng.below(50 << rng.below(8)), 1 + rng.below(9)),
@@ -140,16 +141,13 @@ test "an order that's only just small enough to be accepted gets a plan" (seed: 
   set_time_limit(120s)
   var rng = random.new(seed)
   var order = Order {
-    setup: Setup {
-      cost: orders.Money.units(any_size(edit rng, 48)),
-      sheets: any_size(edit rng, 24),
-    },
+    setup: Setup { cost: Money.units(any_size(edit rng, 48)), sheets: any_size(edit rng, 24) },
     papers: [
       Paper {
         name: "board",
         positions: [1 + rng.below(8), 1 + any_size(edit rng, 62), Int.max_value()][rng.below(3)],
         stock: Int.max_value(),
-        price_per_1000: orders.Money.units(any_size(edit rng, 30)),
+        price_per_1000: Money.units(any_size(edit rng, 30)),
       },
     ],
     jobs: List.filled_by(

@@ -1,4 +1,15 @@
-// Chooses the runs for one paper's queue, and how far down the queue its stock goes.
+// Chooses the runs for one paper's queue, and how far down the queue its stock goes. These are the
+// stages, in order:
+// 1. `contenders` leaves out the back of the queue, which the stock couldn't reach.
+// 2. `unrationed` plans as if stock were no limit. If the stock covers all that the search asked
+//    for, that's the only option. Otherwise its runs are one option, if they fit.
+// 3. `options` looks for more within the stock, in one of two ways:
+//    - If the search can fit the whole queue, or the queue is too long to step through,
+//      `rationed_runs` plans as many jobs as fit, and `with_leftover` adds those that it then can.
+//    - Otherwise it goes back to stage 2 without the last job, and `with_last` adds that job to
+//      each option that has room.
+// 4. `best_of` chooses among the options.
+// 5. If a job still waits, `retried_with_free_setups` goes through stages 1 to 4 once more.
 part proofs/rationing
 
 import ./impossible { impossible }
@@ -23,6 +34,10 @@ import ./tariff
 // may affect the others.
 pub const most_to_step_through = 501
 
+// A queue that's longer than this isn't retried with free setups, which doubles the searches. With
+// a lower limit than the one above, a job that waits could cost the others their retry.
+pub const most_to_retry = most_to_step_through
+
 // Runs for the front of the queue. If the stock covers the runs that ample stock would get, these
 // print the whole queue too, and cost no more.
 pub fn best_runs(queue: [Job], paper: Paper, setup: Setup) -> List<Run> {
@@ -40,22 +55,10 @@ pub fn best_runs(queue: [Job], paper: Paper, setup: Setup) -> List<Run> {
   claim if is_ample_and_few(queue, paper, setup) { leaves_none_apart(result, paper, setup) }
 
   planned = runs_at_price(queue, paper, setup)
-  if job_count(planned) == queue.size
-      or setup.cost == 0
-      or contenders(queue, paper, setup).size > most_to_step_through {
-    return planned
-  }
-
-  // The search weighs paper against setups, and the quicker one may then miss a grouping that fits.
-  // With free setups it only saves paper. That's dearer, so it has to print more to be chosen.
-  thrifty = runs_at_price(queue, paper, setup.free())
-  if job_count(thrifty) <= job_count(planned) { return planned }
-  charged = repriced(thrifty, setup)
-  proof repricing_serves_the_same(thrifty, charged, queue, paper, setup)
-  charged
+  retried_with_free_setups(queue, job_count(planned), paper, setup) else planned
 }
 
-// The same as `best_runs`, from searches that all go by this setup's price.
+// Stages 1 to 4, from searches that all go by this setup's price.
 fn runs_at_price(queue: [Job], paper: Paper, setup: Setup) -> List<Run> {
   proved require can_queue(queue, paper)
   claim serves_front(result, queue, paper, setup)
@@ -111,12 +114,9 @@ fn options(queue: [Job], take search: Search, paper: Paper, setup: Setup) -> Lis
   }
 
   var as_if_ample = List<List<Run>>()
-  if ample_runs(queue, search, paper, setup) is some((ample, stock_asked)) {
-    if stock_asked <= paper.stock { return [ample] }
-
-    // A search within this stock passes over that choice, though its finished runs fit. What it
-    // finds instead may be better or worse.
-    as_if_ample.push(ample)
+  if unrationed(queue, search, paper, setup) is some(whole) {
+    if whole.is_final { return [whole.runs] }
+    as_if_ample.push(whole.runs)
   }
 
   if search.fits(paper.stock) or queue.size > most_to_step_through {
@@ -129,20 +129,29 @@ fn options(queue: [Job], take search: Search, paper: Paper, setup: Setup) -> Lis
   with_last(options(others, search, paper, setup), queue, paper, setup) + as_if_ample
 }
 
-// The runs that ample stock would get, or else those that it starts from, if they fit this stock.
-// With them comes the stock that the search asked for.
-fn ample_runs(queue: [Job], search: Search, paper: Paper, setup: Setup) -> (List<Run>, Int)? {
+// Runs for the whole queue that fit the stock, from a search that ignored it.
+data Unrationed {
+  runs: List<Run>,
+
+  // Whether the stock also covers every grouping on the way to those of ample stock. If it doesn't,
+  // a search within the stock goes another way, and what that finds may be better or worse.
+  is_final: Bool,
+}
+
+// The runs that ample stock would get. If those don't fit, it's the runs from before their last
+// savings, which may have taken more paper. It's none if neither fits.
+fn unrationed(queue: [Job], search: Search, paper: Paper, setup: Setup) -> Unrationed? {
   proved require is_search_of(search, queue, paper, setup)
   proved require can_queue(queue, paper)
-  claim if result is some((planned, stock_asked)) {
-    serves_front(planned, queue, paper, setup)
-      and title_count(planned) == queue.size
-      and stock_asked <= tariff.ample_stock(queue, setup)
-      and (not is_ample_and_few(queue, paper, setup) or leaves_none_apart(planned, paper, setup))
+  claim if result is some(whole) {
+    serves_front(whole.runs, queue, paper, setup)
+      and title_count(whole.runs) == queue.size
+      and (whole.is_final or paper.stock < tariff.ample_stock(queue, setup))
+      and (not is_ample_and_few(queue, paper, setup) or leaves_none_apart(whole.runs, paper, setup))
   }
 
   claim offers_ample_choice(
-    if result is some((planned, _)) { [planned] } else { [] },
+    if result is some(whole) { [whole.runs] } else { [] },
     search.ample_choice(),
     queue,
     paper,
@@ -153,45 +162,16 @@ fn ample_runs(queue: [Job], search: Search, paper: Paper, setup: Setup) -> (List
   if packing.sheets_at_least(queue, paper, setup) > paper.stock { return none }
 
   first = search.cheapest(Int.max_value()) else impossible("any jobs fit an ample stock")
-  choice = search.with_ample_stock(first)
-  proof printing.printing_takes_no_more(choice.groups, unlimited(paper), setup)
-  if sheets_to_print(choice.groups, paper, setup) <= paper.stock {
-    planned = runs_for_each(choice.groups, proof_only(queue), paper, setup)
-    proof printing.merged_groups_leave_none_apart(choice.groups, planned, paper, setup)
-    return (planned, choice.stock_asked)
+  ample = search.with_ample_stock(first)
+  proof printing.printing_takes_no_more(ample.groups, unlimited(paper), setup)
+  if sheets_to_print(ample.groups, paper, setup) <= paper.stock {
+    planned = runs_for_each(ample.groups, proof_only(queue), paper, setup)
+    proof printing.merged_groups_leave_none_apart(ample.groups, planned, paper, setup)
+    return Unrationed { runs: planned, is_final: ample.stock_asked <= paper.stock }
   }
 
-  // The last savings may have taken more paper.
   if sheets_to_print(first.groups, paper, setup) > paper.stock { return none }
-  (runs_for_each(first.groups, proof_only(queue), paper, setup), choice.stock_asked)
-}
-
-// Adds the last job to each option that prints all the others, and has room for it.
-fn with_last(
-  take found: List<List<Run>>,
-  queue: [Job],
-  paper: Paper,
-  setup: Setup,
-) -> List<List<Run>> {
-  proved require queue.size > 0 and can_queue(queue, paper)
-  proved require every planned in found {
-    serves_front(planned, queue[..queue.size - 1], paper, setup)
-  }
-
-  claim result.size == (old found).size
-  claim every planned in result { serves_front(planned, queue, paper, setup) }
-  claim if none_is_whole(result, queue) { result == old found }
-
-  last = queue.size - 1
-  for edit planned in found {
-    if job_count(planned) == last { _ = add_if_room(edit planned, queue[last], paper, setup) }
-  }
-
-  prove every i in 0..found.size {
-    title_count(found[i]) == queue.size or found[i] == (old found)[i]
-  }
-
-  found
+  Unrationed { runs: runs_for_each(first.groups, proof_only(queue), paper, setup), is_final: false }
 }
 
 // Runs for as many jobs from the front of the queue as a search within the stock finds room for.
@@ -204,12 +184,23 @@ fn rationed_runs(queue: [Job], take whole: Search, paper: Paper, setup: Setup) -
   (fitting, search) = most_that_fit(queue, whole, paper.stock)
   first = search.cheapest(paper.stock) else impossible("these jobs fit the stock")
   choice = search.held_back(first, paper.stock)
-  var accepted = fitting
-  var planned = runs_for_each(choice.groups, proof_only(queue[..accepted]), paper, setup)
+  planned = runs_for_each(choice.groups, proof_only(queue[..fitting]), paper, setup)
+  with_leftover(planned, queue, paper, setup)
+}
 
-  // Among many jobs the search isn't exact, so it may leave room for more.
+// Among many jobs the search isn't exact, so it may leave paper over. This adds the next jobs in
+// the queue for as long as there's room.
+fn with_leftover(take planned: List<Run>, queue: [Job], paper: Paper, setup: Setup) -> List<Run> {
+  proved require can_queue(queue, paper) and total_sheets(planned) <= paper.stock
+  proved require 0 <= title_count(planned) <= queue.size
+    and prints(planned, queue[..title_count(planned)], paper, setup)
+  claim serves_front(result, queue, paper, setup)
+  claim title_count(result) >= title_count(old planned)
+
+  var accepted = job_count(planned)
   while accepted < queue.size {
-    invariant fitting <= accepted <= queue.size and accepted == title_count(planned)
+    invariant title_count(old planned) <= accepted <= queue.size
+      and accepted == title_count(planned)
 
     // The runs always print the front of the queue, from the stock.
     invariant prints(planned, queue[..accepted], paper, setup)
@@ -248,6 +239,34 @@ fn most_that_fit(queue: [Job], take whole: Search, stock: Count) -> (Int, Search
   (fitting, below)
 }
 
+// Adds the last job to each option that prints all the others, and has room for it.
+fn with_last(
+  take found: List<List<Run>>,
+  queue: [Job],
+  paper: Paper,
+  setup: Setup,
+) -> List<List<Run>> {
+  proved require queue.size > 0 and can_queue(queue, paper)
+  proved require every planned in found {
+    serves_front(planned, queue[..queue.size - 1], paper, setup)
+  }
+
+  claim result.size == (old found).size
+  claim every planned in result { serves_front(planned, queue, paper, setup) }
+  claim if none_is_whole(result, queue) { result == old found }
+
+  last = queue.size - 1
+  for edit planned in found {
+    if job_count(planned) == last { _ = add_if_room(edit planned, queue[last], paper, setup) }
+  }
+
+  prove every i in 0..found.size {
+    title_count(found[i]) == queue.size or found[i] == (old found)[i]
+  }
+
+  found
+}
+
 // The option that prints the most jobs, for the least money, and then from the least paper.
 fn best_of(found: [List<Run>]) -> List<Run> {
   proved require found.size > 0
@@ -259,4 +278,23 @@ fn best_of(found: [List<Run>]) -> List<Run> {
 
   found.min_by(planned => (-job_count(planned), cost(planned), sheets(planned)))
     else impossible("there's an option")
+}
+
+// The search weighs paper against setups, and the quicker one may then miss a grouping that fits.
+// With free setups it only saves paper. That's dearer, so this is none unless it prints more than
+// the jobs that are printed already.
+fn retried_with_free_setups(queue: [Job], printed: Int, paper: Paper, setup: Setup) -> List<Run>? {
+  proved require can_queue(queue, paper)
+  claim if result is some(planned) {
+    serves_front(planned, queue, paper, setup) and title_count(planned) > printed
+  }
+
+  if printed == queue.size or setup.cost == 0 { return none }
+  if contenders(queue, paper, setup).size > most_to_retry { return none }
+
+  thrifty = runs_at_price(queue, paper, setup.free())
+  if job_count(thrifty) <= printed { return none }
+  charged = repriced(thrifty, setup)
+  proof repricing_serves_the_same(thrifty, charged, queue, paper, setup)
+  charged
 }

@@ -9,7 +9,7 @@ proof fn free_setups_print_no_more(
   paper: Paper,
   setup: Setup,
 ) {
-  require on_time(jobs).size <= most_to_step_through
+  require on_time(jobs).size <= rationing.most_to_retry
   require are_best_runs(jobs, priced, paper, setup), are_best_runs(jobs, free, paper, setup.free())
   claim every job: Job { times_printed(free, job) <= times_printed(priced, job) }
 

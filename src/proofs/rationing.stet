@@ -168,7 +168,7 @@ proof fn repricing_serves_the_same(
 }
 
 pub proof fn free_setups_reach_no_further(queue: List<Job>, paper: Paper, setup: Setup) {
-  require can_queue(queue, paper), queue.size <= most_to_step_through
+  require can_queue(queue, paper), queue.size <= most_to_retry
   claim if best_runs(queue, paper, setup) returns priced
       and best_runs(queue, paper, setup.free()) returns free {
     title_count(free) <= title_count(priced)
