@@ -12,7 +12,7 @@ import ./costs { Quote, run_cost, sheets_shared }
 import ./layout
 import ./orders { Count, Job, Paper, Positive, Setup }
 import ./sharing {
-  are_alike, are_cheaper_as_one, fit_sheets, fits_a_sheet, have_same_jobs, sheets_of, times_in,
+  are_alike, are_cheaper_as_one, fit_sheets, fits_a_sheet, have_same_jobs, sheets_of, times_grouped,
 }
 import ./tariff
 
@@ -105,7 +105,8 @@ pub fn merge_all(groups: [List<Job>], paper: Paper, setup: Setup) -> List<List<J
     invariant fit_sheets(all, paper, setup) and are_merged(all, paper, setup)
     invariant every group in all { not _rest.has(finish_of(group)) }
     invariant every job: Job {
-      times_in(all, job) == if _rest.has(some(job.finish)) { 0 } else { times_in(groups, job) }
+      times_grouped(all, job)
+        == if _rest.has(some(job.finish)) { 0 } else { times_grouped(groups, job) }
     }
 
     proof finish_has_its_jobs(groups, alike, finish, paper, setup)
@@ -137,7 +138,7 @@ fn merge_alike(
   var settled = List<Sheet>()
   for i, group in groups {
     invariant are_settled(settled, finish, paper, setup)
-    invariant every job: Job { times_on(settled, job) == times_in(groups[..i], job) }
+    invariant every job: Job { times_on(settled, job) == times_grouped(groups[..i], job) }
 
     sheet = Sheet.of(group, paper, setup)
     if not Quote.of(group, sheet.length + setup.sheets, paper, setup).is_apart {
@@ -148,7 +149,7 @@ fn merge_alike(
     // These jobs would be printed apart, and some of those runs might be cheaper as one.
     for k, alone in group {
       invariant every job: Job {
-        times_on(settled, job) == times_in(groups[..i], job) + group[..k].count_of(job)
+        times_on(settled, job) == times_grouped(groups[..i], job) + group[..k].count_of(job)
       }
 
       proof can_run_alone(alone, group, paper, setup)

@@ -211,8 +211,9 @@ fn Batch.fewest_sheets(self) -> Int {
 pub data Choice {
   groups: List<List<Job>>,  // the jobs of each run
 
-  // The stock that the search counted on for this choice. The exchanges come after that, so the
-  // groups may take fewer sheets.
+  // The most sheets that the groups took after any stage so far, from the pick of a way for each
+  // batch onward. A later exchange, merge or holding back may have saved some, so the groups may
+  // take fewer.
   stock_asked: Int,
 }
 
@@ -276,9 +277,6 @@ pub fn Search.with_ample_stock(self, choice: Choice) -> Choice {
   if later.groups.sum(group => group.size) > most_to_merge { return later }
   @choose(merging.merge_all(later.groups, @paper, @setup), later.stock_asked)
 }
-
-// The grouping that ample stock gets.
-pub fn Search.ample_choice(self) -> Choice? { @with_ample_stock(try @cheapest(Int.max_value())) }
 
 // These groups, which were reached by way of others that asked for this stock.
 fn Search.choose(self, take groups: List<List<Job>>, asked: Int) -> Choice {

@@ -13,7 +13,7 @@ import ./grouping { divides, have_days }
 import ./merging
 import ./orders { Count, Job, Money, Paper, Positive, Setup }
 import ./proofs/counting
-import ./sharing { are_alike, fit_sheets, has_one_finish, have_same_jobs, sheets_of, times_in }
+import ./sharing { are_alike, fit_sheets, has_one_finish, have_same_jobs, sheets_of, times_grouped }
 import ./tariff
 
 // Merges nearby runs, and then passes covers between them. The runs of a finish have to be in order

@@ -190,7 +190,8 @@ pub proof fn riding_changes_only_charges(plain: [Job], marked: [Job], paper: Pap
   }
 }
 
-// The same, for jobs that are in order of urgency, and whose amounts have been checked already.
+// Makes a run as `Run.of` does, from jobs that are in order of urgency already. It doesn't check
+// whether their amounts are too large.
 pub fn lay_out(jobs: [Job], paper: Paper, setup: Setup) -> Run fails Refusal {
   claim if succeeds { result.paper == paper and result.setup == setup }
   claim if succeeds { result.titles.map(title => title.job) == jobs }

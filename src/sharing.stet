@@ -35,12 +35,12 @@ pub spec fn sheets_of(groups: [List<Job>], paper: Paper, setup: Setup) -> Int {
   groups.sum(group => tariff.shared_sheets(group, paper, setup))
 }
 
-pub spec fn times_in(groups: [List<Job>], job: Job) -> Int {
+pub spec fn times_grouped(groups: [List<Job>], job: Job) -> Int {
   groups.sum(group => group.count_of(job))
 }
 
 pub spec fn have_same_jobs(a: [List<Job>], b: [List<Job>]) -> Bool {
-  every job: Job { times_in(a, job) == times_in(b, job) }
+  every job: Job { times_grouped(a, job) == times_grouped(b, job) }
 }
 
 // The jobs of two runs could share a sheet on some day, and would cost less, before rounding.

@@ -83,7 +83,8 @@ proof fn finish_has_its_jobs(
   require fit_sheets(groups, paper, setup)
   require alike == groups.filter(group => finish_of(group) == finish)
   claim every job: Job {
-    times_in(alike, job) == if some(job.finish) == finish { times_in(groups, job) } else { 0 }
+    times_grouped(alike, job)
+      == if some(job.finish) == finish { times_grouped(groups, job) } else { 0 }
   }
 }
 

@@ -145,3 +145,9 @@ proof fn last_candidates_are_a_route(search: Tradeoffs, all: [Batch], count: Int
     last_candidates_are_a_route(search, all, count - 1)
   }
 }
+
+// The grouping that ample stock gets. Only claims use this. `rationing.unrationed` takes the same
+// two steps itself, since it also needs what the first one finds.
+pub spec fn Search.ample_choice(self) -> Choice? {
+  @with_ample_stock(try @cheapest(Int.max_value()))
+}

@@ -10,7 +10,7 @@ spec fn stand_in_for(
   setup: Setup,
 ) -> Bool {
   (every job: Job {
-    times_in(groups, job) == finishes.sum(alike => times_in(alike, job))
+    times_grouped(groups, job) == finishes.sum(alike => times_grouped(alike, job))
   })
     and sheets_of(groups, paper, setup)
       <= finishes.sum(alike => sheets_of(alike, paper, setup)) + added
@@ -47,14 +47,14 @@ proof fn indexes_have_days(
 proof fn chunks_add_up(groups: [List<Job>], chunks: [List<List<Job>>], paper: Paper, setup: Setup) {
   require identical(chunks.flat_map(chunk => chunk), groups)
   claim every job: Job {
-    chunks.sum(chunk => times_in(chunk, job)) == times_in(groups, job)
+    chunks.sum(chunk => times_grouped(chunk, job)) == times_grouped(groups, job)
   }
 
   claim chunks.sum(chunk => sheets_of(chunk, paper, setup)) == sheets_of(groups, paper, setup)
 
   sum_by_pieces(groups, chunks, group => tariff.shared_sheets(group, paper, setup))
   prove every job: Job {
-    chunks.sum(chunk => times_in(chunk, job)) == times_in(groups, job)
+    chunks.sum(chunk => times_grouped(chunk, job)) == times_grouped(groups, job)
   } by {
     sum_by_pieces(groups, chunks, group => group.count_of(job))
   }
@@ -88,7 +88,7 @@ proof fn flattening_keeps_jobs(groups: [List<Job>], jobs: [Job], paper: Paper, s
     jobs == groups.flat_map(group => group)
   claim counting.shares_out(groups, jobs) and has_one_finish(jobs) and sharing.none_is_late(jobs)
 
-  prove every job: Job { jobs.count_of(job) == times_in(groups, job) } by {
+  prove every job: Job { jobs.count_of(job) == times_grouped(groups, job) } by {
     counting.flat_count(groups, job)
   }
 
