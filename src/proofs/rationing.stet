@@ -242,6 +242,23 @@ proof fn last_job_changes_no_search(
   }
 }
 
+proof fn last_job_changes_no_retry(
+  others: List<Job>,
+  queue: List<Job>,
+  printed: Int,
+  paper: Paper,
+  setup: Setup,
+) {
+  require 0 < queue.size <= most_to_step_through, others == queue[..queue.size - 1]
+  require can_queue(queue, paper), printed <= others.size
+  claim if retried_with_free_setups(others, printed, paper, setup) returns before
+      and retried_with_free_setups(queue, printed, paper, setup) returns after {
+    (after is some(planned) and title_count(planned) == queue.size) or after == before
+  }
+
+  last_job_changes_no_search(others, queue, paper, setup.free())
+}
+
 pub proof fn last_job_changes_nothing(
   others: List<Job>,
   queue: List<Job>,
@@ -256,5 +273,8 @@ pub proof fn last_job_changes_nothing(
   }
 
   last_job_changes_no_search(others, queue, paper, setup)
-  last_job_changes_no_search(others, queue, paper, setup.free())
+  if best_runs(others, paper, setup) returns _ and best_runs(queue, paper, setup) returns _ {
+    printed = job_count(runs_at_price(others, paper, setup))
+    last_job_changes_no_retry(others, queue, printed, paper, setup)
+  }
 }
