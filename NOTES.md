@@ -6,9 +6,9 @@
 3. A run's charges add up to its cost, to the cent.
 4. No title pays more than it would alone.
 5. A plan never uses more of a paper than is in stock.
-6. No job is lost or printed twice: each is in one run, or is postponed.
-7. A job waits only when its paper has run out, and never while a less urgent job gets that paper, unless its artwork is late or the whole stock couldn't print it. The paper has run out when what's left couldn't print the next job, either alone or by adding it to a run on a day that suits them all.
-8. A stock that covers the sheets of a paper's plan with ample stock postpones nothing on that paper, and costs no more than that plan. README.md says what's ample.
+6. No job is lost, printed twice, split between runs or printed in part: each is whole in one run, or is postponed.
+7. A job waits only when its paper has run out, and never while a less urgent job gets that paper, unless its artwork is late or the whole stock couldn't print it. The paper has run out when what's left couldn't print the next job, either alone or by adding it to a run on a day that suits them all. Every less urgent job on that paper then waits too, even a small one that would fit.
+8. A stock that covers the sheets of a paper's plan with ample stock postpones nothing on that paper, and costs no more than that plan. That also holds for the jobs that remain once those that the whole stock couldn't print are set aside. README.md says what's ample.
 9. The least urgent job on a paper, if it waits, changes nothing for the others: they get the runs and charges that they get without it, and the same ones wait. README.md gives the limit, of 500 other jobs.
 10. Every run has a day on which each of its jobs may be printed: no later than its deadline, no earlier than its `ready`, and at most `days_early` before its deadline.
 11. A job whose artwork is ready after its deadline is never printed, and changes nothing for the others. Rules 8 and 9 hold once such jobs are set aside.
@@ -18,23 +18,13 @@
 15. The price of a setup never makes a cover wait: none waits that would be printed if setups cost nothing and spoiled the same sheets. The limit is the same.
 
 ## Other rules
-- Rule 8 also holds for the jobs that remain once those that the whole stock couldn't print are set aside.
-- Of two jobs that are due on the same day, the one that needs fewer copies is more urgent, and then the one that's listed first.
-- Once a paper runs out for one job, every less urgent job on that paper waits too, even a small one that would fit.
+- Of the plans that are found, the one that prints the most jobs is chosen, then the cheapest, and then the one that takes the least paper. Within one search, groupings tie if they cost the same before rounding. The grouping for free setups only counts if it prints more jobs, and is then used whatever it costs.
 - If the quicker search leaves paper over, the next job gets a run of its own if that fits, even where joining a run would be cheaper. Otherwise it joins the run that it lengthens least, before it's postponed.
-- Of the plans that are found for short stock, the one that prints the most jobs is chosen, then the cheapest, and then the one that takes the least paper. The grouping for free setups only counts if it prints more jobs, and is then used whatever it costs.
-- In an order with no `ready` and no `days_early`, deadlines only set urgency. If one day suits all of a paper's jobs, they get the runs and charges that they'd get in such an order.
-- First days play no part in urgency. A run is due when its most urgent job is.
-- A `ready` or a `days_early` that's null counts as left out. A null `rides_along` is refused, as a null `spoilage` is.
-- The text marks a cover as riding along only in a run's table, and not in the list of postponed covers.
-- A first day that would fall before 0000-01-01, the earliest date, is that date.
-- A finish has no price. It only decides who may share.
-- A job is printed whole in one run. It's never split between runs, or printed in part.
-- Surplus is the copies beyond the quantity and the spoilage allowance. A position that no job needs is left blank, so a job gets the fewest positions that serve it.
-- Of two groupings that cost the same before rounding, the one that takes less paper is chosen.
+- If two titles' shares lose the same by rounding down, the more urgent pays the odd cent.
 - A title's cost alone ignores the stock. A postponed job shows its cost alone, but is charged nothing and is left out of the totals.
 - Runs, the titles in a run, and postponed jobs are listed by deadline.
+- A first day that would fall before 0000-01-01, the earliest date, is that date.
 - `Run.of` prints and charges a job twice if it's passed twice.
-- If two titles' shares lose the same by rounding down, the more urgent pays the odd cent.
 - Names are compared exactly, so "Gloss" and "gloss" don't share a sheet.
-- An order is refused whole if it has a repeated title or paper, a job on an unlisted paper, a blank name, an unknown field, a quantity or positions below 1, a negative number, a price with a part of a cent, or sums too large for 64 bits. Jobs with late artwork are checked like the others.
+- A `ready` or a `days_early` that's null counts as left out. A null `rides_along` or `spoilage` is refused.
+- An order is refused whole if it has a repeated title or paper, a job on an unlisted paper, a blank name, an unknown field, a quantity or positions below 1, a negative number, a price with a part of a cent, or sums too large for 64 bits. That's so even if the mistake is in a job whose artwork is late.
