@@ -33,8 +33,6 @@ pub fn improve(
     is_improving = false
     pass += 1
     for second in 1..groups.size {
-      invariant total_length(groups, needs, positions) + Int(is_improving) <= at_start
-
       for first in max(second - reach, 0)..second {
         invariant is_no_worse(groups, old groups, needs, positions)
         invariant are_outlined(groups, outlines)

@@ -136,6 +136,8 @@ proof fn dealing_is_shortest(needs: [Int], given: [Int], longest: Int, length: I
 
   prove every shorter in 1..length { positions_taken(needs, shorter) > given.sum() } by {
     prove every k in 0..needs.size { needs[k].ceil_div(shorter) >= given[k] }
+
+    // This is the one position too many.
     prove needs[longest].ceil_div(shorter) > given[longest]
   }
 }

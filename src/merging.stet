@@ -175,7 +175,6 @@ fn settle(edit settled: List<Sheet>, take sheet: Sheet, paper: Paper, setup: Set
   loop {
     decreases settled.size
     invariant are_settled(settled, finish, paper, setup)
-    invariant sheet.is_sound(paper, setup) and sheet.finish() == finish
 
     // Each job is on a settled sheet, or on the one that's growing.
     invariant every job: Job {
