@@ -1,6 +1,6 @@
-// Chooses the runs for one paper's jobs. Each finish is grouped separately, but they all draw on
-// the same stock, so the choice among their groupings is made together. These are the stages, in
-// order:
+// Divides one paper's jobs into groups, each for one run. Each finish is grouped separately, but
+// they all draw on the same stock, so the choice among their groupings is made together. These are
+// the stages, in order:
 // 1. `Search.new` cuts each finish into batches, and finds the ways to group each (grouping.stet).
 // 2. `Search.cheapest` picks a way for each batch, and improves it (exchanges.stet). Where a finish
 //    was cut by day, it then merges and exchanges across the days (rescheduling.stet).
